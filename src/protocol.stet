@@ -1,0 +1,37 @@
+// The lines that a worker prints on its standard output.
+
+// The length of an episode's sound.
+pub type Length = Duration where it >= 1ms
+
+// How far into the sound a stage has come.
+pub data Report { stage: Text, position: Duration, length: Length } where 0s <= position <= length
+
+pub type Message = ready | progress(episode: Text, report: Report) | done(episode: Text)
+
+// Returns none for any other line. An episode's name comes last, so it may have spaces.
+pub fn parse(line: [u8]) -> Message? {
+  text = try line.utf8()
+  match text.cut(' ') {
+    ("ready", none) => :ready
+    ("done", some(episode)) => :done(episode)
+    ("progress", some(fields)) => parse_progress(fields)
+    else => none
+  }
+}
+
+fn parse_progress(fields: Str) -> Message? {
+  (stage, some(after_stage)) = fields.cut(' ') else return none
+  (position_text, some(after_position)) = after_stage.cut(' ') else return none
+  (length_text, some(episode)) = after_position.cut(' ') else return none
+  if stage.is_empty() { return none }
+  position = try parse_seconds(position_text)
+  length = try Length.of(try parse_seconds(length_text))
+
+  // A position past the end counts as the end, or an encoder that loops would advance forever.
+  :progress(episode, Report { stage, position: min(position, length), length })
+}
+
+fn parse_seconds(text: Str) -> Duration? {
+  time = try Duration.from_float_seconds(try text.to_float())
+  if time < 0s { none } else { time }
+}

@@ -1,0 +1,37 @@
+fn encoding(episode: Str, position: Duration) -> Message {
+  :progress(episode, Report { stage: "encode", position, length: 10m })
+}
+
+test "the three messages" {
+  expect parse("ready") == :ready
+  expect parse("progress encode 12.5 600 pilot.wav") == encoding("pilot.wav", 12.5s)
+  expect parse("done pilot.wav") == :done("pilot.wav")
+}
+
+test "an episode's name keeps its spaces" {
+  expect parse("progress encode 0 600  my pilot ") == encoding(" my pilot ", 0s)
+  expect parse("done my pilot") == :done("my pilot")
+}
+
+test "a position past the end counts as the end" {
+  expect parse("progress encode 601 600 a") == encoding("a", 10m)
+}
+
+test "other lines aren't messages" {
+  line = each("", "done", "ready now", "progress encode 1 600", "progress  1 600 a", "frame=12")
+  expect parse(line) is none
+  expect parse([0xff]) is none
+}
+
+test "a time has to be a number of seconds, and a length can't be zero" {
+  time = each("-1", "nan", "inf", "1e300", "1:30", "")
+  expect parse("progress encode {time} 600 a") is none
+  expect parse("progress encode 0 {time} a") is none
+  expect parse("progress encode 0 0 a") is none
+}
+
+test "any two numbers are refused or make a position inside the sound" (at: F64, length: F64) {
+  if parse("progress encode {at} {length} a") is some(:progress(_, report)) {
+    expect 0s <= report.position <= report.length
+  }
+}
