@@ -1,0 +1,65 @@
+// What finished episodes have shown about each stage, and how long that lets a worker go without
+// advancing.
+import ./protocol { Length }
+
+// With fewer samples, one odd episode, such as a short trailer, would set the stage's speed.
+const min_samples = 3
+
+// Older samples are dropped, so that the speeds follow a change of encoder or machine.
+const max_samples = 20
+
+// How one stage of one finished episode went.
+pub data Sample {
+  took: Duration,
+  length: Length,
+  longest_step: Duration,  // the most sound that went by between two reports
+}
+
+pub type Slack = Int where it >= 1
+
+pub data Patience {
+  min_wait: Duration,    // however fast a stage is
+  first_wait: Duration,  // where there's no speed to go by
+  slack: Slack,          // how many times the usual time is still normal
+} where 0s < min_wait <= first_wait
+
+pub type Speeds { samples: Map<Text, List<Sample>> }
+
+pub fn Speeds.new() -> Speeds { Speeds { samples: Map() } }
+
+pub fn Speeds.learn(edit self, stage: Str, sample: Sample) {
+  edit recent = @samples.get_or_insert(stage, [])
+  recent.push(sample)
+  if recent.size > max_samples { _ = recent.remove(0) }
+}
+
+// Returns how long the stage usually takes for this much sound, or none if it isn't learned yet.
+pub fn Speeds.usual_time(self, stage: Str, sound: Duration) -> Duration? {
+  per_minute = try @median(stage, sample => scaled(sample.took, 1m, sample.length))
+  scaled(per_minute, sound, 1m)
+}
+
+// Returns how long a worker may go without advancing in this stage of an episode of this length.
+pub fn Speeds.allowed_wait(self, stage: Str, length: Length, patience: Patience) -> Duration {
+  claim result >= patience.min_wait
+
+  step = @median(stage, sample => sample.likely_step(length)) else return patience.first_wait
+  usual = @usual_time(stage, max(step, 1m)) else return patience.first_wait
+  max(usual * patience.slack, patience.min_wait)
+}
+
+fn Speeds.median(self, stage: Str, measure: fn(Sample) -> Duration) -> Duration? {
+  recent = try @samples.get(stage)
+  if recent.size < min_samples { return none }
+  recent.map(measure).sorted()[recent.size / 2]
+}
+
+// Returns the most sound that may go by between two reports in an episode of another length. A
+// stage may report after a fixed amount of sound or after a fixed share of it, so allow for both.
+fn Sample.likely_step(self, length: Length) -> Duration {
+  max(min(@longest_step, length), scaled(@longest_step, length, @length))
+}
+
+fn scaled(time: Duration, numerator: Duration, denominator: Length) -> Duration {
+  time * numerator.ms() / denominator.ms()
+}
