@@ -1,0 +1,92 @@
+// One worker's try at one episode: how far it has come, and when it last advanced.
+import ./protocol { Report }
+import ./speeds { Patience, Sample, Speeds }
+
+// Without a limit, a worker that made up a new stage for each retry would advance forever.
+const max_stages = 100
+
+type Stage { reached: Duration, took: Duration, longest_step: Duration }
+
+pub type Attempt {
+  pub readonly episode: Text,
+  pub readonly advanced_at: MonotonicTime,
+  pub readonly last_advance: Report? = none,
+  stages: Map<Text, Stage> = Map(),
+}
+
+pub fn Attempt.new(episode: Str, now: MonotonicTime) -> Attempt {
+  Attempt { episode, advanced_at: now }
+}
+
+// The stage has been at this position or beyond it.
+pub spec fn Attempt.has_reached(self, stage: Str, position: Duration) -> Bool {
+  @stages.get(stage) is some(known) and position <= known.reached
+}
+
+// Returns whether the report is progress: a new stage, or a stage's furthest position yet.
+pub fn Attempt.observe(edit self, report: Report, now: MonotonicTime) -> Bool {
+  // A repeat isn't progress, and buys no time.
+  claim if (old self).has_reached(report.stage, report.position) { not result }
+  claim if not result { identical(self, old self) }
+
+  // Anything else is progress, up to the limit on stages.
+  claim if not (old self).has_reached(report.stage, report.position) {
+    result == ((old @stages).has(report.stage) or (old @stages).size < max_stages)
+  }
+
+  claim if result {
+    @advanced_at == now and @has_reached(report.stage, report.position)
+  }
+
+  // No position is forgotten, so it's a repeat whatever was reported in between.
+  claim every stage: Text, position: Duration {
+    if (old self).has_reached(stage, position) { @has_reached(stage, position) }
+  }
+
+  is_progress = match @stages.get(report.stage) {
+    some(known) => report.position > known.reached
+    none => @stages.size < max_stages
+  }
+
+  if not is_progress { return false }
+
+  @charge_wait(now)
+  edit stage =
+    @stages.get_or_insert(report.stage, Stage { reached: 0s, took: 0s, longest_step: 0s })
+  stage.longest_step = max(stage.longest_step, report.position - stage.reached)
+  stage.reached = report.position
+  @last_advance = report
+  true
+}
+
+// The time since the last advance belongs to the stage that made it.
+fn Attempt.charge_wait(edit self, now: MonotonicTime) {
+  if @last_advance is some(last) { @stages[last.stage].took += now - @advanced_at }
+  @advanced_at = now
+}
+
+// Returns how long the worker may go from its last advance to its next.
+pub fn Attempt.allowed_wait(self, learned: Speeds, patience: Patience) -> Duration {
+  claim result >= patience.min_wait
+
+  last = @last_advance else return patience.first_wait
+  learned.allowed_wait(last.stage, last.length, patience)
+}
+
+// A stage is slow if it has needed more than the slack allows to come as far as it has.
+pub fn Attempt.is_slow(self, learned: Speeds, patience: Patience) -> Bool {
+  last = @last_advance else return false
+  usual = learned.usual_time(last.stage, last.position) else return false
+  @stages[last.stage].took > max(usual * patience.slack, patience.min_wait)
+}
+
+// Returns what the finished episode teaches about each of its stages.
+pub fn Attempt.finish(take self, now: MonotonicTime) -> List<(Text, Sample)> {
+  var attempt = self
+  attempt.charge_wait(now)
+  length = attempt.last_advance?.length else return []
+  attempt.stages.map((name, stage) => {
+    longest_step = max(stage.longest_step, length - stage.reached)
+    (copy name, Sample { took: stage.took, length, longest_step })
+  })
+}
