@@ -1,0 +1,113 @@
+// Compares stalls across workers. A stall alone blames nobody. If other workers stall on the same
+// episode, the episode is to blame, and if another one finishes it, the worker is.
+
+// One stall can't tell the worker from the episode.
+pub type WorkerCount = Int where it >= 2
+pub type StrikeCount = Int where it >= 1
+
+pub data Limits { set_aside_after: WorkerCount, retire_after: StrikeCount, forgive_after: Duration }
+
+// `incident` is the number of the stall's record.
+pub data Stall { worker: Text, incident: Int }
+
+// A stall on an episode that another worker then finished.
+pub data Strike { episode: Text, incident: Int, finished_by: Text, at: Moment }
+
+pub type Ledger {
+  // For each unsettled episode, the workers that stalled on it, each with its incident.
+  stalls: Map<Text, Map<Text, Int>>,
+  strikes: Map<Text, List<Strike>>,
+}
+
+pub fn Ledger.new() -> Ledger { Ledger { stalls: Map(), strikes: Map() } }
+
+pub fn Ledger.has_stalled(self, worker: Str, episode: Str) -> Bool {
+  @stalls.get(episode) is some(workers) and workers.has(worker)
+}
+
+pub fn Ledger.is_suspect(self, episode: Str) -> Bool {
+  @stalls.get(episode) is some(workers) and not workers.is_empty()
+}
+
+spec fn Ledger.workers_stalled_on(self, episode: Str) -> Int {
+  if @stalls.get(episode) is some(workers) { workers.size } else { 0 }
+}
+
+// Returns the evidence against the episode, if it's now to be set aside.
+pub fn Ledger.add_stall(edit self, episode: Str, stall: Stall, limits: Limits) -> List<Stall>? {
+  // A worker that stalls on it again is counted once.
+  claim (result is not none)
+    == ((old self).workers_stalled_on(episode)
+        + (if (old self).has_stalled(stall.worker, episode) { 0 } else { 1 })
+      >= limits.set_aside_after)
+
+  // The evidence is from enough different workers, and each of them did stall on this episode.
+  claim if result is some(evidence) {
+    evidence.size >= limits.set_aside_after
+      and every i in 0..evidence.size {
+        every j in 0..i { evidence[i].worker != evidence[j].worker }
+      }
+      and every each in evidence {
+        each.worker == stall.worker or (old self).has_stalled(each.worker, episode)
+      }
+  }
+
+  // The stall is kept, and is held against no other worker or episode.
+  claim every worker: Text, other: Text {
+    @has_stalled(worker, other)
+      == if other == episode {
+        result is none and (worker == stall.worker or (old self).has_stalled(worker, other))
+      } else {
+        (old self).has_stalled(worker, other)
+      }
+  }
+
+  claim identical(@strikes, old @strikes)
+
+  edit workers = @stalls.get_or_insert(episode, Map())
+  workers[stall.worker] = stall.incident
+  if workers.size < limits.set_aside_after { return none }
+  @close(episode)
+}
+
+// Forgets the stalls on an episode, and returns them.
+pub fn Ledger.close(edit self, episode: Str) -> List<Stall> {
+  workers = @stalls.swap_remove(episode) else return []
+  workers.entry_list().map(entry => Stall { worker: entry.key, incident: entry.value })
+}
+
+// Clears an episode that was finished, and returns the stalls that were their workers' fault.
+pub fn Ledger.acquit(edit self, episode: Str, finished_by: Str) -> List<Stall> {
+  claim every stall in result {
+    stall.worker != finished_by and (old self).has_stalled(stall.worker, episode)
+  }
+
+  claim not @is_suspect(episode)
+
+  @close(episode).filter(stall => stall.worker != finished_by)
+}
+
+// Returns the evidence against the worker, if it's now to be retired.
+pub fn Ledger.add_strike(edit self, worker: Str, strike: Strike, limits: Limits) -> List<Strike>? {
+  claim if result is some(evidence) {
+    evidence.size >= limits.retire_after and every each in evidence {
+      each == strike
+        or ((old @strikes).get(worker) is some(earlier)
+          and earlier.has(each)
+          and strike.at - each.at < limits.forgive_after)
+    }
+  }
+
+  edit strikes = @strikes.get_or_insert(worker, [])
+  strikes.retain(earlier => strike.at - earlier.at < limits.forgive_after)
+  strikes.push(strike)
+  if strikes.size < limits.retire_after { none } else { copy strikes }
+}
+
+// Wipes a retired worker's record. Its stalls say nothing about the episodes, and if it's repaired
+// it starts afresh.
+pub fn Ledger.forget_worker(edit self, worker: Str) {
+  @strikes.swap_remove(worker)
+  for _, edit workers in @stalls { workers.swap_remove(worker) }
+  @stalls.retain((_, workers) => not workers.is_empty())
+}

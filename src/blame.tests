@@ -1,0 +1,51 @@
+const limits = Limits { set_aside_after: 3, retire_after: 2, forgive_after: 24h }
+
+fn by(worker: Str) -> Stall { Stall { worker, incident: 1 } }
+
+fn strike_at(time: Duration) -> Strike {
+  Strike { episode: "a", incident: 1, finished_by: "bob", at: Moment.epoch() + time }
+}
+
+test "an episode is set aside at the third different worker, and not at the third stall" {
+  var ledger = Ledger.new()
+  for worker in ["ann", "ann", "ann", "bob", "bob"] {
+    expect ledger.add_stall("a", by(worker), limits) is none
+  }
+
+  expect ledger.add_stall("b", by("cy"), limits) is none
+  expect ledger.add_stall("a", by("cy"), limits) == [by("ann"), by("bob"), by("cy")]
+  expect not ledger.is_suspect("a") and ledger.is_suspect("b")
+}
+
+test "finishing an episode blames the others that stalled on it, once" {
+  var ledger = Ledger.new()
+  for worker in ["ann", "bob"] { _ = ledger.add_stall("a", by(worker), limits) }
+  expect ledger.acquit("a", "bob") == [by("ann")]
+  expect ledger.acquit("a", "bob").is_empty()
+}
+
+test "a worker is retired at its own second strike" {
+  var ledger = Ledger.new()
+  expect ledger.add_strike("ann", strike_at(0h), limits) is none
+  expect ledger.add_strike("cy", strike_at(1h), limits) is none
+  expect ledger.add_strike("ann", strike_at(2h), limits) == [strike_at(0h), strike_at(2h)]
+}
+
+test "a strike is forgiven after a day" {
+  var ledger = Ledger.new()
+  for time in [0h, 24h, 48h] {
+    expect ledger.add_strike("ann", strike_at(time), limits) is none
+  }
+
+  expect ledger.add_strike("ann", strike_at(71h), limits) == [strike_at(48h), strike_at(71h)]
+}
+
+test "a retired worker's stalls and strikes no longer count" {
+  var ledger = Ledger.new()
+  for worker in ["ann", "bob"] { _ = ledger.add_stall("a", by(worker), limits) }
+  _ = ledger.add_strike("ann", strike_at(0h), limits)
+  ledger.forget_worker("ann")
+  expect ledger.add_stall("a", by("cy"), limits) is none
+  expect ledger.has_stalled("bob", "a") and not ledger.has_stalled("ann", "a")
+  expect ledger.add_strike("ann", strike_at(1h), limits) is none
+}
