@@ -1,0 +1,167 @@
+// One named worker, through all the processes that run under its name. This decides what to do to
+// it and when, and the supervisor does it.
+import ./attempt { Attempt }
+import ./protocol { Message }
+import ./speeds { Patience, Speeds }
+
+pub data Timing { patience: Patience, diagnostics_wait: Duration }
+
+pub type Phase =
+  | down(restart_at: MonotonicTime)  // none of its processes is left
+  | preparing(since: MonotonicTime)  // it has yet to say that it's ready
+  | idle
+  | working
+  | diagnosing(until: MonotonicTime)  // it seems stuck, and has been asked for diagnostics
+  | interrupted                       // it's being stopped for being stuck
+  | dismissed                         // it's being stopped for being retired
+  | clearing                          // it has ended, and its child processes may not have
+
+pub type Action = start | ask_for_diagnostics | interrupt | dismiss
+
+// What a message changed. A worker has `recovered` if it advanced after it had seemed stuck.
+pub type Heard = nothing | ready | advanced | recovered | finished(Attempt)
+
+// Why a process ended.
+pub type Ending = stuck | crashed | dismissed
+
+pub type Worker {
+  pub readonly name: Text,
+  pub readonly phase: Phase = :down(MonotonicTime.distant_past()),
+  // It holds an episode until that's finished, or until all of its processes are gone.
+  pub readonly attempt: Attempt? = none,
+  // How often it has stalled or crashed since it last finished an episode.
+  pub readonly failures: Size = 0,
+  pub is_retired: Bool = false,
+}
+
+pub fn Worker.new(name: Str) -> Worker { Worker { name } }
+
+pub fn Worker.holds(self, episode: Str) -> Bool {
+  @attempt is some(held) and held.episode == episode
+}
+
+// Returns when `act` next has something to do, unless the worker is heard from first.
+pub fn Worker.deadline(self, learned: Speeds, timing: Timing) -> MonotonicTime? {
+  match @phase {
+    :down(restart_at) => if @is_retired { none } else { restart_at }
+    :preparing(since) => since + timing.patience.first_wait
+    :working => @attempt.map(held => held.advanced_at + held.allowed_wait(learned, timing.patience))
+    :diagnosing(until) => until
+    :idle | :interrupted | :dismissed | :clearing => none
+  }
+}
+
+// Moves to the next phase if that's due, and returns what has to be done to the process.
+pub fn Worker.act(edit self, now: MonotonicTime, learned: Speeds, timing: Timing) -> Action? {
+  // A process starts only when none is left, and never for a retired worker.
+  claim if result is some(:start) { old @phase is :down(_) and not @is_retired }
+  claim if @phase is :down(_) { old @phase is :down(_) }
+
+  // A worker in service is suspected exactly when its allowed wait has gone by with no advance.
+  claim if old @phase is :working and not @is_retired and @attempt is some(held) {
+    if now >= held.advanced_at + held.allowed_wait(learned, timing.patience) {
+      result is some(:ask_for_diagnostics)
+    } else {
+      result is none
+    }
+  }
+
+  // It's interrupted only after it was asked for diagnostics, and had the whole time to give them.
+  claim if result is some(:interrupt) { old @phase is :diagnosing(until) and now >= until }
+  claim if @phase is :diagnosing(until) and @phase != old @phase {
+    result is some(:ask_for_diagnostics) and until == now + timing.diagnostics_wait
+  }
+
+  claim if result is some(:dismiss) { @is_retired }
+
+  if @is_retired and @phase is :preparing(_) | :idle | :working | :diagnosing(_) {
+    @phase = :dismissed
+    return :dismiss
+  }
+
+  if now < try @deadline(learned, timing) { return none }
+  match @phase {
+    :down(_) => {
+      @phase = :preparing(now)
+      :start
+    }
+    :preparing(_) | :working => {
+      @phase = :diagnosing(now + timing.diagnostics_wait)
+      :ask_for_diagnostics
+    }
+    :diagnosing(_) => {
+      @phase = :interrupted
+      :interrupt
+    }
+    :idle | :interrupted | :dismissed | :clearing => panic("this phase has no deadline")
+  }
+}
+
+pub fn Worker.assign(edit self, episode: Str, now: MonotonicTime) {
+  require @phase is :idle
+
+  @phase = :working
+  @attempt = Attempt.new(episode, now)
+}
+
+pub fn Worker.hear(edit self, message: Message, now: MonotonicTime) -> Heard {
+  // Repeating a position changes nothing, so it neither moves the deadline nor calls off a stop.
+  claim if message is :progress(_, report) and old @attempt is some(held) {
+    if held.has_reached(report.stage, report.position) { identical(self, old self) }
+  }
+
+  claim if @phase is :down(_) { old @phase is :down(_) }
+
+  // Once it's being stopped, even `done` may stand for output that was cut short.
+  if @phase is not :preparing(_) | :working | :diagnosing(_) { return :nothing }
+  match message {
+    :ready => {
+      if @attempt is not none { return :nothing }
+      @phase = :idle
+      :ready
+    }
+    :progress(episode, report) => {
+      edit held = @attempt else return :nothing
+      if held.episode != episode or not held.observe(report, now) { return :nothing }
+      if replace(edit @phase, :working) is :diagnosing(_) { :recovered } else { :advanced }
+    }
+    :done(episode) => {
+      if not @holds(episode) { return :nothing }
+      @phase = :preparing(now)
+      @failures = 0
+      :finished(@attempt.take() else panic("it holds the episode"))
+    }
+  }
+}
+
+// The process has ended, or couldn't be started.
+pub fn Worker.end(edit self) -> Ending {
+  claim @phase is :clearing and identical(@attempt, old @attempt)
+
+  ending: Ending = match replace(edit @phase, :clearing) {
+    :diagnosing(_) | :interrupted => :stuck
+    :dismissed => :dismissed
+    :preparing(_) | :idle | :working => :crashed
+    :down(_) | :clearing => panic("there was no process to end")
+  }
+
+  if ending is not :dismissed { @failures += 1 }
+  ending
+}
+
+// All of its processes are gone, so its episode is free, and it can be replaced.
+pub fn Worker.clear(edit self, now: MonotonicTime) {
+  require @phase is :clearing
+
+  @attempt = none
+  @phase = :down(now + restart_delay(@failures))
+}
+
+// A worker that keeps failing is slowed down, so that it doesn't run through the whole inbox.
+table restart_delay(failures: Size) -> Duration {
+  0..=1 => 0s
+  2     => 1s
+  3     => 5s
+  4     => 15s
+  else  => 1m
+}

@@ -1,0 +1,88 @@
+import ./protocol
+
+const timing = Timing {
+  patience: Patience { min_wait: 5s, first_wait: 1m, slack: 4 },
+  diagnostics_wait: 3s,
+}
+
+fn at(time: Duration) -> MonotonicTime { MonotonicTime.distant_past() + time }
+
+fn Worker.act_at(edit self, time: Duration) -> Action? { @act(at(time), Speeds.new(), timing) }
+
+fn Worker.say(edit self, time: Duration, line: Str) -> Heard {
+  @hear(protocol.parse(line) else panic("not a message"), at(time))
+}
+
+// At 0 s it has reported the first second of episode a.
+fn busy_worker() -> Worker {
+  var ann = Worker.new("ann")
+  expect ann.act_at(0s) == :start and ann.say(0s, "ready") is :ready
+  ann.assign("a", at(0s))
+  expect ann.say(0s, "progress encode 1 600 a") is :advanced
+  ann
+}
+
+test "a worker that talks without advancing is asked, interrupted, cleared and replaced" {
+  var ann = busy_worker()
+  expect ann.say(59s, "progress encode 1 600 a") is :nothing and ann.act_at(59s) is none
+  expect ann.act_at(60s) == :ask_for_diagnostics
+  expect ann.say(62s, "progress encode 1 600 a") is :nothing and ann.act_at(62s) is none
+  expect ann.act_at(63s) == :interrupt and ann.act_at(1h) is none
+  expect ann.end() == :stuck and ann.act_at(2h) is none and ann.holds("a")
+  ann.clear(at(2h))
+  expect not ann.holds("a") and ann.act_at(2h) == :start
+}
+
+test "a worker that crawls is left alone" {
+  var ann = busy_worker()
+  for step in 1..500 {
+    expect ann.act_at(59s * step) is none
+    expect ann.say(59s * step, "progress encode {step + 1} 600 a") is :advanced
+  }
+}
+
+test "an advance during the diagnostics calls off the stop" {
+  var ann = busy_worker()
+  expect ann.act_at(60s) == :ask_for_diagnostics
+  expect ann.say(62s, "progress encode 2 600 a") is :recovered
+  expect ann.act_at(121s) is none and ann.act_at(122s) == :ask_for_diagnostics
+}
+
+test "nothing counts after the interrupt" {
+  var ann = busy_worker()
+  expect ann.act_at(60s) == :ask_for_diagnostics and ann.act_at(63s) == :interrupt
+  expect ann.say(64s, each("progress encode 2 600 a", "done a", "ready")) is :nothing
+}
+
+test "messages about anything but its own episode are ignored" {
+  var ann = busy_worker()
+  expect ann.say(30s, each("progress encode 2 600 b", "done b", "ready")) is :nothing
+  expect ann.act_at(60s) == :ask_for_diagnostics
+}
+
+test "after an episode it has to say that it's ready" {
+  var ann = busy_worker()
+  expect ann.say(10s, "done a") is :finished(_) and not ann.holds("a")
+  expect ann.act_at(69s) is none and ann.act_at(70s) == :ask_for_diagnostics
+  expect ann.say(71s, "ready") is :ready and ann.act_at(1000h) is none
+}
+
+test "a worker that keeps crashing is restarted ever later" {
+  var ann = Worker.new("ann"), now = 0s
+  for delay in [0s, 1s, 5s, 15s, 1m, 1m] {
+    expect ann.act_at(now) == :start and ann.end() == :crashed
+    ann.clear(at(now))
+    now += delay
+    expect ann.deadline(Speeds.new(), timing) == at(now)
+  }
+}
+
+test "a retired worker is stopped without blame, and stays down until it's reinstated" {
+  var ann = busy_worker()
+  ann.is_retired = true
+  expect ann.act_at(1s) == :dismiss and ann.end() == :dismissed and ann.failures == 0
+  ann.clear(at(2s))
+  expect ann.act_at(1h) is none
+  ann.is_retired = false
+  expect ann.act_at(1h) == :start
+}
