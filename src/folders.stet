@@ -1,0 +1,58 @@
+// The watchdog's folder. Where an episode's file is says what has become of it.
+import io
+import system
+
+pub table Place | folder_name: Str {
+  inbox         | "inbox"
+  working       | "working"
+  done          | "done"
+}
+
+pub type Folders { top: Path }
+
+pub fn Folders.create(top: Path) -> Folders {
+  folders = Folders { top }
+  for place in Place.all { io.make_folders(folders.of(place)) }
+  folders
+}
+
+pub fn Folders.of(self, place: Place) -> Path { "{@top}/{place.folder_name}" }
+
+pub fn Folders.file(self, place: Place, name: Str) -> Path { "{@of(place)}/{name}" }
+
+pub fn Folders.lock_file(self) -> Path { "{@top}/lock" }
+
+// Returns the episodes in a folder, by name.
+pub fn Folders.episodes(self, place: Place) -> List<Text> {
+  io.list(@of(place)).filter_map(entry => {
+    if entry.stat.kind is :file and is_episode_name(entry.name) { copy entry.name } else { none }
+  })
+}
+
+// A name that begins with a dot is an unfinished upload, and a worker has to get a name on one line
+// of UTF-8.
+fn is_episode_name(name: Str) -> Bool {
+  not name.starts_with(".")
+    and system.raw_name_bytes(name) == name.bytes
+    and name.bytes.all(byte => byte >= ' ')
+}
+
+// Moves an episode from the inbox to working/. Returns false if it has gone, or if an earlier
+// episode of that name is still there.
+pub fn Folders.admit(self, episode: Str) -> Bool {
+  io.rename_new(@file(:inbox, episode), @file(:working, episode)) catch e {
+    if e.reason is :exists or (e.reason is :missing and not io.exists(@file(:inbox, episode))) {
+      return false
+    }
+
+    fail e
+  }
+
+  true
+}
+
+// Moves an episode out of working/, unless it has gone already. It replaces any earlier episode of
+// that name.
+pub fn Folders.settle(self, episode: Str, to: Place) {
+  if io.exists(@file(:working, episode)) { io.rename(@file(:working, episode), @file(to, episode)) }
+}

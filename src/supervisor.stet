@@ -1,0 +1,183 @@
+// The event loop. It listens to all the workers at once, does what's due to each, and hands out the
+// episodes.
+import children
+import cli
+import exec
+import system
+import tasks
+import ./attempt { Attempt }
+import ./folders { Folders }
+import ./output { Output }
+import ./protocol { Message }
+import ./speeds { Speeds }
+import ./worker { Timing, Worker }
+
+// How often to look for changes in the folders.
+const scan_interval = 1s
+
+pub data Config { program: cli.Setting, workers: List<Text>, timing: Timing, kill_wait: Duration }
+
+type Supervisor {
+  folders: Folders,
+  config: Config,
+  speeds: Speeds,
+  // A worker has the same index in each of these.
+  workers: List<Worker>,
+  outputs: List<Output>,
+  processes: children.Children<Int>,
+  // The rest of the inbox's latest listing, so that a long one isn't read again for each episode.
+  arrivals: Deque<Text> = Deque(),
+  next_scan: MonotonicTime = MonotonicTime.distant_past(),
+}
+
+// Runs until the task is canceled. Unfinished episodes stay in working/ for the next run.
+pub fn run(layout: Folders, config: Config) {
+  var supervisor = Supervisor {
+    folders: layout,
+    config,
+    speeds: Speeds.new(),
+    workers: config.workers.map(name => Worker.new(name)),
+    outputs: config.workers.map(_ => Output.new()),
+    // A worker is only sent one line at a time, so it needs no queue.
+    processes: children.Children<Int>.new(0),
+  }
+
+  supervisor.watch() catch e {
+    supervisor.processes.stop_all()
+
+    // Canceling the task also makes its file calls fail, which isn't worth reporting.
+    if not tasks.is_canceled() { fail e }
+  }
+
+  supervisor.processes.stop_all()
+}
+
+fn Supervisor.watch(edit self) {
+  loop {
+    if Clock.monotonic() >= @next_scan { @scan() }
+    tasks.limit_waits(@next_deadline() - Clock.monotonic(), () => @processes.wait())
+    if tasks.is_canceled() { return }
+
+    // Workers are judged as of the moment when their pipes were read, so that the watchdog's own
+    // delays aren't held against them.
+    now = Clock.monotonic()
+    while @processes.next() is some(event) { @handle(event, now) }
+    for index in 0..@workers.size { @act(index, now) }
+  }
+}
+
+fn Supervisor.next_deadline(self) -> MonotonicTime {
+  deadlines = @workers.filter_map(each => each.deadline(@speeds, @config.timing))
+  min(deadlines.min() else @next_scan, @next_scan)
+}
+
+fn Supervisor.handle(edit self, take event: children.Event<Int>, now: MonotonicTime) {
+  match take event {
+    :output(index, chunk) => for message in @outputs[index].read_messages(chunk) {
+      @hear(index, message, now)
+    }
+    :error(index, chunk) => @outputs[index].keep(chunk)
+    :exited(index, _) => @handle_exit(index, now)
+    :writable(_) => {}
+  }
+}
+
+fn Supervisor.hear(edit self, index: Int, message: Message, now: MonotonicTime) {
+  match @workers[index].hear(message, now) {
+    :nothing | :advanced => return
+    :ready => @next_scan = now
+    :recovered => @log(index, "advancing again")
+    :finished(finished) => @finish(index, finished, now)
+  }
+
+  @outputs[index].end_diagnostics()
+}
+
+fn Supervisor.finish(edit self, index: Int, take finished: Attempt, now: MonotonicTime) {
+  episode = copy finished.episode
+  @log(index, "finished {episode}")
+  for (stage, sample) in finished.finish(now) { @speeds.learn(stage, sample) }
+  @folders.settle(episode, :done)
+}
+
+fn Supervisor.handle_exit(edit self, index: Int, now: MonotonicTime) {
+  ending = @workers[index].end()
+  @log(index, "ended ({ending})")
+  @workers[index].clear(now)
+}
+
+fn Supervisor.act(edit self, index: Int, now: MonotonicTime) {
+  action = @workers[index].act(now, @speeds, @config.timing) else return
+  match action {
+    :start => @start(index)
+    :ask_for_diagnostics => {
+      @log(index, "not advancing, so asking for diagnostics")
+      @outputs[index].begin_diagnostics()
+
+      // This can only fail if the process has ended, which is about to be handled.
+      if @processes.child(index) is some(child) { _ = Exec.signal(child, :usr1, false) }
+    }
+    :interrupt => {
+      @log(index, "stuck, so interrupting it")
+      @processes.stop(index)
+    }
+    :dismiss => @processes.stop(index)
+  }
+}
+
+fn Supervisor.start(edit self, index: Int) {
+  options = exec.Start {
+    input: :pipe,
+    output: :pipe,
+    error: :pipe,
+    // A tree ends with all of its descendants, even those that have left the process group.
+    group: :tree(0s),
+    input_permit: exec.any_input(),
+  }
+
+  name = exec.any_argument(@workers[index].name)
+  working = exec.any_argument(@folders.of(:working))
+  started = exec.start("{@config.program.setting()} {name} {working}", options)
+  @outputs[index] = Output.new()
+  stop = exec.StopOptions { signal: :int, grace: @config.kill_wait }
+  if not @processes.add(index, started, forever, stop) { panic("a worker was started twice") }
+}
+
+// Gives an episode to each idle worker, if there's one that it may take.
+fn Supervisor.scan(edit self) {
+  if @workers.any(each => each.phase is :idle) {
+    waiting = @folders.episodes(:working)
+    if @arrivals.is_empty() {
+      for episode in @folders.episodes(:inbox) { @arrivals.push_back(episode) }
+    }
+
+    for index in 0..@workers.size {
+      if @workers[index].phase is not :idle { continue }
+      retry = waiting.first_where(episode => not @workers.any(each => each.holds(episode)))
+      @assign(index, copy retry else @admit_next() else continue)
+    }
+  }
+
+  @next_scan = Clock.monotonic() + scan_interval
+}
+
+fn Supervisor.admit_next(edit self) -> Text? {
+  while @arrivals.pop_front() is some(episode) {
+    if @folders.admit(episode) { return episode }
+  }
+
+  none
+}
+
+fn Supervisor.assign(edit self, index: Int, episode: Str) {
+  @log(index, "given {episode}")
+  @workers[index].assign(episode, Clock.monotonic())
+
+  // A worker that has closed its input won't advance, and is dealt with like any other that's
+  // stuck.
+  _ = @processes.send(index, "{episode}\n")
+}
+
+fn Supervisor.log(self, index: Int, message: LogLine) {
+  Log.line("{system.unquoted_line(@workers[index].name)}: {message}")
+}
