@@ -6,6 +6,7 @@ pub table Place | folder_name: Str {
   inbox         | "inbox"
   working       | "working"
   done          | "done"
+  incidents     | "incidents"
 }
 
 pub type Folders { top: Path }
@@ -19,6 +20,8 @@ pub fn Folders.create(top: Path) -> Folders {
 pub fn Folders.of(self, place: Place) -> Path { "{@top}/{place.folder_name}" }
 
 pub fn Folders.file(self, place: Place, name: Str) -> Path { "{@of(place)}/{name}" }
+
+pub fn Folders.state_file(self) -> Path { "{@top}/state.json" }
 
 pub fn Folders.lock_file(self) -> Path { "{@top}/lock" }
 

@@ -1,4 +1,5 @@
 // These tests run the real main on a simulated machine, with the workers of fake_worker.tests.
+import json
 import server/scenarios { HostProcess, read_file, run_command, start_command, wait, write_file }
 import ./fake_worker
 
@@ -12,6 +13,13 @@ fn with_machine(scene: fn()) {
 fn deliver(episode: Str, script: Str = "") { write_file("show/inbox/{episode}", script) }
 
 fn is_in(folder: Str, episode: Str) -> Bool { read_file("show/{folder}/{episode}") is not none }
+
+// Returns the values of these fields in an incident's record.
+fn incident_fields(number: Int, fields: [Str]) -> Text {
+  text = read_file("show/incidents/{number.zero_pad(6)}.json") else return "no record"
+  record = json.parse(text)
+  fields.map(field => record.at(field).json()).join(" ")
+}
 
 fn logged(watchdog: HostProcess, text: Str) -> Bool { watchdog.stderr().contains(text) }
 
@@ -106,5 +114,53 @@ test "options that make no sense are refused" with scenarios {
       refusal = run_command("{two_workers} {options}")
       expect refusal.exit_code == 2 and refusal.stderr.contains(message)
     }
+  })
+}
+
+test "a stall's record has the position and the diagnostics" with scenarios {
+  with_machine(() => {
+    deliver("a", "ann:stall bob:stall")
+    watchdog = start_command("{two_workers} --first-wait 30s")
+    wait(40s)
+    expect incident_fields(1, ["kind", "cause", "episode", "stage", "position", "allowed_wait"])
+      == `"stall" "stuck" "a" "encode" 60 30`
+    expect incident_fields(1, ["diagnostics", "ending"])
+      == `["waiting for the codec"] "ended by signal 2"`
+    shut_down(watchdog)
+  })
+}
+
+test "a crash's record has the exit code and the last output" with scenarios {
+  with_machine(() => {
+    deliver("a", "ann:crash bob:crash")
+    write_file("show/incidents/000041.json", "from before the state was removed")
+    watchdog = start_command(two_workers)
+    wait(2s)
+    expect incident_fields(42, ["cause", "ending", "recent_output"])
+      == `"crashed" "exited with code 3" ["bad frame"]`
+    shut_down(watchdog)
+  })
+}
+
+test "learned speeds outlast a restart" with scenarios {
+  with_machine(() => {
+    for episode in ["a", "b", "c"] { deliver(episode) }
+    first = start_command(two_workers)
+    wait(25s)
+    shut_down(first)
+    deliver("d", "ann:stall bob:stall")
+    second = start_command("{two_workers} --min-wait 1s")
+    wait(15s)
+    expect incident_fields(1, ["episode"]) == `"d"`
+    shut_down(second)
+  })
+}
+
+test "a damaged state file is reported and left alone" with scenarios {
+  with_machine(() => {
+    write_file("show/state.json", "oops")
+    refusal = run_command(two_workers)
+    expect refusal.exit_code == 1 and refusal.stderr.contains("state.json is damaged")
+    expect read_file("show/state.json") == "oops"
   })
 }

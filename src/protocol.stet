@@ -1,7 +1,8 @@
 // The lines that a worker prints on its standard output.
+import time
 
 // The length of an episode's sound.
-pub type Length = Duration where it >= 1ms
+pub type Length = time.Seconds where it >= 1ms
 
 // How far into the sound a stage has come.
 pub data Report { stage: Text, position: Duration, length: Length } where 0s <= position <= length
@@ -32,6 +33,6 @@ fn parse_progress(fields: Str) -> Message? {
 }
 
 fn parse_seconds(text: Str) -> Duration? {
-  time = try Duration.from_float_seconds(try text.to_float())
-  if time < 0s { none } else { time }
+  seconds = try Duration.from_float_seconds(try text.to_float())
+  if seconds < 0s { none } else { seconds }
 }

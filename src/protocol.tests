@@ -24,9 +24,9 @@ test "other lines aren't messages" {
 }
 
 test "a time has to be a number of seconds, and a length can't be zero" {
-  time = each("-1", "nan", "inf", "1e300", "1:30", "")
-  expect parse("progress encode {time} 600 a") is none
-  expect parse("progress encode 0 {time} a") is none
+  seconds = each("-1", "nan", "inf", "1e300", "1:30", "")
+  expect parse("progress encode {seconds} 600 a") is none
+  expect parse("progress encode 0 {seconds} a") is none
   expect parse("progress encode 0 0 a") is none
 }
 

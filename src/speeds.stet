@@ -1,5 +1,7 @@
 // What finished episodes have shown about each stage, and how long that lets a worker go without
 // advancing.
+import json { Json }
+import time
 import ./protocol { Length }
 
 // With fewer samples, one odd episode, such as a short trailer, would set the stage's speed.
@@ -10,9 +12,9 @@ const max_samples = 20
 
 // How one stage of one finished episode went.
 pub data Sample {
-  took: Duration,
+  took: time.Seconds,
   length: Length,
-  longest_step: Duration,  // the most sound that went by between two reports
+  longest_step: time.Seconds,  // the most sound that went by between two reports
 }
 
 pub type Slack = Int where it >= 1
@@ -24,6 +26,8 @@ pub data Patience {
 } where 0s < min_wait <= first_wait
 
 pub type Speeds { samples: Map<Text, List<Sample>> }
+
+pub Speeds is Json
 
 pub fn Speeds.new() -> Speeds { Speeds { samples: Map() } }
 
@@ -60,6 +64,6 @@ fn Sample.likely_step(self, length: Length) -> Duration {
   max(min(@longest_step, length), scaled(@longest_step, length, @length))
 }
 
-fn scaled(time: Duration, numerator: Duration, denominator: Length) -> Duration {
-  time * numerator.ms() / denominator.ms()
+fn scaled(amount: Duration, numerator: Duration, denominator: Length) -> Duration {
+  amount * numerator.ms() / denominator.ms()
 }

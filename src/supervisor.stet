@@ -7,9 +7,11 @@ import system
 import tasks
 import ./attempt { Attempt }
 import ./folders { Folders }
+import ./incident { Cause, StallRecord }
 import ./output { Output }
 import ./protocol { Message }
-import ./speeds { Speeds }
+import ./state { State }
+import ./storage
 import ./worker { Timing, Worker }
 
 // How often to look for changes in the folders.
@@ -20,7 +22,7 @@ pub data Config { program: cli.Setting, workers: List<Text>, timing: Timing, kil
 type Supervisor {
   folders: Folders,
   config: Config,
-  speeds: Speeds,
+  state: State,
   // A worker has the same index in each of these.
   workers: List<Worker>,
   outputs: List<Output>,
@@ -35,7 +37,7 @@ pub fn run(layout: Folders, config: Config) {
   var supervisor = Supervisor {
     folders: layout,
     config,
-    speeds: Speeds.new(),
+    state: storage.load(layout),
     workers: config.workers.map(name => Worker.new(name)),
     outputs: config.workers.map(_ => Output.new()),
     // A worker is only sent one line at a time, so it needs no queue.
@@ -63,11 +65,12 @@ fn Supervisor.watch(edit self) {
     now = Clock.monotonic()
     while @processes.next() is some(event) { @handle(event, now) }
     for index in 0..@workers.size { @act(index, now) }
+    if not @state.chores.is_empty() { storage.commit(@folders, edit @state) }
   }
 }
 
 fn Supervisor.next_deadline(self) -> MonotonicTime {
-  deadlines = @workers.filter_map(each => each.deadline(@speeds, @config.timing))
+  deadlines = @workers.filter_map(each => each.deadline(@state.speeds, @config.timing))
   min(deadlines.min() else @next_scan, @next_scan)
 }
 
@@ -77,7 +80,7 @@ fn Supervisor.handle(edit self, take event: children.Event<Int>, now: MonotonicT
       @hear(index, message, now)
     }
     :error(index, chunk) => @outputs[index].keep(chunk)
-    :exited(index, _) => @handle_exit(index, now)
+    :exited(index, result) => @handle_exit(index, result, now)
     :writable(_) => {}
   }
 }
@@ -96,18 +99,56 @@ fn Supervisor.hear(edit self, index: Int, message: Message, now: MonotonicTime) 
 fn Supervisor.finish(edit self, index: Int, take finished: Attempt, now: MonotonicTime) {
   episode = copy finished.episode
   @log(index, "finished {episode}")
-  for (stage, sample) in finished.finish(now) { @speeds.learn(stage, sample) }
-  @folders.settle(episode, :done)
+  @state.add_finish(episode, finished.finish(now))
 }
 
-fn Supervisor.handle_exit(edit self, index: Int, now: MonotonicTime) {
-  ending = @workers[index].end()
-  @log(index, "ended ({ending})")
+fn Supervisor.handle_exit(edit self, index: Int, result: exec.RunResult, now: MonotonicTime) {
+  ending = describe(result)
+  @log(index, system.unquoted_line(ending))
+  match @workers[index].end() {
+    :stuck => @add_stall(index, :stuck, ending, now)
+    :crashed if @workers[index].attempt is not none => @add_stall(index, :crashed, ending, now)
+    // A worker that can't start would fill the folder with records, so this is only logged.
+    :crashed => if @outputs[index].recent_lines().last() is some(line) {
+      @log(index, "its last words were {line}")
+    }
+    :dismissed => {}
+  }
+
   @workers[index].clear(now)
 }
 
+fn describe(result: exec.RunResult) -> Text {
+  match (result.stop_result, result.status) {
+    (some(:exited(code)), _) | (_, :exited(code)) => "exited with code {code}"
+    (some(:killed(signal)), _) | (_, :killed(signal)) => "ended by signal {signal}"
+    (_, :not_runnable) => "couldn't be started, as it isn't a program"
+    (_, :failed(reason)) => "couldn't be started: {reason}"
+    (_, :timed_out | :canceled | :needs_terminal | :too_large) => "wasn't seen to end"
+  }
+}
+
+fn Supervisor.add_stall(edit self, index: Int, cause: Cause, ending: Str, now: MonotonicTime) {
+  held = @workers[index].attempt
+  stall = StallRecord {
+    worker: @workers[index].name,
+    cause,
+    episode: held?.episode,
+    stage: held?.last_advance?.stage,
+    position: held?.last_advance?.position,
+    length: held?.last_advance?.length,
+    since_advance: held.map(tried => now - tried.advanced_at),
+    allowed_wait: held.map(tried => tried.allowed_wait(@state.speeds, @config.timing.patience)),
+    ending,
+    recent_output: @outputs[index].recent_lines(),
+    diagnostics: @outputs[index].diagnostic_lines(),
+  }
+
+  @state.add_stall(stall, Clock.now())
+}
+
 fn Supervisor.act(edit self, index: Int, now: MonotonicTime) {
-  action = @workers[index].act(now, @speeds, @config.timing) else return
+  action = @workers[index].act(now, @state.speeds, @config.timing) else return
   match action {
     :start => @start(index)
     :ask_for_diagnostics => {
