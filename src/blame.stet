@@ -1,5 +1,6 @@
 // Compares stalls across workers. A stall alone blames nobody. If other workers stall on the same
 // episode, the episode is to blame, and if another one finishes it, the worker is.
+import json { Json }
 
 // One stall can't tell the worker from the episode.
 pub type WorkerCount = Int where it >= 2
@@ -19,11 +20,15 @@ pub type Ledger {
   strikes: Map<Text, List<Strike>>,
 }
 
+pub Ledger is Json
+
 pub fn Ledger.new() -> Ledger { Ledger { stalls: Map(), strikes: Map() } }
 
 pub fn Ledger.has_stalled(self, worker: Str, episode: Str) -> Bool {
   @stalls.get(episode) is some(workers) and workers.has(worker)
 }
+
+pub fn Ledger.suspects(self) -> List<Text> { @stalls.keys() }
 
 pub fn Ledger.is_suspect(self, episode: Str) -> Bool {
   @stalls.get(episode) is some(workers) and not workers.is_empty()

@@ -6,6 +6,7 @@ pub table Place | folder_name: Str {
   inbox         | "inbox"
   working       | "working"
   done          | "done"
+  set_aside     | "set-aside"
   incidents     | "incidents"
 }
 

@@ -2,6 +2,7 @@
 import cli
 import io
 import sockets
+import ./blame { Limits, WorkerCount }
 import ./folders { Folders }
 import ./speeds { Patience, Slack }
 import ./supervisor { Config }
@@ -9,16 +10,18 @@ import ./worker { Timing }
 
 // Hands episodes to audio workers, replaces the workers that get stuck, and finds what's to blame.
 data Options {
-  folder: cli.File,             // where to keep inbox/ and the other folders
-  run: cli.Setting,             // the worker program
-  workers: List<WorkerName>,    // a worker's name, given once for each worker
-  slack: Slack = 4,             // how many times a stage's usual time to wait for an advance
-  min_wait: Wait = 30s,         // the shortest wait for an advance
-  first_wait: Wait = 10m,       // the wait for an advance where no speed has been learned
-  diagnostics_wait: Wait = 5s,  // the time between asking for diagnostics and interrupting
-  kill_wait: KillWait = 10s,    // the time between interrupting and killing
+  folder: cli.File,                  // where to keep inbox/ and the other folders
+  run: cli.Setting,                  // the worker program
+  workers: List<WorkerName>,         // a worker's name, given once for each worker
+  set_aside_after: WorkerCount = 2,  // how many different workers an episode has to stall on
+  slack: Slack = 4,                  // how many times a stage's usual time to wait for an advance
+  min_wait: Wait = 30s,              // the shortest wait for an advance
+  first_wait: Wait = 10m,            // the wait for an advance where no speed has been learned
+  diagnostics_wait: Wait = 5s,       // the time between asking for diagnostics and interrupting
+  kill_wait: KillWait = 10s,         // the time between interrupting and killing
 }
   where Set.of(workers).size == workers.size, "two workers have the same name",
+    set_aside_after <= workers.size, "there are fewer workers than --set-aside-after",
     min_wait <= first_wait, "--min-wait is longer than --first-wait"
 
 Options is cli.Cli {
@@ -46,6 +49,7 @@ fn Options.config(self) -> Config {
     workers: @workers.map(name => Text(name)),
     timing: Timing { patience, diagnostics_wait: @diagnostics_wait },
     kill_wait: @kill_wait,
+    limits: Limits { set_aside_after: @set_aside_after, retire_after: 3, forgive_after: 24h },
   }
 }
 

@@ -1,6 +1,8 @@
 // These tests run the real main on a simulated machine, with the workers of fake_worker.tests.
 import json
-import server/scenarios { HostProcess, read_file, run_command, start_command, wait, write_file }
+import server/scenarios {
+  HostProcess, read_file, remove_file, run_command, start_command, wait, write_file,
+}
 import ./fake_worker
 
 const two_workers = "--folder show --run encoder --worker ann --worker bob"
@@ -109,6 +111,8 @@ test "options that make no sense are refused" with scenarios {
       ("--worker ../cy", "letters, digits"),
       ("--min-wait 11m", "longer than --first-wait"),
       ("--kill-wait 2m", "at most 1m"),
+      ("--set-aside-after 1", "--set-aside-after"),
+      ("--set-aside-after 3", "fewer workers"),
       ("--slack 0", "--slack"),
     ] {
       refusal = run_command("{two_workers} {options}")
@@ -162,5 +166,49 @@ test "a damaged state file is reported and left alone" with scenarios {
     refusal = run_command(two_workers)
     expect refusal.exit_code == 1 and refusal.stderr.contains("state.json is damaged")
     expect read_file("show/state.json") == "oops"
+  })
+}
+
+test "an episode is set aside at the required number of workers, across a restart" with scenarios {
+  with_machine(() => {
+    trouble = each("stall", "crash")
+    deliver("a", "ann:{trouble} bob:{trouble} cy:stall")
+    options = "{two_workers} --worker cy --set-aside-after 3 --first-wait 30s"
+    first = start_command(options)
+    wait(if trouble == "stall" { 80s } else { 10s })
+    shut_down(first)
+    expect is_in("working", "a")
+
+    second = start_command(options)
+    wait(80s)
+    expect is_in("set-aside", "a") and not is_in("working", "a")
+    expect incident_fields(4, ["kind", "episode"]) == `"episode_set_aside" "a"`
+    expect ["ann", "bob", "cy"].all(name => incident_fields(4, ["stalls"]).count(name) == 1)
+    shut_down(second)
+  })
+}
+
+test "an episode that's put back gets a clean record" with scenarios {
+  with_machine(() => {
+    deliver("a", "ann:crash bob:crash")
+    watchdog = start_command(two_workers)
+    wait(5s)
+    expect is_in("set-aside", "a")
+    remove_file("show/set-aside/a")
+    deliver("a", "ann:crash")
+    wait(15s)
+    expect is_in("done", "a") and not is_in("set-aside", "a")
+    shut_down(watchdog)
+  })
+}
+
+test "two bad workers don't get good episodes set aside while a good one is busy" with scenarios {
+  with_machine(() => {
+    episodes = ["a", "b", "c", "d", "e"]
+    for episode in episodes { deliver(episode, "ann:crash bob:crash") }
+    watchdog = start_command("{two_workers} --worker cy")
+    wait(1m)
+    expect episodes.all(episode => is_in("done", episode))
+    shut_down(watchdog)
   })
 }

@@ -43,6 +43,7 @@ fn carry_out(layout: Folders, chore: Chore) {
     :record(incident) => {
       file = layout.file(:incidents, "{incident.number.zero_pad(6)}.json")
       io.save(file, json.pretty(json.encode(incident)) + "\n")
+      Log.line("{incident}")
     }
     :settle(episode, to) => layout.settle(episode, to)
   }

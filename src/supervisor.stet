@@ -6,6 +6,8 @@ import exec
 import system
 import tasks
 import ./attempt { Attempt }
+import ./blame { Limits }
+import ./dispatch
 import ./folders { Folders }
 import ./incident { Cause, StallRecord }
 import ./output { Output }
@@ -17,7 +19,13 @@ import ./worker { Timing, Worker }
 // How often to look for changes in the folders.
 const scan_interval = 1s
 
-pub data Config { program: cli.Setting, workers: List<Text>, timing: Timing, kill_wait: Duration }
+pub data Config {
+  program: cli.Setting,
+  workers: List<Text>,
+  timing: Timing,
+  kill_wait: Duration,
+  limits: Limits,
+}
 
 type Supervisor {
   folders: Folders,
@@ -29,6 +37,8 @@ type Supervisor {
   processes: children.Children<Int>,
   // The rest of the inbox's latest listing, so that a long one isn't read again for each episode.
   arrivals: Deque<Text> = Deque(),
+  // The episodes that no worker can take, once that has been logged.
+  stranded: Set<Text> = Set(),
   next_scan: MonotonicTime = MonotonicTime.distant_past(),
 }
 
@@ -144,7 +154,7 @@ fn Supervisor.add_stall(edit self, index: Int, cause: Cause, ending: Str, now: M
     diagnostics: @outputs[index].diagnostic_lines(),
   }
 
-  @state.add_stall(stall, Clock.now())
+  @state.add_stall(stall, Clock.now(), @config.limits)
 }
 
 fn Supervisor.act(edit self, index: Int, now: MonotonicTime) {
@@ -184,27 +194,40 @@ fn Supervisor.start(edit self, index: Int) {
   if not @processes.add(index, started, forever, stop) { panic("a worker was started twice") }
 }
 
-// Gives an episode to each idle worker, if there's one that it may take.
 fn Supervisor.scan(edit self) {
-  if @workers.any(each => each.phase is :idle) {
-    waiting = @folders.episodes(:working)
-    if @arrivals.is_empty() {
-      for episode in @folders.episodes(:inbox) { @arrivals.push_back(episode) }
-    }
+  if @workers.any(each => each.phase is :idle) { @hand_out() }
+  @next_scan = Clock.monotonic() + scan_interval
+}
 
-    for index in 0..@workers.size {
-      if @workers[index].phase is not :idle { continue }
-      retry = waiting.first_where(episode => not @workers.any(each => each.holds(episode)))
-      @assign(index, copy retry else @admit_next() else continue)
+// Gives an episode to each idle worker, if there's one that it may take. Those that have been begun
+// go first.
+fn Supervisor.hand_out(edit self) {
+  if @arrivals.is_empty() {
+    for episode in @folders.episodes(:inbox) { @arrivals.push_back(episode) }
+  }
+
+  begun = @folders.episodes(:working)
+  if @state.forget_episodes_except(begun) { storage.commit(@folders, edit @state) }
+  for index in 0..@workers.size {
+    if @workers[index].phase is not :idle { continue }
+    retry =
+      begun.first_where(each => dispatch.may_take(@workers[index], each, @workers, @state.ledger))
+    @assign(index, copy retry else @admit_next() else continue)
+  }
+
+  stranded = begun.filter(each => dispatch.is_stranded(each, @workers, @state.ledger))
+  for episode in stranded {
+    if not @stranded.has(episode) {
+      Log.line("{episode} is waiting for a worker that hasn't stalled on it")
     }
   }
 
-  @next_scan = Clock.monotonic() + scan_interval
+  @stranded = Set.of(stranded)
 }
 
 fn Supervisor.admit_next(edit self) -> Text? {
   while @arrivals.pop_front() is some(episode) {
-    if @folders.admit(episode) { return episode }
+    if not dispatch.is_held(episode, @workers) and @folders.admit(episode) { return episode }
   }
 
   none
