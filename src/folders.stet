@@ -1,4 +1,5 @@
-// The watchdog's folder. Where an episode's file is says what has become of it.
+// The watchdog's folder. Where an episode's file is says what has become of it, and a worker is
+// retired for as long as retired/ has a file of its name.
 import io
 import system
 
@@ -7,6 +8,7 @@ pub table Place | folder_name: Str {
   working       | "working"
   done          | "done"
   set_aside     | "set-aside"
+  retired       | "retired"
   incidents     | "incidents"
 }
 

@@ -2,11 +2,15 @@
 import format
 import json { Json }
 import time
-import ./blame { Stall }
+import ./blame { Stall, Strike }
 
 pub data Incident { number: Int, at: Moment, event: format.Flat<Event> }
 
-pub type Event = stall(StallRecord) | episode_set_aside(SetAside)
+pub type Event =
+  | stall(StallRecord)
+  | episode_set_aside(SetAside)
+  | worker_blamed(Blamed)
+  | worker_retired(Retired)
 
 pub type Cause = stuck | crashed
 
@@ -25,6 +29,8 @@ pub data StallRecord {
 }
 
 pub data SetAside { episode: Text, stalls: List<Stall> }
+pub data Blamed { worker: Text, strike: Strike }
+pub data Retired { worker: Text, strikes: List<Strike> }
 
 pub Incident is Json
 pub Event is Json { tag = :member("kind") }
@@ -33,10 +39,12 @@ pub Incident is Shown {
   fn text(self) -> LogLine {
     summary: LogLine = match @event.value {
       :stall(stall) => match stall.episode {
-        some(episode) => "{stall.worker} stalled on {episode} ({stall.cause})"
-        none => "{stall.worker} never became ready"
+        some(episode) => "worker {stall.worker} stalled on {episode} ({stall.cause})"
+        none => "worker {stall.worker} never became ready"
       }
-      :episode_set_aside(verdict) => "{verdict.episode} is set aside"
+      :episode_set_aside(verdict) => "episode {verdict.episode} is set aside"
+      :worker_blamed(verdict) => "worker {verdict.worker} is blamed for {verdict.strike.episode}"
+      :worker_retired(verdict) => "worker {verdict.worker} is retired"
     }
 
     "incident {@number}: {summary}"

@@ -2,7 +2,7 @@
 import cli
 import io
 import sockets
-import ./blame { Limits, WorkerCount }
+import ./blame { Limits, StrikeCount, WorkerCount }
 import ./folders { Folders }
 import ./speeds { Patience, Slack }
 import ./supervisor { Config }
@@ -14,6 +14,8 @@ data Options {
   run: cli.Setting,                  // the worker program
   workers: List<WorkerName>,         // a worker's name, given once for each worker
   set_aside_after: WorkerCount = 2,  // how many different workers an episode has to stall on
+  retire_after: StrikeCount = 3,     // how many stalls a worker has to be blamed for
+  forgive_after: Wait = 24h,         // how long that blame lasts
   slack: Slack = 4,                  // how many times a stage's usual time to wait for an advance
   min_wait: Wait = 30s,              // the shortest wait for an advance
   first_wait: Wait = 10m,            // the wait for an advance where no speed has been learned
@@ -49,7 +51,11 @@ fn Options.config(self) -> Config {
     workers: @workers.map(name => Text(name)),
     timing: Timing { patience, diagnostics_wait: @diagnostics_wait },
     kill_wait: @kill_wait,
-    limits: Limits { set_aside_after: @set_aside_after, retire_after: 3, forgive_after: 24h },
+    limits: Limits {
+      set_aside_after: @set_aside_after,
+      retire_after: @retire_after,
+      forgive_after: @forgive_after,
+    },
   }
 }
 

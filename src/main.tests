@@ -212,3 +212,75 @@ test "two bad workers don't get good episodes set aside while a good one is busy
     shut_down(watchdog)
   })
 }
+
+test "a worker is retired for stalls that others finish, until it's reinstated" with scenarios {
+  with_machine(() => {
+    for episode in ["a", "b"] { deliver(episode, "ann:stall") }
+    options = "{two_workers} --worker cy --retire-after 2 --first-wait 10s --min-wait 1s"
+    for name in ["bob", "cy"] { write_file("show/retired/{name}", "") }
+    first = start_command(options)
+    wait(1m)
+    expect first.stderr().count("a is waiting for a worker") == 1 and not is_in("retired", "ann")
+
+    remove_file("show/retired/bob")
+    wait(15s)
+    expect incident_fields(3, ["kind", "worker"]) == `"worker_blamed" "ann"`
+    expect not is_in("retired", "ann")
+    wait(10s)
+    expect incident_fields(5, ["kind", "worker"]) == `"worker_retired" "ann"`
+    expect is_in("retired", "ann") and is_in("done", "a") and is_in("done", "b")
+    shut_down(first)
+
+    for episode in ["c", "d", "e"] { deliver(episode) }
+    second = start_command(options)
+    wait(5s)
+    expect not logged(second, "ann: given")
+    remove_file("show/retired/ann")
+    wait(3s)
+    expect logged(second, "ann: given d")
+    shut_down(second)
+  })
+}
+
+test "a worker that's retired by hand gives up its episode without blame" with scenarios {
+  with_machine(() => {
+    for episode in ["a", "b"] { deliver(episode) }
+    watchdog = start_command(two_workers)
+    wait(3s)
+    write_file("show/retired/ann", "")
+    wait(20s)
+    expect logged(watchdog, "bob: finished a") and logged(watchdog, "bob: finished b")
+    expect incident_fields(1, []) == "no record"
+    shut_down(watchdog)
+  })
+}
+
+test "two workers that finish each other's episodes at once aren't both retired" with scenarios {
+  with_machine(() => {
+    write_file(
+      "show/state.json",
+      `{"ledger":{"stalls":{"a":{"ann":1},"b":{"bob":2}},"strikes":{}}}`,
+    )
+    for episode in ["a", "b"] { write_file("show/working/{episode}", "") }
+    watchdog = start_command("{two_workers} --retire-after 1")
+    wait(5s)
+    watchdog.signal(:stop)
+    wait(10s)
+    watchdog.signal(:cont)
+    wait(5s)
+    expect is_in("done", "a") and is_in("done", "b")
+    expect is_in("retired", "ann") != is_in("retired", "bob")
+    shut_down(watchdog)
+  })
+}
+
+test "an episode that replaces one removed by hand doesn't inherit its stalls" with scenarios {
+  with_machine(() => {
+    write_file("show/state.json", `{"ledger":{"stalls":{"a":{"ann":1}},"strikes":{}}}`)
+    deliver("a", "bob:crash")
+    watchdog = start_command(two_workers)
+    wait(15s)
+    expect is_in("done", "a") and not logged(watchdog, "is blamed")
+    shut_down(watchdog)
+  })
+}

@@ -2,13 +2,13 @@
 // carry it out, so that the next run can finish them after a crash.
 import format
 import json { Json }
-import ./blame { Ledger, Limits, Stall }
+import ./blame { Ledger, Limits, Stall, Strike }
 import ./folders { Place }
-import ./incident { Event, Incident, SetAside, StallRecord }
+import ./incident { Blamed, Event, Incident, Retired, SetAside, StallRecord }
 import ./speeds { Sample, Speeds }
 
 // Doing a chore twice is the same as doing it once.
-pub type Chore = record(Incident) | settle(episode: Text, to: Place)
+pub type Chore = record(Incident) | settle(episode: Text, to: Place) | retire(worker: Text)
 
 pub type State {
   pub readonly speeds: Speeds = Speeds.new(),
@@ -31,7 +31,43 @@ pub fn State.clear_chores(edit self) { @chores.clear() }
 pub fn State.add_finish(edit self, episode: Str, samples: [(Text, Sample)]) {
   for (stage, sample) in samples { @speeds.learn(stage, sample) }
   @chores.push(:settle(episode, :done))
-  _ = @ledger.close(episode)
+}
+
+// Blames the workers that stalled on an episode that another has finished, and returns those that
+// are now retired.
+pub fn State.blame_workers(
+  edit self,
+  episode: Str,
+  finished_by: Str,
+  now: Moment,
+  limits: Limits,
+) -> List<Text> {
+  // A worker is only retired when another one finishes an episode that it stalled on.
+  claim every worker in result {
+    worker != finished_by and (old @ledger).has_stalled(worker, episode)
+  }
+
+  var retired = List<Text>()
+  for stall in @ledger.acquit(episode, finished_by) {
+    worker = stall.worker
+    strike = Strike { episode, incident: stall.incident, finished_by, at: now }
+    _ = @record(:worker_blamed(Blamed { worker, strike }), now)
+    strikes = @ledger.add_strike(worker, strike, limits) else continue
+    _ = @record(:worker_retired(Retired { worker, strikes }), now)
+    @chores.push(:retire(worker))
+    retired.push(worker)
+  }
+
+  retired
+}
+
+pub fn State.forget_worker(edit self, worker: Str) { @ledger.forget_worker(worker) }
+
+pub fn State.forget_episode(edit self, episode: Str) { _ = @ledger.close(episode) }
+
+// Records a stall that isn't held against anything.
+pub fn State.note_stall(edit self, stall: StallRecord, now: Moment) {
+  _ = @record(:stall(stall), now)
 }
 
 pub fn State.add_stall(edit self, stall: StallRecord, now: Moment, limits: Limits) {
@@ -48,7 +84,7 @@ pub fn State.add_stall(edit self, stall: StallRecord, now: Moment, limits: Limit
 pub fn State.forget_episodes_except(edit self, present: [Text]) -> Bool {
   names = Set.of(present)
   gone = @ledger.suspects().filter(episode => not names.has(episode))
-  for episode in gone { _ = @ledger.close(episode) }
+  for episode in gone { @forget_episode(episode) }
   not gone.is_empty()
 }
 

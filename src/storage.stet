@@ -46,5 +46,7 @@ fn carry_out(layout: Folders, chore: Chore) {
       Log.line("{incident}")
     }
     :settle(episode, to) => layout.settle(episode, to)
+    :retire(worker) =>
+      io.save(layout.file(:retired, worker), "Remove this file to reinstate the worker.\n")
   }
 }

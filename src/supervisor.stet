@@ -3,6 +3,7 @@
 import children
 import cli
 import exec
+import io
 import system
 import tasks
 import ./attempt { Attempt }
@@ -110,6 +111,19 @@ fn Supervisor.finish(edit self, index: Int, take finished: Attempt, now: Monoton
   episode = copy finished.episode
   @log(index, "finished {episode}")
   @state.add_finish(episode, finished.finish(now))
+
+  // If a worker that has just been retired could retire others, there might be none left.
+  if @workers[index].is_retired { return @state.forget_episode(episode) }
+  retired = @state.blame_workers(episode, @workers[index].name, Clock.now(), @config.limits)
+  for name in retired { @retire(name) }
+}
+
+// The name may be that of a worker from an earlier run.
+fn Supervisor.retire(edit self, name: Str) {
+  @state.forget_worker(name)
+  for edit each in @workers {
+    if each.name == name { each.is_retired = true }
+  }
 }
 
 fn Supervisor.handle_exit(edit self, index: Int, result: exec.RunResult, now: MonotonicTime) {
@@ -154,7 +168,11 @@ fn Supervisor.add_stall(edit self, index: Int, cause: Cause, ending: Str, now: M
     diagnostics: @outputs[index].diagnostic_lines(),
   }
 
-  @state.add_stall(stall, Clock.now(), @config.limits)
+  if @workers[index].is_retired {
+    @state.note_stall(stall, Clock.now())
+  } else {
+    @state.add_stall(stall, Clock.now(), @config.limits)
+  }
 }
 
 fn Supervisor.act(edit self, index: Int, now: MonotonicTime) {
@@ -195,8 +213,26 @@ fn Supervisor.start(edit self, index: Int) {
 }
 
 fn Supervisor.scan(edit self) {
+  @read_retirements()
   if @workers.any(each => each.phase is :idle) { @hand_out() }
   @next_scan = Clock.monotonic() + scan_interval
+}
+
+// The operator can retire a worker or reinstate it while the watchdog runs.
+fn Supervisor.read_retirements(edit self) {
+  retired = io.list_names(@folders.of(:retired))
+  for index in 0..@workers.size {
+    name = copy @workers[index].name
+    if retired.has(name) == @workers[index].is_retired { continue }
+    if retired.has(name) {
+      @log(index, "out of service")
+      @retire(name)
+      storage.commit(@folders, edit @state)
+    } else {
+      @log(index, "back in service")
+      @workers[index].is_retired = false
+    }
+  }
 }
 
 // Gives an episode to each idle worker, if there's one that it may take. Those that have been begun
@@ -209,7 +245,7 @@ fn Supervisor.hand_out(edit self) {
   begun = @folders.episodes(:working)
   if @state.forget_episodes_except(begun) { storage.commit(@folders, edit @state) }
   for index in 0..@workers.size {
-    if @workers[index].phase is not :idle { continue }
+    if @workers[index].phase is not :idle or @workers[index].is_retired { continue }
     retry =
       begun.first_where(each => dispatch.may_take(@workers[index], each, @workers, @state.ledger))
     @assign(index, copy retry else @admit_next() else continue)
@@ -218,7 +254,7 @@ fn Supervisor.hand_out(edit self) {
   stranded = begun.filter(each => dispatch.is_stranded(each, @workers, @state.ledger))
   for episode in stranded {
     if not @stranded.has(episode) {
-      Log.line("{episode} is waiting for a worker that hasn't stalled on it")
+      Log.line("episode {episode} is waiting for a worker that hasn't stalled on it")
     }
   }
 
