@@ -1,4 +1,5 @@
 // These tests run the real main on a simulated machine, with the workers of fake_worker.tests.
+import exec
 import json
 import server/scenarios {
   HostProcess, read_file, remove_file, run_command, start_command, wait, write_file,
@@ -281,6 +282,22 @@ test "an episode that replaces one removed by hand doesn't inherit its stalls" w
     watchdog = start_command(two_workers)
     wait(15s)
     expect is_in("done", "a") and not logged(watchdog, "is blamed")
+    shut_down(watchdog)
+  })
+}
+
+test "a process that won't die holds up its worker and its episode" with scenarios {
+  with_machine(() => {
+    deliver("a", "ann:crash")
+    for _ in 0..200 { Exec.adopted.answer_next(:ok([7000])) }
+    watchdog = start_command(two_workers)
+    wait(30s)
+    deliver("b")
+    wait(15s)
+    expect watchdog.stderr().count("waiting for stray process 7000") == 1
+    expect is_in("done", "b") and not logged(watchdog, "bob: given a") and Exec.calls.size == 2
+    wait(4m)
+    expect is_in("done", "a") and Exec.calls.size == 3
     shut_down(watchdog)
   })
 }

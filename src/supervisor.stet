@@ -15,6 +15,7 @@ import ./output { Output }
 import ./protocol { Message }
 import ./state { State }
 import ./storage
+import ./strays
 import ./worker { Timing, Worker }
 
 // How often to look for changes in the folders.
@@ -40,11 +41,14 @@ type Supervisor {
   arrivals: Deque<Text> = Deque(),
   // The episodes that no worker can take, once that has been logged.
   stranded: Set<Text> = Set(),
+  // The stray processes that have been logged.
+  strays: Set<Int> = Set(),
   next_scan: MonotonicTime = MonotonicTime.distant_past(),
 }
 
 // Runs until the task is canceled. Unfinished episodes stay in working/ for the next run.
 pub fn run(layout: Folders, config: Config) {
+  strays.adopt()
   var supervisor = Supervisor {
     folders: layout,
     config,
@@ -56,13 +60,18 @@ pub fn run(layout: Folders, config: Config) {
   }
 
   supervisor.watch() catch e {
-    supervisor.processes.stop_all()
+    supervisor.stop_all()
 
     // Canceling the task also makes its file calls fail, which isn't worth reporting.
     if not tasks.is_canceled() { fail e }
   }
 
-  supervisor.processes.stop_all()
+  supervisor.stop_all()
+}
+
+fn Supervisor.stop_all(edit self) {
+  @processes.stop_all()
+  strays.stop_all()
 }
 
 fn Supervisor.watch(edit self) {
@@ -75,6 +84,7 @@ fn Supervisor.watch(edit self) {
     // delays aren't held against them.
     now = Clock.monotonic()
     while @processes.next() is some(event) { @handle(event, now) }
+    if @workers.any(each => each.phase is :clearing) { @clear_ended_workers(now) }
     for index in 0..@workers.size { @act(index, now) }
     if not @state.chores.is_empty() { storage.commit(@folders, edit @state) }
   }
@@ -138,8 +148,25 @@ fn Supervisor.handle_exit(edit self, index: Int, result: exec.RunResult, now: Mo
     }
     :dismissed => {}
   }
+}
 
-  @workers[index].clear(now)
+fn Supervisor.clear_ended_workers(edit self, now: MonotonicTime) {
+  found = strays.sweep()
+  for index in 0..@workers.size {
+    if @workers[index].phase is :clearing {
+      @workers[index].clear(found, now)
+    } else if @workers[index].phase is :down(_) or @is_tracked(index) {
+      @workers[index].rule_out(found)
+    }
+  }
+
+  for pid in found.difference(@strays) { Log.line("waiting for stray process {pid} to end") }
+  @strays = found
+}
+
+// While a worker's tree is still running, none of its processes is a stray.
+fn Supervisor.is_tracked(self, index: Int) -> Bool {
+  @processes.child(index) is some(child) and not Exec.has_ended(child)
 }
 
 fn describe(result: exec.RunResult) -> Text {

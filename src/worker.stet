@@ -32,6 +32,8 @@ pub type Worker {
   // How often it has stalled or crashed since it last finished an episode.
   pub readonly failures: Size = 0,
   pub is_retired: Bool = false,
+  // Stray processes that are known to be another worker's, and so don't hold this one up.
+  others_strays: Set<Int> = Set(),
 }
 
 pub fn Worker.new(name: Str) -> Worker { Worker { name } }
@@ -149,10 +151,17 @@ pub fn Worker.end(edit self) -> Ending {
   ending
 }
 
-// All of its processes are gone, so its episode is free, and it can be replaced.
-pub fn Worker.clear(edit self, now: MonotonicTime) {
-  require @phase is :clearing
+// These strays were there while this worker couldn't have left any.
+pub fn Worker.rule_out(edit self, strays: Set<Int>) { @others_strays = strays }
 
+// Frees its episode and lets it be replaced, unless one of these stray processes may be its own.
+pub fn Worker.clear(edit self, strays: Set<Int>, now: MonotonicTime) {
+  require @phase is :clearing
+  claim (@phase is :down(_)) == every pid in strays { @others_strays.has(pid) }
+  claim identical(@others_strays, old @others_strays)
+  claim if @phase is not :down(_) { identical(self, old self) }
+
+  if strays.any(pid => not @others_strays.has(pid)) { return }
   @attempt = none
   @phase = :down(now + restart_delay(@failures))
 }

@@ -29,7 +29,7 @@ test "a worker that talks without advancing is asked, interrupted, cleared and r
   expect ann.say(62s, "progress encode 1 600 a") is :nothing and ann.act_at(62s) is none
   expect ann.act_at(63s) == :interrupt and ann.act_at(1h) is none
   expect ann.end() == :stuck and ann.act_at(2h) is none and ann.holds("a")
-  ann.clear(at(2h))
+  ann.clear(Set(), at(2h))
   expect not ann.holds("a") and ann.act_at(2h) == :start
 }
 
@@ -71,7 +71,7 @@ test "a worker that keeps crashing is restarted ever later" {
   var ann = Worker.new("ann"), now = 0s
   for delay in [0s, 1s, 5s, 15s, 1m, 1m] {
     expect ann.act_at(now) == :start and ann.end() == :crashed
-    ann.clear(at(now))
+    ann.clear(Set(), at(now))
     now += delay
     expect ann.deadline(Speeds.new(), timing) == at(now)
   }
@@ -81,8 +81,18 @@ test "a retired worker is stopped without blame, and stays down until it's reins
   var ann = busy_worker()
   ann.is_retired = true
   expect ann.act_at(1s) == :dismiss and ann.end() == :dismissed and ann.failures == 0
-  ann.clear(at(2s))
+  ann.clear(Set(), at(2s))
   expect ann.act_at(1h) is none
   ann.is_retired = false
   expect ann.act_at(1h) == :start
+}
+
+test "its own stray process holds up its replacement and its episode, and another's doesn't" {
+  var ann = busy_worker()
+  ann.rule_out(Set.of([70]))
+  expect ann.end() == :crashed
+  ann.clear(Set.of([70, 71]), at(1s))
+  expect ann.act_at(1h) is none and ann.holds("a")
+  ann.clear(Set.of([70]), at(1h))
+  expect ann.act_at(1h) == :start and not ann.holds("a")
 }
