@@ -26,6 +26,8 @@ pub fn Folders.file(self, place: Place, name: Str) -> Path { "{@of(place)}/{name
 
 pub fn Folders.state_file(self) -> Path { "{@top}/state.json" }
 
+pub fn Folders.workers_lock_file(self) -> Path { "{@top}/workers.lock" }
+
 pub fn Folders.lock_file(self) -> Path { "{@top}/lock" }
 
 // Returns the episodes in a folder, by name.

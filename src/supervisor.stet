@@ -4,6 +4,7 @@ import children
 import cli
 import exec
 import io
+import net
 import system
 import tasks
 import ./attempt { Attempt }
@@ -33,6 +34,7 @@ type Supervisor {
   folders: Folders,
   config: Config,
   state: State,
+  workers_lock: net.Conn,
   // A worker has the same index in each of these.
   workers: List<Worker>,
   outputs: List<Output>,
@@ -52,6 +54,7 @@ pub fn run(layout: Folders, config: Config) {
   var supervisor = Supervisor {
     folders: layout,
     config,
+    workers_lock: lock_out_earlier_workers(layout),
     state: storage.load(layout),
     workers: config.workers.map(name => Worker.new(name)),
     outputs: config.workers.map(_ => Output.new()),
@@ -67,6 +70,17 @@ pub fn run(layout: Folders, config: Config) {
   }
 
   supervisor.stop_all()
+}
+
+// Every worker's tree gets a copy of this lock. So if the watchdog is killed, the next one waits
+// here until those processes are gone.
+fn lock_out_earlier_workers(layout: Folders) -> net.Conn {
+  file = io.open_to_write(layout.workers_lock_file())
+  file.lock()
+  match Exec.from_file(file.handle, 0) {
+    :ok(shared_lock) => shared_lock
+    :failed(reason) => fail file.error(reason)
+  }
 }
 
 fn Supervisor.stop_all(edit self) {
@@ -228,6 +242,7 @@ fn Supervisor.start(edit self, index: Int) {
     error: :pipe,
     // A tree ends with all of its descendants, even those that have left the process group.
     group: :tree(0s),
+    extra_fds: [@workers_lock.id()],
     input_permit: exec.any_input(),
   }
 

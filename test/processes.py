@@ -104,3 +104,25 @@ for stall in stalls_until_set_aside("flood"):
 with case("shutdown", {"bad": "stubborn"}), watchdog():
     wait_for(Path("bad.lock").exists)
     time.sleep(0.3)
+
+with case("killed", {"bad": "stubborn"}):
+    with watchdog() as first:
+        wait_for(Path("bad.lock").exists)
+        time.sleep(0.3)
+        assert not is_unlocked("show/workers.lock")
+
+        # Freezing the trackers keeps the old workers' processes alive after the watchdog has gone.
+        children = subprocess.check_output(["pgrep", "-P", str(first.pid)])
+        trackers = [int(pid) for pid in children.split()]
+        for pid in trackers:
+            os.kill(pid, signal.SIGSTOP)
+        first.kill()
+    with watchdog():
+        try:
+            time.sleep(1)
+            assert len(Path("starts").read_text().split()) == 2
+        finally:
+            for pid in trackers:
+                with contextlib.suppress(ProcessLookupError):
+                    os.kill(pid, signal.SIGCONT)
+        wait_for(Path("show/set-aside/bad").exists)
