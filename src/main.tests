@@ -78,6 +78,7 @@ test "a stuck worker is replaced by the learned speed, and a slow one isn't" wit
     expect logged(watchdog, "ann: stuck") and not logged(watchdog, "bob: not advancing")
     wait(3m)
     expect is_in("done", "f") and not logged(watchdog, "bob: not advancing")
+    expect watchdog.stderr().count("slow") == 1 and logged(watchdog, "bob: slow, but still")
     shut_down(watchdog)
   })
 }

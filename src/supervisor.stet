@@ -122,7 +122,10 @@ fn Supervisor.handle(edit self, take event: children.Event<Int>, now: MonotonicT
 
 fn Supervisor.hear(edit self, index: Int, message: Message, now: MonotonicTime) {
   match @workers[index].hear(message, now) {
-    :nothing | :advanced => return
+    :nothing => return
+    :advanced => if @workers[index].has_become_slow(@state.speeds, @config.timing) {
+      @log(index, "slow, but still advancing")
+    }
     :ready => @next_scan = now
     :recovered => @log(index, "advancing again")
     :finished(finished) => @finish(index, finished, now)

@@ -32,6 +32,8 @@ pub type Worker {
   // How often it has stalled or crashed since it last finished an episode.
   pub readonly failures: Size = 0,
   pub is_retired: Bool = false,
+  // It has been found slow on the episode that it holds.
+  is_slow: Bool = false,
   // Stray processes that are known to be another worker's, and so don't hold this one up.
   others_strays: Set<Int> = Set(),
 }
@@ -104,6 +106,14 @@ pub fn Worker.assign(edit self, episode: Str, now: MonotonicTime) {
 
   @phase = :working
   @attempt = Attempt.new(episode, now)
+  @is_slow = false
+}
+
+// Returns true the first time that it's found slow on an episode. Nothing is done to a slow worker.
+pub fn Worker.has_become_slow(edit self, learned: Speeds, timing: Timing) -> Bool {
+  if @is_slow { return false }
+  @is_slow = @attempt is some(held) and held.is_slow(learned, timing.patience)
+  @is_slow
 }
 
 pub fn Worker.hear(edit self, message: Message, now: MonotonicTime) -> Heard {
