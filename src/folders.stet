@@ -62,5 +62,22 @@ pub fn Folders.admit(self, episode: Str) -> Bool {
 // Moves an episode out of working/, unless it has gone already. It replaces any earlier episode of
 // that name.
 pub fn Folders.settle(self, episode: Str, to: Place) {
-  if io.exists(@file(:working, episode)) { io.rename(@file(:working, episode), @file(to, episode)) }
+  from = @file(:working, episode)
+  if not io.exists(from) { return }
+
+  // Renaming one hard link to a file over another does nothing, and leaves both.
+  target = @file(to, episode)
+  if io.stat_no_follow(target)?.kind is some(:file) and io.is_same_file(from, target) {
+    io.remove(from)
+  } else {
+    io.rename(from, target)
+  }
+}
+
+// A power failure during `admit` can leave a file under both names, and it would be done twice.
+pub fn Folders.finish_admissions(self) {
+  for episode in @episodes(:working) {
+    in_inbox = @file(:inbox, episode)
+    if io.is_same_file(in_inbox, @file(:working, episode)) { io.remove(in_inbox) }
+  }
 }

@@ -302,3 +302,28 @@ test "a process that won't die holds up its worker and its episode" with scenari
     shut_down(watchdog)
   })
 }
+
+test "a worker that never becomes ready is given no episode, and is replaced" with scenarios {
+  with_machine(() => {
+    Exec.register("encoder", exec.Script { steps: [:sleep(24h)], ignores_signals: true }, ["ann"])
+    deliver("a")
+    watchdog = start_command("{two_workers} --first-wait 30s")
+    wait(50s)
+    expect incident_fields(1, ["worker", "ending"]) == `"ann" "ended by signal 9"`
+    expect Exec.signals == [:usr1, :int, :cont, :kill] and Exec.calls.size == 3
+    expect is_in("done", "a") and not logged(watchdog, "ann: given")
+    shut_down(watchdog)
+  })
+}
+
+test "a worker program that can't start gets no episode blamed" with scenarios {
+  with_machine(() => {
+    Exec.register("encoder", exec.Script { steps: [:stderr("no licence\n")], code: 1 })
+    deliver("a")
+    watchdog = start_command(two_workers)
+    wait(3m)
+    expect is_in("inbox", "a") and incident_fields(1, []) == "no record"
+    expect logged(watchdog, "no licence") and Exec.calls.size == 14
+    shut_down(watchdog)
+  })
+}

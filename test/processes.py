@@ -126,3 +126,10 @@ with case("killed", {"bad": "stubborn"}):
                 with contextlib.suppress(ProcessLookupError):
                     os.kill(pid, signal.SIGCONT)
         wait_for(Path("show/set-aside/bad").exists)
+
+with case("linked", {"again": ""}):
+    Path("show/done").mkdir()
+    os.link("show/inbox/again", "show/done/again")
+    with watchdog():
+        wait_for(lambda: not any(Path("show", f, "again").exists() for f in ["inbox", "working"]))
+    assert Path("show/done/again").exists()

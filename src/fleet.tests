@@ -1,0 +1,101 @@
+// Whole fleets on the simulated machine, judged only by where the files end up.
+import json
+import server/scenarios { power_loss, read_file, start_command, wait, write_file }
+import ./fake_worker
+import ./main as watchdog
+
+const options = "--folder show --run encoder --first-wait 5s --min-wait 2s --diagnostics-wait 1s"
+
+fn with_machine(scene: fn()) {
+  scenarios.run(watchdog.main, autostart: false, other_programs: _ => fake_worker.main(), scene)
+}
+
+fn places_of(episode: Str) -> Text {
+  folders = ["inbox", "working", "done", "set-aside"]
+  folders.filter(folder => read_file("show/{folder}/{episode}") is not none).join(" ")
+}
+
+// Returns each incident's kind, in order. The simulation can also hang a worker before it's ready,
+// which says nothing about an episode, so those stalls are left out.
+fn incident_kinds() -> List<Text> {
+  var kinds = List<Text>(), number = 1
+  while read_file("show/incidents/{number.zero_pad(6)}.json") is some(record) {
+    fields = json.parse(record)
+    kind = fields.at("kind").text()
+    if kind != "stall" or fields.at("episode").opt_text() is not none { kinds.push(kind) }
+    number += 1
+  }
+
+  kinds
+}
+
+table Episode | script: Str                    | is_bad: Bool {
+  good        | ""                             | false
+  hangs_ann   | "ann:stall"                    | false
+  crashes_ann | "ann:crash"                    | false
+  hangs_all   | "ann:stall bob:stall cy:stall" | true
+  crashes_all | "ann:crash bob:crash cy:stall" | true
+}
+
+test "only bad episodes are set aside, and no good worker is retired" (episodes: [Episode; 5])
+    with scenarios {
+  set_time_limit(120s)
+  with_machine(() => {
+    for number, episode in episodes { write_file("show/inbox/{number}", episode.script) }
+    _ = start_command("{options} --worker ann --worker bob --worker cy --retire-after 2")
+    wait(2m)
+    for number, episode in episodes {
+      expect places_of("{number}") == if episode.is_bad { "set-aside" } else { "done" }
+    }
+
+    expect read_file("show/retired/bob") is none and read_file("show/retired/cy") is none
+    blamed = incident_kinds().count(kind => kind == "worker_blamed")
+    expect (read_file("show/retired/ann") is not none) == (blamed >= 2)
+  })
+}
+
+test "no episode, verdict or record is lost or repeated, whatever fails" with scenarios {
+  set_time_limit(120s)
+  with_machine(() => {
+    command = "{options} --worker ann --worker bob"
+    write_file("show/inbox/bad", "ann:crash bob:crash")
+    simulate(() => {
+      first = start_command(command)
+      wait(2s)
+      first.signal(:kill)
+    })
+
+    power_loss()
+    _ = start_command(command)
+    wait(30s)
+    expect places_of("bad") == "set-aside"
+    expect incident_kinds() == ["stall", "stall", "episode_set_aside"]
+  })
+}
+
+test "a retirement is carried out in full, whatever fails" with scenarios {
+  set_time_limit(120s)
+  with_machine(() => {
+    command = "{options} --worker ann --worker bob --retire-after 1"
+    write_file("show/state.json", `{"ledger":{"stalls":{"a":{"ann":1}},"strikes":{}}}`)
+    write_file("show/working/a", "")
+
+    simulate(() => {
+      first = start_command(command)
+      wait(11s)
+      first.signal(:kill)
+    })
+
+    power_loss()
+    _ = start_command(command)
+    wait(15s)
+
+    // If the fault hit bob's own process, the episode has stalled on both workers.
+    outcome = (places_of("a"), incident_kinds(), read_file("show/retired/ann") is not none)
+    if incident_kinds().has("stall") {
+      expect outcome == ("set-aside", ["stall", "episode_set_aside"], false)
+    } else {
+      expect outcome == ("done", ["worker_blamed", "worker_retired"], true)
+    }
+  })
+}
