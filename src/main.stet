@@ -1,5 +1,6 @@
 // watchdog --folder FOLDER --run PROGRAM --worker NAME --worker NAME... [OPTIONS]
 import cli
+import exec
 import io
 import sockets
 import ./blame { Limits, StrikeCount, WorkerCount }
@@ -71,6 +72,11 @@ fn serve(top: Path, config: Config) -> u8 {
 
 fn main() -> u8 {
   options = cli.read<Options>("watchdog") catch e { return cli.report(e) }
+
+  // Later failures to start are retried, since a deploy may be replacing the program.
+  exec.check_exists("{options.run.setting()}") catch reason {
+    return io.report(2, "watchdog: can't run {options.run.text()}: {reason}")
+  }
 
   // A signal cancels the work, which then needs long enough to stop the workers.
   grace = options.kill_wait + 30s

@@ -133,3 +133,7 @@ with case("linked", {"again": ""}):
     with watchdog():
         wait_for(lambda: not any(Path("show", f, "again").exists() for f in ["inbox", "working"]))
     assert Path("show/done/again").exists()
+
+with case("missing", {"waiting": ""}):
+    command = "--folder show --run ./typo --worker ann --worker bob".split()
+    assert subprocess.run([os.environ["PROGRAM"], *command], timeout=30).returncode == 2
