@@ -23,6 +23,10 @@ pub spec fn Attempt.has_reached(self, stage: Str, position: Duration) -> Bool {
   @stages.get(stage) is some(known) and position <= known.reached
 }
 
+pub spec fn Attempt.has_room_for(self, stage: Str) -> Bool {
+  @stages.has(stage) or @stages.size < 100
+}
+
 // Returns whether the report is progress: a new stage, or a stage's furthest position yet.
 pub fn Attempt.observe(edit self, report: Report, now: MonotonicTime) -> Bool {
   // A repeat isn't progress, and buys no time.
@@ -31,7 +35,7 @@ pub fn Attempt.observe(edit self, report: Report, now: MonotonicTime) -> Bool {
 
   // Anything else is progress, up to the limit on stages.
   claim if not (old self).has_reached(report.stage, report.position) {
-    result == ((old @stages).has(report.stage) or (old @stages).size < max_stages)
+    result == (old self).has_room_for(report.stage)
   }
 
   claim if result {

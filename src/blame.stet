@@ -34,17 +34,17 @@ pub fn Ledger.is_suspect(self, episode: Str) -> Bool {
   @stalls.get(episode) is some(workers) and not workers.is_empty()
 }
 
-spec fn Ledger.workers_stalled_on(self, episode: Str) -> Int {
-  if @stalls.get(episode) is some(workers) { workers.size } else { 0 }
+// How many different workers have stalled on the episode, counting this one.
+pub spec fn Ledger.workers_stalled_on(self, episode: Str, latest: Str) -> Int {
+  workers = @stalls.get(episode) else return 1
+  if workers.has(latest) { workers.size } else { workers.size + 1 }
 }
 
 // Returns the evidence against the episode, if it's now to be set aside.
 pub fn Ledger.add_stall(edit self, episode: Str, stall: Stall, limits: Limits) -> List<Stall>? {
   // A worker that stalls on it again is counted once.
   claim (result is not none)
-    == ((old self).workers_stalled_on(episode)
-        + (if (old self).has_stalled(stall.worker, episode) { 0 } else { 1 })
-      >= limits.set_aside_after)
+    == ((old self).workers_stalled_on(episode, stall.worker) >= limits.set_aside_after)
 
   // The evidence is from enough different workers, and each of them did stall on this episode.
   claim if result is some(evidence) {

@@ -71,6 +71,14 @@ pub fn State.note_stall(edit self, stall: StallRecord, now: Moment) {
 }
 
 pub fn State.add_stall(edit self, stall: StallRecord, now: Moment, limits: Limits) {
+  // No episode is set aside but this one, and only if enough different workers have stalled on it.
+  claim every index in (old @chores).size..@chores.size {
+    if @chores[index] is :settle(settled, _) {
+      stall.episode == settled
+        and (old @ledger).workers_stalled_on(settled, stall.worker) >= limits.set_aside_after
+    }
+  }
+
   number = @record(:stall(stall), now)
   episode = stall.episode else return
   counted = Stall { worker: stall.worker, incident: number }

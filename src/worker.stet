@@ -122,7 +122,18 @@ pub fn Worker.hear(edit self, message: Message, now: MonotonicTime) -> Heard {
     if held.has_reached(report.stage, report.position) { identical(self, old self) }
   }
 
-  claim if @phase is :down(_) { old @phase is :down(_) }
+  // A new position in its episode starts the wait again, even during the diagnostics.
+  claim if message is :progress(episode, report) and old @attempt is some(held) {
+    if old @phase is :working | :diagnosing(_)
+        and held.episode == episode
+        and held.has_room_for(report.stage)
+        and not held.has_reached(report.stage, report.position) {
+      @phase is :working and @attempt?.advanced_at == now
+    }
+  }
+
+  // Nothing that it says gets it replaced or interrupted.
+  claim if @phase is :down(_) | :diagnosing(_) { @phase == old @phase }
 
   // Once it's being stopped, even `done` may stand for output that was cut short.
   if @phase is not :preparing(_) | :working | :diagnosing(_) { return :nothing }
