@@ -15,3 +15,23 @@
 5. A worker is retired only for stalling on episodes that other workers then finished.
 6. A worker's child processes are all gone before its replacement starts, and before its episode goes to another worker.
 7. No episode, verdict or incident record that was saved is lost when the watchdog is killed or the power fails.
+
+## Other rules
+- A position past the episode's length counts as its end, so an encoder that loops is found stuck.
+- A stage's first report is progress, for the first 100 stages of an episode.
+- A report or a `done` about another episode is ignored, and so is `ready` from a worker that holds one.
+- An advance or a `done` during the diagnostics calls off the stop. After the interrupt, neither counts.
+- A worker that's slow but advancing is logged once for the episode, and left alone.
+- Only finished episodes teach speeds, and all the workers share them.
+- Episodes that have been begun go first, and then the inbox by name.
+- A retry goes to a worker that hasn't stalled or crashed since it last finished an episode, if any such worker could take it.
+- If every worker in service has stalled on an episode, and they're too few to set it aside, it waits in working/ and is logged.
+- A retired worker is stopped at once, and no spare takes its place. Its stalls no longer count against any episode, and an episode that it finishes meanwhile blames nobody.
+- A worker that fails again without finishing an episode is restarted after 1s, 5s, 15s and then 1m. It's never retired for that alone.
+- A worker that exits while it holds no episode is logged, and gets no incident record. One that never says `ready` gets a record, and no blame.
+- A child process that can't be killed holds up its worker and its episode for as long as it lasts, and the next watchdog too if it still has descriptor 3, which is workers.lock.
+- A record has the last 4 KiB of the worker's other output, and the first 64 KiB that it printed after it was asked for diagnostics. A line of standard output over 64 KiB is skipped.
+- Links, folders, and names that aren't UTF-8 or have control characters stay in the inbox.
+- An upload waits in the inbox while an episode of its name is in working/, and later replaces any of that name in done/ or set-aside/.
+- SIGINT, SIGTERM and SIGHUP stop the workers without blame. A stall is recorded once its worker has ended, so one that's still being stopped then is tried afresh.
+- The watchdog stops its workers and exits with 1 if it can't use its folder, state.json is damaged or another watchdog has the folder. It exits with 2 for a wrong option or a missing worker program.
