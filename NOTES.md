@@ -12,7 +12,7 @@
 2. A worker that advances within its allowed wait is never stopped as stuck, however long the whole episode takes.
 3. A stuck worker is asked for diagnostics before it's interrupted, and interrupted before it's killed.
 4. An episode is set aside only after stalling on the required number of different workers.
-5. A worker is retired only for stalling on episodes that other workers then finished.
+5. The watchdog retires a worker only for stalling on episodes that other workers then finished.
 6. A worker's child processes are all gone before its replacement starts, and before its episode goes to another worker.
 7. No episode, verdict or incident record that was saved is lost when the watchdog is killed or the power fails.
 
@@ -31,7 +31,7 @@
 - A worker that exits while it holds no episode is logged, and gets no incident record. One that never says `ready` gets a record, and no blame.
 - A child process that can't be killed holds up its worker and its episode for as long as it lasts, and the next watchdog too if it still has descriptor 3, which is workers.lock.
 - A record has the last 4 KiB of the worker's other output, and the first 64 KiB that it printed after it was asked for diagnostics. A line of standard output over 64 KiB is skipped.
-- Links, folders, and names that aren't UTF-8 or have control characters stay in the inbox.
+- Links, folders, and names that aren't UTF-8 or have a character below the space, such as a line break, stay in the inbox.
 - An upload waits in the inbox while an episode of its name is in working/, and later replaces any of that name in done/ or set-aside/.
 - SIGINT, SIGTERM and SIGHUP stop the workers without blame. A stall is recorded once its worker has ended, so one that's still being stopped then is tried afresh.
 - The watchdog stops its workers and exits with 1 if it can't use its folder, state.json is damaged or another watchdog has the folder. It exits with 2 for a wrong option or a missing worker program.

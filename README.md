@@ -52,7 +52,7 @@ On SIGUSR1 it should print diagnostics and carry on. One that doesn't handle tha
 ## What's proved
 These are about the watchdog's decisions. The loop that feeds them and carries them out is only tested.
 
-- A position that a stage has already reached never counts as progress, whatever was reported in between. It doesn't extend the wait or call off a stop. Any new position restarts the wait, in up to 100 stages of an episode.
+- A position that a stage has already reached never counts as progress, whatever was reported in between. It doesn't extend the wait or call off a stop. Until the interrupt, any new position restarts the wait, in up to 100 stages of an episode.
 - A worker in service that holds an episode is asked for diagnostics exactly when its allowed wait has passed, and that wait is never under `--min-wait`. Working out the wait from the learned speeds is only tested.
 - The timer interrupts a stuck worker only after it has been asked for diagnostics and given the whole time for them.
 - A stall sets its episode aside only if the required number of different workers have then stalled on it.

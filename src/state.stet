@@ -47,6 +47,9 @@ pub fn State.blame_workers(
     worker != finished_by and (old @ledger).has_stalled(worker, episode)
   }
 
+  // It also takes the ledger's finding that the worker has enough strikes.
+  claim every name in result { Ledger.add_strike(worker: name) returned some(_) }
+
   var retired = List<Text>()
   for stall in @ledger.acquit(episode, finished_by) {
     worker = stall.worker
