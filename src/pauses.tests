@@ -1,0 +1,130 @@
+// Workers that pause, under the real main on a simulated machine.
+import json
+import server/scenarios { read_file, start_command, wait, write_file }
+import ./main as command
+import ./scripted_worker { pause, say, steady }
+
+const two_workers = "--folder show --run encoder --worker ann --worker bob"
+const short_waits = "--min-wait 300ms --diagnostics-wait 100ms --kill-wait 1s"
+
+fn with_machine(scene: fn()) {
+  scenarios.run(command.main, autostart: false, other_programs: _ => scripted_worker.main(), scene)
+}
+
+// The episodes are named 1, 2 and so on.
+fn deliver(scripts: [Text]) {
+  for index, script in scripts { write_file("show/inbox/{index + 1}", script) }
+}
+
+fn count_done(episodes: Int) -> Int {
+  var done = 0
+  for number in 1..=episodes {
+    if read_file("show/done/{number}") is not none { done += 1 }
+  }
+
+  done
+}
+
+fn first_incident() -> Text? { read_file("show/incidents/000001.json") }
+
+fn first_stall() -> Text {
+  record = json.parse(first_incident() else return "none")
+  expect record.at("cause").text() == "stuck"
+  place = "{record.at("episode").text()} in {record.at("stage").text()}"
+  "{place}, allowed {record.at("allowed_wait").json()}"
+}
+
+// Runs four episodes that go the usual way, and then a fifth.
+fn run_five(usual: Text, fifth: Text, options: Str = "--first-wait 60s") {
+  deliver(List.filled(4, usual) + [fifth])
+  _ = start_command("{two_workers} {short_waits} {options}")
+  wait(15s)
+}
+
+fn expect_five_finish(usual: Text, fifth: Text) {
+  with_machine(() => {
+    run_five(usual, fifth)
+    expect count_done(5) == 5 and first_incident() is none
+  })
+}
+
+test "episodes that all take 45 seconds to write finish with the default options" with scenarios {
+  with_machine(() => {
+    deliver(List.filled(8, steady("encode", 3600, gap: 100ms) + pause(45s)))
+    _ = start_command(two_workers)
+    wait(5m)
+    expect count_done(8) == 8 and first_incident() is none
+  })
+}
+
+test "a pause before done is learned" with scenarios {
+  script = steady("encode", 3600) + pause(1s)
+  expect_five_finish(script, script)
+}
+
+test "the pause before a stage that only reports at its end is learned" with scenarios {
+  script = steady("decode", 3600) + pause(1s) + say("loudness", 3600, 3600) + steady("encode", 3600)
+  expect_five_finish(script, script)
+}
+
+test "a warm-up after a stage's first report is learned" with scenarios {
+  script = say("encode", 0, 3600) + pause(1s) + steady("encode", 3600)
+  expect_five_finish(script, script)
+}
+
+fn silent_upload(length: Int, time: Duration) -> Text {
+  say("upload", 0, length) + pause(time) + say("upload", length, length)
+}
+
+test "a trailer may pause as long as the full episodes did" with scenarios {
+  expect_five_finish(silent_upload(3600, each(1.5s, 2s)), silent_upload(60, 1s))
+}
+
+test "a longer episode may pause longer in proportion" with scenarios {
+  expect_five_finish(steady("encode", 1800) + pause(400ms), steady("encode", 10800) + pause(2.4s))
+}
+
+test "pauses outlast a restart" with scenarios {
+  with_machine(() => {
+    script = steady("encode", 3600) + pause(1s)
+    deliver(List.filled(3, script))
+    first = start_command("{two_workers} {short_waits}")
+    wait(5s)
+    first.signal(:term)
+    expect first.wait_for_exit(1m) == 143 and count_done(3) == 3
+
+    write_file("show/inbox/4", script)
+    write_file("show/inbox/5", script + pause(1h))
+    _ = start_command("{two_workers} {short_waits}")
+    wait(6s)
+    expect count_done(5) == 4 and first_stall() == "5 in encode, allowed 4"
+  })
+}
+
+// The state of a watchdog that kept no pauses. Ann has stalled on episode 1, and was blamed before.
+fn state_without_pauses(episodes: Size) -> Text {
+  samples = List.filled(episodes, `{"took":1,"length":3600,"longest_step":30}`).join(",")
+  strike = `{"episode":"0","incident":7,"finished_by":"bob","at":"2027-03-01T08:00:00Z"}`
+  """
+    \{"speeds":\{"samples":\{"encode":[{samples}]}},
+    "ledger":\{"stalls":\{"1":\{"ann":9}},"strikes":\{"ann":[{strike}]}},
+    "chores":[],"last_incident":9}
+    """
+}
+
+test "a folder that has no pauses keeps its stalls and blame, and learns them" with scenarios {
+  with_machine(() => {
+    script = steady("encode", 3600) + pause(1s)
+    write_file("show/state.json", state_without_pauses(each(3, 20)))
+    write_file("show/working/1", script)
+    for episode in ["2", "3"] { write_file("show/inbox/{episode}", script) }
+    watchdog = start_command("{two_workers} --worker cy {short_waits} --retire-after 2")
+    wait(5s)
+    expect count_done(3) == 3 and not watchdog.stderr().contains("not advancing")
+    expect read_file("show/retired/ann") is not none
+
+    write_file("show/inbox/4", script + pause(1h))
+    wait(12s)
+    expect read_file("show/set-aside/4") is not none
+  })
+}
