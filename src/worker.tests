@@ -1,4 +1,4 @@
-import ./protocol
+import ./protocol { Report }
 
 const timing = Timing {
   patience: Patience { min_wait: 5s, first_wait: 1m, slack: 4 },
@@ -95,4 +95,77 @@ test "its own stray process holds up its replacement and its episode, and anothe
   expect ann.act_at(1h) is none and ann.holds("a")
   ann.clear(Set.of([70]), at(1h))
   expect ann.act_at(1h) == :start and not ann.holds("a")
+}
+
+table StageName {
+  decode
+  encode
+  upload
+}
+
+// A report, and the silence after it. The position is in 255ths of the episode.
+data Step { stage: StageName, position: u8, silent_ms: u32 }
+
+// How a worker goes through every episode. It may repeat itself, rewind and switch stages.
+type Routine = List<Step> where it.size <= 12
+
+// Each 255th of the episode has this many seconds of sound.
+type Scale = Int where 1 <= it <= 100
+type History = List<Scale> where 3 <= it.size <= 25
+type AmpleSlack = Int where it > 1
+
+fn longest_pause(routine: Routine) -> Duration {
+  var longest = 0s, pause = 0s
+  for index, step in routine {
+    earlier = routine[..index].filter(each => each.stage == step.stage)
+    if earlier.all(each => each.position < step.position) { pause = 0s }
+    pause += 1ms * Int(step.silent_ms)
+    longest = max(longest, pause)
+  }
+
+  longest
+}
+
+// Has a worker go through an episode unsuspected, and learns from it. Its silences are `stretch`
+// times the routine's.
+fn Speeds.watch(edit self, routine: Routine, scale: Scale, stretch: Int, patience: Patience) {
+  var ann = Worker { name: "ann", phase: :idle }, now = 0s
+  ann.assign("a", at(now))
+  for step in routine {
+    position = 1s * Int(step.position) * scale
+    report = Report { stage: step.stage.name, position, length: 255s * scale }
+    _ = ann.hear(:progress("a", report), at(now))
+    now += 1ms * Int(step.silent_ms) * stretch
+    expect ann.act(at(now), self, Timing { ..timing, patience }) is none
+  }
+
+  :finished(finished) = ann.say(now, "done a") else panic("it held the episode")
+  for (stage, sample) in finished.finish(at(now)) { @learn(stage, sample) }
+}
+
+// The least patience that the options allow for such a pause.
+fn barely_patient(pause: Duration, slack: AmpleSlack) -> Patience {
+  Patience { min_wait: 1us, first_wait: pause + 1us, slack }
+}
+
+test "a worker that pauses as it did before is never suspected, whatever the episodes' lengths" (
+  routine: Routine,
+  history: History,
+  last: Scale,
+  slack: AmpleSlack,
+) {
+  patience = barely_patient(longest_pause(routine), slack)
+  var learned = Speeds.new()
+  for scale in history + [last] { learned.watch(routine, scale, 1, patience) }
+}
+
+test "a worker whose pauses are in proportion to each episode's length is never suspected" (
+  routine: Routine,
+  history: History,
+  last: Scale,
+  slack: AmpleSlack,
+) {
+  patience = barely_patient(longest_pause(routine) * 100, slack)
+  var learned = Speeds.new()
+  for scale in history + [last] { learned.watch(routine, scale, scale, patience) }
 }
