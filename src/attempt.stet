@@ -5,7 +5,12 @@ import ./speeds { Patience, Sample, Speeds }
 // Without a limit, a worker that made up a new stage for each retry would advance forever.
 const max_stages = 100
 
-type Stage { reached: Duration, took: Duration, longest_step: Duration }
+type Stage {
+  reached: Duration = 0s,
+  took: Duration = 0s,
+  longest_step: Duration = 0s,
+  longest_pause: Duration = 0s,
+}
 
 pub type Attempt {
   pub readonly episode: Text,
@@ -55,8 +60,7 @@ pub fn Attempt.observe(edit self, report: Report, now: MonotonicTime) -> Bool {
   if not is_progress { return false }
 
   @charge_wait(now)
-  edit stage =
-    @stages.get_or_insert(report.stage, Stage { reached: 0s, took: 0s, longest_step: 0s })
+  edit stage = @stages.get_or_insert(report.stage, Stage {})
   stage.longest_step = max(stage.longest_step, report.position - stage.reached)
   stage.reached = report.position
   @last_advance = report
@@ -65,7 +69,13 @@ pub fn Attempt.observe(edit self, report: Report, now: MonotonicTime) -> Bool {
 
 // The time since the last advance belongs to the stage that made it.
 fn Attempt.charge_wait(edit self, now: MonotonicTime) {
-  if @last_advance is some(last) { @stages[last.stage].took += now - @advanced_at }
+  if @last_advance is some(last) {
+    pause = now - @advanced_at
+    edit stage = @stages[last.stage]
+    stage.took += pause
+    stage.longest_pause = max(stage.longest_pause, pause)
+  }
+
   @advanced_at = now
 }
 
@@ -91,6 +101,7 @@ pub fn Attempt.finish(take self, now: MonotonicTime) -> List<(Text, Sample)> {
   length = attempt.last_advance?.length else return []
   attempt.stages.map((name, stage) => {
     longest_step = max(stage.longest_step, length - stage.reached)
-    (copy name, Sample { took: stage.took, length, longest_step })
+    sample = Sample { took: stage.took, length, longest_step, longest_pause: stage.longest_pause }
+    (copy name, sample)
   })
 }

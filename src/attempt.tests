@@ -10,7 +10,7 @@ fn Attempt.hear(edit self, time: Duration, stage: Str, position: Duration) -> Bo
 fn learned() -> Speeds {
   var known = Speeds.new()
   for _ in 0..3 {
-    known.learn("encode", Sample { took: 30s, length: 10m, longest_step: 10s })
+    known.learn("encode", Sample { took: 30s, length: 10m, longest_step: 10s, longest_pause: 1s })
   }
 
   known
@@ -65,14 +65,23 @@ test "a stage is slow once it's behind by more than the slack" {
   expect attempt.hear(20s, "encode", 90s) and attempt.is_slow(learned(), patience)
 }
 
-test "a finished episode gives each stage's time and longest step" {
+test "a finished episode gives each stage's time, longest step and longest pause" {
   var attempt = Attempt.new("a", at(0s))
   expect attempt.hear(1s, "encode", 0s) and attempt.hear(10s, "encode", 4m)
   expect attempt.hear(20s, "encode", 7m) and attempt.hear(31s, "upload", 0s)
   expect attempt.finish(at(36s)) == [
-    ("encode", Sample { took: 30s, length: 10m, longest_step: 4m }),
-    ("upload", Sample { took: 5s, length: 10m, longest_step: 10m }),
+    ("encode", Sample { took: 30s, length: 10m, longest_step: 4m, longest_pause: 11s }),
+    ("upload", Sample { took: 5s, length: 10m, longest_step: 10m, longest_pause: 5s }),
   ]
+}
+
+test "a pause outlasts repeats, and belongs to the stage whose advance began it" {
+  var attempt = Attempt.new("a", at(0s))
+  expect attempt.hear(1m, "decode", 1m) and attempt.hear(61s, "encode", 1m)
+  expect not attempt.hear(65s, "encode", 1m) and not attempt.hear(66s, "decode", 1m)
+  expect attempt.hear(70s, "decode", 2m) and attempt.hear(72s, "encode", 2m)
+  pauses = attempt.finish(at(75s)).map(((stage, sample)) => (copy stage, sample.longest_pause))
+  expect pauses == [("decode", 2s), ("encode", 9s)]
 }
 
 test "an episode with no reports teaches nothing" {

@@ -27,11 +27,12 @@ fn count_done(episodes: Int) -> Int {
 
 fn first_incident() -> Text? { read_file("show/incidents/000001.json") }
 
+// The wait is rounded, since each report takes 2 ms on the simulated machine and adds to a pause.
 fn first_stall() -> Text {
   record = json.parse(first_incident() else return "none")
   expect record.at("cause").text() == "stuck"
   place = "{record.at("episode").text()} in {record.at("stage").text()}"
-  "{place}, allowed {record.at("allowed_wait").json()}"
+  "{place}, allowed {record.at("allowed_wait").float().to_fixed(1)}"
 }
 
 // Runs four episodes that go the usual way, and then a fifth.
@@ -84,6 +85,24 @@ test "a longer episode may pause longer in proportion" with scenarios {
   expect_five_finish(steady("encode", 1800) + pause(400ms), steady("encode", 10800) + pause(2.4s))
 }
 
+test "a pause in one stage doesn't lengthen the wait in another" with scenarios {
+  with_machine(() => {
+    stages = steady("decode", 3600) + steady("encode", 3600)
+    hang = say("decode", 0, 3600) + say("decode", 30, 3600) + pause(2s)
+    run_five(stages + pause(1s), hang + stages)
+    expect count_done(5) == 4 and first_stall() == "5 in decode, allowed 0.3"
+  })
+}
+
+test "a worker that repeats its position through a pause is still stopped" with scenarios {
+  options = each("--first-wait 60s", "--first-wait 2s --slack 100")
+  with_machine(() => {
+    chatter = (say("encode", 3600, 3600) + pause(50ms)).repeat(1000)
+    run_five(steady("encode", 3600) + pause(500ms), steady("encode", 3600) + chatter, options)
+    expect count_done(5) == 4 and first_stall() == "5 in encode, allowed 2.0"
+  })
+}
+
 test "pauses outlast a restart" with scenarios {
   with_machine(() => {
     script = steady("encode", 3600) + pause(1s)
@@ -97,7 +116,7 @@ test "pauses outlast a restart" with scenarios {
     write_file("show/inbox/5", script + pause(1h))
     _ = start_command("{two_workers} {short_waits}")
     wait(6s)
-    expect count_done(5) == 4 and first_stall() == "5 in encode, allowed 4"
+    expect count_done(5) == 4 and first_stall() == "5 in encode, allowed 4.0"
   })
 }
 

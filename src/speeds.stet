@@ -15,6 +15,9 @@ pub data Sample {
   took: time.Seconds,
   length: Length,
   longest_step: time.Seconds,  // the most sound that went by between two reports
+  // The most time from one of its advances to the next advance, or to `done`. It's none in a sample
+  // that was saved before pauses were kept.
+  longest_pause: time.Seconds?,
 }
 
 pub type Slack = Int where it >= 1
@@ -47,15 +50,27 @@ pub fn Speeds.usual_time(self, stage: Str, sound: Duration) -> Duration? {
 pub fn Speeds.allowed_wait(self, stage: Str, length: Length, patience: Patience) -> Duration {
   claim result >= patience.min_wait
 
+  max(@wait_for_speed(stage, length, patience), @wait_for_pause(stage, length, patience))
+}
+
+fn Speeds.wait_for_speed(self, stage: Str, length: Length, patience: Patience) -> Duration {
   step = @median(stage, sample => sample.likely_step(length)) else return patience.first_wait
   usual = @usual_time(stage, max(step, 1m)) else return patience.first_wait
   max(usual * patience.slack, patience.min_wait)
 }
 
-fn Speeds.median(self, stage: Str, measure: fn(Sample) -> Duration) -> Duration? {
+// A stage's time needn't be spread evenly over the sound, so its speed says little about a pause.
+fn Speeds.wait_for_pause(self, stage: Str, length: Length, patience: Patience) -> Duration {
+  usual = @median(stage, sample => sample.likely_pause(length)) else return patience.first_wait
+  min(usual * patience.slack, patience.first_wait)
+}
+
+// Leaves out the samples that have no such measure.
+fn Speeds.median(self, stage: Str, measure: fn(Sample) -> Duration?) -> Duration? {
   recent = try @samples.get(stage)
-  if recent.size < min_samples { return none }
-  recent.map(measure).sorted()[recent.size / 2]
+  measures = recent.filter_map(measure)
+  if measures.size < min_samples { return none }
+  measures.sorted()[measures.size / 2]
 }
 
 // Returns the most sound that may go by between two reports in an episode of another length. A
@@ -64,6 +79,15 @@ fn Sample.likely_step(self, length: Length) -> Duration {
   max(min(@longest_step, length), scaled(@longest_step, length, @length))
 }
 
+// Returns the longest pause to expect in an episode of another length. A pause may take a fixed
+// time or grow with the sound, so allow for both.
+fn Sample.likely_pause(self, length: Length) -> Duration? {
+  pause = try @longest_pause
+  max(pause, scaled(pause, length, @length))
+}
+
+// Multiplying a Duration first would cut the product off at the longest one.
 fn scaled(amount: Duration, numerator: Duration, denominator: Length) -> Duration {
-  amount * numerator.ms() / denominator.ms()
+  micros = amount.micros().mul_div(numerator.ms(), denominator.ms(), :floor) else return forever
+  1us * micros
 }
