@@ -46,9 +46,27 @@ pub fn Speeds.usual_time(self, stage: Str, sound: Duration) -> Duration? {
   scaled(per_minute, sound, 1m)
 }
 
+// Every longest pause that's remembered for the stage is at least this long.
+spec fn Speeds.has_always_paused(self, stage: Str, pause: Duration) -> Bool {
+  recent = @samples.get(stage) else return true
+  every sample in recent {
+    if sample.longest_pause is some(longest) { longest >= pause }
+  }
+}
+
 // Returns how long a worker may go without advancing in this stage of an episode of this length.
 pub fn Speeds.allowed_wait(self, stage: Str, length: Length, patience: Patience) -> Duration {
   claim result >= patience.min_wait
+
+  // A pause that the earlier episodes all had is waited out, however long or short this one is.
+  claim every pause: Duration {
+    if patience.slack > 1 and pause < patience.first_wait and @has_always_paused(stage, pause) {
+      pause < result
+    }
+  }
+
+  // No pause, however long, earns more than the first wait.
+  claim result <= max(@wait_for_speed(stage, length, patience), patience.first_wait)
 
   max(@wait_for_speed(stage, length, patience), @wait_for_pause(stage, length, patience))
 }
