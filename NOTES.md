@@ -1,28 +1,27 @@
 # Notes
 
 ## Open questions about the spec
-- **Who hands out episodes?** The spec doesn't say. The watchdog does, from a folder, because it has to send a stalled episode to a different worker to learn which is to blame.
-- **Is a replacement a different worker?** Taken as no. A worker is a name, such as a machine or a sound card, and its replacement keeps the name and the record. Otherwise one bad machine could get an episode set aside by itself, and no worker could ever be retired.
-- **Is a crash a stall?** Taken as yes, if the worker held an episode. Otherwise a file that crashes the encoder would be tried forever.
-- **What is the required number?** It's an option, 2 unless given, and never less than 2, since one stall can't tell the worker from the episode.
-- **What if every worker stalls on everything,** as when a shared disk hangs? Each episode then stalls on the required number of workers and is set aside, and no worker is retired. Nothing is deleted, and moving the episodes back to the inbox gives them a clean record.
+None.
 
 ## Rules that must always hold
-1. Repeating a position never counts as progress.
+1. Repeating a position never counts as progress. A worker that only does that is stopped, however much it talks.
 2. A worker that advances within its allowed wait is never stopped as stuck, however long the whole episode takes.
 3. A stuck worker is asked for diagnostics before it's interrupted, and interrupted before it's killed.
 4. An episode is set aside only after stalling on the required number of different workers.
 5. The watchdog retires a worker only for stalling on episodes that other workers then finished.
 6. A worker's child processes are all gone before its replacement starts, and before its episode goes to another worker.
 7. No episode, verdict or incident record that was saved is lost when the watchdog is killed or the power fails.
+8. A worker that goes through an episode just as the earlier, finished ones went is never stopped as stuck, given a slack above 1 and a `--first-wait` above its longest pause.
 
 ## Other rules
+- A worker is a name. Its replacement is the same worker, and keeps its stalls and blame.
+- A crash while a worker holds an episode counts as a stall.
 - A position past the episode's length counts as its end, so an encoder that loops is found stuck.
 - A stage's first report is progress, for the first 100 stages of an episode.
 - A report or a `done` about another episode is ignored, and so is `ready` from a worker that holds one.
 - An advance or a `done` during the diagnostics calls off the stop. After the interrupt, neither counts.
-- A worker that's slow but advancing is logged once for the episode, and left alone.
-- Only finished episodes teach speeds, and all the workers share them.
+- A worker that's slow but advancing is logged once for the episode, and left alone. That goes by speed alone, so a usual warm-up can be logged as slow.
+- Only finished episodes teach speeds and pauses, and all the workers share them.
 - Episodes that have been begun go first, and then the inbox by name.
 - A retry goes to a worker that hasn't stalled or crashed since it last finished an episode, if any such worker could take it.
 - If every worker in service has stalled on an episode, and they're too few to set it aside, it waits in working/ and is logged.

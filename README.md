@@ -23,20 +23,32 @@ The demo worker needs Python 3. Here one episode is corrupt, one is slow and one
 | set-aside/ | Bad episodes. Move one back to the inbox to try it again. |
 | retired/ | A file for each retired worker. Remove it to reinstate the worker, or create one to retire it. |
 | incidents/ | A numbered JSON record of each `stall`, with its diagnostics, and of each verdict: `episode_set_aside`, `worker_blamed` or `worker_retired`. |
-| state.json | The learned speeds, and the stalls and blame that still count. |
+| state.json | The learned speeds and pauses, and the stalls and blame that still count. |
 
 | Option | Default | |
 |-|-|-|
-| `--set-aside-after` | 2 | How many different workers an episode has to stall on |
+| `--set-aside-after` | 2 | How many different workers an episode has to stall on, at least 2 |
 | `--retire-after` | 3 | How many stalls a worker has to be blamed for |
 | `--forgive-after` | 24h | How long that blame lasts |
-| `--slack` | 4 | How many times a stage's usual time to wait for an advance |
+| `--slack` | 4 | How many times a stage's usual time, or usual longest pause, to wait for an advance |
 | `--min-wait` | 30s | The shortest wait for an advance |
-| `--first-wait` | 10m | The wait for `ready`, for an episode's first report, and in a stage that isn't learned yet |
+| `--first-wait` | 10m | The wait for `ready`, for an episode's first report, and in a stage that isn't learned yet. Also the most that a usual pause can earn |
 | `--diagnostics-wait` | 5s | The time between asking for diagnostics and interrupting |
 | `--kill-wait` | 10s | The time between interrupting and killing, up to 1m |
 
-A stage is learned once three finished episodes have had it, from the median of the last twenty. The allowed wait is then the slack times what the stage usually takes for the sound between two of its reports, or for a minute of sound if that's more. So a stage that only reports once gets the time for the whole episode. Set `--first-wait` above the longest gap between a healthy worker's reports, or that stage is never learned.
+## How long it waits
+A stage is learned once three finished episodes have had it, from the median of the last twenty. The allowed wait is then the slack times what the stage usually takes for the sound between two of its reports, or for a minute of sound if that's more. So a stage that only reports once gets the time for the whole episode.
+
+The wait also allows for a stage's pauses, such as a warm-up or writing the result. A pause runs from one advance to the next, or to `done`, and belongs to the stage of the advance that began it. A repeated position doesn't end it. The stage's usual longest pause is the median of its longest pause in each of those same episodes, scaled up in proportion where the present episode is longer, and never down. The wait in that stage is at least the slack times that, or `--first-wait` if that's less.
+
+Set `--first-wait` above a healthy worker's longest pause, or that stage is never learned. If state.json is from a version that kept no pauses, its speeds, stalls and blame still count, and each stage gets at least `--first-wait` until three more finished episodes have had it.
+
+## When good episodes are set aside
+Nothing is deleted. Deal with the cause, and then move them from set-aside/ back to the inbox, which gives them a clean record.
+
+- **A pause that earlier episodes didn't have can't be told from a stall.** If it outlasts the allowed wait, the worker is stopped, and the pause isn't learned, since only finished episodes teach. So when a change brings a new pause, restart with `--min-wait` above it, and `--first-wait` at least as high. You can lower `--min-wait` again once ten more episodes have finished with that pause.
+- **A pause that fewer than half of the episodes have** never becomes the usual one. Keep `--min-wait` above it, or have the worker report a stage of its own just before it, which is learned from only the episodes that have it.
+- **An outage sets episodes aside.** If every worker stalls on everything, as when a shared disk hangs, each episode that's handed out stalls on the required number of workers.
 
 ## Writing a worker
 It's started as `PROGRAM NAME FOLDER`, and prints these lines on standard output, flushing each one. demo/worker.py is an example.
@@ -54,6 +66,7 @@ These are about the watchdog's decisions. The loop that feeds them and carries t
 
 - A position that a stage has already reached never counts as progress, whatever was reported in between. It doesn't extend the wait or call off a stop. Until the interrupt, any new position restarts the wait, in up to 100 stages of an episode.
 - A worker in service that holds an episode is asked for diagnostics exactly when its allowed wait has passed, and that wait is never under `--min-wait`. Working out the wait from the learned speeds is only tested.
+- If a stage's remembered longest pauses are all at least as long as some pause, its wait is longer than that pause in an episode of any length, given a slack above 1 and a `--first-wait` above the pause. Pauses never raise a wait above `--first-wait`. Measuring and remembering them, scaling them up and taking the median are only tested.
 - The timer interrupts a stuck worker only after it has been asked for diagnostics and given the whole time for them.
 - A stall sets its episode aside only if the required number of different workers have then stalled on it.
 - Blame retires a worker only when a different worker finishes an episode that it stalled on, and only with the required number of unexpired stalls against it.
@@ -63,4 +76,5 @@ These are about the watchdog's decisions. The loop that feeds them and carries t
 ## What's only tested
 - With real processes (test/): the signals, and that a worker's children are gone before its replacement starts. That includes children that ignore signals or leave the session, and a watchdog that's killed and started again. Also floods of output, and a backlog through 64 workers.
 - On a simulated machine: generated mixes of good and bad episodes, a child process that can't be killed, and that no episode, verdict or record is lost or repeated through kills, power failures and disk errors.
+- That a worker which goes as it went before is never suspected, on generated routines of reports and pauses. That pauses outlast a restart, and that a folder which has none learns them.
 - Reading the workers' lines, learning the speeds, and the options.
