@@ -48,7 +48,7 @@ fn is_worker_name(name: Str) -> Bool {
 fn Options.config(self) -> Config {
   patience = Patience { min_wait: @min_wait, first_wait: @first_wait, slack: @slack }
   Config {
-    program: @run,
+    program: @run.setting(),
     workers: @workers.map(name => Text(name)),
     timing: Timing { patience, diagnostics_wait: @diagnostics_wait },
     kill_wait: @kill_wait,

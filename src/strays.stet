@@ -20,6 +20,16 @@ pub fn adopt() {
 // Kills the strays, and returns the process IDs of those that there were. One that had just exited
 // is included, since its own children may have been missed.
 pub fn sweep() -> Set<Int> {
+  // None is left out, and a listing that fails isn't taken for an empty one.
+  claim if succeeds {
+    last Exec.adopted returned :ok(running)
+      and last Exec.unreaped returned :ok(exited)
+      and every pid: Int { result.has(pid) == (running.has(pid) or exited.has(pid)) }
+  }
+
+  // In the other order, one that exited in between would be in neither list.
+  claim before Exec.unreaped { Exec.adopted returned :ok(_) }
+
   running = match Exec.adopted() {
     :ok(pids) => pids
     :failed(reason) => fail Untracked { reason }

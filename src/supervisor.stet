@@ -1,7 +1,6 @@
 // The event loop. It listens to all the workers at once, does what's due to each, and hands out the
 // episodes.
 import children
-import cli
 import exec
 import io
 import net
@@ -23,7 +22,7 @@ import ./worker { Timing, Worker }
 const scan_interval = 1s
 
 pub data Config {
-  program: cli.Setting,
+  program: system.Setting,
   workers: List<Text>,
   timing: Timing,
   kill_wait: Duration,
@@ -50,8 +49,30 @@ type Supervisor {
 
 // Runs until the task is canceled. Unfinished episodes stay in working/ for the next run.
 pub fn run(layout: Folders, config: Config) {
+  // No child process goes unseen. A worker runs in a tree, whose strays come to this watchdog, and
+  // only once an earlier watchdog's trees have let go of their lock.
+  claim before exec.start(_, options) {
+    options.group is :tree(_) and Exec.adopt_orphans returned :done and io.File.lock returned _
+  }
+
+  // The claims on `clear_ended_workers` cover every way of releasing a worker.
+  claim never uses Worker.rule_out except [Supervisor.clear_ended_workers]
+  claim never uses Worker.clear except [Supervisor.clear_ended_workers]
+
   strays.adopt()
-  var supervisor = Supervisor {
+  var supervisor = Supervisor.new(layout, config)
+  supervisor.watch() catch e {
+    supervisor.stop_all()
+
+    // Canceling the task also makes its file calls fail, which isn't worth reporting.
+    if not tasks.is_canceled() { fail e }
+  }
+
+  supervisor.stop_all()
+}
+
+fn Supervisor.new(layout: Folders, config: Config) -> Supervisor {
+  Supervisor {
     folders: layout,
     config,
     workers_lock: lock_out_earlier_workers(layout),
@@ -61,15 +82,6 @@ pub fn run(layout: Folders, config: Config) {
     // A worker is only sent one line at a time, so it needs no queue.
     processes: children.Children<Int>.new(0),
   }
-
-  supervisor.watch() catch e {
-    supervisor.stop_all()
-
-    // Canceling the task also makes its file calls fail, which isn't worth reporting.
-    if not tasks.is_canceled() { fail e }
-  }
-
-  supervisor.stop_all()
 }
 
 // Every worker's tree gets a copy of this lock. So if the watchdog is killed, the next one waits
@@ -168,6 +180,24 @@ fn Supervisor.handle_exit(edit self, index: Int, result: exec.RunResult, now: Mo
 }
 
 fn Supervisor.clear_ended_workers(edit self, now: MonotonicTime) {
+  // A worker only disowns strays that can't be its own: either it had no process, or its tree was
+  // seen to be still running after they were found.
+  claim before Worker.rule_out(disowner, disowned) {
+    last strays.sweep returned found
+      and identical(disowned, found)
+      and (disowner.phase is :down(_)
+        or (last Supervisor.is_tracked(_, index) returned true
+          and identical(disowner, (old @workers)[index])))
+  }
+
+  claim before Supervisor.is_tracked(_, _) { strays.sweep returned _ }
+  claim strays.sweep.calls.size <= 1
+
+  // A worker that has ended is checked against all the strays that there are now.
+  claim before Worker.clear(_, checked, _) {
+    last strays.sweep returned found and identical(checked, found)
+  }
+
   found = strays.sweep()
   for index in 0..@workers.size {
     if @workers[index].phase is :clearing {
@@ -183,6 +213,10 @@ fn Supervisor.clear_ended_workers(edit self, now: MonotonicTime) {
 
 // While a worker's tree is still running, none of its processes is a stray.
 fn Supervisor.is_tracked(self, index: Int) -> Bool {
+  claim if result {
+    any Exec.has_ended(child) returned false { @processes.child(index) == child.id() }
+  }
+
   @processes.child(index) is some(child) and not Exec.has_ended(child)
 }
 
@@ -251,7 +285,7 @@ fn Supervisor.start(edit self, index: Int) {
 
   name = exec.any_argument(@workers[index].name)
   working = exec.any_argument(@folders.of(:working))
-  started = exec.start("{@config.program.setting()} {name} {working}", options)
+  started = exec.start("{@config.program} {name} {working}", options)
   @outputs[index] = Output.new()
   stop = exec.StopOptions { signal: :int, grace: @config.kill_wait }
   if not @processes.add(index, started, forever, stop) { panic("a worker was started twice") }

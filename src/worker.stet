@@ -37,6 +37,17 @@ pub type Worker {
   // Stray processes that are known to be another worker's, and so don't hold this one up.
   others_strays: Set<Int> = Set(),
 }
+  // Only `clear` lets it be replaced, and only `rule_out` lets it disown a stray.
+  claim every method except [clear] {
+    if @phase is :down(_) { old @phase is :down(_) }
+  }
+
+  claim every method except [rule_out] {
+    every pid in @others_strays { (old @others_strays).has(pid) }
+  }
+
+  // Until it's cleared, it lets go of an episode only by finishing it.
+  claim every method except [clear, hear, assign] { identical(@attempt, old @attempt) }
 
 pub fn Worker.new(name: Str) -> Worker { Worker { name } }
 
@@ -59,7 +70,6 @@ pub fn Worker.deadline(self, learned: Speeds, timing: Timing) -> MonotonicTime? 
 pub fn Worker.act(edit self, now: MonotonicTime, learned: Speeds, timing: Timing) -> Action? {
   // A process starts only when none is left, and never for a retired worker.
   claim if result is some(:start) { old @phase is :down(_) and not @is_retired }
-  claim if @phase is :down(_) { old @phase is :down(_) }
 
   // A worker in service is suspected exactly when its allowed wait has gone by with no advance.
   claim if old @phase is :working and not @is_retired and @attempt is some(held) {
@@ -159,7 +169,7 @@ pub fn Worker.hear(edit self, message: Message, now: MonotonicTime) -> Heard {
 
 // The process has ended, or couldn't be started.
 pub fn Worker.end(edit self) -> Ending {
-  claim @phase is :clearing and identical(@attempt, old @attempt)
+  claim @phase is :clearing
 
   ending: Ending = match replace(edit @phase, :clearing) {
     :diagnosing(_) | :interrupted => :stuck
@@ -173,7 +183,11 @@ pub fn Worker.end(edit self) -> Ending {
 }
 
 // These strays were there while this worker couldn't have left any.
-pub fn Worker.rule_out(edit self, strays: Set<Int>) { @others_strays = strays }
+pub fn Worker.rule_out(edit self, strays: Set<Int>) {
+  claim @others_strays == strays
+
+  @others_strays = strays
+}
 
 // Frees its episode and lets it be replaced, unless one of these stray processes may be its own.
 pub fn Worker.clear(edit self, strays: Set<Int>, now: MonotonicTime) {
