@@ -58,6 +58,18 @@ test "a worker that was running at a sweep is held up by later strays alone" {
   expect supervisor.released_despite([70]) == ["bob"]
 }
 
+test "a worker's own stray holds it up, even with the ID of another's that has gone" {
+  var supervisor = start_workers(1s, 2s)
+  supervisor.hear_next_exit()
+  expect supervisor.released_despite([70]).is_empty()
+  supervisor.hear_next_exit()
+  expect supervisor.released_despite([]) == ["ann", "bob"]
+
+  supervisor.act(1, Clock.monotonic())
+  supervisor.hear_next_exit()
+  expect supervisor.released_despite([70]) == ["ann"]
+}
+
 test "a stray that has just exited holds up its worker for one more sweep" {
   var supervisor = start_workers(1s, 1h)
   supervisor.hear_next_exit()

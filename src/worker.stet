@@ -192,10 +192,19 @@ pub fn Worker.rule_out(edit self, strays: Set<Int>) {
 // Frees its episode and lets it be replaced, unless one of these stray processes may be its own.
 pub fn Worker.clear(edit self, strays: Set<Int>, now: MonotonicTime) {
   require @phase is :clearing
-  claim (@phase is :down(_)) == every pid in strays { @others_strays.has(pid) }
-  claim identical(@others_strays, old @others_strays)
-  claim if @phase is not :down(_) { identical(self, old self) }
+  claim (@phase is :down(_)) == every pid in strays { (old @others_strays).has(pid) }
+  claim if @phase is :down(_) {
+    @attempt is none
+  } else {
+    identical(self, Worker { ..old self, others_strays: @others_strays })
+  }
 
+  // A stray that has gone is forgotten, since one of its own processes may get that ID later.
+  claim every pid: Int {
+    @others_strays.has(pid) == ((old @others_strays).has(pid) and strays.has(pid))
+  }
+
+  @others_strays.retain(pid => strays.has(pid))
   if strays.any(pid => not @others_strays.has(pid)) { return }
   @attempt = none
   @phase = :down(now + restart_delay(@failures))
