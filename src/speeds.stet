@@ -2,7 +2,10 @@
 // advancing.
 import json { Json }
 import time
+import ./pace { Pace }
 import ./protocol { Length }
+
+part proofs/speeds
 
 // With fewer samples, one odd episode, such as a short trailer, would set the stage's speed.
 const min_samples = 3
@@ -42,7 +45,21 @@ pub fn Speeds.learn(edit self, stage: Str, sample: Sample) {
 
 // Returns how long the stage usually takes for this much sound, or none if it isn't learned yet.
 pub fn Speeds.usual_time(self, stage: Str, sound: Duration) -> Duration? {
+  claim (result is none) == (@recent(stage).size < 3)
+  claim every bound: Pace, length: Length {
+    if result is some(usual) and sound >= 0s and @is_usually_within(stage, length, bound) {
+      usual.micros() <= bound.time_for(sound.micros())
+    }
+  }
+
+  claim every bound: Pace, length: Length {
+    if result is some(usual) and sound >= 0s and @usually_needs(stage, length, bound) {
+      usual.micros() >= min(bound.time_for(sound.micros()), forever.micros())
+    }
+  }
+
   per_minute = try @median(stage, sample => scaled(sample.took, 1m, sample.length))
+  proof bound_per_minute(self, stage, per_minute)
   scaled(per_minute, sound, 1m)
 }
 
@@ -52,6 +69,23 @@ spec fn Speeds.has_always_paused(self, stage: Str, pause: Duration) -> Bool {
   every sample in recent {
     if sample.longest_pause is some(longest) { longest >= pause }
   }
+}
+
+pub spec fn Speeds.recent(self, stage: Str) -> [Sample] {
+  if @samples.get(stage) is some(recent) { recent } else { [] }
+}
+
+// The stage and its pauses are learned, and most of its episodes went at this pace or faster.
+pub spec fn Speeds.is_usually_within(self, stage: Str, length: Length, usual: Pace) -> Bool {
+  recent = @recent(stage)
+  recent.count(sample => sample.longest_pause is not none) >= 3
+    and 2 * recent.count(sample => usual.covers(sample, length)) > recent.size
+}
+
+// The stage is learned, and at least half of its episodes went at this pace or slower.
+pub spec fn Speeds.usually_needs(self, stage: Str, length: Length, usual: Pace) -> Bool {
+  recent = @recent(stage)
+  recent.size >= 3 and 2 * recent.count(sample => usual.is_needed_by(sample, length)) >= recent.size
 }
 
 // Returns how long a worker may go without advancing in this stage of an episode of this length.
@@ -65,6 +99,20 @@ pub fn Speeds.allowed_wait(self, stage: Str, length: Length, patience: Patience)
     }
   }
 
+  claim if @recent(stage).size < 3 { result == patience.first_wait }
+
+  // It's no longer than most of the earlier episodes would earn, so a few odd ones can't hide a
+  // stuck worker. And it's no shorter than half of them would, so a few can't stop a healthy one.
+  claim every usual: Pace {
+    if @is_usually_within(stage, length, usual) { result.micros() <= usual.wait(patience) }
+  }
+
+  claim every usual: Pace {
+    if @usually_needs(stage, length, usual) {
+      result.micros() >= min(usual.wait(patience), forever.micros())
+    }
+  }
+
   // No pause, however long, earns more than the first wait.
   claim result <= max(@wait_for_speed(stage, length, patience), patience.first_wait)
 
@@ -72,21 +120,64 @@ pub fn Speeds.allowed_wait(self, stage: Str, length: Length, patience: Patience)
 }
 
 fn Speeds.wait_for_speed(self, stage: Str, length: Length, patience: Patience) -> Duration {
+  claim result >= patience.min_wait
+  claim if @recent(stage).size < 3 { result == patience.first_wait }
+  claim every bound: Pace {
+    if @is_usually_within(stage, length, bound) {
+      result.micros() <= bound.wait_for_speed(patience)
+    }
+  }
+
+  claim every bound: Pace {
+    if @usually_needs(stage, length, bound) {
+      result.micros() >= min(bound.wait_for_speed(patience), forever.micros())
+    }
+  }
+
   step = @median(stage, sample => sample.likely_step(length)) else return patience.first_wait
   usual = @usual_time(stage, max(step, 1m)) else return patience.first_wait
+  proof bound_step(self, stage, length, step)
   max(usual * patience.slack, patience.min_wait)
 }
 
 // A stage's time needn't be spread evenly over the sound, so its speed says little about a pause.
 fn Speeds.wait_for_pause(self, stage: Str, length: Length, patience: Patience) -> Duration {
+  claim every bound: Pace {
+    if @is_usually_within(stage, length, bound) {
+      result.micros() <= bound.wait_for_pause(patience)
+    }
+  }
+
+  claim every bound: Pace {
+    if @usually_needs(stage, length, bound) and bound.pause > 0 {
+      result.micros() >= bound.wait_for_pause(patience)
+    }
+  }
+
   usual = @median(stage, sample => sample.likely_pause(length)) else return patience.first_wait
+  proof bound_pause(self, stage, length, usual)
   min(usual * patience.slack, patience.first_wait)
 }
 
 // Leaves out the samples that have no such measure.
 fn Speeds.median(self, stage: Str, measure: fn(Sample) -> Duration?) -> Duration? {
+  claim (result is none) == (@recent(stage).count(sample => measure(sample) is not none) < 3)
+  claim if result is some(median) { is_median(median, @recent(stage).filter_map(measure)) }
+
   recent = try @samples.get(stage)
-  measures = recent.filter_map(measure)
+  median_of(recent.filter_map(measure))
+}
+
+// Of an even number, it's the longer of the middle two.
+spec fn is_median(median: Duration, measures: [Duration]) -> Bool {
+  2 * measures.count(each => each <= median) > measures.size
+    and 2 * measures.count(each => each >= median) >= measures.size
+}
+
+fn median_of(measures: [Duration]) -> Duration? {
+  claim (result is none) == (measures.size < 3)
+  claim if result is some(median) { is_median(median, measures) }
+
   if measures.size < min_samples { return none }
   measures.sorted()[measures.size / 2]
 }
@@ -94,18 +185,30 @@ fn Speeds.median(self, stage: Str, measure: fn(Sample) -> Duration?) -> Duration
 // Returns the most sound that may go by between two reports in an episode of another length. A
 // stage may report after a fixed amount of sound or after a fixed share of it, so allow for both.
 fn Sample.likely_step(self, length: Length) -> Duration {
+  claim if pace.is_measured(self) { pace.is_about(result, pace.pace_of(self, length).step) }
+
   max(min(@longest_step, length), scaled(@longest_step, length, @length))
 }
 
 // Returns the longest pause to expect in an episode of another length. A pause may take a fixed
 // time or grow with the sound, so allow for both.
 fn Sample.likely_pause(self, length: Length) -> Duration? {
+  claim (result is none) == (@longest_pause is none)
+  claim if pace.is_measured(self) and result is some(likely) {
+    pace.is_about(likely, pace.pace_of(self, length).pause)
+  }
+
   pause = try @longest_pause
   max(pause, scaled(pause, length, @length))
 }
 
 // Multiplying a Duration first would cut the product off at the longest one.
 fn scaled(amount: Duration, numerator: Duration, denominator: Length) -> Duration {
-  micros = amount.micros().mul_div(numerator.ms(), denominator.ms(), :floor) else return forever
+  claim if amount >= 0s and numerator >= 0s {
+    pace.is_about(result, amount.micros() * numerator.micros() / denominator.micros())
+  }
+
+  micros =
+    amount.micros().mul_div(numerator.micros(), denominator.micros(), :floor) else return forever
   1us * micros
 }

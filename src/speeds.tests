@@ -60,6 +60,10 @@ test "a stage that reports every five minutes of sound gets as long in a shorter
   expect speeds.allowed_wait("encode", 6m, patience) == 1m
 }
 
+test "the wait follows the length that the worker reports, however unlikely" {
+  expect learned_from([30s, 30s, 30s]).allowed_wait("encode", 1000h, patience) == 200m
+}
+
 // Learns from episodes that had these lengths and longest pauses. By its speed alone, the stage
 // would get the shortest wait.
 fn paused(episodes: [(Length, Duration?)]) -> Speeds {
@@ -83,6 +87,11 @@ test "a pause of days is scaled exactly" {
   speeds = paused([(255s, pause), (765s, pause * 3), (765s, pause * 3)])
   expect speeds.allowed_wait("encode", 3060s, Patience { ..patience, first_wait: forever })
     == pause * 12 * 4
+}
+
+test "a length isn't rounded before it's scaled by" {
+  speeds = paused([(1500us, 3s), (1500us, 3s), (1500us, 3s)])
+  expect speeds.allowed_wait("encode", 3ms, patience) == 24s
 }
 
 test "each pause is scaled before the median is taken" {
