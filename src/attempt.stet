@@ -44,8 +44,10 @@ pub fn Attempt.observe(edit self, report: Report, now: MonotonicTime) -> Bool {
   }
 
   claim if result {
-    @advanced_at == now and @has_reached(report.stage, report.position)
+    @advanced_at == now and @last_advance == report and @has_reached(report.stage, report.position)
   }
+
+  claim @episode == old @episode
 
   // No position is forgotten, so it's a repeat whatever was reported in between.
   claim every stage: Text, position: Duration {
@@ -82,6 +84,10 @@ fn Attempt.charge_wait(edit self, now: MonotonicTime) {
 // Returns how long the worker may go from its last advance to its next.
 pub fn Attempt.allowed_wait(self, learned: Speeds, patience: Patience) -> Duration {
   claim result >= patience.min_wait
+  claim result == match @last_advance {
+    some(last) => learned.allowed_wait(last.stage, last.length, patience)
+    none => patience.first_wait
+  }
 
   last = @last_advance else return patience.first_wait
   learned.allowed_wait(last.stage, last.length, patience)

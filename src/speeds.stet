@@ -64,7 +64,7 @@ pub fn Speeds.usual_time(self, stage: Str, sound: Duration) -> Duration? {
 }
 
 // Every longest pause that's remembered for the stage is at least this long.
-spec fn Speeds.has_always_paused(self, stage: Str, pause: Duration) -> Bool {
+pub spec fn Speeds.has_always_paused(self, stage: Str, pause: Duration) -> Bool {
   recent = @samples.get(stage) else return true
   every sample in recent {
     if sample.longest_pause is some(longest) { longest >= pause }

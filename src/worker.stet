@@ -1,6 +1,7 @@
 // One named worker, through all the processes that run under its name. This decides what to do to
 // it and when, and the supervisor does it.
 import ./attempt { Attempt }
+import ./pace { Pace }
 import ./protocol { Message }
 import ./speeds { Patience, Speeds }
 
@@ -37,6 +38,10 @@ pub type Worker {
   // Stray processes that are known to be another worker's, and so don't hold this one up.
   others_strays: Set<Int> = Set(),
 }
+  // A worker can't be at work with nothing to wait for, or hold an episode with no deadline.
+  claim if @phase is :working { @attempt is not none }
+  claim if @phase is :down(_) | :preparing(_) | :idle { @attempt is none }
+
   // Only `clear` lets it be replaced, and only `rule_out` lets it disown a stray.
   claim every method except [clear] {
     if @phase is :down(_) { old @phase is :down(_) }
@@ -80,6 +85,43 @@ pub fn Worker.act(edit self, now: MonotonicTime, learned: Speeds, timing: Timing
     }
   }
 
+  // So it's left alone through a pause that the earlier episodes all had, until the clock reaches
+  // its limit of 18,000 years.
+  claim if old @phase is :working and not @is_retired and @attempt is some(held) {
+    silence = now - held.advanced_at
+    if timing.patience.slack > 1 and silence < timing.patience.first_wait and now < now + 1us {
+      if held.last_advance is some(last) and learned.has_always_paused(last.stage, silence) {
+        result is none
+      }
+    }
+  }
+
+  // And it's suspected once it has used up what most of the earlier episodes would earn.
+  claim if old @phase is :working and not @is_retired and @attempt is some(held) {
+    every usual: Pace {
+      if held.last_advance is some(last)
+          and learned.is_usually_within(last.stage, last.length, usual)
+          and (now - held.advanced_at).micros() >= usual.wait(timing.patience) {
+        result is some(:ask_for_diagnostics)
+      }
+    }
+  }
+
+  // Its other waits run out too, so a worker in service is never left stuck or down.
+  claim if not @is_retired {
+    match old @phase {
+      :down(restart_at) => (result is some(:start)) == (now >= restart_at)
+      :preparing(since) =>
+        (result is some(:ask_for_diagnostics)) == (now >= since + timing.patience.first_wait)
+      :diagnosing(until) => (result is some(:interrupt)) == (now >= until)
+      else => true
+    }
+  }
+
+  claim if result is none { identical(self, old self) }
+  claim if result is some(:ask_for_diagnostics) { @phase is :diagnosing(_) }
+  claim (@phase is :interrupted) == (old @phase is :interrupted or result is some(:interrupt))
+
   // It's interrupted only after it was asked for diagnostics, and had the whole time to give them.
   claim if result is some(:interrupt) { old @phase is :diagnosing(until) and now >= until }
   claim if @phase is :diagnosing(until) and @phase != old @phase {
@@ -113,6 +155,11 @@ pub fn Worker.act(edit self, now: MonotonicTime, learned: Speeds, timing: Timing
 
 pub fn Worker.assign(edit self, episode: Str, now: MonotonicTime) {
   require @phase is :idle
+  claim @phase is :working
+    and @attempt is some(held)
+    and held.episode == episode
+    and held.advanced_at == now
+    and held.last_advance is none
 
   @phase = :working
   @attempt = Attempt.new(episode, now)
@@ -132,13 +179,34 @@ pub fn Worker.hear(edit self, message: Message, now: MonotonicTime) -> Heard {
     if held.has_reached(report.stage, report.position) { identical(self, old self) }
   }
 
+  // Nor does anything else that it says, unless that's about its own episode.
+  claim if old @attempt is some(held) {
+    is_about_it = match message {
+      :progress(episode, _) | :done(episode) => episode == held.episode
+      :ready => false
+    }
+
+    is_about_it or (identical(self, old self) and result is :nothing)
+  }
+
+  // It lets go of its episode only by finishing it, and not once it's being stopped.
+  claim (result is :finished(_))
+    == (message is :done(episode)
+      and (old self).holds(episode)
+      and old @phase is :working | :diagnosing(_))
+  claim match result {
+    :finished(finished) =>
+      old @attempt is some(held) and identical(finished, held) and @attempt is none
+    else => @attempt?.episode == (old @attempt)?.episode
+  }
+
   // A new position in its episode starts the wait again, even during the diagnostics.
   claim if message is :progress(episode, report) and old @attempt is some(held) {
     if old @phase is :working | :diagnosing(_)
         and held.episode == episode
         and held.has_room_for(report.stage)
         and not held.has_reached(report.stage, report.position) {
-      @phase is :working and @attempt?.advanced_at == now
+      @phase is :working and @attempt?.advanced_at == now and @attempt?.last_advance == report
     }
   }
 
@@ -170,6 +238,10 @@ pub fn Worker.hear(edit self, message: Message, now: MonotonicTime) -> Heard {
 // The process has ended, or couldn't be started.
 pub fn Worker.end(edit self) -> Ending {
   claim @phase is :clearing
+
+  // It's only called stuck if it was asked for diagnostics, and being dismissed is no failure.
+  claim (result is :stuck) == (old @phase is :diagnosing(_) | :interrupted)
+  claim (result is :dismissed) == (old @phase is :dismissed)
 
   ending: Ending = match replace(edit @phase, :clearing) {
     :diagnosing(_) | :interrupted => :stuck
