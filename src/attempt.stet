@@ -32,6 +32,21 @@ pub spec fn Attempt.has_room_for(self, stage: Str) -> Bool {
   @stages.has(stage) or @stages.size < 100
 }
 
+// The stage's longest pause that has ended, or none if the stage hasn't been reported.
+pub spec fn Attempt.longest_pause(self, stage: Str) -> Duration? {
+  @stages.get(stage)?.longest_pause
+}
+
+// What that would be if the present pause ended now. It belongs to the stage that last advanced.
+pub spec fn Attempt.longest_pause_by(self, stage: Str, now: MonotonicTime) -> Duration? {
+  longest = try @longest_pause(stage)
+  if @last_advance is some(last) and last.stage == stage {
+    max(longest, now - @advanced_at)
+  } else {
+    longest
+  }
+}
+
 // Returns whether the report is progress: a new stage, or a stage's furthest position yet.
 pub fn Attempt.observe(edit self, report: Report, now: MonotonicTime) -> Bool {
   // A repeat isn't progress, and buys no time.
@@ -52,6 +67,16 @@ pub fn Attempt.observe(edit self, report: Report, now: MonotonicTime) -> Bool {
   // No position is forgotten, so it's a repeat whatever was reported in between.
   claim every stage: Text, position: Duration {
     if (old self).has_reached(stage, position) { @has_reached(stage, position) }
+  }
+
+  // An advance ends a pause, which is measured in full.
+  claim if result {
+    every stage: Text {
+      match (old self).longest_pause_by(stage, now) {
+        some(longest) => @longest_pause(stage) == longest
+        none => @longest_pause(stage) == if stage == report.stage { some(0s) } else { none }
+      }
+    }
   }
 
   is_progress = match @stages.get(report.stage) {
@@ -102,6 +127,17 @@ pub fn Attempt.is_slow(self, learned: Speeds, patience: Patience) -> Bool {
 
 // Returns what the finished episode teaches about each of its stages.
 pub fn Attempt.finish(take self, now: MonotonicTime) -> List<(Text, Sample)> {
+  // Each stage that was reported teaches its longest pause, which may be the one that `done` ends.
+  claim every (stage, sample) in result {
+    sample.longest_pause is not none
+      and sample.longest_pause == (old self).longest_pause_by(stage, now)
+      and sample.length == (old @last_advance)?.length
+  }
+
+  claim if old @last_advance is not none {
+    result.map(((stage, _)) => stage) == (old @stages).keys()
+  }
+
   var attempt = self
   attempt.charge_wait(now)
   length = attempt.last_advance?.length else return []

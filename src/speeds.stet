@@ -38,6 +38,19 @@ pub Speeds is Json
 pub fn Speeds.new() -> Speeds { Speeds { samples: Map() } }
 
 pub fn Speeds.learn(edit self, stage: Str, sample: Sample) {
+  // The oldest of twenty makes room for it, and no other stage learns from it.
+  claim every other: Text {
+    earlier = (old self).recent(other)
+    @recent(other)
+      == if other != stage {
+        earlier
+      } else if earlier.size < 20 {
+        earlier + [sample]
+      } else {
+        earlier[1..] + [sample]
+      }
+  }
+
   edit recent = @samples.get_or_insert(stage, [])
   recent.push(sample)
   if recent.size > max_samples { _ = recent.remove(0) }

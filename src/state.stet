@@ -29,6 +29,17 @@ pub fn State.number_after(edit self, incident_number: Int) {
 pub fn State.clear_chores(edit self) { @chores.clear() }
 
 pub fn State.add_finish(edit self, episode: Str, samples: [(Text, Sample)]) {
+  claim every (stage, sample) in samples { Speeds.learn(_, stage, sample) called }
+
+  // A pause that the earlier episodes all had is still waited out, if this one had it too.
+  claim every stage: Text, pause: Duration {
+    if (old @speeds).has_always_paused(stage, pause) and every (name, sample) in samples {
+      name != stage or (sample.longest_pause is some(longest) and longest >= pause)
+    } {
+      @speeds.has_always_paused(stage, pause)
+    }
+  }
+
   for (stage, sample) in samples { @speeds.learn(stage, sample) }
   @chores.push(:settle(episode, :done))
 }
