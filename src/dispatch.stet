@@ -4,20 +4,50 @@ import ./worker { Worker }
 
 pub fn is_held(episode: Str, workers: [Worker]) -> Bool { workers.any(each => each.holds(episode)) }
 
+pub spec fn is_free(episode: Str, workers: [Worker]) -> Bool {
+  every each in workers { each.attempt?.episode != episode }
+}
+
+// It's in service, and has no stall on the episode that still counts.
+spec fn is_eligible(taker: Worker, episode: Str, ledger: Ledger) -> Bool {
+  not taker.is_retired and not ledger.has_stalled(taker.name, episode)
+}
+
 pub fn may_take(taker: Worker, episode: Str, workers: [Worker], ledger: Ledger) -> Bool {
   // No episode is worked on twice at once, or given back to a worker that stalled on it.
   claim if result {
-    not ledger.has_stalled(taker.name, episode)
-      and every each in workers { each.attempt?.episode != episode }
+    is_eligible(taker, episode, ledger) and is_free(episode, workers)
   }
 
-  // A retry goes to a worker that's doing well, if one could take it. Otherwise two bad workers
-  // could pass a good episode between them, and get it set aside.
+  // Any other is allowed, except that a retry goes to a worker that's doing well, if one could take
+  // it. Otherwise two bad workers could pass a good episode between them, and get it set aside.
+  claim if is_eligible(taker, episode, ledger) and is_free(episode, workers) {
+    is_kept_for_another = taker.failures > 0
+      and ledger.is_suspect(episode)
+      and any each in workers { each.failures == 0 and is_eligible(each, episode, ledger) }
+    result == not is_kept_for_another
+  }
+
   could_try(taker, episode, ledger)
     and not is_held(episode, workers)
     and (taker.failures == 0
       or not ledger.is_suspect(episode)
       or not workers.any(each => each.failures == 0 and could_try(each, episode, ledger)))
+}
+
+// The workers never all leave an episode to each other. Some worker may take it, or else it's
+// stranded, which is logged.
+pub proof fn no_retry_is_left_out(episode: Str, workers: [Worker], ledger: Ledger) {
+  require is_free(episode, workers)
+
+  claim if any each in workers { is_eligible(each, episode, ledger) } {
+    any each in workers { may_take(each, episode, workers, ledger) }
+  }
+
+  claim if ledger.is_suspect(episode) {
+    is_stranded(episode, workers, ledger)
+      == every each in workers { not may_take(each, episode, workers, ledger) }
+  }
 }
 
 // Every worker in service has stalled on the episode, and they're too few to set it aside.

@@ -59,6 +59,9 @@ pub fn run(layout: Folders, config: Config) {
   claim never uses Worker.rule_out except [Supervisor.clear_ended_workers]
   claim never uses Worker.clear except [Supervisor.clear_ended_workers]
 
+  // And the rule on `Supervisor.assign` covers every way of giving out an episode.
+  claim never uses Worker.assign except [Supervisor.assign]
+
   strays.adopt()
   var supervisor = Supervisor.new(layout, config)
   supervisor.watch() catch e {
@@ -292,6 +295,10 @@ fn Supervisor.start(edit self, index: Int) {
 }
 
 fn Supervisor.scan(edit self) {
+  claim if succeeds {
+    Supervisor.hand_out returned _ or every each in @workers { each.phase is not :idle }
+  }
+
   @read_retirements()
   if @workers.any(each => each.phase is :idle) { @hand_out() }
   @next_scan = Clock.monotonic() + scan_interval
@@ -317,6 +324,15 @@ fn Supervisor.read_retirements(edit self) {
 // Gives an episode to each idle worker, if there's one that it may take. Those that have been begun
 // go first.
 fn Supervisor.hand_out(edit self) {
+  // No worker is left idle beside a begun episode that it may take.
+  claim if succeeds {
+    last Folders.episodes(_, :working) returned begun and every each in @workers {
+      each.phase is not :idle or every episode in begun {
+        not dispatch.may_take(each, episode, @workers, @state.ledger)
+      }
+    }
+  }
+
   if @arrivals.is_empty() {
     for episode in @folders.episodes(:inbox) { @arrivals.push_back(episode) }
   }
@@ -349,6 +365,8 @@ fn Supervisor.admit_next(edit self) -> Text? {
 }
 
 fn Supervisor.assign(edit self, index: Int, episode: Str) {
+  proved require dispatch.is_free(episode, @workers)
+
   @log(index, "given {episode}")
   @workers[index].assign(episode, Clock.monotonic())
 
