@@ -55,11 +55,12 @@ pub fn run(layout: Folders, config: Config) {
     options.group is :tree(_) and Exec.adopt_orphans returned :done and io.File.lock returned _
   }
 
-  // The claims on `clear_ended_workers` cover every way of releasing a worker.
+  // These have no other callers, which would get around the claims on the ones that are listed.
+  claim never uses exec.start except [Supervisor.start]
+  claim never uses Supervisor.start except [Supervisor.act]
+  claim never uses children.Children.stop except [Supervisor.act, Supervisor.stop_all]
   claim never uses Worker.rule_out except [Supervisor.clear_ended_workers]
   claim never uses Worker.clear except [Supervisor.clear_ended_workers]
-
-  // And the rule on `Supervisor.assign` covers every way of giving out an episode.
   claim never uses Worker.assign except [Supervisor.assign]
 
   strays.adopt()
@@ -257,6 +258,25 @@ fn Supervisor.add_stall(edit self, index: Int, cause: Cause, ending: Str, now: M
 }
 
 fn Supervisor.act(edit self, index: Int, now: MonotonicTime) {
+  // It does just what the worker's rules decide, to that worker.
+  claim before Worker.act(acting, at, learned, timing) {
+    identical(acting, (old @workers)[index])
+      and at == now
+      and identical(learned, (old @state).speeds)
+      and timing == (old @config).timing
+  }
+
+  claim before Supervisor.start(_, started) {
+    started == index and last Worker.act returned some(:start)
+  }
+
+  claim before children.Children<Int>.stop(_, stopped) {
+    stopped == index and last Worker.act returned some(:interrupt | :dismiss)
+  }
+
+  claim after Worker.act returned some(:start) { Supervisor.start called }
+  claim after Worker.act returned some(:interrupt | :dismiss) { children.Children<Int>.stop called }
+
   action = @workers[index].act(now, @state.speeds, @config.timing) else return
   match action {
     :start => @start(index)
@@ -276,6 +296,14 @@ fn Supervisor.act(edit self, index: Int, now: MonotonicTime) {
 }
 
 fn Supervisor.start(edit self, index: Int) {
+  // It has no time limit of its own, and when it's stopped it's interrupted before it's killed.
+  claim before children.Children<Int>.add(_, key, _, time_limit, stopping) {
+    key == index
+      and time_limit == forever
+      and stopping.signal is :int
+      and stopping.grace == (old @config).kill_wait
+  }
+
   options = exec.Start {
     input: :pipe,
     output: :pipe,
