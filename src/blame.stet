@@ -19,6 +19,14 @@ pub type Ledger {
   stalls: Map<Text, Map<Text, Int>>,
   strikes: Map<Text, List<Strike>>,
 }
+  // Nothing else holds a stall or a strike against anyone.
+  claim every method except [add_stall] {
+    every worker: Text, episode: Text {
+      if @has_stalled(worker, episode) { (old self).has_stalled(worker, episode) }
+    }
+  }
+
+  claim every method except [add_strike, forget_worker] { identical(@strikes, old @strikes) }
 
 pub Ledger is Json
 
@@ -38,6 +46,10 @@ pub fn Ledger.is_suspect(self, episode: Str) -> Bool {
 pub spec fn Ledger.workers_stalled_on(self, episode: Str, latest: Str) -> Int {
   workers = @stalls.get(episode) else return 1
   if workers.has(latest) { workers.size } else { workers.size + 1 }
+}
+
+pub spec fn Ledger.strikes_against(self, worker: Str) -> [Strike] {
+  if @strikes.get(worker) is some(strikes) { strikes } else { [] }
 }
 
 // Returns the evidence against the episode, if it's now to be set aside.
@@ -67,8 +79,6 @@ pub fn Ledger.add_stall(edit self, episode: Str, stall: Stall, limits: Limits) -
       }
   }
 
-  claim identical(@strikes, old @strikes)
-
   edit workers = @stalls.get_or_insert(episode, Map())
   workers[stall.worker] = stall.incident
   if workers.size < limits.set_aside_after { return none }
@@ -87,6 +97,17 @@ pub fn Ledger.acquit(edit self, episode: Str, finished_by: Str) -> List<Stall> {
     stall.worker != finished_by and (old self).has_stalled(stall.worker, episode)
   }
 
+  claim every worker: Text {
+    if worker != finished_by and (old self).has_stalled(worker, episode) {
+      any stall in result { stall.worker == worker }
+    }
+  }
+
+  // One episode never counts twice against a worker.
+  claim every i in 0..result.size {
+    every j in 0..i { result[i].worker != result[j].worker }
+  }
+
   claim not @is_suspect(episode)
 
   @close(episode).filter(stall => stall.worker != finished_by)
@@ -103,6 +124,19 @@ pub fn Ledger.add_strike(edit self, worker: Str, strike: Strike, limits: Limits)
     }
   }
 
+  // The strike is kept once, with those that haven't expired, and against no other worker.
+  claim every other: Text {
+    earlier = (old self).strikes_against(other)
+    @strikes_against(other)
+      == if other == worker {
+        earlier.filter(each => strike.at - each.at < limits.forgive_after) + [strike]
+      } else {
+        earlier
+      }
+  }
+
+  claim (result is not none) == (@strikes_against(worker).size >= limits.retire_after)
+
   edit strikes = @strikes.get_or_insert(worker, [])
   strikes.retain(earlier => strike.at - earlier.at < limits.forgive_after)
   strikes.push(strike)
@@ -112,6 +146,14 @@ pub fn Ledger.add_strike(edit self, worker: Str, strike: Strike, limits: Limits)
 // Wipes a retired worker's record. Its stalls say nothing about the episodes, and if it's repaired
 // it starts afresh.
 pub fn Ledger.forget_worker(edit self, worker: Str) {
+  claim every other: Text {
+    @strikes_against(other) == if other == worker { [] } else { (old self).strikes_against(other) }
+  }
+
+  claim every other: Text, episode: Text {
+    @has_stalled(other, episode) == (other != worker and (old self).has_stalled(other, episode))
+  }
+
   @strikes.swap_remove(worker)
   for _, edit workers in @stalls { workers.swap_remove(worker) }
   @stalls.retain((_, workers) => not workers.is_empty())

@@ -16,6 +16,17 @@ pub type State {
   pub readonly chores: List<Chore> = [],
   last_incident: Int = 0,
 }
+  // No chore is dropped before it's done.
+  claim every method except [clear_chores] { @chores.starts_with(old @chores) }
+
+  // Only a stall sets an episode aside, and only blame retires a worker.
+  claim every method except [add_stall] {
+    every index in (old @chores).size..@chores.size { @chores[index] is not :settle(_, :set_aside) }
+  }
+
+  claim every method except [blame_workers] {
+    every index in (old @chores).size..@chores.size { @chores[index] is not :retire(_) }
+  }
 
 pub State is Json { is_saved = true }
 
@@ -61,6 +72,15 @@ pub fn State.blame_workers(
   // It also takes the ledger's finding that the worker has enough strikes.
   claim every name in result { Ledger.add_strike(worker: name) returned some(_) }
 
+  claim before Ledger.add_strike(_, _, strike, given) {
+    strike.episode == episode and strike.at == now and given == limits
+  }
+
+  // Those are the only workers whose retirement is carried out.
+  claim every index in (old @chores).size..@chores.size {
+    if @chores[index] is :retire(worker) { result.has(worker) }
+  }
+
   var retired = List<Text>()
   for stall in @ledger.acquit(episode, finished_by) {
     worker = stall.worker
@@ -90,6 +110,19 @@ pub fn State.add_stall(edit self, stall: StallRecord, now: Moment, limits: Limit
     if @chores[index] is :settle(settled, _) {
       stall.episode == settled
         and (old @ledger).workers_stalled_on(settled, stall.worker) >= limits.set_aside_after
+    }
+  }
+
+  // Then it always is.
+  claim if stall.episode is some(stalled)
+      and (old @ledger).workers_stalled_on(stalled, stall.worker) >= limits.set_aside_after {
+    @chores.last() is some(:settle(settled, :set_aside)) and settled == stalled
+  }
+
+  // No other stall is counted.
+  claim every worker: Text, other: Text {
+    if @ledger.has_stalled(worker, other) and not (old @ledger).has_stalled(worker, other) {
+      worker == stall.worker and stall.episode == other
     }
   }
 

@@ -7,7 +7,7 @@ import net
 import system
 import tasks
 import ./attempt { Attempt }
-import ./blame { Limits }
+import ./blame { Ledger, Limits }
 import ./dispatch
 import ./folders { Folders }
 import ./incident { Cause, StallRecord }
@@ -62,6 +62,11 @@ pub fn run(layout: Folders, config: Config) {
   claim never uses Worker.rule_out except [Supervisor.clear_ended_workers]
   claim never uses Worker.clear except [Supervisor.clear_ended_workers]
   claim never uses Worker.assign except [Supervisor.assign]
+  claim never uses State.add_stall except [Supervisor.add_stall]
+  claim never uses Supervisor.add_stall except [Supervisor.handle_exit]
+  claim never uses State.blame_workers except [Supervisor.finish]
+  claim never uses Ledger.add_stall except [State.add_stall]
+  claim never uses Ledger.add_strike except [State.blame_workers]
 
   strays.adopt()
   var supervisor = Supervisor.new(layout, config)
@@ -151,6 +156,19 @@ fn Supervisor.hear(edit self, index: Int, message: Message, now: MonotonicTime) 
 }
 
 fn Supervisor.finish(edit self, index: Int, take finished: Attempt, now: MonotonicTime) {
+  // Blame comes from this episode, finished by a worker in service, by the operator's limits.
+  claim before State.blame_workers(_, cleared, finished_by, _, limits) {
+    finisher = (old @workers)[index]
+    cleared == finished.episode
+      and finished_by == finisher.name
+      and not finisher.is_retired
+      and limits == (old @config).limits
+  }
+
+  claim before Supervisor.retire(_, name) {
+    any State.blame_workers returned retired { retired.has(name) }
+  }
+
   episode = copy finished.episode
   @log(index, "finished {episode}")
   @state.add_finish(episode, finished.finish(now))
@@ -170,6 +188,13 @@ fn Supervisor.retire(edit self, name: Str) {
 }
 
 fn Supervisor.handle_exit(edit self, index: Int, result: exec.RunResult, now: MonotonicTime) {
+  // A worker that the watchdog dismissed hasn't stalled, and nothing else stalls more than once.
+  claim before Supervisor.add_stall(_, stalled, _, _, _) {
+    stalled == index
+      and last Worker.end returned :stuck | :crashed
+      and Supervisor.add_stall never called
+  }
+
   ending = describe(result)
   @log(index, system.unquoted_line(ending))
   match @workers[index].end() {
@@ -235,6 +260,15 @@ fn describe(result: exec.RunResult) -> Text {
 }
 
 fn Supervisor.add_stall(edit self, index: Int, cause: Cause, ending: Str, now: MonotonicTime) {
+  // It counts against the episode that this worker holds, by the operator's limits.
+  claim before State.add_stall(_, counted, _, limits) {
+    stalled = (old @workers)[index]
+    counted.worker == stalled.name
+      and counted.episode == stalled.attempt?.episode
+      and not stalled.is_retired
+      and limits == (old @config).limits
+  }
+
   held = @workers[index].attempt
   stall = StallRecord {
     worker: @workers[index].name,
