@@ -6,8 +6,31 @@ import sockets
 import ./blame { Limits, StrikeCount, WorkerCount }
 import ./folders { Folders }
 import ./speeds { Patience, Slack }
+import ./state { State }
+import ./storage
 import ./supervisor { Config }
 import ./worker { Timing }
+
+// A file is removed only if it has just been found under another name too, and a power failure
+// can't undo a save or a move.
+claim before io.remove(_, _) { last io.is_same_file returned true }
+claim before io.save(_, _, durable: is_durable) { is_durable }
+claim before io.rename(_, _, durable: is_durable) { is_durable }
+claim before io.rename_new(_, _, durable: is_durable) { is_durable }
+
+// Each change to the folder has one way in.
+claim never uses files except [
+  files.read,
+  exec.start,
+  Folders.create,
+  io.lock,
+  supervisor.lock_out_earlier_workers,
+  Folders.admit,
+  Folders.finish_admissions,
+  storage.commit,
+]
+
+claim never uses State.clear_chores except [storage.commit]
 
 // Hands episodes to audio workers, replaces the workers that get stuck, and finds what's to blame.
 data Options {

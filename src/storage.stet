@@ -28,6 +28,19 @@ pub fn load(layout: Folders) -> State {
 }
 
 pub fn commit(layout: Folders, edit current: State) {
+  // A chore is saved before it's begun, and stays saved until it's done.
+  claim before carry_out(_, chore) { last save(_, saved) returned _ and saved.chores.has(chore) }
+
+  claim before save(_, saved) {
+    every chore in (old current).chores {
+      saved.chores.has(chore) or carry_out(_, chore) returned _
+    }
+  }
+
+  claim if succeeds {
+    current.chores.is_empty() and last save(_, saved) returned _ and identical(saved, current)
+  }
+
   save(layout, current)
   if current.chores.is_empty() { return }
   for chore in current.chores { carry_out(layout, chore) }
@@ -37,9 +50,22 @@ pub fn commit(layout: Folders, edit current: State) {
   save(layout, current)
 }
 
-fn save(layout: Folders, current: State) { io.save(layout.state_file(), json.encode(current)) }
+fn save(layout: Folders, current: State) {
+  claim if succeeds { io.save returned _ }
+
+  io.save(layout.state_file(), json.encode(current))
+}
 
 fn carry_out(layout: Folders, chore: Chore) {
+  // An episode only goes where its chore says, and a chore that fails isn't taken for done.
+  claim before Folders.settle(_, moved, target) {
+    chore is :settle(episode, to) and moved == episode and target == to
+  }
+
+  claim if succeeds {
+    if chore is :settle(_, _) { Folders.settle returned _ } else { io.save returned _ }
+  }
+
   match chore {
     :record(incident) => {
       file = layout.file(:incidents, "{incident.number.zero_pad(6)}.json")
