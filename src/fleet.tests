@@ -73,6 +73,45 @@ test "no episode, verdict or record is lost or repeated, whatever fails" with sc
   })
 }
 
+// A run is hit by a fault, the next one settles the episode, and only then does the power fail.
+// Returns where the episode is, which that mustn't change.
+fn lasting_place_of(episode: Str) -> Text {
+  command = "{options} --worker ann --worker bob"
+  simulate(() => {
+    first = start_command(command)
+    wait(1s)
+    first.signal(:kill)
+  })
+
+  _ = start_command(command)
+  wait(15s)
+  settled = places_of(episode)
+  power_loss()
+  expect places_of(episode) == settled
+  settled
+}
+
+test "a verdict that a killed run began outlasts a later power failure" with scenarios {
+  set_time_limit(120s)
+  with_machine(() => {
+    write_file("show/state.json", `{"chores":[{"settle":["bad","set_aside"]}]}`)
+    write_file("show/working/bad", "")
+    expect lasting_place_of("bad") == "set-aside"
+  })
+}
+
+test "an episode that a killed run admitted isn't back after a later power failure" with scenarios {
+  set_time_limit(120s)
+  with_machine(() => {
+    write_file("show/inbox/good", "")
+    place = lasting_place_of("good")
+
+    // If the faults hit both workers' own processes, the episode has stalled on both.
+    stalls = incident_kinds().count(kind => kind == "stall")
+    expect place == if stalls == 2 { "set-aside" } else { "done" }
+  })
+}
+
 test "a retirement is carried out in full, whatever fails" with scenarios {
   set_time_limit(120s)
   with_machine(() => {

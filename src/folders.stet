@@ -74,6 +74,12 @@ pub fn Folders.settle(self, episode: Str, to: Place) {
   }
 }
 
+// A run that's killed during a move may not have synced it. It would look done, and a later power
+// failure could still undo it. Each folder is synced before those that its episodes come from.
+pub fn Folders.sync_moves(self) {
+  for place in [Place.done, :set_aside, :working, :inbox] { io.sync(@of(place)) }
+}
+
 // A power failure during `admit` can leave a file under both names, and it would be done twice.
 pub fn Folders.finish_admissions(self) {
   for episode in @episodes(:working) {

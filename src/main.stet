@@ -26,6 +26,7 @@ claim never uses files except [
   io.lock,
   supervisor.lock_out_earlier_workers,
   Folders.admit,
+  Folders.sync_moves,
   Folders.finish_admissions,
   storage.commit,
 ]

@@ -22,6 +22,7 @@ pub fn load(layout: Folders) -> State {
     if name.trim_suffix(".json").to_int() is some(number) { loaded.number_after(number) }
   }
 
+  layout.sync_moves()
   layout.finish_admissions()
   commit(layout, edit loaded)
   loaded
