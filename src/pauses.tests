@@ -1,6 +1,6 @@
 // Workers that pause, under the real main on a simulated machine.
 import json
-import server/scenarios { read_file, start_command, wait, write_file }
+import server/scenarios { read_file, set_disk_fault, start_command, wait, write_file }
 import ./main as command
 import ./scripted_worker { pause, say, steady }
 
@@ -117,6 +117,17 @@ test "pauses outlast a restart" with scenarios {
     _ = start_command("{two_workers} {short_waits}")
     wait(6s)
     expect count_done(5) == 4 and first_stall() == "5 in encode, allowed 4.0"
+  })
+}
+
+test "the time that the watchdog's disk takes isn't held against a worker" with scenarios {
+  with_machine(() => {
+    watchdog = start_command("{two_workers} {short_waits} --first-wait 2s")
+    wait(1.5s)
+    deliver(List.filled(3, pause(1s) + steady("encode", 300, gap: 1s)))
+    set_disk_fault(:slow(1s))
+    wait(3m)
+    expect count_done(3) == 3 and not watchdog.stderr().contains("not advancing")
   })
 }
 

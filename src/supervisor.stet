@@ -62,6 +62,7 @@ pub fn run(layout: Folders, config: Config) {
   claim never uses Worker.rule_out except [Supervisor.clear_ended_workers]
   claim never uses Worker.clear except [Supervisor.clear_ended_workers]
   claim never uses Worker.assign except [Supervisor.assign]
+  claim never uses Worker.start_waiting except [Supervisor.hand_out]
   claim never uses State.add_stall except [Supervisor.add_stall]
   claim never uses Supervisor.add_stall except [Supervisor.handle_exit]
   claim never uses State.blame_workers except [Supervisor.finish]
@@ -401,12 +402,17 @@ fn Supervisor.hand_out(edit self) {
 
   begun = @folders.episodes(:working)
   if @state.forget_episodes_except(begun) { storage.commit(@folders, edit @state) }
+  var given = List<Int>()
   for index in 0..@workers.size {
     if @workers[index].phase is not :idle or @workers[index].is_retired { continue }
     retry =
       begun.first_where(each => dispatch.may_take(@workers[index], each, @workers, @state.ledger))
     @assign(index, copy retry else @admit_next() else continue)
+    given.push(index)
   }
+
+  // Nothing is sent until the loop next waits, and the admissions may have taken long.
+  for index in given { @workers[index].start_waiting(Clock.monotonic()) }
 
   stranded = begun.filter(each => dispatch.is_stranded(each, @workers, @state.ledger))
   for episode in stranded {

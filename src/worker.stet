@@ -52,7 +52,9 @@ pub type Worker {
   }
 
   // Until it's cleared, it lets go of an episode only by finishing it.
-  claim every method except [clear, hear, assign] { identical(@attempt, old @attempt) }
+  claim every method except [clear, hear, assign, start_waiting] {
+    identical(@attempt, old @attempt)
+  }
 
 pub fn Worker.new(name: Str) -> Worker { Worker { name } }
 
@@ -164,6 +166,14 @@ pub fn Worker.assign(edit self, episode: Str, now: MonotonicTime) {
   @phase = :working
   @attempt = Attempt.new(episode, now)
   @is_slow = false
+}
+
+// Begins the wait for its first report again, as its episode is only now being sent.
+pub fn Worker.start_waiting(edit self, now: MonotonicTime) {
+  require @attempt is some(held) and held.last_advance is none
+  claim @attempt?.episode == (old @attempt)?.episode and @attempt?.advanced_at == now
+
+  @attempt = @attempt.map(unbegun => Attempt.new(unbegun.episode, now))
 }
 
 // Returns true the first time that it's found slow on an episode. Nothing is done to a slow worker.
