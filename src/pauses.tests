@@ -131,6 +131,21 @@ test "the time that the watchdog's disk takes isn't held against a worker" with 
   })
 }
 
+// On the simulated machine, the waiting reports come 2 ms after the first poll, so the worker is
+// asked for diagnostics. test/processes.py checks that a real one isn't.
+test "a worker isn't stopped for the time that the watchdog was frozen" with scenarios {
+  with_machine(() => {
+    deliver([steady("encode", 3600, gap: 500ms)])
+    watchdog = start_command("{two_workers} {short_waits} --first-wait 2s")
+    wait(5s)
+    watchdog.signal(:stop)
+    wait(30s)
+    watchdog.signal(:cont)
+    wait(30s)
+    expect count_done(1) == 1 and first_incident() is none
+  })
+}
+
 // The state of a watchdog that kept no pauses. Ann has stalled on episode 1, and was blamed before.
 fn state_without_pauses(episodes: Size) -> Text {
   samples = List.filled(episodes, `{"took":1,"length":3600,"longest_step":30}`).join(",")

@@ -111,6 +111,11 @@ fn Supervisor.stop_all(edit self) {
 }
 
 fn Supervisor.watch(edit self) {
+  // No worker is judged while something that has been read from it is still to be handled.
+  claim before Supervisor.act(_, _, _) {
+    after children.Children<Int>.wait returned _ { children.Children<Int>.next returned none }
+  }
+
   loop {
     if Clock.monotonic() >= @next_scan { @scan() }
     tasks.limit_waits(@next_deadline() - Clock.monotonic(), () => @processes.wait())

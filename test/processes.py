@@ -28,6 +28,10 @@ while echo ready && IFS= read -r episode; do
       (setsid sh -c 'sleep 120 & sleep 120' &)
       kill -KILL $PPID ;;
     flood) yes "progress encode 1 60 $episode" & yes noise >&2 & ;;
+    steady)
+      trap 'touch asked' USR1
+      for position in $(seq 50); do echo "progress encode $position 60 $episode"; sleep 0.1; done
+      exec 9>&-; echo "done $episode"; continue ;;
     *) exec 9>&-; echo "done $episode"; continue ;;
   esac
   while :; do echo "progress encode 1 60 $episode"; sleep 0.05; done
@@ -126,6 +130,17 @@ with case("killed", {"bad": "stubborn"}):
                 with contextlib.suppress(ProcessLookupError):
                     os.kill(pid, signal.SIGCONT)
         wait_for(Path("show/set-aside/bad").exists)
+
+with case("frozen", {"long": "steady"}), watchdog() as process:
+    wait_for(Path("long.lock").exists)
+    time.sleep(0.35)
+    process.send_signal(signal.SIGSTOP)
+    try:
+        time.sleep(3)
+    finally:
+        process.send_signal(signal.SIGCONT)
+    wait_for(Path("show/done/long").exists)
+    assert not Path("asked").exists()
 
 with case("linked", {"again": ""}):
     Path("show/done").mkdir()
