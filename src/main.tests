@@ -2,7 +2,7 @@
 import exec
 import json
 import server/scenarios {
-  HostProcess, read_file, remove_file, run_command, start_command, wait, write_file,
+  HostProcess, main_host, read_file, remove_file, run_command, start_command, wait, write_file,
 }
 import ./fake_worker
 
@@ -325,5 +325,75 @@ test "a worker program that can't start gets no episode blamed" with scenarios {
     expect is_in("inbox", "a") and incident_fields(1, []) == "no record"
     expect logged(watchdog, "no licence") and Exec.calls.size == 14
     shut_down(watchdog)
+  })
+}
+
+// It takes an episode, never reports, and only ends when it's killed.
+fn stubborn() -> exec.Script {
+  exec.Script { steps: [:stdout("ready\n"), :sleep(24h)], ignores_signals: true }
+}
+
+// Ann is the only worker in service, and has episode a to do.
+fn start_ann_alone(options: Str) -> HostProcess {
+  write_file("show/retired/bob", "")
+  deliver("a")
+  start_command("{two_workers} {options}")
+}
+
+test "a stuck worker is asked, interrupted and killed at the times that were set" with scenarios {
+  with_machine(() => {
+    Exec.register("encoder", stubborn())
+    _ = start_ann_alone("--min-wait 1s --first-wait 20s --diagnostics-wait 7s --kill-wait 13s")
+    wait(19.5s)
+    expect Exec.signals.is_empty()
+    wait(1s)
+    expect Exec.signals == [:usr1] and Exec.signal(_, :usr1, false) called
+    wait(6s)
+    expect Exec.signals == [:usr1]
+    wait(1s)
+    expect Exec.signals == [:usr1, :int, :cont]
+    wait(12s)
+    expect Exec.signals == [:usr1, :int, :cont]
+    wait(1s)
+    expect Exec.signals == [:usr1, :int, :cont, :kill]
+  })
+}
+
+test "a watchdog that has to exit gives its workers the whole kill wait" with scenarios {
+  with_machine(() => {
+    Exec.register("encoder", stubborn())
+    watchdog = start_ann_alone("--kill-wait 1m")
+    wait(5s)
+    is_signaled = each(true, false)
+    if is_signaled {
+      watchdog.signal(:term)
+    } else {
+      main_host().edit_disk(disk => disk.denied.push("show/retired"))
+    }
+
+    wait(58s)
+    expect Exec.signals == [:int, :cont]
+    expect watchdog.wait_for_exit(5s) == if is_signaled { 143 } else { 1 }
+    expect Exec.signals == [:int, :cont, :kill]
+    expect is_in("working", "a") and incident_fields(1, []) == "no record"
+  })
+}
+
+// The simulated clock starts just after 09:00 on 2027-03-01.
+test "blame lasts for --forgive-after from its date, even one in the future" with scenarios {
+  (blamed_at, is_retired) = each(
+    ("2027-03-01T06:59:00Z", false),
+    ("2027-03-01T07:10:00Z", true),
+    ("2099-01-01T00:00:00Z", true),
+  )
+
+  with_machine(() => {
+    strike = `{"episode":"z","incident":1,"finished_by":"bob","at":"` + blamed_at + `"}`
+    ledger = `{"stalls":{"a":{"ann":2}},"strikes":{"ann":[` + strike + `]}}`
+    write_file("show/state.json", `{"ledger":` + ledger + `}`)
+    write_file("show/working/a", "")
+    watchdog = start_command("{two_workers} --retire-after 2 --forgive-after 2h")
+    wait(15s)
+    expect logged(watchdog, "ann is blamed") and is_in("retired", "ann") == is_retired
   })
 }

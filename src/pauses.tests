@@ -103,6 +103,14 @@ test "a worker that repeats its position through a pause is still stopped" with 
   })
 }
 
+test "the wait is --slack times the usual pause" with scenarios {
+  with_machine(() => {
+    usual = steady("encode", 3600) + pause(500ms)
+    run_five(usual, usual + pause(1h), "--first-wait 60s --slack 7")
+    expect first_stall() == "5 in encode, allowed 3.5"
+  })
+}
+
 test "pauses outlast a restart" with scenarios {
   with_machine(() => {
     script = steady("encode", 3600) + pause(1s)
