@@ -1,5 +1,6 @@
 // These tests run the real main on a simulated machine, with the workers of fake_worker.tests.
 import exec
+import file_details
 import json
 import server/scenarios {
   HostProcess, main_host, read_file, remove_file, run_command, start_command, wait, write_file,
@@ -52,6 +53,36 @@ test "unfinished uploads, folders and names with line breaks stay in the inbox" 
     wait(5s)
     expect names.all(name => is_in("inbox", name))
     shut_down(watchdog)
+  })
+}
+
+test "a link stays in the inbox" with scenarios {
+  with_machine(() => {
+    write_file("show/inbox/.target", "")
+    file_details.make_symlink(".target", "show/inbox/link")
+    deliver("real")
+    watchdog = start_command(two_workers)
+    wait(15s)
+    expect is_in("done", "real") and not logged(watchdog, "given link")
+  })
+}
+
+test "begun episodes go before the inbox" with scenarios {
+  with_machine(() => {
+    write_file("show/working/z", "")
+    watchdog = start_ann_alone("")
+    wait(5s)
+    expect logged(watchdog, "ann: given z") and is_in("inbox", "a")
+  })
+}
+
+test "a restart keeps an upload that waits for an episode of its name" with scenarios {
+  with_machine(() => {
+    write_file("show/working/a", "first")
+    deliver("a", "second")
+    _ = start_command(two_workers)
+    wait(15s)
+    expect read_file("show/done/a") == "first" and read_file("show/working/a") == "second"
   })
 }
 
@@ -284,6 +315,65 @@ test "an episode that replaces one removed by hand doesn't inherit its stalls" w
     wait(15s)
     expect is_in("done", "a") and not logged(watchdog, "is blamed")
     shut_down(watchdog)
+  })
+}
+
+test "stalls that were dropped don't come back when the watchdog is killed" with scenarios {
+  with_machine(() => {
+    write_file("show/state.json", `{"ledger":{"stalls":{"a":{"ann":1}},"strikes":{}}}`)
+
+    // They're dropped either because ann is retired, or because the episode is a new one.
+    is_retired = each(true, false)
+    write_file(if is_retired { "show/working/a" } else { "show/inbox/a" }, "")
+    if is_retired { write_file("show/retired/ann", "") }
+    first = start_command(two_workers)
+    wait(3s)
+    first.signal(:kill)
+    if is_retired { remove_file("show/retired/ann") }
+    _ = start_command(two_workers)
+    wait(15s)
+    expect is_in("done", "a") and incident_fields(1, []) == "no record"
+  })
+}
+
+test "a stall is recorded but not counted if its worker is retired meanwhile" with scenarios {
+  with_machine(() => {
+    Exec.register("encoder", stubborn(), ["ann"])
+    _ = start_ann_alone("--first-wait 30s")
+    wait(40s)
+    write_file("show/retired/ann", "")
+    remove_file("show/retired/bob")
+    wait(20s)
+    expect incident_fields(1, ["kind", "worker", "episode"]) == `"stall" "ann" "a"`
+    expect is_in("done", "a") and incident_fields(2, []) == "no record"
+  })
+}
+
+test "a crash's record has no diagnostics from an earlier process" with scenarios {
+  with_machine(() => {
+    Exec.register_once("encoder", stubborn(), ["ann"])
+    deliver("b", "ann:crash")
+    _ = start_ann_alone("--first-wait 30s")
+    wait(50s)
+    expect incident_fields(2, ["episode", "recent_output", "diagnostics"])
+      == `"b" ["bad frame"] null`
+  })
+}
+
+test "a crash's record has no diagnostics from a stop that was called off" with scenarios {
+  with_machine(() => {
+    steps: List<exec.ScriptStep> = [
+      :stdout("ready\n"),
+      :sleep(32s),
+      :stdout("busy\nprogress encode 1 60 a\n"),
+      :sleep(1s),
+    ]
+
+    Exec.register_once("encoder", exec.Script { steps, code: 3, ignores_signals: true })
+    _ = start_ann_alone("--first-wait 30s")
+    wait(40s)
+    expect incident_fields(1, ["cause", "recent_output", "diagnostics"])
+      == `"crashed" ["busy"] null`
   })
 }
 

@@ -16,6 +16,9 @@ pub type State {
   pub readonly chores: List<Chore> = [],
   last_incident: Int = 0,
 }
+  // No incident's number is used again, which would replace its record.
+  claim every method { @last_incident >= old @last_incident }
+
   // No chore is dropped before it's done.
   claim every method except [clear_chores] { @chores.starts_with(old @chores) }
 
@@ -145,6 +148,9 @@ pub fn State.forget_episodes_except(edit self, present: [Text]) -> Bool {
 
 // Returns the new incident's number.
 fn State.record(edit self, take event: Event, now: Moment) -> Int {
+  claim result == old @last_incident + 1 and result == @last_incident
+  claim @chores.last() is some(:record(incident)) and incident.number == result
+
   @last_incident += 1
   @chores.push(:record(Incident { number: @last_incident, at: now, event: format.Flat(event) }))
   @last_incident

@@ -12,6 +12,8 @@ Damaged is Shown {
 
 // Also finishes the chores that the last run left.
 pub fn load(layout: Folders) -> State {
+  claim if succeeds { result.chores.is_empty() }
+
   var loaded = State.new()
   if io.exists(layout.state_file()) {
     saved = io.read(layout.state_file())

@@ -27,6 +27,11 @@ pub fn sweep() -> Set<Int> {
       and every pid: Int { result.has(pid) == (running.has(pid) or exited.has(pid)) }
   }
 
+  claim if succeeds {
+    last Exec.adopted returned :ok(running)
+      and every pid in running { Exec.signal_adopted(pid, :kill) called }
+  }
+
   // In the other order, one that exited in between would be in neither list.
   claim before Exec.unreaped { Exec.adopted returned :ok(_) }
 

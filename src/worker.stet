@@ -210,6 +210,8 @@ pub fn Worker.hear(edit self, message: Message, now: MonotonicTime) -> Heard {
     else => @attempt?.episode == (old @attempt)?.episode
   }
 
+  claim @failures == if result is :finished(_) { 0 } else { old @failures }
+
   // A new position in its episode starts the wait again, even during the diagnostics.
   claim if message is :progress(episode, report) and old @attempt is some(held) {
     if old @phase is :working | :diagnosing(_)
@@ -252,6 +254,7 @@ pub fn Worker.end(edit self) -> Ending {
   // It's only called stuck if it was asked for diagnostics, and being dismissed is no failure.
   claim (result is :stuck) == (old @phase is :diagnosing(_) | :interrupted)
   claim (result is :dismissed) == (old @phase is :dismissed)
+  claim @failures == old @failures + if result is :dismissed { 0 } else { 1 }
 
   ending: Ending = match replace(edit @phase, :clearing) {
     :diagnosing(_) | :interrupted => :stuck
