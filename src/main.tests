@@ -349,7 +349,7 @@ test "a stall is recorded but not counted if its worker is retired meanwhile" wi
   })
 }
 
-test "a crash's record has no diagnostics from an earlier process" with scenarios {
+test "a crash's record has no output from an earlier process" with scenarios {
   with_machine(() => {
     Exec.register_once("encoder", stubborn(), ["ann"])
     deliver("b", "ann:crash")
@@ -420,7 +420,8 @@ test "a worker program that can't start gets no episode blamed" with scenarios {
 
 // It takes an episode, never reports, and only ends when it's killed.
 fn stubborn() -> exec.Script {
-  exec.Script { steps: [:stdout("ready\n"), :sleep(24h)], ignores_signals: true }
+  steps: List<exec.ScriptStep> = [:stdout("ready\n"), :stderr("stubborn\n"), :sleep(24h)]
+  exec.Script { steps, ignores_signals: true }
 }
 
 // Ann is the only worker in service, and has episode a to do.

@@ -55,9 +55,10 @@ pub fn run(layout: Folders, config: Config) {
     options.group is :tree(_) and Exec.adopt_orphans returned :done and io.File.lock returned _
   }
 
-  // These have no other callers, which would get around the claims on the ones that are listed.
+  // Another caller of any of these would get around the claims on the one that's listed.
   claim never uses exec.start except [Supervisor.start]
   claim never uses Supervisor.start except [Supervisor.act]
+  claim never uses Supervisor.act except [Supervisor.respond]
   claim never uses children.Children.stop except [Supervisor.act, Supervisor.stop_all]
   claim never uses Worker.rule_out except [Supervisor.clear_ended_workers]
   claim never uses Worker.clear except [Supervisor.clear_ended_workers]
@@ -111,24 +112,33 @@ fn Supervisor.stop_all(edit self) {
 }
 
 fn Supervisor.watch(edit self) {
-  // No worker is judged while something that has been read from it is still to be handled.
-  claim before Supervisor.act(_, _, _) {
-    after children.Children<Int>.wait returned _ { children.Children<Int>.next returned none }
-  }
-
   loop {
     if Clock.monotonic() >= @next_scan { @scan() }
     tasks.limit_waits(@next_deadline() - Clock.monotonic(), () => @processes.wait())
     if tasks.is_canceled() { return }
-
-    // Workers are judged as of the moment when their pipes were read, so that the watchdog's own
-    // delays aren't held against them.
-    now = Clock.monotonic()
-    while @processes.next() is some(event) { @handle(event, now) }
-    if @workers.any(each => each.phase is :clearing) { @clear_ended_workers(now) }
-    for index in 0..@workers.size { @act(index, now) }
-    if not @state.chores.is_empty() { storage.commit(@folders, edit @state) }
+    @respond(Clock.monotonic())
   }
+}
+
+// Handles what has just been read, and does what's due.
+fn Supervisor.respond(edit self, now: MonotonicTime) {
+  // Workers are judged as of the moment when their pipes were read, and once all of that has been
+  // handled, so that the watchdog's own delays aren't held against them.
+  claim before Supervisor.act(_, _, at) {
+    at == now and last children.Children<Int>.next returned none
+  }
+
+  // Every worker's deadline is looked at, and nothing that was decided is left unsaved.
+  claim if succeeds {
+    every index in 0..@workers.size { Supervisor.act(index: index) called }
+  }
+
+  claim if succeeds { @state.chores.is_empty() }
+
+  while @processes.next() is some(event) { @handle(event, now) }
+  if @workers.any(each => each.phase is :clearing) { @clear_ended_workers(now) }
+  for index in 0..@workers.size { @act(index, now) }
+  if not @state.chores.is_empty() { storage.commit(@folders, edit @state) }
 }
 
 fn Supervisor.next_deadline(self) -> MonotonicTime {
@@ -194,7 +204,7 @@ fn Supervisor.retire(edit self, name: Str) {
 }
 
 fn Supervisor.handle_exit(edit self, index: Int, result: exec.RunResult, now: MonotonicTime) {
-  // A worker that the watchdog dismissed hasn't stalled, and nothing else stalls more than once.
+  // A worker that the watchdog dismissed hasn't stalled, and one exit is at most one stall.
   claim before Supervisor.add_stall(_, stalled, _, _, _) {
     stalled == index
       and last Worker.end returned :stuck | :crashed

@@ -47,6 +47,10 @@ pub type Worker {
     if @phase is :down(_) { old @phase is :down(_) }
   }
 
+  claim every method except [clear] {
+    if old @phase is :clearing { @phase is :clearing }
+  }
+
   claim every method except [rule_out] {
     every pid in @others_strays { (old @others_strays).has(pid) }
   }
