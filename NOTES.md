@@ -1,7 +1,7 @@
 # Notes
 
 ## Open questions about the spec
-None.
+- Should the wait have an upper limit? It grows with the length that the worker reports, so a corrupt header can hide a stuck worker for long. A stage that's allowed 12 seconds in a ten-minute episode gets 200 minutes if the length is given as 1,000 hours. A limit could stop a healthy worker on a very long episode, so for now there's none.
 
 ## Rules that must always hold
 1. Repeating a position never counts as progress. A worker that only does that is stopped, however much it talks.
@@ -20,12 +20,14 @@ None.
 - A stage's first report is progress, for the first 100 stages of an episode.
 - A report or a `done` about another episode is ignored, and so is `ready` from a worker that holds one.
 - An advance or a `done` during the diagnostics calls off the stop. After the interrupt, neither counts.
+- The wait for an episode's first report begins once that round's episodes have all been moved to working/.
 - A worker that's slow but advancing is logged once for the episode, and left alone. That goes by speed alone, so a usual warm-up can be logged as slow.
 - Only finished episodes teach speeds and pauses, and all the workers share them.
 - Episodes that have been begun go first, and then the inbox by name.
 - A retry goes to a worker that hasn't stalled or crashed since it last finished an episode, if any such worker could take it.
 - If every worker in service has stalled on an episode, and they're too few to set it aside, it waits in working/ and is logged.
 - A retired worker is stopped at once, and no spare takes its place. Its stalls no longer count against any episode, and an episode that it finishes meanwhile blames nobody.
+- Blame is dated by the system's clock. If that's set back, the blame lasts until `--forgive-after` has passed from its date.
 - A worker that fails again without finishing an episode is restarted after 1s, 5s, 15s and then 1m. It's never retired for that alone.
 - A worker that exits while it holds no episode is logged, and gets no incident record. One that never says `ready` gets a record, and no blame.
 - A child process that can't be killed holds up its worker and its episode for as long as it lasts, and the next watchdog too if it still has descriptor 3, which is workers.lock.

@@ -37,7 +37,7 @@ The demo worker needs Python 3. Here one episode is corrupt, one is slow and one
 | `--kill-wait` | 10s | The time between interrupting and killing, up to 1m |
 
 ## How long it waits
-A stage is learned once three finished episodes have had it, from the median of the last twenty. The allowed wait is then the slack times what the stage usually takes for the sound between two of its reports, or for a minute of sound if that's more. So a stage that only reports once gets the time for the whole episode.
+A stage is learned once three finished episodes have had it, from the median of the last twenty. The allowed wait is then the slack times what the stage usually takes for the sound between two of its reports, or for a minute of sound if that's more. So a stage that only reports once gets the time for the whole episode. This goes by the length that the worker reports, and has no upper limit, so a worker should exit on an episode whose length is absurd.
 
 The wait also allows for a stage's pauses, such as a warm-up or writing the result. A pause runs from one advance to the next, or to `done`, and belongs to the stage of the advance that began it. A repeated position doesn't end it. The stage's usual longest pause is the median of its longest pause in each of those same episodes, scaled up in proportion where the present episode is longer, and never down. The wait in that stage is at least the slack times that, or `--first-wait` if that's less.
 
@@ -62,19 +62,41 @@ It's started as `PROGRAM NAME FOLDER`, and prints these lines on standard output
 On SIGUSR1 it should print diagnostics and carry on. One that doesn't handle that signal dies of it, and loses its last chance to advance. SIGINT then goes to its whole process group, and SIGKILL to all of its descendants. If it can't process an episode, it should exit. An interrupted episode is begun again, so the work has to be safe to repeat.
 
 ## What's proved
-These are about the watchdog's decisions. The loop that feeds them and carries them out is only tested.
+These are about the watchdog's own decisions and calls. They take the workers' lines as parsed, the options as passed on, and the system's answers as true.
 
-- A position that a stage has already reached never counts as progress, whatever was reported in between. It doesn't extend the wait or call off a stop. Until the interrupt, any new position restarts the wait, in up to 100 stages of an episode.
-- A worker in service that holds an episode is asked for diagnostics exactly when its allowed wait has passed, and that wait is never under `--min-wait`. Working out the wait from the learned speeds is only tested.
-- If a stage's remembered longest pauses are all at least as long as some pause, its wait is longer than that pause in an episode of any length, given a slack above 1 and a `--first-wait` above the pause. Pauses never raise a wait above `--first-wait`. Measuring and remembering them, scaling them up and taking the median are only tested.
-- The timer interrupts a stuck worker only after it has been asked for diagnostics and given the whole time for them.
-- A stall sets its episode aside only if the required number of different workers have then stalled on it.
-- Blame retires a worker only when a different worker finishes an episode that it stalled on, and only with the required number of unexpired stalls against it.
-- An episode isn't chosen for a retry while a worker holds it, or for a worker whose stall on it still counts.
-- A worker that has ended is released for replacement only when every stray process that was found has been ruled out as its own. Finding and ruling them out is only tested.
+**Progress**
+- A position that a stage has already reached never counts as progress, whatever was reported in between. It doesn't extend the wait or call off a stop, and nor does `ready` or a line about another episode. Until the interrupt, any new position restarts the wait, in up to 100 stages of an episode.
+- A worker in service that holds an episode is asked for diagnostics exactly when its allowed wait has passed. Unless it then advances or finishes, it's interrupted exactly when the time for them has passed.
+- Each round of the loop handles all that was read, and then looks at every worker's deadline. That the rounds come on time is only tested.
+- A worker's process has no time limit of its own. It's told to stop only for that interrupt, a retirement or the watchdog's exit, with SIGINT and `--kill-wait` as the settings. The signals themselves are only tested.
+
+**The allowed wait**
+- It's never under `--min-wait`. It's `--first-wait` before an episode's first report, and in a stage that fewer than three episodes have had.
+- Take any speed, gap between reports and pause. If most of a stage's remembered episodes were within all three, the wait is no longer than "How long it waits" gives for them, once the stage's pauses are learned. If at least half were beyond all three, it's no shorter, up to 31 years. So a few odd episodes can't hide a stuck worker or stop a healthy one. Measuring an episode's speed and gaps is only tested.
+- A worker is left alone through a pause if the stage's remembered longest pauses are all at least as long, in an episode of any length, given a slack above 1 and a `--first-wait` above the pause. Pauses never raise a wait above `--first-wait`.
+- A finished episode yields each stage's longest pause, and learning it drops only the oldest of twenty. That the loop passes it on, and that it's read back after a restart, is only tested.
+
+**Verdicts**
+- A stall counts against the episode that its worker held, and sets it aside exactly when the required number of different workers have then stalled on it. Nothing else decides to set one aside.
+- Blame retires a worker only when a different worker, which is in service, finishes an episode that it stalled on, and only with the required number of unexpired stalls against it. Dropping the stalls of a retired worker or a removed episode is only tested.
+
+**Handing out**
+- No episode is given to a worker while another holds it. A worker holds one until it finishes it, or has ended and been released.
+- A worker in service may take any begun episode that's free, unless its own stall on it still counts, or it's a retry that's kept for a worker that's doing well. Some worker may always take it, if any in service hasn't stalled on it.
+- After a hand-out, no worker is idle beside a begun episode that it may take. The inbox, and the order of the episodes, are only tested.
+
+**Child processes**
+- A worker that has ended is released for replacement only when each stray process that the system then lists is known to be another's. That's only concluded if this worker had no process, or its tree was seen still running after the stray was found. It's forgotten once a sweep no longer finds that stray.
+- A sweep leaves out no stray that the system lists, and sends SIGKILL to each running one. That the system finds and ends a tree's processes is only tested.
+
+**Saving**
+- A verdict or an incident record is saved in state.json before it's carried out, and stays there until that has succeeded. No round ends with one unsaved. Which files that writes, and recovery after a crash, are only tested.
 
 ## What's only tested
-- With real processes (test/): the signals, and that a worker's children are gone before its replacement starts. That includes children that ignore signals or leave the session, and a watchdog that's killed and started again. Also floods of output, and a backlog through 64 workers.
-- On a simulated machine: generated mixes of good and bad episodes, a child process that can't be killed, and that no episode, verdict or record is lost or repeated through kills, power failures and disk errors.
-- That a worker which goes as it went before is never suspected, on generated routines of reports and pauses. That pauses outlast a restart, and that a folder which has none learns them.
-- Reading the workers' lines, learning the speeds, and the options.
+- With real processes (test/): the signals, and that a worker's children are gone before its replacement starts. That includes children that ignore signals or leave the session, and a watchdog that's killed and started again. Also a frozen watchdog, floods of output, and a backlog through 64 workers.
+- On a simulated machine: generated mixes of good and bad episodes, a child process that can't be killed, and a slow disk. That no episode, verdict or record is lost or repeated through kills, power failures and disk errors, even if the power fails after the next run has recovered.
+- That a worker which goes as it went before is never suspected, over whole runs of generated reports and pauses. That pauses outlast a restart, and that a folder which has none learns them.
+- Reading the workers' lines, and that each option takes effect.
+
+## What's checked at run time
+A wrong option or a damaged state.json is refused at the start. Indexes, arithmetic and the order of a worker's phases have guards, so a bug there ends the watchdog with a panic. It isn't proved never to panic.
