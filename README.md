@@ -68,16 +68,16 @@ These are about the watchdog's own decisions and calls. They take the workers' l
 - A position that a stage has already reached never counts as progress, whatever was reported in between. It doesn't extend the wait or call off a stop, and nor does `ready` or a line about another episode. Until the interrupt, any new position restarts the wait, in up to 100 stages of an episode.
 - A worker in service that holds an episode is asked for diagnostics exactly when its allowed wait has passed. Unless it then advances or finishes, it's interrupted exactly when the time for them has passed.
 - Each round of the loop handles all that was read, and then looks at every worker's deadline. That the rounds come on time is only tested.
-- A worker's process has no time limit of its own. It's told to stop only for that interrupt, a retirement or the watchdog's exit, with SIGINT and `--kill-wait` as the settings. The signals themselves are only tested.
+- A worker's process has no time limit of its own. The loop begins a stop, set to SIGINT and then `--kill-wait`, only for that interrupt or a retirement. Which signals then reach the process, and that it gets no others, is only tested.
 
 **The allowed wait**
 - It's never under `--min-wait`. It's `--first-wait` before an episode's first report, and in a stage that fewer than three episodes have had.
-- Take any speed, gap between reports and pause. If most of a stage's remembered episodes were within all three, the wait is no longer than "How long it waits" gives for them, once the stage's pauses are learned. If at least half were beyond all three, it's no shorter, up to 31 years. So a few odd episodes can't hide a stuck worker or stop a healthy one. Measuring an episode's speed and gaps is only tested.
+- In a learned stage, take any speed, gap between reports and pause. If most of a stage's remembered episodes were within all three, the wait is no longer than "How long it waits" gives for them, once the stage's pauses are learned. If at least half were beyond all three, it's no shorter, up to 31 years. So a few odd episodes can't hide a stuck worker or stop a healthy one. Measuring an episode's speed and gaps is only tested.
 - A worker is left alone through a pause if the stage's remembered longest pauses are all at least as long, in an episode of any length, given a slack above 1 and a `--first-wait` above the pause. Pauses never raise a wait above `--first-wait`.
 - A finished episode yields each stage's longest pause, and learning it drops only the oldest of twenty. That the loop passes it on, and that it's read back after a restart, is only tested.
 
 **Verdicts**
-- A stall counts against the episode that its worker held, and sets it aside exactly when the required number of different workers have then stalled on it. Nothing else decides to set one aside.
+- A stall is only counted against the episode that its worker held, and a counted stall sets it aside exactly when the required number of different workers have then stalled on it. Nothing else decides to set one aside.
 - Blame retires a worker only when a different worker, which is in service, finishes an episode that it stalled on, and only with the required number of unexpired stalls against it. Dropping the stalls of a retired worker or a removed episode is only tested.
 
 **Handing out**
@@ -86,7 +86,7 @@ These are about the watchdog's own decisions and calls. They take the workers' l
 - After a hand-out, no worker is idle beside a begun episode that it may take. The inbox, and the order of the episodes, are only tested.
 
 **Child processes**
-- A worker that has ended is released for replacement only when each stray process that the system then lists is known to be another's. That's only concluded if this worker had no process, or its tree was seen still running after the stray was found. It's forgotten once a sweep no longer finds that stray.
+- A worker that has ended is released for replacement only when each stray process that the system then lists is known to be another's. That's only concluded if this worker had no process, or its tree was seen still running after the stray was found. Each such check forgets the strays that have gone.
 - A sweep leaves out no stray that the system lists, and sends SIGKILL to each running one. That the system finds and ends a tree's processes is only tested.
 
 **Saving**

@@ -112,6 +112,8 @@ fn Supervisor.stop_all(edit self) {
 }
 
 fn Supervisor.watch(edit self) {
+  claim never uses children.Children.stop_all
+
   loop {
     if Clock.monotonic() >= @next_scan { @scan() }
     tasks.limit_waits(@next_deadline() - Clock.monotonic(), () => @processes.wait())
