@@ -103,6 +103,17 @@ test "a worker that repeats its position through a pause is still stopped" with 
   })
 }
 
+test "a worker that repeats a position past the end is stopped as its length grows" with scenarios {
+  with_machine(() => {
+    var script = ""
+    for length in 600..700 { script.add(say("encode", 900, length) + pause(500ms)) }
+    deliver([script])
+    _ = start_command("{two_workers} {short_waits} --first-wait 2s")
+    wait(4s)
+    expect first_stall() == "1 in encode, allowed 2.0"
+  })
+}
+
 test "the wait is --slack times the usual pause" with scenarios {
   with_machine(() => {
     usual = steady("encode", 3600) + pause(500ms)
