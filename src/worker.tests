@@ -103,6 +103,22 @@ table StageName {
   upload
 }
 
+// Small numbers make repeats, and positions on both sides of the end, likely.
+type Second = Int where 0 <= it <= 9
+data Line { stage: StageName, position: Second, length: Second } where length > 0
+
+test "a line is progress only at a new position, whatever lengths were given" (lines: List<Line>) {
+  var ann = Worker { name: "ann", phase: :idle }
+  ann.assign("a", at(0s))
+  for index, line in lines {
+    earlier = lines[..index].filter(each => each.stage == line.stage)
+    is_new = earlier.all(each => each.position < line.position)
+    had_sound_left = earlier.all(each => each.position < line.length)
+    heard = ann.say(1s * index, "progress {line.stage.name} {line.position} {line.length} a")
+    expect (heard is :advanced) == (is_new and had_sound_left)
+  }
+}
+
 // A report, and the silence after it. The position is in 255ths of the episode.
 data Step { stage: StageName, position: u8, silent_ms: u32 }
 
