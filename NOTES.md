@@ -16,7 +16,7 @@
 ## Other rules
 - A worker is a name. Its replacement is the same worker, and keeps its stalls and blame.
 - A crash while a worker holds an episode counts as a stall.
-- A position past the episode's length counts as its end, so an encoder that loops is found stuck.
+- A position past the episode's length counts as its end, so an encoder that loops is found stuck. A longer length lets that stage advance again, but only beyond every position that it has reported.
 - A stage's first report is progress, for the first 100 stages of an episode.
 - A report or a `done` about another episode is ignored, and so is `ready` from a worker that holds one.
 - An advance or a `done` during the diagnostics calls off the stop. After the interrupt, neither counts.

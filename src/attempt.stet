@@ -6,7 +6,7 @@ import ./speeds { Patience, Sample, Speeds }
 const max_stages = 100
 
 type Stage {
-  reached: Duration = 0s,
+  reached: Duration = 0s,  // its furthest position, even past the end
   took: Duration = 0s,
   longest_step: Duration = 0s,
   longest_pause: Duration = 0s,
@@ -47,26 +47,36 @@ pub spec fn Attempt.longest_pause_by(self, stage: Str, now: MonotonicTime) -> Du
   }
 }
 
-// Returns whether the report is progress: a new stage, or a stage's furthest position yet.
+// Returns whether the report is progress: a new stage, or a stage's furthest position yet. A stage
+// that has reached the end can't advance, or an encoder that loops would advance forever.
 pub fn Attempt.observe(edit self, report: Report, now: MonotonicTime) -> Bool {
   // A repeat isn't progress, and buys no time.
-  claim if (old self).has_reached(report.stage, report.position) { not result }
-  claim if not result { identical(self, old self) }
+  claim if (old self).has_reached(report.stage, report.position) {
+    not result and identical(self, old self)
+  }
 
-  // Anything else is progress, up to the limit on stages.
+  // Anything else is progress, up to the end of the sound and the limit on stages.
   claim if not (old self).has_reached(report.stage, report.position) {
-    result == (old self).has_room_for(report.stage)
+    result
+      == ((old self).has_room_for(report.stage)
+        and not (old self).has_reached(report.stage, report.length))
   }
 
   claim if result {
-    @advanced_at == now and @last_advance == report and @has_reached(report.stage, report.position)
+    @advanced_at == now and @last_advance == report
+  } else {
+    identical(self, Attempt { ..old self, stages: @stages })
+      and @stages.size == (old @stages).size
+      and every stage: Text { @longest_pause(stage) == (old self).longest_pause(stage) }
   }
 
   claim @episode == old @episode
 
-  // No position is forgotten, so it's a repeat whatever was reported in between.
+  // No position is forgotten or made up, so it's a repeat whatever was reported in between.
   claim every stage: Text, position: Duration {
-    if (old self).has_reached(stage, position) { @has_reached(stage, position) }
+    is_covered =
+      stage == report.stage and position <= report.position and (old self).has_room_for(stage)
+    @has_reached(stage, position) == ((old self).has_reached(stage, position) or is_covered)
   }
 
   // An advance ends a pause, which is measured in full.
@@ -79,16 +89,20 @@ pub fn Attempt.observe(edit self, report: Report, now: MonotonicTime) -> Bool {
     }
   }
 
-  is_progress = match @stages.get(report.stage) {
-    some(known) => report.position > known.reached
-    none => @stages.size < max_stages
+  if edit @stages.get(report.stage) is some(known) {
+    if report.position <= known.reached { return false }
+    if known.reached >= report.length {
+      // It's still a repeat if it comes again with a longer length.
+      known.reached = report.position
+      return false
+    }
+  } else if @stages.size >= max_stages {
+    return false
   }
-
-  if not is_progress { return false }
 
   @charge_wait(now)
   edit stage = @stages.get_or_insert(report.stage, Stage {})
-  stage.longest_step = max(stage.longest_step, report.position - stage.reached)
+  stage.longest_step = max(stage.longest_step, report.covered() - stage.reached)
   stage.reached = report.position
   @last_advance = report
   true
@@ -121,7 +135,7 @@ pub fn Attempt.allowed_wait(self, learned: Speeds, patience: Patience) -> Durati
 // A stage is slow if it has needed more than the slack allows to come as far as it has.
 pub fn Attempt.is_slow(self, learned: Speeds, patience: Patience) -> Bool {
   last = @last_advance else return false
-  usual = learned.usual_time(last.stage, last.position) else return false
+  usual = learned.usual_time(last.stage, last.covered()) else return false
   @stages[last.stage].took > max(usual * patience.slack, patience.min_wait)
 }
 

@@ -4,8 +4,11 @@ import time
 // The length of an episode's sound.
 pub type Length = time.Seconds where it >= 1ms
 
-// How far into the sound a stage has come.
-pub data Report { stage: Text, position: Duration, length: Length } where 0s <= position <= length
+// How far a stage says that it has come, which may be past the end of the sound.
+pub data Report { stage: Text, position: Duration, length: Length } where position >= 0s
+
+// A position past the end counts as the end.
+pub fn Report.covered(self) -> Duration { min(@position, @length) }
 
 pub type Message = ready | progress(episode: Text, report: Report) | done(episode: Text)
 
@@ -27,9 +30,7 @@ fn parse_progress(fields: Str) -> Message? {
   if stage.is_empty() { return none }
   position = try parse_seconds(position_text)
   length = try Length.of(try parse_seconds(length_text))
-
-  // A position past the end counts as the end, or an encoder that loops would advance forever.
-  :progress(episode, Report { stage, position: min(position, length), length })
+  :progress(episode, Report { stage, position, length })
 }
 
 fn parse_seconds(text: Str) -> Duration? {

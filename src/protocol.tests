@@ -14,7 +14,8 @@ test "an episode's name keeps its spaces" {
 }
 
 test "a position past the end counts as the end" {
-  expect parse("progress encode 601 600 a") == encoding("a", 10m)
+  expect parse("progress encode 601 600 a") == encoding("a", 601s)
+  expect Report { stage: "encode", position: 601s, length: 10m }.covered() == 10m
 }
 
 test "other lines aren't messages" {
@@ -32,6 +33,6 @@ test "a time has to be a number of seconds, and a length can't be zero" {
 
 test "any two numbers are refused or make a position inside the sound" (at: F64, length: F64) {
   if parse("progress encode {at} {length} a") is some(:progress(_, report)) {
-    expect 0s <= report.position <= report.length
+    expect 0s <= report.covered() <= report.length
   }
 }

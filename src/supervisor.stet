@@ -293,7 +293,7 @@ fn Supervisor.add_stall(edit self, index: Int, cause: Cause, ending: Str, now: M
     cause,
     episode: held?.episode,
     stage: held?.last_advance?.stage,
-    position: held?.last_advance?.position,
+    position: held?.last_advance?.covered(),
     length: held?.last_advance?.length,
     since_advance: held.map(tried => now - tried.advanced_at),
     allowed_wait: held.map(tried => tried.allowed_wait(@state.speeds, @config.timing.patience)),

@@ -203,6 +203,13 @@ pub fn Worker.hear(edit self, message: Message, now: MonotonicTime) -> Heard {
     is_about_it or (identical(self, old self) and result is :nothing)
   }
 
+  // A stage that has reached the end gets no more time for going past it.
+  claim if message is :progress(_, report) and old @attempt is some(held) {
+    if held.has_reached(report.stage, report.length) {
+      @phase == old @phase and @attempt?.advanced_at == held.advanced_at
+    }
+  }
+
   // It lets go of its episode only by finishing it, and not once it's being stopped.
   claim (result is :finished(_))
     == (message is :done(episode)
@@ -221,7 +228,8 @@ pub fn Worker.hear(edit self, message: Message, now: MonotonicTime) -> Heard {
     if old @phase is :working | :diagnosing(_)
         and held.episode == episode
         and held.has_room_for(report.stage)
-        and not held.has_reached(report.stage, report.position) {
+        and not held.has_reached(report.stage, report.position)
+        and not held.has_reached(report.stage, report.length) {
       @phase is :working and @attempt?.advanced_at == now and @attempt?.last_advance == report
     }
   }
