@@ -51,10 +51,10 @@ def is_unlocked(path):
 
 
 @contextlib.contextmanager
-def watchdog():
+def watchdog(launcher=()):
     options = "--first-wait 2s --min-wait 2s --diagnostics-wait 1s --kill-wait 1s"
     command = f"--folder show --run ./worker --worker ann --worker bob {options}"
-    process = subprocess.Popen([os.environ["PROGRAM"], *command.split()])
+    process = subprocess.Popen([*launcher, os.environ["PROGRAM"], *command.split()])
     try:
         yield process
     finally:
@@ -141,6 +141,13 @@ with case("frozen", {"long": "steady"}), watchdog() as process:
         process.send_signal(signal.SIGCONT)
     wait_for(Path("show/done/long").exists)
     assert not Path("asked").exists()
+
+# A shell that execs the watchdog hands its own children over, such as one that writes the log.
+with case("logged", {"bad": "untracked"}):
+    with watchdog(["bash", "-c", 'exec "$@" 2> >(cat > log; touch log-ended)', "launcher"]):
+        wait_for(Path("show/set-aside/bad").exists)
+    wait_for(Path("log-ended").exists)
+    assert "episode bad is set aside" in Path("log").read_text()
 
 with case("linked", {"again": ""}):
     Path("show/done").mkdir()
