@@ -393,6 +393,43 @@ test "a process that won't die holds up its worker and its episode" with scenari
   })
 }
 
+// When a process that the watchdog didn't start became its child.
+table Arrival {
+  before_the_start
+  before_a_crash
+  before_the_shutdown
+}
+
+test "it kills the children that came while workers ran, and no others" (arrivals: [Arrival; 3])
+    with scenarios {
+  with_machine(() => {
+    deliver("a", "ann:crash")
+    Exec.orphans.append(orphans_at(:before_the_start, arrivals))
+    watchdog = start_command(two_workers)
+    wait(250ms)
+    Exec.orphans.append(orphans_at(:before_a_crash, arrivals))
+    wait(15s)
+    expect is_in("done", "a") and Exec.calls.size == 3
+    Exec.orphans.append(orphans_at(:before_the_shutdown, arrivals))
+    shut_down(watchdog)
+    for index, arrival in arrivals {
+      is_running = Exec.orphans.any(each => each.pid == 7000 + index and each.is_running)
+      expect is_running == (arrival is :before_the_start)
+    }
+  })
+}
+
+fn orphans_at(now: Arrival, arrivals: [Arrival]) -> List<exec.Orphan> {
+  var orphans = List<exec.Orphan>()
+  for index, arrival in arrivals {
+    if arrival == now {
+      orphans.push(exec.Orphan { pid: 7000 + index, is_running: true })
+    }
+  }
+
+  orphans
+}
+
 test "a worker that never becomes ready is given no episode, and is replaced" with scenarios {
   with_machine(() => {
     Exec.register("encoder", exec.Script { steps: [:sleep(24h)], ignores_signals: true }, ["ann"])
