@@ -87,7 +87,7 @@ These are about the watchdog's own decisions and calls. They take the workers' l
 
 **Child processes**
 - A worker that has ended is released for replacement only when each stray process that the system then lists is known to be another's. That's only concluded if this worker had no process, or its tree was seen still running after the stray was found. Each such check forgets the strays that have gone.
-- A sweep leaves out no stray that the system lists, and sends SIGKILL to each running one. That the system finds and ends a tree's processes is only tested.
+- A sweep leaves out no stray that the system lists, and sends SIGKILL to each running one. It spares just the children that the watchdog had before it started any worker. That the system finds and ends a tree's processes is only tested.
 
 **Saving**
 - A verdict or an incident record is saved in state.json before it's carried out, and stays there until that has succeeded. No round ends with one unsaved. Which files that writes, and recovery after a crash, are only tested.

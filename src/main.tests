@@ -380,8 +380,9 @@ test "a crash's record has no diagnostics from a stop that was called off" with 
 test "a process that won't die holds up its worker and its episode" with scenarios {
   with_machine(() => {
     deliver("a", "ann:crash")
-    for _ in 0..200 { Exec.adopted.answer_next(:ok([7000])) }
     watchdog = start_command(two_workers)
+    wait(250ms)
+    for _ in 0..200 { Exec.adopted.answer_next(:ok([7000])) }
     wait(30s)
     deliver("b")
     wait(15s)

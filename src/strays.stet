@@ -3,6 +3,7 @@
 // tracker can itself be killed. Such a stray then becomes the watchdog's own child.
 import exec
 import system
+import tasks
 
 pub data Untracked { reason: system.FsError }
 
@@ -12,36 +13,57 @@ Untracked is Shown {
   }
 }
 
+pub type Sweeper {
+  // The children that the watchdog was started with, such as a shell's pipe to a logger. They're
+  // never reaped, so no stray can get one of their IDs.
+  inherited: Set<Int>,
+}
+
 // Call this before starting any worker.
-pub fn adopt() {
+pub fn Sweeper.new() -> Sweeper {
+  claim if succeeds {
+    last Exec.adopted returned :ok(running) and result.inherited == Set.of(running)
+  }
+
   if Exec.adopt_orphans() is :failed(reason) { fail Untracked { reason } }
+  match Exec.adopted() {
+    :ok(pids) => Sweeper { inherited: Set.of(pids) }
+    :failed(reason) => fail Untracked { reason }
+  }
 }
 
 // Kills the strays, and returns the process IDs of those that there were. One that had just exited
 // is included, since its own children may have been missed.
-pub fn sweep() -> Set<Int> {
+pub fn Sweeper.sweep(self) -> Set<Int> {
   // None is left out, and a listing that fails isn't taken for an empty one.
   claim if succeeds {
     last Exec.adopted returned :ok(running)
       and last Exec.unreaped returned :ok(exited)
-      and every pid: Int { result.has(pid) == (running.has(pid) or exited.has(pid)) }
+      and every pid: Int {
+        result.has(pid) == ((running.has(pid) or exited.has(pid)) and not @inherited.has(pid))
+      }
   }
 
   claim if succeeds {
-    last Exec.adopted returned :ok(running)
-      and every pid in running { Exec.signal_adopted(pid, :kill) called }
+    last Exec.adopted returned :ok(running) and every pid in running {
+      @inherited.has(pid) or Exec.signal_adopted(pid, :kill) called
+    }
   }
+
+  // A process that no worker can have started is left alone.
+  claim before Exec.signal_adopted(pid, _) { not @inherited.has(pid) }
+  claim before Exec.take_adopted(pid) { not @inherited.has(pid) }
 
   // In the other order, one that exited in between would be in neither list.
   claim before Exec.unreaped { Exec.adopted returned :ok(_) }
 
   running = match Exec.adopted() {
-    :ok(pids) => pids
+    :ok(pids) => pids.filter(pid => not @inherited.has(pid))
     :failed(reason) => fail Untracked { reason }
   }
 
   exited = match Exec.unreaped() {
-    :ok(pids) => pids
+    :ok(pids) => pids.filter(pid => not @inherited.has(pid))
     :failed(reason) => fail Untracked { reason }
   }
 
@@ -54,7 +76,13 @@ pub fn sweep() -> Set<Int> {
   Set.of(running + exited)
 }
 
-// Kills the strays and waits for them, when the watchdog is about to exit.
-pub fn stop_all() {
-  exec.stop_adopted(:kill, 0s) catch reason { Log.line("some child processes are left: {reason}") }
+// Kills the strays and waits a little for them, when the watchdog is about to exit.
+pub fn Sweeper.stop_all(self) {
+  tasks.uncanceled(5s, () => {
+    while not @sweep().is_empty() {
+      if tasks.sleep(20ms) is not :woke { return Log.line("some child processes are left") }
+    }
+  }) catch e {
+    Log.line("{e}")
+  }
 }

@@ -15,7 +15,7 @@ import ./output { Output }
 import ./protocol { Message }
 import ./state { State }
 import ./storage
-import ./strays
+import ./strays { Sweeper }
 import ./worker { Timing, Worker }
 
 // How often to look for changes in the folders.
@@ -38,6 +38,7 @@ type Supervisor {
   workers: List<Worker>,
   outputs: List<Output>,
   processes: children.Children<Int>,
+  sweeper: Sweeper,
   // The rest of the inbox's latest listing, so that a long one isn't read again for each episode.
   arrivals: Deque<Text> = Deque(),
   // The episodes that no worker can take, once that has been logged.
@@ -55,11 +56,15 @@ pub fn run(layout: Folders, config: Config) {
     options.group is :tree(_) and Exec.adopt_orphans returned :done and io.File.lock returned _
   }
 
+  // So no worker's process is among the children that are spared.
+  claim before Sweeper.new { exec.start never called }
+
   // Another caller of any of these would get around the claims on the one that's listed.
   claim never uses exec.start except [Supervisor.start]
   claim never uses Supervisor.start except [Supervisor.act]
   claim never uses Supervisor.act except [Supervisor.respond]
   claim never uses children.Children.stop except [Supervisor.act, Supervisor.stop_all]
+  claim never uses Exec.signal_adopted except [Sweeper.sweep]
   claim never uses Worker.rule_out except [Supervisor.clear_ended_workers]
   claim never uses Worker.clear except [Supervisor.clear_ended_workers]
   claim never uses Worker.assign except [Supervisor.assign]
@@ -70,7 +75,6 @@ pub fn run(layout: Folders, config: Config) {
   claim never uses Ledger.add_stall except [State.add_stall]
   claim never uses Ledger.add_strike except [State.blame_workers]
 
-  strays.adopt()
   var supervisor = Supervisor.new(layout, config)
   supervisor.watch() catch e {
     supervisor.stop_all()
@@ -92,6 +96,7 @@ fn Supervisor.new(layout: Folders, config: Config) -> Supervisor {
     outputs: config.workers.map(_ => Output.new()),
     // A worker is only sent one line at a time, so it needs no queue.
     processes: children.Children<Int>.new(0),
+    sweeper: Sweeper.new(),
   }
 }
 
@@ -108,7 +113,7 @@ fn lock_out_earlier_workers(layout: Folders) -> net.Conn {
 
 fn Supervisor.stop_all(edit self) {
   @processes.stop_all()
-  strays.stop_all()
+  @sweeper.stop_all()
 }
 
 fn Supervisor.watch(edit self) {
@@ -230,22 +235,22 @@ fn Supervisor.clear_ended_workers(edit self, now: MonotonicTime) {
   // A worker only disowns strays that can't be its own: either it had no process, or its tree was
   // seen to be still running after they were found.
   claim before Worker.rule_out(disowner, disowned) {
-    last strays.sweep returned found
+    last Sweeper.sweep returned found
       and identical(disowned, found)
       and (disowner.phase is :down(_)
         or (last Supervisor.is_tracked(_, index) returned true
           and identical(disowner, (old @workers)[index])))
   }
 
-  claim before Supervisor.is_tracked(_, _) { strays.sweep returned _ }
-  claim strays.sweep.calls.size <= 1
+  claim before Supervisor.is_tracked(_, _) { Sweeper.sweep returned _ }
+  claim Sweeper.sweep.calls.size <= 1
 
   // A worker that has ended is checked against all the strays that there are now.
   claim before Worker.clear(_, checked, _) {
-    last strays.sweep returned found and identical(checked, found)
+    last Sweeper.sweep returned found and identical(checked, found)
   }
 
-  found = strays.sweep()
+  found = @sweeper.sweep()
   for index in 0..@workers.size {
     if @workers[index].phase is :clearing {
       @workers[index].clear(found, now)

@@ -21,7 +21,6 @@ fn start_workers(ann_lasts: Duration, bob_lasts: Duration) -> Supervisor {
     limits: Limits { set_aside_after: 2, retire_after: 2, forgive_after: 24h },
   }
 
-  strays.adopt()
   var supervisor = Supervisor.new(Folders.create("show"), config)
   for index in 0..2 { supervisor.act(index, Clock.monotonic()) }
   supervisor
