@@ -51,10 +51,10 @@ def is_unlocked(path):
 
 
 @contextlib.contextmanager
-def watchdog(launcher=()):
+def watchdog(launcher=(), log=None):
     options = "--first-wait 2s --min-wait 2s --diagnostics-wait 1s --kill-wait 1s"
     command = f"--folder show --run ./worker --worker ann --worker bob {options}"
-    process = subprocess.Popen([*launcher, os.environ["PROGRAM"], *command.split()])
+    process = subprocess.Popen([*launcher, os.environ["PROGRAM"], *command.split()], stderr=log)
     try:
         yield process
     finally:
@@ -148,6 +148,19 @@ with case("logged", {"bad": "untracked"}):
         wait_for(Path("show/set-aside/bad").exists)
     wait_for(Path("log-ended").exists)
     assert "episode bad is set aside" in Path("log").read_text()
+
+# The log's pipe is full when the worker's wait runs out, and is only read two seconds later.
+with case("held up", {"bad": "polite"}):
+    reader, writer = os.pipe()
+    with watchdog(log=writer):
+        assert b"given bad" in os.read(reader, 4096)
+        filler = os.open(f"/proc/self/fd/{writer}", os.O_WRONLY | os.O_NONBLOCK)
+        size = os.write(filler, bytes(4 << 20))
+        time.sleep(4)
+        released = time.monotonic()
+        os.read(reader, size)
+        wait_for(Path("show/incidents/000001.json").exists)
+        assert time.monotonic() - released >= 1, "the worker had no time for diagnostics"
 
 with case("linked", {"again": ""}):
     Path("show/done").mkdir()
