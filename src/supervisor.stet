@@ -334,6 +334,18 @@ fn Supervisor.act(edit self, index: Int, now: MonotonicTime) {
   claim after Worker.act returned some(:start) { Supervisor.start called }
   claim after Worker.act returned some(:interrupt | :dismiss) { children.Children<Int>.stop called }
 
+  // A worker's time to answer runs from when it was started or asked, however late that was.
+  claim after Supervisor.start returned _ { Clock.monotonic called }
+  claim after Exec.signal returned _ { Clock.monotonic called }
+  claim after Worker.act returned some(:start) {
+    last Clock.monotonic returned at and @workers[index].phase == :preparing(at)
+  }
+
+  claim after Worker.act returned some(:ask_for_diagnostics) {
+    last Clock.monotonic returned at
+      and @workers[index].phase == :diagnosing(at + @config.timing.diagnostics_wait)
+  }
+
   action = @workers[index].act(now, @state.speeds, @config.timing) else return
   match action {
     :start => @start(index)

@@ -89,3 +89,19 @@ test "a sweep that fails releases nobody" {
   expect supervisor.clear_ended_workers(Clock.monotonic()) fails strays.Untracked { .. }
   expect supervisor.workers[0].phase is :clearing
 }
+
+test "a round that's held up takes no time from a worker that it starts or asks" (lag_ms: u16) {
+  var supervisor = start_workers(1s, 1h)
+  supervisor.hear_next_exit()
+  expect supervisor.released_despite([]) == ["ann"]
+  _ = tasks.sleep(10m)
+
+  // Ann is due to be started again, and bob to be asked for diagnostics.
+  round_began = Clock.monotonic()
+  for index, wait in [10m, 3s] {
+    _ = tasks.sleep(1ms * Int(lag_ms))
+    supervisor.act(index, round_began)
+    deadline = supervisor.workers[index].deadline(supervisor.state.speeds, supervisor.config.timing)
+    expect deadline == Clock.monotonic() + wait
+  }
+}
