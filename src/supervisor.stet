@@ -69,6 +69,7 @@ pub fn run(layout: Folders, config: Config) {
   claim never uses Worker.clear except [Supervisor.clear_ended_workers]
   claim never uses Worker.assign except [Supervisor.assign]
   claim never uses Worker.start_waiting except [Supervisor.hand_out]
+  claim never uses Worker.await_answer except [Supervisor.act]
   claim never uses State.add_stall except [Supervisor.add_stall]
   claim never uses Supervisor.add_stall except [Supervisor.handle_exit]
   claim never uses State.blame_workers except [Supervisor.finish]
@@ -332,11 +333,15 @@ fn Supervisor.act(edit self, index: Int, now: MonotonicTime) {
   }
 
   claim after Worker.act returned some(:start) { Supervisor.start called }
+  claim after Worker.act returned some(:ask_for_diagnostics) {
+    Supervisor.ask_for_diagnostics(_, index) called
+  }
+
   claim after Worker.act returned some(:interrupt | :dismiss) { children.Children<Int>.stop called }
 
   // A worker's time to answer runs from when it was started or asked, however late that was.
   claim after Supervisor.start returned _ { Clock.monotonic called }
-  claim after Exec.signal returned _ { Clock.monotonic called }
+  claim after Supervisor.ask_for_diagnostics returned _ { Clock.monotonic called }
   claim after Worker.act returned some(:start) {
     last Clock.monotonic returned at and @workers[index].phase == :preparing(at)
   }
@@ -349,19 +354,25 @@ fn Supervisor.act(edit self, index: Int, now: MonotonicTime) {
   action = @workers[index].act(now, @state.speeds, @config.timing) else return
   match action {
     :start => @start(index)
-    :ask_for_diagnostics => {
-      @log(index, "not advancing, so asking for diagnostics")
-      @outputs[index].begin_diagnostics()
-
-      // This can only fail if the process has ended, which is about to be handled.
-      if @processes.child(index) is some(child) { _ = Exec.signal(child, :usr1, false) }
-    }
+    :ask_for_diagnostics => @ask_for_diagnostics(index)
     :interrupt => {
       @log(index, "stuck, so interrupting it")
       @processes.stop(index)
     }
     :dismiss => @processes.stop(index)
   }
+
+  if action is :start | :ask_for_diagnostics {
+    @workers[index].await_answer(Clock.monotonic(), @config.timing)
+  }
+}
+
+fn Supervisor.ask_for_diagnostics(edit self, index: Int) {
+  @log(index, "not advancing, so asking for diagnostics")
+  @outputs[index].begin_diagnostics()
+
+  // This can only fail if the process has ended, which is about to be handled.
+  if @processes.child(index) is some(child) { _ = Exec.signal(child, :usr1, false) }
 }
 
 fn Supervisor.start(edit self, index: Int) {

@@ -159,6 +159,15 @@ pub fn Worker.act(edit self, now: MonotonicTime, learned: Speeds, timing: Timing
   }
 }
 
+// Begins the wait that `act` has just set again, as the process is only now started or asked.
+pub fn Worker.await_answer(edit self, now: MonotonicTime, timing: Timing) {
+  @phase = match @phase {
+    :preparing(_) => :preparing(now)
+    :diagnosing(_) => :diagnosing(now + timing.diagnostics_wait)
+    else => panic("it wasn't started or asked")
+  }
+}
+
 pub fn Worker.assign(edit self, episode: Str, now: MonotonicTime) {
   require @phase is :idle
   claim @phase is :working
