@@ -67,6 +67,34 @@ test "a link stays in the inbox" with scenarios {
   })
 }
 
+test "a broken link with a begun episode's name doesn't keep it from starting" with scenarios {
+  with_machine(() => {
+    write_file("show/working/a", "")
+    deliver("b")
+    file_details.make_symlink("a", "show/inbox/a")
+    _ = start_command(two_workers)
+    wait(15s)
+    expect is_in("done", "a") and is_in("done", "b")
+  })
+}
+
+test "a link or a folder stays in the inbox if it replaces a waiting episode" with scenarios {
+  with_machine(() => {
+    for episode in ["a", "b", "c", "d", ".target"] { deliver(episode) }
+    watchdog = start_command(two_workers)
+    wait(5s)
+    remove_file("show/inbox/c")
+    if each(true, false) {
+      file_details.make_symlink(".target", "show/inbox/c")
+    } else {
+      deliver("c/track")
+    }
+
+    wait(20s)
+    expect is_in("done", "d") and not logged(watchdog, "given c")
+  })
+}
+
 test "begun episodes go before the inbox" with scenarios {
   with_machine(() => {
     write_file("show/working/z", "")
