@@ -18,6 +18,21 @@ claim before io.save(_, _, durable: is_durable) { is_durable }
 claim before io.rename(_, _, durable: is_durable) { is_durable }
 claim before io.rename_new(_, _, durable: is_durable) { is_durable }
 
+// A link or a folder isn't taken for an episode, whatever had that name when it was listed.
+claim before io.rename_new(upload, _) {
+  any io.stat_no_follow(path) returned some(found) {
+    identical(path, upload) and found.kind is :file
+  }
+}
+
+claim before io.is_same_file(first, second) {
+  every compared in [first, second] {
+    any io.stat_no_follow(path) returned some(found) {
+      identical(path, compared) and found.kind is :file
+    }
+  }
+}
+
 // Each change to the folder has one way in.
 claim never uses files except [
   files.read,
