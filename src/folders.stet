@@ -45,14 +45,20 @@ fn is_episode_name(name: Str) -> Bool {
     and name.bytes.all(byte => byte >= ' ')
 }
 
-// Moves an episode from the inbox to working/. Returns false if it has gone, or if an earlier
-// episode of that name is still there.
-pub fn Folders.admit(self, episode: Str) -> Bool {
-  io.rename_new(@file(:inbox, episode), @file(:working, episode)) catch e {
-    if e.reason is :exists or (e.reason is :missing and not io.exists(@file(:inbox, episode))) {
-      return false
-    }
+// Neither of these follows a link.
+fn is_file(path: Path) -> Bool { io.stat_no_follow(path)?.kind is some(:file) }
 
+fn is_one_file(first: Path, second: Path) -> Bool {
+  is_file(first) and is_file(second) and io.is_same_file(first, second)
+}
+
+// Moves an episode from the inbox to working/. Returns false if it has gone or is no longer a file,
+// or if an earlier episode of that name is still there.
+pub fn Folders.admit(self, episode: Str) -> Bool {
+  upload = @file(:inbox, episode)
+  if not is_file(upload) { return false }
+  io.rename_new(upload, @file(:working, episode)) catch e {
+    if e.reason is :exists or (e.reason is :missing and not io.exists(upload)) { return false }
     fail e
   }
 
@@ -67,11 +73,7 @@ pub fn Folders.settle(self, episode: Str, to: Place) {
 
   // Renaming one hard link to a file over another does nothing, and leaves both.
   target = @file(to, episode)
-  if io.stat_no_follow(target)?.kind is some(:file) and io.is_same_file(from, target) {
-    io.remove(from)
-  } else {
-    io.rename(from, target)
-  }
+  if is_one_file(from, target) { io.remove(from) } else { io.rename(from, target) }
 }
 
 // A run that's killed during a move may not have synced it. It would look done, and a later power
@@ -84,6 +86,6 @@ pub fn Folders.sync_moves(self) {
 pub fn Folders.finish_admissions(self) {
   for episode in @episodes(:working) {
     in_inbox = @file(:inbox, episode)
-    if io.is_same_file(in_inbox, @file(:working, episode)) { io.remove(in_inbox) }
+    if is_one_file(in_inbox, @file(:working, episode)) { io.remove(in_inbox) }
   }
 }
