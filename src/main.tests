@@ -207,6 +207,16 @@ test "a crash's record has the exit code and the last output" with scenarios {
   })
 }
 
+test "a crash's record has last words that no line break followed" with scenarios {
+  with_machine(() => {
+    steps: List<exec.ScriptStep> = [:stdout("ready\n"), :sleep(1s), :stdout("fatal: bad frame")]
+    Exec.register_once("encoder", exec.Script { steps, code: 3 })
+    _ = start_ann_alone("")
+    wait(5s)
+    expect incident_fields(1, ["recent_output"]) == `["fatal: bad frame"]`
+  })
+}
+
 test "learned speeds outlast a restart" with scenarios {
   with_machine(() => {
     for episode in ["a", "b", "c"] { deliver(episode) }
