@@ -217,6 +217,33 @@ test "a crash's record has last words that no line break followed" with scenario
   })
 }
 
+table Piece  | text: Str {
+  word       | "stack"
+  space      | " "
+  line_break | "\n"
+}
+
+test "a record has all that was printed, wherever the lines end" (
+  pieces: [Piece; 4],
+  is_on_stdout: Bool,
+  is_asked: Bool,
+) with scenarios {
+  with_machine(() => {
+    printed = pieces.map(piece => piece.text).join("")
+    steps: List<exec.ScriptStep> = [
+      :stdout("ready\n"),
+      :sleep(if is_asked { 32s } else { 1s }),
+      if is_on_stdout { :stdout(printed) } else { :stderr(printed) },
+    ]
+
+    Exec.register_once("encoder", exec.Script { steps, code: 3, ignores_signals: true })
+    _ = start_ann_alone("--first-wait 30s")
+    wait(35s)
+    field = if is_asked { "diagnostics" } else { "recent_output" }
+    expect incident_fields(1, [field]) == json.encode(printed.lines())
+  })
+}
+
 test "learned speeds outlast a restart" with scenarios {
   with_machine(() => {
     for episode in ["a", "b", "c"] { deliver(episode) }
