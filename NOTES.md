@@ -32,7 +32,7 @@
 - A worker that exits while it holds no episode is logged, and gets no incident record. One that never says `ready` gets a record, and no blame.
 - A child process that can't be killed holds up its worker and its episode for as long as it lasts, and the next watchdog too if it still has descriptor 3, which is workers.lock.
 - The children that the watchdog was started with, such as a shell's pipe to a logger, are left alone. Any other process that becomes its child is killed as a worker's stray, even an orphan of theirs. So in a container, run it under an init and not as process 1.
-- A record has the last 4 KiB of the worker's other output, and the first 64 KiB that it printed after it was asked for diagnostics. A line of standard output over 64 KiB is skipped.
+- A record has the last 4 KiB of the worker's other output, and the first 64 KiB that it printed after it was asked for diagnostics. A line of standard output over 64 KiB is skipped, and so is any line in the form of a message. A last line with no line break is output, and never a message.
 - Links, folders, and names that aren't UTF-8 or have a character below the space, such as a line break, stay in the inbox.
 - An upload waits in the inbox while an episode of its name is in working/, and later replaces any of that name in done/ or set-aside/.
 - SIGINT, SIGTERM and SIGHUP stop the workers without blame. A stall is recorded once its worker has ended, so one that's still being stopped then is tried afresh.

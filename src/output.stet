@@ -6,6 +6,7 @@ import ./protocol { Message }
 const max_line_bytes = 64 << 10
 const max_recent_bytes = 4 << 10
 const max_diagnostics_bytes = 64 << 10
+const long_line_note = "(a very long line was left out)\n"
 
 pub type Output {
   lines: streams.LineReader,
@@ -21,7 +22,7 @@ pub fn Output.read_messages(edit self, take chunk: List<u8>) -> List<Message> {
   var unread = chunk, messages = List<Message>()
   loop {
     has_line = @lines.next_from_buffer(edit unread, false) catch streams.LineTooLong(_) {
-      @keep("(a very long line was left out)\n")
+      @keep(long_line_note)
       continue
     }
 
@@ -31,6 +32,16 @@ pub fn Output.read_messages(edit self, take chunk: List<u8>) -> List<Message> {
       none => @keep(@lines.take_line_with_ending())
     }
   }
+}
+
+// The process has ended. A line that it didn't finish may have been cut short, so it's no message.
+pub fn Output.end(edit self) {
+  var unread = List<u8>()
+  has_line = @lines.next_from_buffer(edit unread, true) catch streams.LineTooLong(_) {
+    return @keep(long_line_note)
+  }
+
+  if has_line { @keep(@lines.take_line_with_ending()) }
 }
 
 // Takes bytes that aren't messages, such as a chunk of standard error.

@@ -15,6 +15,15 @@ test "a line that's too long is skipped, with any message at its end" {
   expect output.recent_lines() == ["(a very long line was left out)"]
 }
 
+test "an unfinished last line is kept as output, unless it's too long" {
+  (line, kept) =
+    each(("done a", "done a"), ("x".repeat(100_000), "(a very long line was left out)"))
+  var output = Output.new()
+  expect output.read(line).is_empty()
+  output.end()
+  expect output.recent_lines() == [kept]
+}
+
 test "a flood keeps the end of the ordinary output and the start of the diagnostics" {
   var output = Output.new()
   output.keep("noise\n".repeat(20_000) + "last words\n")

@@ -219,6 +219,7 @@ fn Supervisor.handle_exit(edit self, index: Int, result: exec.RunResult, now: Mo
       and Supervisor.add_stall never called
   }
 
+  @outputs[index].end()
   ending = describe(result)
   @log(index, system.unquoted_line(ending))
   match @workers[index].end() {
