@@ -286,6 +286,23 @@ test "an episode is set aside at the required number of workers, across a restar
   })
 }
 
+test "a waiting episode is set aside once --set-aside-after is lowered" with scenarios {
+  with_machine(() => {
+    deliver("a", "ann:crash bob:crash")
+    write_file("show/retired/cy", "")
+    first = start_command("{two_workers} --worker cy --set-aside-after 3")
+    wait(10s)
+    expect logged(first, "a is waiting for a worker")
+    shut_down(first)
+
+    _ = start_command(two_workers)
+    wait(5s)
+    expect is_in("set-aside", "a")
+    expect incident_fields(3, ["kind", "stalls"])
+      == `"episode_set_aside" [{"worker":"ann","incident":1},{"worker":"bob","incident":2}]`
+  })
+}
+
 test "an episode that's put back gets a clean record" with scenarios {
   with_machine(() => {
     deliver("a", "ann:crash bob:crash")
