@@ -303,6 +303,32 @@ test "a waiting episode is set aside once --set-aside-after is lowered" with sce
   })
 }
 
+// What an earlier run, with any options, left of a worker.
+data Past { has_stalled: Bool, is_retired: Bool }
+
+test "a bad episode is set aside just if it's there and enough workers are in service" (
+  pasts: [Past; 3],
+  needs_all: Bool,
+  is_there: Bool,
+) with scenarios {
+  with_machine(() => {
+    var stalls = Map<Text, Int>()
+    for index, name in ["ann", "bob", "cy"] {
+      if pasts[index].has_stalled { stalls[name] = index + 1 }
+      if pasts[index].is_retired { write_file("show/retired/{name}", "") }
+    }
+
+    ledger = `{"stalls":{"a":` + json.encode(stalls) + `},"strikes":{}}`
+    write_file("show/state.json", `{"ledger":` + ledger + `}`)
+    if is_there { write_file("show/working/a", "ann:crash bob:crash cy:crash") }
+    needed = if needs_all { 3 } else { 2 }
+    watchdog = start_command("{two_workers} --worker cy --set-aside-after {needed}")
+    wait(10s)
+    is_due = is_there and pasts.count(past => not past.is_retired) >= needed
+    expect is_in("set-aside", "a") == is_due and logged(watchdog, "a is set aside") == is_due
+  })
+}
+
 test "an episode that's put back gets a clean record" with scenarios {
   with_machine(() => {
     deliver("a", "ann:crash bob:crash")
