@@ -25,7 +25,7 @@
 - Only finished episodes teach speeds and pauses, and all the workers share them.
 - Episodes that have been begun go first, and then the inbox by name.
 - A retry goes to a worker that hasn't stalled or crashed since it last finished an episode, if any such worker could take it.
-- If every worker in service has stalled on an episode, and they're too few to set it aside, it waits in working/ and is logged.
+- If every worker in service has stalled on an episode, and they're too few to set it aside, it waits in working/ and is logged. A restart with a low enough `--set-aside-after` sets it aside.
 - A retired worker is stopped at once, and no spare takes its place. Its stalls no longer count against any episode, and an episode that it finishes meanwhile blames nobody.
 - Blame is dated by the system's clock. If that's set back, the blame lasts until `--forgive-after` has passed from its date.
 - A worker that fails again without finishing an episode is restarted after 1s, 5s, 15s and then 1m. It's never retired for that alone.

@@ -77,7 +77,7 @@ These are about the watchdog's own decisions and calls. They take the workers' l
 - A finished episode yields each stage's longest pause, and learning it drops only the oldest of twenty. That the loop passes it on, and that it's read back after a restart, is only tested.
 
 **Verdicts**
-- A stall is only counted against the episode that its worker held, and a counted stall sets it aside exactly when the required number of different workers have then stalled on it. Nothing else decides to set one aside.
+- A stall is only counted against the episode that its worker held, and a counted stall sets it aside exactly when the required number of different workers have then stalled on it. Nothing else decides to set one aside, except that a run begins by setting aside any that already has that many stalls.
 - Blame retires a worker only when a different worker, which is in service, finishes an episode that it stalled on, and only with the required number of unexpired stalls against it. Dropping the stalls of a retired worker or a removed episode is only tested.
 
 **Handing out**

@@ -42,6 +42,17 @@ pub fn Ledger.is_suspect(self, episode: Str) -> Bool {
   @stalls.get(episode) is some(workers) and not workers.is_empty()
 }
 
+// Returns the episodes that enough workers have stalled on, as they can be once the limit is
+// lowered.
+pub fn Ledger.overdue(self, limits: Limits) -> List<Text> {
+  claim every episode: Text {
+    result.has(episode)
+      == (@stalls.get(episode) is some(workers) and workers.size >= limits.set_aside_after)
+  }
+
+  @stalls.keys().filter(episode => @stalls[episode].size >= limits.set_aside_after)
+}
+
 // How many different workers have stalled on the episode, counting this one.
 pub spec fn Ledger.workers_stalled_on(self, episode: Str, latest: Str) -> Int {
   workers = @stalls.get(episode) else return 1

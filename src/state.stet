@@ -22,8 +22,8 @@ pub type State {
   // No chore is dropped before it's done.
   claim every method except [clear_chores] { @chores.starts_with(old @chores) }
 
-  // Only a stall sets an episode aside, and only blame retires a worker.
-  claim every method except [add_stall] {
+  // Only stalls set an episode aside, and only blame retires a worker.
+  claim every method except [add_stall, set_aside_overdue] {
     every index in (old @chores).size..@chores.size { @chores[index] is not :settle(_, :set_aside) }
   }
 
@@ -135,6 +135,19 @@ pub fn State.add_stall(edit self, stall: StallRecord, now: Moment, limits: Limit
   stalls = @ledger.add_stall(episode, counted, limits) else return
   _ = @record(:episode_set_aside(SetAside { episode, stalls }), now)
   @chores.push(:settle(episode, :set_aside))
+}
+
+// An earlier run may have needed more stalls than this one does.
+pub fn State.set_aside_overdue(edit self, now: Moment, limits: Limits) {
+  claim every index in (old @chores).size..@chores.size {
+    if @chores[index] is :settle(settled, _) { (old @ledger).overdue(limits).has(settled) }
+  }
+
+  for episode in @ledger.overdue(limits) {
+    stalls = @ledger.close(episode)
+    _ = @record(:episode_set_aside(SetAside { episode, stalls }), now)
+    @chores.push(:settle(episode, :set_aside))
+  }
 }
 
 // Drops the stalls of episodes that were removed by hand, which a new episode of the same name

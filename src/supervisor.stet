@@ -72,6 +72,7 @@ pub fn run(layout: Folders, config: Config) {
   claim never uses Worker.await_answer except [Supervisor.act]
   claim never uses State.add_stall except [Supervisor.add_stall]
   claim never uses Supervisor.add_stall except [Supervisor.handle_exit]
+  claim never uses State.set_aside_overdue except [Supervisor.review_stalls]
   claim never uses State.blame_workers except [Supervisor.finish]
   claim never uses Ledger.add_stall except [State.add_stall]
   claim never uses Ledger.add_strike except [State.blame_workers]
@@ -120,12 +121,28 @@ fn Supervisor.stop_all(edit self) {
 fn Supervisor.watch(edit self) {
   claim never uses children.Children.stop_all
 
+  @review_stalls()
   loop {
     if Clock.monotonic() >= @next_scan { @scan() }
     tasks.limit_waits(@next_deadline() - Clock.monotonic(), () => @processes.wait())
     if tasks.is_canceled() { return }
     @respond(Clock.monotonic())
   }
+}
+
+// Judges the stalls from earlier runs by this one's limits.
+fn Supervisor.review_stalls(edit self) {
+  // Those of a retired worker or a removed episode don't count.
+  claim before State.set_aside_overdue(_, _, limits) {
+    limits == (old @config).limits
+      and Supervisor.read_retirements returned _
+      and State.forget_episodes_except called
+  }
+
+  @read_retirements()
+  _ = @state.forget_episodes_except(@folders.episodes(:working))
+  @state.set_aside_overdue(Clock.now(), @config.limits)
+  storage.commit(@folders, edit @state)
 }
 
 // Handles what has just been read, and does what's due.
