@@ -207,6 +207,16 @@ test "a crash's record has the exit code and the last output" with scenarios {
   })
 }
 
+test "a file in incidents/ with an absurd number doesn't affect the numbering" with scenarios {
+  with_machine(() => {
+    deliver("a", "ann:crash bob:crash")
+    write_file("show/incidents/{Int.max_value() - each(0, 1)}.json", "")
+    _ = start_command(two_workers)
+    wait(5s)
+    expect is_in("set-aside", "a") and incident_fields(1, ["episode"]) == `"a"`
+  })
+}
+
 test "a crash's record has last words that no line break followed" with scenarios {
   with_machine(() => {
     steps: List<exec.ScriptStep> = [:stdout("ready\n"), :sleep(1s), :stdout("fatal: bad frame")]
