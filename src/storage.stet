@@ -21,7 +21,9 @@ pub fn load(layout: Folders) -> State {
   }
 
   for name in io.list_names(layout.of(:incidents)) {
-    if name.trim_suffix(".json").to_int() is some(number) { loaded.number_after(number) }
+    // No run ever counted beyond a Size, and there might be no room to count on from there.
+    number = name.trim_suffix(".json").to_int() else continue
+    loaded.number_after(Size.of(number) else continue)
   }
 
   layout.sync_moves()
