@@ -1,6 +1,7 @@
 // These tests run the real main on a simulated machine, with the workers of fake_worker.tests.
 import exec
 import file_details
+import io
 import json
 import server/scenarios {
   HostProcess, main_host, read_file, remove_file, run_command, start_command, wait, write_file,
@@ -162,6 +163,21 @@ test "a second watchdog refuses the folder" with scenarios {
     second = run_command(two_workers)
     expect second.exit_code == 1 and second.stderr.contains("another watchdog")
     shut_down(first)
+  })
+}
+
+test "a watchdog says so if it has to wait for an earlier one's workers" with scenarios {
+  with_machine(() => {
+    deliver("a")
+    earlier = io.open_to_write("show/workers.lock")
+    is_held = each(true, false)
+    if is_held { earlier.lock() }
+    watchdog = start_command(two_workers)
+    wait(15s)
+    expect logged(watchdog, "workers.lock") == is_held and Exec.calls.is_empty() == is_held
+    earlier.unlock()
+    wait(15s)
+    expect is_in("done", "a")
   })
 }
 
