@@ -622,6 +622,17 @@ test "a stuck worker is asked, interrupted and killed at the times that were set
   })
 }
 
+test "a worker that never reports is stopped while another is idle" with scenarios {
+  with_machine(() => {
+    Exec.register_once("encoder", stubborn(), ["ann"])
+    deliver("a")
+    watchdog = start_command("{two_workers} --first-wait 30s")
+    wait(1m)
+    expect incident_fields(1, ["worker", "cause", "episode"]) == `"ann" "stuck" "a"`
+    expect logged(watchdog, "bob: finished a")
+  })
+}
+
 test "a watchdog that has to exit gives its workers the whole kill wait" with scenarios {
   with_machine(() => {
     Exec.register("encoder", stubborn())

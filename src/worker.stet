@@ -55,6 +55,17 @@ pub type Worker {
     every pid in @others_strays { (old @others_strays).has(pid) }
   }
 
+  // Only `act` begins a stop, and then nothing calls it off.
+  claim every method except [act] {
+    if @phase is :interrupted | :dismissed { @phase == old @phase }
+  }
+
+  claim every method except [end] {
+    if old @phase is :interrupted | :dismissed { @phase == old @phase }
+  }
+
+  claim every method except [act, await_answer, assign, hear, end, clear] { @phase == old @phase }
+
   // Until it's cleared, it lets go of an episode only by finishing it.
   claim every method except [clear, hear, assign, start_waiting] {
     identical(@attempt, old @attempt)
@@ -134,7 +145,10 @@ pub fn Worker.act(edit self, now: MonotonicTime, learned: Speeds, timing: Timing
     result is some(:ask_for_diagnostics) and until == now + timing.diagnostics_wait
   }
 
-  claim if result is some(:dismiss) { @is_retired }
+  // A retired worker is stopped at once, unless it's being stopped already, and no other is.
+  claim (result is some(:dismiss))
+    == (@is_retired and old @phase is :preparing(_) | :idle | :working | :diagnosing(_))
+  claim (@phase is :dismissed) == (old @phase is :dismissed or result is some(:dismiss))
 
   if @is_retired and @phase is :preparing(_) | :idle | :working | :diagnosing(_) {
     @phase = :dismissed
@@ -243,6 +257,13 @@ pub fn Worker.hear(edit self, message: Message, now: MonotonicTime) -> Heard {
     }
   }
 
+  // It's idle, and so has no deadline, just when it has asked for an episode.
+  claim if old @phase is :preparing(_) | :diagnosing(_) and old @attempt is none {
+    (@phase is :idle) == (message is :ready)
+  }
+
+  claim if result is :finished(_) { @phase == :preparing(now) }
+
   // Nothing that it says gets it replaced or interrupted.
   claim if @phase is :down(_) | :diagnosing(_) { @phase == old @phase }
 
@@ -304,6 +325,8 @@ pub fn Worker.clear(edit self, strays: Set<Int>, now: MonotonicTime) {
   } else {
     identical(self, Worker { ..old self, others_strays: @others_strays })
   }
+
+  claim if @phase is :down(restart_at) { restart_at <= now + 1m }
 
   // A stray that has gone is forgotten, since one of its own processes may get that ID later.
   claim every pid: Int {
