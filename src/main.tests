@@ -409,6 +409,18 @@ test "a worker is retired for stalls that others finish, until it's reinstated" 
   })
 }
 
+test "every worker that stalled on an episode is blamed when another finishes it" with scenarios {
+  with_machine(() => {
+    deliver("a", "ann:crash bob:crash")
+    write_file("show/retired/cy", "")
+    _ = start_command("{two_workers} --worker cy --set-aside-after 3 --retire-after 1")
+    wait(5s)
+    remove_file("show/retired/cy")
+    wait(15s)
+    expect is_in("done", "a") and is_in("retired", "ann") and is_in("retired", "bob")
+  })
+}
+
 test "a worker that's retired by hand gives up its episode without blame" with scenarios {
   with_machine(() => {
     for episode in ["a", "b"] { deliver(episode) }

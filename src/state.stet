@@ -79,6 +79,17 @@ pub fn State.blame_workers(
     strike.episode == episode and strike.at == now and given == limits
   }
 
+  // Every other worker that stalled on it is blamed, and is retired if that's the finding.
+  claim every name: Text {
+    if name != finished_by and (old @ledger).has_stalled(name, episode) {
+      Ledger.add_strike(worker: name) called
+    }
+  }
+
+  claim every Ledger.add_strike(_, blamed, _, _) returned finding {
+    if finding is not none { result.has(blamed) }
+  }
+
   // Those are the only workers whose retirement is carried out.
   claim every index in (old @chores).size..@chores.size {
     if @chores[index] is :retire(worker) { result.has(worker) }

@@ -74,6 +74,8 @@ pub fn run(layout: Folders, config: Config) {
   claim never uses Supervisor.add_stall except [Supervisor.handle_exit]
   claim never uses State.set_aside_overdue except [Supervisor.review_stalls]
   claim never uses State.blame_workers except [Supervisor.finish]
+  claim never uses Supervisor.retire except [Supervisor.finish, Supervisor.read_retirements]
+  claim never uses Worker.set_retired except [Supervisor.retire, Supervisor.read_retirements]
   claim never uses Ledger.add_stall except [State.add_stall]
   claim never uses Ledger.add_strike except [State.blame_workers]
 
@@ -210,6 +212,8 @@ fn Supervisor.finish(edit self, index: Int, take finished: Attempt, now: Monoton
     any State.blame_workers returned retired { retired.has(name) }
   }
 
+  claim State.blame_workers called or (old @workers)[index].is_retired
+
   episode = copy finished.episode
   @log(index, "finished {episode}")
   @state.add_finish(episode, finished.finish(now))
@@ -224,7 +228,7 @@ fn Supervisor.finish(edit self, index: Int, take finished: Attempt, now: Monoton
 fn Supervisor.retire(edit self, name: Str) {
   @state.forget_worker(name)
   for edit each in @workers {
-    if each.name == name { each.is_retired = true }
+    if each.name == name { each.set_retired(true) }
   }
 }
 
@@ -234,6 +238,13 @@ fn Supervisor.handle_exit(edit self, index: Int, result: exec.RunResult, now: Mo
     stalled == index
       and last Worker.end returned :stuck | :crashed
       and Supervisor.add_stall never called
+  }
+
+  // Every stuck worker gets a record, and so does one that crashes with an episode.
+  claim after Worker.end(ended) returned how {
+    if how is :stuck or (how is :crashed and ended.attempt is not none) {
+      Supervisor.add_stall called
+    }
   }
 
   @outputs[index].end()
@@ -310,6 +321,8 @@ fn Supervisor.add_stall(edit self, index: Int, cause: Cause, ending: Str, now: M
       and not stalled.is_retired
       and limits == (old @config).limits
   }
+
+  claim State.add_stall called or (old @workers)[index].is_retired
 
   held = @workers[index].attempt
   stall = StallRecord {
@@ -432,6 +445,10 @@ fn Supervisor.scan(edit self) {
 
 // The operator can retire a worker or reinstate it while the watchdog runs.
 fn Supervisor.read_retirements(edit self) {
+  claim before Supervisor.retire(_, named) {
+    last io.list_names returned files and files.has(named)
+  }
+
   retired = io.list_names(@folders.of(:retired))
   for index in 0..@workers.size {
     name = copy @workers[index].name
@@ -442,7 +459,7 @@ fn Supervisor.read_retirements(edit self) {
       storage.commit(@folders, edit @state)
     } else {
       @log(index, "back in service")
-      @workers[index].is_retired = false
+      @workers[index].set_retired(false)
     }
   }
 }

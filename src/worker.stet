@@ -32,7 +32,7 @@ pub type Worker {
   pub readonly attempt: Attempt? = none,
   // How often it has stalled or crashed since it last finished an episode.
   pub readonly failures: Size = 0,
-  pub is_retired: Bool = false,
+  pub readonly is_retired: Bool = false,
   // It has been found slow on the episode that it holds.
   is_slow: Bool = false,
   // Stray processes that are known to be another worker's, and so don't hold this one up.
@@ -66,6 +66,8 @@ pub type Worker {
 
   claim every method except [act, await_answer, assign, hear, end, clear] { @phase == old @phase }
 
+  claim every method except [set_retired] { @is_retired == old @is_retired }
+
   // Until it's cleared, it lets go of an episode only by finishing it.
   claim every method except [clear, hear, assign, start_waiting] {
     identical(@attempt, old @attempt)
@@ -76,6 +78,8 @@ pub fn Worker.new(name: Str) -> Worker { Worker { name } }
 pub fn Worker.holds(self, episode: Str) -> Bool {
   @attempt is some(held) and held.episode == episode
 }
+
+pub fn Worker.set_retired(edit self, is_retired: Bool) { @is_retired = is_retired }
 
 // Returns when `act` next has something to do, unless the worker is heard from first.
 pub fn Worker.deadline(self, learned: Speeds, timing: Timing) -> MonotonicTime? {
