@@ -2,6 +2,12 @@
 
 ## Open questions about the spec
 - Should the wait have an upper limit? It grows with the length that the worker reports, so a corrupt header can hide a stuck worker for long. A stage that's allowed 12 seconds in a ten-minute episode gets 200 minutes if the length is given as 1,000 hours. A limit could stop a healthy worker on a very long episode, so for now there's none.
+- Should rule 6 hold if the watchdog and its workers' trackers are all killed at once, as by `kill -9 $(pidof PROGRAM)`? It doesn't now. A worker's child that has closed descriptor 3, as Python's subprocess does by default, runs on unseen while the next watchdog starts the replacement. Finding it would take a control group, or the right to search and kill other processes. For now README.md asks for a service manager that ends the whole group.
+- Is the same position under a new stage name a repeat? For now it's progress, since most stages begin at 0. So a worker that's stuck in `retry-1`, `retry-2` and so on can last 100 first waits, or nearly 17 hours. A lower limit would stop a healthy worker that has many stages.
+- Should a position past the length count as progress? For now it doesn't, so that a looping encoder is found. But a good episode whose header understates its length is then set aside, if the rest outlasts the wait. The alternative is to allow some overshoot, such as twice the length.
+- Should an episode replace an earlier one of its name in done/ or set-aside/? It does, which suits a corrected upload. If two shows both upload `episode.wav`, the first is lost. The alternative is to keep both under numbered names.
+- Should the watchdog remember across a restart which workers are doing badly? It doesn't, so just after one, two bad workers can take each other's retries and get good episodes set aside while a good worker is free. The alternative is to save that in state.json.
+- Should a stage that's no longer reported be forgotten? None is, so stage names that differ for each episode make state.json grow for good, by about 70 bytes each, and it's rewritten for every episode. A limit could forget a rare stage, which would then get `--first-wait`.
 
 ## Rules that must always hold
 1. Repeating a position never counts as progress. A worker that only does that is stopped, however much it talks.
@@ -9,7 +15,7 @@
 3. A stuck worker is asked for diagnostics before it's interrupted, and interrupted before it's killed.
 4. An episode is set aside only after stalling on the required number of different workers.
 5. The watchdog retires a worker only for stalling on episodes that other workers then finished.
-6. A worker's child processes are all gone before its replacement starts, and before its episode goes to another worker.
+6. A worker's child processes are all gone before its replacement starts, and before its episode goes to another worker. The open questions have the one known exception.
 7. No episode, verdict or incident record that was saved is lost when the watchdog is killed or the power fails.
 8. A worker that goes through an episode just as the earlier, finished ones went is never stopped as stuck, given a slack above 1 and a `--first-wait` above its longest pause.
 
@@ -24,7 +30,7 @@
 - A worker that's slow but advancing is logged once for the episode, and left alone. That goes by speed alone, so a usual warm-up can be logged as slow.
 - Only finished episodes teach speeds and pauses, and all the workers share them.
 - Episodes that have been begun go first, and then the inbox by name.
-- A retry goes to a worker that hasn't stalled or crashed since it last finished an episode, if any such worker could take it.
+- A retry goes to a worker that hasn't stalled or crashed since it last finished an episode or the watchdog started, if any such worker could take it.
 - If every worker in service has stalled on an episode, and they're too few to set it aside, it waits in working/ and is logged. A restart with a low enough `--set-aside-after` sets it aside.
 - A retired worker is stopped at once, and no spare takes its place. Its stalls no longer count against any episode, and an episode that it finishes meanwhile blames nobody.
 - Blame is dated by the system's clock. If that's set back, the blame lasts until `--forgive-after` has passed from its date.

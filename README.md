@@ -4,7 +4,7 @@ Runs a podcast host's permanent audio workers, hands them episodes, and learns h
 - If the episode stalls on enough different workers, it's **set aside**.
 - If another worker finishes it, the first one is blamed, and after enough of that it's **retired**.
 
-It runs on Linux.
+It runs on Linux. Run it under a service manager that ends all of its processes together, as systemd does. If the watchdog alone is killed, the `stet-exec` processes that track its workers end their children. If those are killed too, a child may run on.
 
 ## Try it
 The demo worker needs Python 3. Here one episode is corrupt, one is slow and one worker is faulty. It's all settled in about 15 seconds, and Ctrl-C then stops it.
@@ -44,7 +44,7 @@ The wait also allows for a stage's pauses, such as a warm-up or writing the resu
 Set `--first-wait` above a healthy worker's longest pause, or that stage is never learned. If state.json is from a version that kept no pauses, its speeds, stalls and blame still count, and each stage gets at least `--first-wait` until three more finished episodes have had it.
 
 ## When good episodes are set aside
-Nothing is deleted. Deal with the cause, and then move them from set-aside/ back to the inbox, which gives them a clean record.
+They aren't deleted, though a later episode of the same name that's set aside replaces one. Deal with the cause, and then move them from set-aside/ back to the inbox, which gives them a clean record.
 
 - **A pause that earlier episodes didn't have can't be told from a stall.** If it outlasts the allowed wait, the worker is stopped, and the pause isn't learned, since only finished episodes teach. So when a change brings a new pause, restart with `--min-wait` above it, and `--first-wait` at least as high. You can lower `--min-wait` again once ten more episodes have finished with that pause.
 - **A pause that fewer than half of the episodes have** never becomes the usual one. Keep `--min-wait` above it, or have the worker report a stage of its own just before it, which is learned from only the episodes that have it.
@@ -59,6 +59,8 @@ It's started as `PROGRAM NAME FOLDER`, and prints these lines on standard output
 | `progress STAGE POSITION LENGTH EPISODE` | STAGE is one word. POSITION and the episode's LENGTH are in seconds of sound, such as 12.5. |
 | `done EPISODE` | It has finished, and will say `ready` again. |
 
+It should use the same stage names for every episode, and keep its own files out of FOLDER, where any file whose name doesn't begin with a dot is taken for an episode.
+
 On SIGUSR1 it should print diagnostics and carry on. One that doesn't handle that signal dies of it, and loses its last chance to advance. SIGINT then goes to its whole process group, and SIGKILL to all of its descendants. If it can't process an episode, it should exit. An interrupted episode is begun again, so the work has to be safe to repeat.
 
 ## What's proved
@@ -67,7 +69,8 @@ These are about the watchdog's own decisions and calls. They take the workers' l
 **Progress**
 - A position that a stage has already reached never counts as progress, whatever was reported in between. It doesn't extend the wait or call off a stop, and nor does `ready` or a line about another episode. Until the interrupt, any new position restarts the wait, in up to 100 stages of an episode, unless its stage had already reached the end.
 - A worker in service that holds an episode is asked for diagnostics exactly when its allowed wait has passed. Unless it then advances or finishes, it's interrupted exactly when the time for them has passed. That time, like the wait for a new process's `ready`, runs from when it was asked or started, however late that was.
-- Each round of the loop handles all that was read, and then looks at every worker's deadline. That the rounds come on time is only tested.
+- After the interrupt, nothing that a worker says calls off the stop. A retired worker is stopped at its next round, and a released one that's in service is due to start again within a minute.
+- Each round of the loop takes all that was read, and then looks at every worker's deadline. That each line, finish and exit is passed on, that a first wait is begun only once, and that the rounds come on time are only tested.
 - A worker's process has no time limit of its own. The loop begins a stop, set to SIGINT and then `--kill-wait`, only for that interrupt or a retirement. Which signals then reach the process, and that it gets no others, is only tested.
 
 **The allowed wait**
@@ -77,26 +80,26 @@ These are about the watchdog's own decisions and calls. They take the workers' l
 - A finished episode yields each stage's longest pause, and learning it drops only the oldest of twenty. That the loop passes it on, and that it's read back after a restart, is only tested.
 
 **Verdicts**
-- A stall is only counted against the episode that its worker held, and a counted stall sets it aside exactly when the required number of different workers have then stalled on it. Nothing else decides to set one aside, except that a run begins by setting aside any that already has that many stalls.
-- Blame retires a worker only when a different worker, which is in service, finishes an episode that it stalled on, and only with the required number of unexpired stalls against it. Dropping the stalls of a retired worker or a removed episode is only tested.
+- When a worker in service ends stuck, or crashes with an episode, that's a stall. It's only counted against the episode that its worker held, and a counted stall sets it aside exactly when the required number of different workers have then stalled on it. Nothing else decides to set one aside, except that a run may begin by setting aside one that already has that many stalls. That it does is only tested.
+- When a worker in service finishes an episode, every other worker whose stall on it still counts is blamed. Blame retires a worker only then, and only with the required number of unexpired stalls against it. Nothing else decides to retire one, apart from the reading of retired/. That reading, carrying out a retirement, and dropping the stalls of a retired worker or a removed episode are only tested.
 
 **Handing out**
 - No episode is given to a worker while another holds it. A worker holds one until it finishes it, or has ended and been released.
 - A worker in service may take any begun episode that's free, unless its own stall on it still counts, or it's a retry that's kept for a worker that's doing well. Some worker may always take it, if any in service hasn't stalled on it.
-- After a hand-out, no worker is idle beside a begun episode that it may take. The inbox, and the order of the episodes, are only tested.
+- After a hand-out, no worker is idle beside a begun episode that it may take. Only a name that has been seen to be a plain file is moved in from the inbox. The rest of the inbox's handling, and the order of the episodes, are only tested.
 
 **Child processes**
-- A worker that has ended is released for replacement only when each stray process that the system then lists is known to be another's. That's only concluded if this worker had no process, or its tree was seen still running after the stray was found. Each such check forgets the strays that have gone.
+- A worker that has ended is released for replacement only when each stray process that a sweep then finds is known to be another's. That's only concluded if this worker had no process, or its tree was seen still running after the stray was found. Each such check forgets the strays that have gone.
 - A sweep leaves out no stray that the system lists, and sends SIGKILL to each running one. It spares just the children that the watchdog had before it started any worker. That the system finds and ends a tree's processes is only tested.
 
 **Saving**
 - A verdict or an incident record is saved in state.json before it's carried out, and stays there until that has succeeded. No round ends with one unsaved. Which files that writes, and recovery after a crash, are only tested.
 
 ## What's only tested
-- With real processes (test/): the signals, and that a worker's children are gone before its replacement starts. That includes children that ignore signals or leave the session, and a watchdog that's killed and started again. Also a frozen watchdog, floods of output, and a backlog through 64 workers.
+- With real processes (test/): the signals, and that a worker's children are gone before its replacement starts. That includes children that ignore signals or leave the session, and a watchdog that's killed and started again. Also a frozen watchdog, a full log pipe, a logger that the launcher started, floods of output, and a backlog through 64 workers.
 - On a simulated machine: generated mixes of good and bad episodes, a child process that can't be killed, and a slow disk. That no episode, verdict or record is lost or repeated through kills, power failures and disk errors, even if the power fails after the next run has recovered.
 - That a worker which goes as it went before is never suspected, over whole runs of generated reports and pauses. That pauses outlast a restart, and that a folder which has none learns them.
-- Reading the workers' lines, and that each option takes effect.
+- Reading the workers' lines, what a record keeps of their output, and that each option takes effect.
 
 ## What's checked at run time
 A wrong option or a damaged state.json is refused at the start. Indexes, arithmetic and the order of a worker's phases have guards, so a bug there ends the watchdog with a panic. It isn't proved never to panic.
