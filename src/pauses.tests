@@ -1,4 +1,4 @@
-// Workers that pause, under the real main on a simulated machine.
+// Workers that pause or give a wrong length, under the real main on a simulated machine.
 import json
 import server/scenarios { read_file, set_disk_fault, start_command, wait, write_file }
 import ./main as command
@@ -111,6 +111,27 @@ test "a worker that repeats a position past the end is stopped as its length gro
     _ = start_command("{two_workers} {short_waits} --first-wait 2s")
     wait(4s)
     expect first_stall() == "1 in encode, allowed 2.0"
+  })
+}
+
+// Reports every 30 seconds of sound, 70 ms apart, of an episode whose length it gives as 600.
+fn overrun(last_position: Int) -> Text {
+  var script = ""
+  for position in 0..=last_position by 30 { script.add(say("encode", position, 600) + pause(70ms)) }
+  script
+}
+
+test "an episode whose header understates its length is finished" with scenarios {
+  expect_five_finish(steady("encode", 600), overrun(1170))
+}
+
+test "an encoder that loops is stopped at twice the length, and its record says where"
+    with scenarios {
+  with_machine(() => {
+    run_five(steady("encode", 600), overrun(1170) + say("encode", 1210, 600) + overrun(9000))
+    expect count_done(5) == 4 and first_stall() == "5 in encode, allowed 0.3"
+    record = json.parse(first_incident() else "")
+    expect record.at("position").json() == "1210" and record.at("length").json() == "600"
   })
 }
 
