@@ -55,11 +55,11 @@ pub fn Attempt.observe(edit self, report: Report, now: MonotonicTime) -> Bool {
     not result and identical(self, old self)
   }
 
-  // Anything else is progress, up to the end of the sound and the limit on stages.
+  // Anything else is progress, up to twice the length and the limit on stages.
   claim if not (old self).has_reached(report.stage, report.position) {
     result
       == ((old self).has_room_for(report.stage)
-        and not (old self).has_reached(report.stage, report.length))
+        and not (old self).has_reached(report.stage, report.length * 2))
   }
 
   claim if result {

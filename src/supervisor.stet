@@ -322,6 +322,12 @@ fn Supervisor.add_stall(edit self, index: Int, cause: Cause, ending: Str, now: M
       and limits == (old @config).limits
   }
 
+  // The record gives the last advance as it was reported.
+  claim before State.add_stall(_, counted, _, _) {
+    reported = (old @workers)[index].attempt?.last_advance
+    counted.position == reported?.position and counted.length == reported?.length
+  }
+
   claim State.add_stall called or (old @workers)[index].is_retired
 
   held = @workers[index].attempt

@@ -230,9 +230,9 @@ pub fn Worker.hear(edit self, message: Message, now: MonotonicTime) -> Heard {
     is_about_it or (identical(self, old self) and result is :nothing)
   }
 
-  // A stage that has reached the end gets no more time for going past it.
+  // A stage that has reached twice the length gets no more time for going past it.
   claim if message is :progress(_, report) and old @attempt is some(held) {
-    if held.has_reached(report.stage, report.length) {
+    if held.has_reached(report.stage, report.length * 2) {
       @phase == old @phase and @attempt?.advanced_at == held.advanced_at
     }
   }
@@ -256,7 +256,7 @@ pub fn Worker.hear(edit self, message: Message, now: MonotonicTime) -> Heard {
         and held.episode == episode
         and held.has_room_for(report.stage)
         and not held.has_reached(report.stage, report.position)
-        and not held.has_reached(report.stage, report.length) {
+        and not held.has_reached(report.stage, report.length * 2) {
       @phase is :working and @attempt?.advanced_at == now and @attempt?.last_advance == report
     }
   }

@@ -113,7 +113,7 @@ test "a line is progress only at a new position, whatever lengths were given" (l
   for index, line in lines {
     earlier = lines[..index].filter(each => each.stage == line.stage)
     is_new = earlier.all(each => each.position < line.position)
-    had_sound_left = earlier.all(each => each.position < line.length)
+    had_sound_left = earlier.all(each => each.position < 2 * line.length)
     heard = ann.say(1s * index, "progress {line.stage.name} {line.position} {line.length} a")
     expect (heard is :advanced) == (is_new and had_sound_left)
   }
