@@ -4,13 +4,12 @@
 - Should the wait have an upper limit? It grows with the length that the worker reports, so a corrupt header can hide a stuck worker for long. A stage that's allowed 12 seconds in a ten-minute episode gets 200 minutes if the length is given as 1,000 hours. A limit could stop a healthy worker on a very long episode, so for now there's none.
 - Should rule 6 hold if the watchdog and its workers' trackers are all killed at once, as by `kill -9 $(pidof PROGRAM)`? It doesn't now. A worker's child that has closed descriptor 3, as Python's subprocess does by default, runs on unseen while the next watchdog starts the replacement. Finding it would take a control group, or the right to search and kill other processes. For now README.md asks for a service manager that ends the whole group.
 - Is the same position under a new stage name a repeat? For now it's progress, since most stages begin at 0. So a worker that's stuck in `retry-1`, `retry-2` and so on can last 100 first waits, or nearly 17 hours. A lower limit would stop a healthy worker that has many stages.
-- Should a position past the length count as progress? For now it doesn't, so that a looping encoder is found. But a good episode whose header understates its length is then set aside, if the rest outlasts the wait. The alternative is to allow some overshoot, such as twice the length.
 - Should an episode replace an earlier one of its name in done/ or set-aside/? It does, which suits a corrected upload. If two shows both upload `episode.wav`, the first is lost. The alternative is to keep both under numbered names.
 - Should the watchdog remember across a restart which workers are doing badly? It doesn't, so just after one, two bad workers can take each other's retries and get good episodes set aside while a good worker is free. The alternative is to save that in state.json.
 - Should a stage that's no longer reported be forgotten? None is, so stage names that differ for each episode make state.json grow for good, by about 70 bytes each, and it's rewritten for every episode. A limit could forget a rare stage, which would then get `--first-wait`.
 
 ## Rules that must always hold
-1. Repeating a position never counts as progress. A worker that only does that is stopped, however much it talks.
+1. Repeating a position never counts as progress, whether or not it's past the length. A worker that only does that is stopped, however much it talks.
 2. A worker that advances within its allowed wait is never stopped as stuck, however long the whole episode takes.
 3. A stuck worker is asked for diagnostics before it's interrupted, and interrupted before it's killed.
 4. An episode is set aside only after stalling on the required number of different workers.
@@ -22,12 +21,13 @@
 ## Other rules
 - A worker is a name. Its replacement is the same worker, and keeps its stalls and blame.
 - A crash while a worker holds an episode counts as a stall.
-- A position past the episode's length counts as its end, so an encoder that loops is found stuck. A longer length lets that stage advance again, but only beyond every position that it has reported.
+- A stage that has reached its end advances again if a longer length moves that end, but only beyond every position that it has reported.
+- A stall's record gives the position and the length of the last advance as they were reported.
 - A stage's first report is progress, for the first 100 stages of an episode.
 - A report or a `done` about another episode is ignored, and so is `ready` from a worker that holds one.
 - An advance or a `done` during the diagnostics calls off the stop. After the interrupt, neither counts.
 - The wait for an episode's first report begins once that round's episodes have all been moved to working/.
-- A worker that's slow but advancing is logged once for the episode, and left alone. That goes by speed alone, so a usual warm-up can be logged as slow.
+- A worker that's slow but advancing is logged once for the episode, and left alone. That goes by speed alone, up to the stage's end, so a usual warm-up can be logged as slow.
 - Only finished episodes teach speeds and pauses, and all the workers share them.
 - Episodes that have been begun go first, and then the inbox by name.
 - A retry goes to a worker that hasn't stalled or crashed since it last finished an episode or the watchdog started, if any such worker could take it.

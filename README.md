@@ -48,6 +48,7 @@ They aren't deleted, though a later episode of the same name that's set aside re
 
 - **A pause that earlier episodes didn't have can't be told from a stall.** If it outlasts the allowed wait, the worker is stopped, and the pause isn't learned, since only finished episodes teach. So when a change brings a new pause, restart with `--min-wait` above it, and `--first-wait` at least as high. You can lower `--min-wait` again once ten more episodes have finished with that pause.
 - **A pause that fewer than half of the episodes have** never becomes the usual one. Keep `--min-wait` above it, or have the worker report a stage of its own just before it, which is learned from only the episodes that have it.
+- **A header that gives less than half of the real length** looks like an encoder that loops, if the sound past twice that length outlasts the allowed wait. Mend the header.
 - **An outage sets episodes aside.** If every worker stalls on everything, as when a shared disk hangs, each episode that's handed out stalls on the required number of workers.
 
 ## Writing a worker
@@ -59,6 +60,8 @@ It's started as `PROGRAM NAME FOLDER`, and prints these lines on standard output
 | `progress STAGE POSITION LENGTH EPISODE` | STAGE is one word. POSITION and the episode's LENGTH are in seconds of sound, such as 12.5. |
 | `done EPISODE` | It has finished, and will say `ready` again. |
 
+A header may understate the length, so a stage's end is twice the LENGTH in the report. A position beyond all that the stage has reported is an advance, unless the stage has already reported one at or past that end. That's how an encoder that loops is found.
+
 It should use the same stage names for every episode, and keep its own files out of FOLDER, where any file whose name doesn't begin with a dot is taken for an episode.
 
 On SIGUSR1 it should print diagnostics and carry on. One that doesn't handle that signal dies of it, and loses its last chance to advance. SIGINT then goes to its whole process group, and SIGKILL to all of its descendants. If it can't process an episode, it should exit. An interrupted episode is begun again, so the work has to be safe to repeat.
@@ -67,7 +70,7 @@ On SIGUSR1 it should print diagnostics and carry on. One that doesn't handle tha
 These are about the watchdog's own decisions and calls. They take the workers' lines as parsed, the options as passed on, and the system's answers as true.
 
 **Progress**
-- A position that a stage has already reached never counts as progress, whatever was reported in between. It doesn't extend the wait or call off a stop, and nor does `ready` or a line about another episode. Until the interrupt, any new position restarts the wait, in up to 100 stages of an episode, unless its stage had already reached the end.
+- A position that a stage has already reached never counts as progress, whatever was reported in between. It doesn't extend the wait or call off a stop, and nor does `ready` or a line about another episode. Until the interrupt, any new position restarts the wait, in up to 100 stages of an episode, unless its stage had already reached twice the length in that report.
 - A worker in service that holds an episode is asked for diagnostics exactly when its allowed wait has passed. Unless it then advances or finishes, it's interrupted exactly when the time for them has passed. That time, like the wait for a new process's `ready`, runs from when it was asked or started, however late that was.
 - After the interrupt, nothing that a worker says calls off the stop. A retired worker is stopped at its next round, and a released one that's in service is due to start again within a minute.
 - Each round of the loop takes all that was read, and then looks at every worker's deadline. That each line, finish and exit is passed on, that a first wait is begun only once, and that the rounds come on time are only tested.

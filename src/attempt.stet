@@ -91,7 +91,7 @@ pub fn Attempt.observe(edit self, report: Report, now: MonotonicTime) -> Bool {
 
   if edit @stages.get(report.stage) is some(known) {
     if report.position <= known.reached { return false }
-    if known.reached >= report.length {
+    if known.reached >= report.end() {
       // It's still a repeat if it comes again with a longer length.
       known.reached = report.position
       return false
@@ -135,7 +135,7 @@ pub fn Attempt.allowed_wait(self, learned: Speeds, patience: Patience) -> Durati
 // A stage is slow if it has needed more than the slack allows to come as far as it has.
 pub fn Attempt.is_slow(self, learned: Speeds, patience: Patience) -> Bool {
   last = @last_advance else return false
-  usual = learned.usual_time(last.stage, last.covered()) else return false
+  usual = learned.usual_time(last.stage, min(last.position, last.end())) else return false
   @stages[last.stage].took > max(usual * patience.slack, patience.min_wait)
 }
 

@@ -65,6 +65,20 @@ test "a stage is slow once it's behind by more than the slack" {
   expect attempt.hear(20s, "encode", 90s) and attempt.is_slow(learned(), patience)
 }
 
+test "sound past the length counts toward a stage's speed, as far as twice the length" {
+  var attempt = Attempt.new("a", at(0s))
+  expect attempt.hear(0s, "encode", 0s)
+  expect attempt.hear(3m, "encode", 15m) and not attempt.is_slow(learned(), patience)
+  expect attempt.hear(241s, "encode", 1h) and attempt.is_slow(learned(), patience)
+}
+
+test "an episode that ran past its length teaches no step beyond that length" {
+  var attempt = Attempt.new("a", at(0s))
+  expect attempt.hear(0s, "encode", 0s) and attempt.hear(30s, "encode", each(15m, 1h))
+  expect attempt.finish(at(30s))
+    == [("encode", Sample { took: 30s, length: 10m, longest_step: 10m, longest_pause: 30s })]
+}
+
 test "a finished episode gives each stage's time, longest step and longest pause" {
   var attempt = Attempt.new("a", at(0s))
   expect attempt.hear(1s, "encode", 0s) and attempt.hear(10s, "encode", 4m)

@@ -104,9 +104,10 @@ test "a worker that repeats its position through a pause is still stopped" with 
 }
 
 test "a worker that repeats a position past the end is stopped as its length grows" with scenarios {
+  position = each(900, 1200, 1500)
   with_machine(() => {
     var script = ""
-    for length in 600..700 { script.add(say("encode", 900, length) + pause(500ms)) }
+    for length in 600..700 { script.add(say("encode", position, length) + pause(500ms)) }
     deliver([script])
     _ = start_command("{two_workers} {short_waits} --first-wait 2s")
     wait(4s)

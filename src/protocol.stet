@@ -4,11 +4,14 @@ import time
 // The length of an episode's sound.
 pub type Length = time.Seconds where it >= 1ms
 
-// How far a stage says that it has come, which may be past the end of the sound.
+// How far a stage says that it has come, which may be past the length.
 pub data Report { stage: Text, position: Duration, length: Length } where position >= 0s
 
-// A position past the end counts as the end.
+// A position past the length counts as the length.
 pub fn Report.covered(self) -> Duration { min(@position, @length) }
+
+// Where the stage has to end. A header may understate the length, as with a variable bit rate.
+pub fn Report.end(self) -> Duration { @length * 2 }
 
 pub type Message = ready | progress(episode: Text, report: Report) | done(episode: Text)
 

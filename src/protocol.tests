@@ -13,7 +13,7 @@ test "an episode's name keeps its spaces" {
   expect parse("done my pilot") == :done("my pilot")
 }
 
-test "a position past the end counts as the end" {
+test "a position past the length is kept, and covers the length" {
   expect parse("progress encode 601 600 a") == encoding("a", 601s)
   expect Report { stage: "encode", position: 601s, length: 10m }.covered() == 10m
 }

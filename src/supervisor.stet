@@ -336,7 +336,7 @@ fn Supervisor.add_stall(edit self, index: Int, cause: Cause, ending: Str, now: M
     cause,
     episode: held?.episode,
     stage: held?.last_advance?.stage,
-    position: held?.last_advance?.covered(),
+    position: held?.last_advance?.position,
     length: held?.last_advance?.length,
     since_advance: held.map(tried => now - tried.advanced_at),
     allowed_wait: held.map(tried => tried.allowed_wait(@state.speeds, @config.timing.patience)),
