@@ -136,6 +136,15 @@ test "an encoder that loops is stopped at twice the length, and its record says 
   })
 }
 
+test "a worker that hangs on an episode of 1,000 hours gets the wait for six" with scenarios {
+  with_machine(() => {
+    chatter = (say("encode", 30, 3_600_000) + pause(50ms)).repeat(1000)
+    run_five(steady("encode", 3600) + pause(200ms), chatter)
+    expect count_done(5) == 4 and first_stall() == "5 in encode, allowed 4.8"
+    expect json.parse(first_incident() else "").at("length").json() == "3600000"
+  })
+}
+
 test "the wait is --slack times the usual pause" with scenarios {
   with_machine(() => {
     usual = steady("encode", 3600) + pause(500ms)
