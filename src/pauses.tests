@@ -1,7 +1,8 @@
 // Workers that pause or give a wrong length, under the real main on a simulated machine.
 import json
-import server/scenarios { read_file, set_disk_fault, start_command, wait, write_file }
+import server/scenarios { HostProcess, read_file, set_disk_fault, start_command, wait, write_file }
 import ./main as command
+import ./protocol { Length }
 import ./scripted_worker { pause, say, steady }
 
 const two_workers = "--folder show --run encoder --worker ann --worker bob"
@@ -142,6 +143,36 @@ test "a worker that hangs on an episode of 1,000 hours gets the wait for six" wi
     run_five(steady("encode", 3600) + pause(200ms), chatter)
     expect count_done(5) == 4 and first_stall() == "5 in encode, allowed 4.8"
     expect json.parse(first_incident() else "").at("length").json() == "3600000"
+  })
+}
+
+// What three one-hour episodes taught, in seconds.
+data Taught { took: u8, longest_step: u8, longest_pause: u8 }
+
+// By README.md, that earns this wait in an episode of six hours, with the default options.
+fn Taught.wait_for_six_hours(self) -> Duration {
+  for_speed = 1s * Int(@took) * max(6 * Int(@longest_step), 60) / 3600 * 4
+  for_pause = 1s * Int(@longest_pause) * 6 * 4
+  max(30s, max(for_speed, min(for_pause, 10m)))
+}
+
+Taught is json.Json
+
+// Starts a worker that gives this length and then hangs.
+fn hang_after(taught: Taught, length: Str) -> HostProcess {
+  sample = json.encode(taught).replace("}", `,"length":3600}`)
+  samples = List.filled(3, sample).join(",")
+  write_file("show/state.json", `{"speeds":{"samples":{"encode":[` + samples + "]}}}")
+  deliver(["progress encode 0 {length}\n" + pause(24h)])
+  start_command(two_workers)
+}
+
+test "no length earns a longer wait than six hours does" (taught: Taught, length: Length)
+    with scenarios {
+  with_machine(() => {
+    watchdog = hang_after(taught, "{length.float_seconds()}")
+    wait(taught.wait_for_six_hours() + 1s)
+    expect watchdog.stderr().contains("not advancing")
   })
 }
 
