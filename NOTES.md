@@ -1,7 +1,6 @@
 # Notes
 
 ## Open questions about the spec
-- Should the wait have an upper limit? It grows with the length that the worker reports, so a corrupt header can hide a stuck worker for long. A stage that's allowed 12 seconds in a ten-minute episode gets 200 minutes if the length is given as 1,000 hours. A limit could stop a healthy worker on a very long episode, so for now there's none.
 - Should rule 6 hold if the watchdog and its workers' trackers are all killed at once, as by `kill -9 $(pidof PROGRAM)`? It doesn't now. A worker's child that has closed descriptor 3, as Python's subprocess does by default, runs on unseen while the next watchdog starts the replacement. Finding it would take a control group, or the right to search and kill other processes. For now README.md asks for a service manager that ends the whole group.
 - Is the same position under a new stage name a repeat? For now it's progress, since most stages begin at 0. So a worker that's stuck in `retry-1`, `retry-2` and so on can last 100 first waits, or nearly 17 hours. A lower limit would stop a healthy worker that has many stages.
 - Should an episode replace an earlier one of its name in done/ or set-aside/? It does, which suits a corrected upload. If two shows both upload `episode.wav`, the first is lost. The alternative is to keep both under numbered names.
@@ -17,6 +16,7 @@
 6. A worker's child processes are all gone before its replacement starts, and before its episode goes to another worker. The open questions have the one known exception.
 7. No episode, verdict or incident record that was saved is lost when the watchdog is killed or the power fails.
 8. A worker that goes through an episode just as the earlier, finished ones went is never stopped as stuck, given a slack above 1 and a `--first-wait` above its longest pause.
+9. However long a worker says that its episode is, it's waited for no longer than in an episode of `--max-length`.
 
 ## Other rules
 - A worker is a name. Its replacement is the same worker, and keeps its stalls and blame.

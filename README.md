@@ -33,13 +33,16 @@ The demo worker needs Python 3. Here one episode is corrupt, one is slow and one
 | `--slack` | 4 | How many times a stage's usual time, or usual longest pause, to wait for an advance |
 | `--min-wait` | 30s | The shortest wait for an advance |
 | `--first-wait` | 10m | The wait for `ready`, for an episode's first report, and in a stage that isn't learned yet. Also the most that a usual pause can earn |
+| `--max-length` | 6h | The longest episode that the wait grows with, at least 1s |
 | `--diagnostics-wait` | 5s | The time between asking for diagnostics and interrupting |
 | `--kill-wait` | 10s | The time between interrupting and killing, up to 1m |
 
 ## How long it waits
-A stage is learned once three finished episodes have had it, from the median of the last twenty. The allowed wait is then the slack times what the stage usually takes for the sound between two of its reports, or for a minute of sound if that's more. So a stage that only reports once gets the time for the whole episode. This goes by the length that the worker reports, and has no upper limit, so a worker should exit on an episode whose length is absurd.
+A stage is learned once three finished episodes have had it, from the median of the last twenty. The allowed wait is then the slack times what the stage usually takes for the sound between two of its reports, or for a minute of sound if that's more. So a stage that only reports once gets the time for the whole episode.
 
 The wait also allows for a stage's pauses, such as a warm-up or writing the result. A pause runs from one advance to the next, or to `done`, and belongs to the stage of the advance that began it. A repeated position doesn't end it. The stage's usual longest pause is the median of its longest pause in each of those same episodes, scaled up in proportion where the present episode is longer, and never down. The wait in that stage is at least the slack times that, or `--first-wait` if that's less.
+
+Both go by the length that the worker reports, but a longer one than `--max-length` counts as that long, so that a corrupt header can't hide a stuck worker. Only the wait is affected, and no episode is refused for its length. Raise `--max-length` to your longest real episode if that's longer. Otherwise a stage that reports seldom, or whose pause grows with the sound, may be taken for stuck in such an episode.
 
 Set `--first-wait` above a healthy worker's longest pause, or that stage is never learned. If state.json is from a version that kept no pauses, its speeds, stalls and blame still count, and each stage gets at least `--first-wait` until three more finished episodes have had it.
 
@@ -78,6 +81,7 @@ These are about the watchdog's own decisions and calls. They take the workers' l
 
 **The allowed wait**
 - It's never under `--min-wait`. It's `--first-wait` before an episode's first report, and in a stage that fewer than three episodes have had.
+- An episode that's longer than `--max-length` gets just the wait that one of that length would. That a shorter one gets no more is only tested.
 - In a learned stage, take any speed, gap between reports and pause. If most of a stage's remembered episodes were within all three, the wait is no longer than "How long it waits" gives for them, once the stage's pauses are learned. If at least half were beyond all three, it's no shorter, up to 31 years. So a few odd episodes can't hide a stuck worker or stop a healthy one. Measuring an episode's speed and gaps is only tested.
 - A worker is left alone through a pause if the stage's remembered longest pauses are all at least as long, in an episode of any length, given a slack above 1 and a `--first-wait` above the pause. Pauses never raise a wait above `--first-wait`.
 - A finished episode yields each stage's longest pause, and learning it drops only the oldest of twenty. That the loop passes it on, and that it's read back after a restart, is only tested.

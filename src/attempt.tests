@@ -1,4 +1,4 @@
-const patience = Patience { min_wait: 5s, first_wait: 10m, slack: 4 }
+const patience = Patience { min_wait: 5s, first_wait: 10m, slack: 4, max_length: 6h }
 
 fn at(time: Duration) -> MonotonicTime { MonotonicTime.distant_past() + time }
 

@@ -59,6 +59,7 @@ data Options {
   slack: Slack = 4,                  // how many times a stage's usual time to wait for an advance
   min_wait: Wait = 30s,              // the shortest wait for an advance
   first_wait: Wait = 10m,            // the wait for an advance where no speed has been learned
+  max_length: MaxLength = 6h,        // the longest episode that the wait grows with
   diagnostics_wait: Wait = 5s,       // the time between asking for diagnostics and interrupting
   kill_wait: KillWait = 10s,         // the time between interrupting and killing
 }
@@ -71,6 +72,7 @@ Options is cli.Cli {
 }
 
 type Wait = Duration where it > 0s
+type MaxLength = Duration where it >= 1s, "has to be at least 1s"
 
 // The system that tracks a worker's child processes gives them a minute at most.
 type KillWait = Duration where 0s < it <= 1m, "has to be more than 0s, and at most 1m"
@@ -85,7 +87,13 @@ fn is_worker_name(name: Str) -> Bool {
 }
 
 fn Options.config(self) -> Config {
-  patience = Patience { min_wait: @min_wait, first_wait: @first_wait, slack: @slack }
+  patience = Patience {
+    min_wait: @min_wait,
+    first_wait: @first_wait,
+    slack: @slack,
+    max_length: @max_length,
+  }
+
   Config {
     program: @run.setting(),
     workers: @workers.map(name => Text(name)),

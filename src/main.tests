@@ -191,6 +191,9 @@ test "options that make no sense are refused" with scenarios {
       ("--set-aside-after 1", "--set-aside-after"),
       ("--set-aside-after 3", "fewer workers"),
       ("--slack 0", "--slack"),
+      ("--max-length 999ms", "at least 1s"),
+      ("--max-length 0s", "at least 1s"),
+      ("--max-length long", "--max-length"),
     ] {
       refusal = run_command("{two_workers} {options}")
       expect refusal.exit_code == 2 and refusal.stderr.contains(message)

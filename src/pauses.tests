@@ -146,6 +146,24 @@ test "a worker that hangs on an episode of 1,000 hours gets the wait for six" wi
   })
 }
 
+test "a long episode finishes if --max-length allows for it" with scenarios {
+  (max_length, done) = each(("100h", 5), ("6h", 4), ("1s", 4))
+  with_machine(() => {
+    long = say("encode", 0, 360_000) + say("encode", 360_000, 360_000) + pause(4s)
+    run_five(steady("encode", 3600) + pause(50ms), long, "--max-length {max_length}")
+    expect count_done(5) == done
+  })
+}
+
+test "an episode beyond --max-length advances and teaches by its own length" with scenarios {
+  with_machine(() => {
+    script = steady("encode", 3600, gap: 20ms)
+    run_five(script, script, "--max-length 1s")
+    expect count_done(5) == 5 and first_incident() is none
+    expect (read_file("show/state.json") else "").count(`"length":3600,"longest_step":30,`) == 5
+  })
+}
+
 // What three one-hour episodes taught, in seconds.
 data Taught { took: u8, longest_step: u8, longest_pause: u8 }
 

@@ -29,6 +29,7 @@ pub data Patience {
   min_wait: Duration,    // however fast a stage is
   first_wait: Duration,  // where there's no speed to go by
   slack: Slack,          // how many times the usual time is still normal
+  max_length: Length,    // a longer episode is waited for like one of this length
 } where 0s < min_wait <= first_wait
 
 pub type Speeds { samples: Map<Text, List<Sample>> }
@@ -117,19 +118,31 @@ pub fn Speeds.allowed_wait(self, stage: Str, length: Length, patience: Patience)
   // It's no longer than most of the earlier episodes would earn, so a few odd ones can't hide a
   // stuck worker. And it's no shorter than half of them would, so a few can't stop a healthy one.
   claim every usual: Pace {
-    if @is_usually_within(stage, length, usual) { result.micros() <= usual.wait(patience) }
+    if @is_usually_within(stage, min(length, patience.max_length), usual) {
+      result.micros() <= usual.wait(patience)
+    }
   }
 
   claim every usual: Pace {
-    if @usually_needs(stage, length, usual) {
+    if @usually_needs(stage, min(length, patience.max_length), usual) {
       result.micros() >= min(usual.wait(patience), forever.micros())
     }
   }
 
   // No pause, however long, earns more than the first wait.
-  claim result <= max(@wait_for_speed(stage, length, patience), patience.first_wait)
+  claim result
+    <= max(@wait_for_speed(stage, min(length, patience.max_length), patience), patience.first_wait)
 
-  max(@wait_for_speed(stage, length, patience), @wait_for_pause(stage, length, patience))
+  counted = min(length, patience.max_length)
+  max(@wait_for_speed(stage, counted, patience), @wait_for_pause(stage, counted, patience))
+}
+
+// An absurd length can't hide a stuck worker.
+pub proof fn no_length_earns_more(speeds: Speeds, stage: Str, length: Length, patience: Patience) {
+  require length >= patience.max_length
+
+  claim speeds.allowed_wait(stage, length, patience)
+    == speeds.allowed_wait(stage, patience.max_length, patience)
 }
 
 fn Speeds.wait_for_speed(self, stage: Str, length: Length, patience: Patience) -> Duration {
@@ -221,7 +234,7 @@ fn scaled(amount: Duration, numerator: Duration, denominator: Length) -> Duratio
     pace.is_about(result, amount.micros() * numerator.micros() / denominator.micros())
   }
 
-  micros =
-    amount.micros().mul_div(numerator.micros(), denominator.micros(), :floor) else return forever
-  1us * micros
+  // A time that's too long to hold is the longest Duration, so more sound never gives less time.
+  micros = amount.micros().mul_div(numerator.micros(), denominator.micros(), :floor)
+  1us * (micros else Int.max_value())
 }

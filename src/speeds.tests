@@ -1,4 +1,4 @@
-const patience = Patience { min_wait: 5s, first_wait: 10m, slack: 4 }
+const patience = Patience { min_wait: 5s, first_wait: 10m, slack: 4, max_length: 6h }
 
 // Learns from ten-minute episodes that took these times to encode.
 fn learned_from(times: [Duration], longest_step: Duration = 10s) -> Speeds {
@@ -60,8 +60,29 @@ test "a stage that reports every five minutes of sound gets as long in a shorter
   expect speeds.allowed_wait("encode", 6m, patience) == 1m
 }
 
-test "the wait follows the length that the worker reports, however unlikely" {
-  expect learned_from([30s, 30s, 30s]).allowed_wait("encode", 1000h, patience) == 200m
+test "the wait follows the length that the worker reports, up to the maximum" {
+  speeds = learned_from([30s, 30s, 30s])
+  expect speeds.allowed_wait("encode", 5h, patience) == 60s
+  expect speeds.allowed_wait("encode", each(6h, 1000h), patience) == 72s
+  expect speeds.allowed_wait("encode", 1000h, Patience { ..patience, max_length: 1000h }) == 200m
+}
+
+test "no episode is waited for longer than one of the maximum length" (
+  samples: [Sample; 3],
+  length: Length,
+  limits: Patience,
+) {
+  var speeds = Speeds.new()
+  for sample in samples { speeds.learn("encode", sample) }
+  expect speeds.allowed_wait("encode", length, limits)
+    <= speeds.allowed_wait("encode", limits.max_length, limits)
+}
+
+test "a step that's too long to scale doesn't earn a short episode more than a long one" {
+  var speeds = Speeds.new()
+  sample = Sample { took: 1us, length: 1ms, longest_step: forever * 1000, longest_pause: 0s }
+  for _ in 0..3 { speeds.learn("encode", sample) }
+  expect speeds.allowed_wait("encode", 1ms, patience) <= speeds.allowed_wait("encode", 6h, patience)
 }
 
 // Learns from episodes that had these lengths and longest pauses. By its speed alone, the stage

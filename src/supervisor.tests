@@ -14,7 +14,7 @@ fn start_workers(ann_lasts: Duration, bob_lasts: Duration) -> Supervisor {
     program: system.any_setting("encoder"),
     workers: ["ann", "bob"],
     timing: Timing {
-      patience: Patience { min_wait: 5s, first_wait: 10m, slack: 4 },
+      patience: Patience { min_wait: 5s, first_wait: 10m, slack: 4, max_length: 6h },
       diagnostics_wait: 3s,
     },
     kill_wait: 1s,

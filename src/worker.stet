@@ -121,7 +121,11 @@ pub fn Worker.act(edit self, now: MonotonicTime, learned: Speeds, timing: Timing
   claim if old @phase is :working and not @is_retired and @attempt is some(held) {
     every usual: Pace {
       if held.last_advance is some(last)
-          and learned.is_usually_within(last.stage, last.length, usual)
+          and learned.is_usually_within(
+            last.stage,
+            min(last.length, timing.patience.max_length),
+            usual,
+          )
           and (now - held.advanced_at).micros() >= usual.wait(timing.patience) {
         result is some(:ask_for_diagnostics)
       }

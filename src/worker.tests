@@ -1,7 +1,7 @@
-import ./protocol { Report }
+import ./protocol { Length, Report }
 
 const timing = Timing {
-  patience: Patience { min_wait: 5s, first_wait: 1m, slack: 4 },
+  patience: Patience { min_wait: 5s, first_wait: 1m, slack: 4, max_length: 6h },
   diagnostics_wait: 3s,
 }
 
@@ -160,8 +160,8 @@ fn Speeds.watch(edit self, routine: Routine, scale: Scale, stretch: Int, patienc
 }
 
 // The least patience that the options allow for such a pause.
-fn barely_patient(pause: Duration, slack: AmpleSlack) -> Patience {
-  Patience { min_wait: 1us, first_wait: pause + 1us, slack }
+fn barely_patient(pause: Duration, slack: AmpleSlack, max_length: Length) -> Patience {
+  Patience { min_wait: 1us, first_wait: pause + 1us, slack, max_length }
 }
 
 test "a worker that pauses as it did before is never suspected, whatever the episodes' lengths" (
@@ -169,8 +169,9 @@ test "a worker that pauses as it did before is never suspected, whatever the epi
   history: History,
   last: Scale,
   slack: AmpleSlack,
+  max_length: Length,
 ) {
-  patience = barely_patient(longest_pause(routine), slack)
+  patience = barely_patient(longest_pause(routine), slack, max_length)
   var learned = Speeds.new()
   for scale in history + [last] { learned.watch(routine, scale, 1, patience) }
 }
@@ -181,7 +182,7 @@ test "a worker whose pauses are in proportion to each episode's length is never 
   last: Scale,
   slack: AmpleSlack,
 ) {
-  patience = barely_patient(longest_pause(routine) * 100, slack)
+  patience = barely_patient(longest_pause(routine) * 100, slack, max_length: 255s * 100)
   var learned = Speeds.new()
   for scale in history + [last] { learned.watch(routine, scale, scale, patience) }
 }
