@@ -194,6 +194,16 @@ test "no length earns a longer wait than six hours does" (taught: Taught, length
   })
 }
 
+test "a length of the most microseconds that 64 bits hold doesn't hide a stuck worker"
+    with scenarios {
+  with_machine(() => {
+    taught = Taught { took: 1, longest_step: 30, longest_pause: 1 }
+    watchdog = hang_after(taught, "9223372036854.775807")
+    wait(31s)
+    expect watchdog.stderr().contains("not advancing")
+  })
+}
+
 test "the wait is --slack times the usual pause" with scenarios {
   with_machine(() => {
     usual = steady("encode", 3600) + pause(500ms)
