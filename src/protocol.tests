@@ -36,3 +36,9 @@ test "any two numbers are refused or make a position inside the sound" (at: F64,
     expect 0s <= report.covered() <= report.length
   }
 }
+
+test "no length is too long for a report" (digits: u8, exponent: u16) {
+  seconds = F64(Int(digits) + 1) * 10.0.powi(Int(exponent) % 300)
+  expect parse("progress encode 30 {seconds} a") is some(:progress(_, report))
+    and report.length.float_seconds() >= min(seconds, 1e12) * 0.999
+}
