@@ -23,6 +23,7 @@
 - A crash while a worker holds an episode counts as a stall.
 - A stage that has reached its end advances again if a longer length moves that end, but only beyond every position that it has reported.
 - A stall's record gives the position and the length of the last advance as they were reported.
+- A length above 36,000 years is read, and recorded, as about that long. A line with such a position, or with a number above 1e308, isn't a report.
 - A stage's first report is progress, for the first 100 stages of an episode.
 - A report or a `done` about another episode is ignored, and so is `ready` from a worker that holds one.
 - An advance or a `done` during the diagnostics calls off the stop. After the interrupt, neither counts.

@@ -204,6 +204,19 @@ test "a length of the most microseconds that 64 bits hold doesn't hide a stuck w
   })
 }
 
+test "an episode of any length finishes, and what it taught is read back" with scenarios {
+  with_machine(() => {
+    deliver(["progress encode 0 1e300\n"])
+    first = start_command(two_workers)
+    wait(1s)
+    first.signal(:kill)
+    write_file("show/inbox/2", "")
+    _ = start_command(two_workers)
+    wait(1s)
+    expect count_done(2) == 2
+  })
+}
+
 test "the wait is --slack times the usual pause" with scenarios {
   with_machine(() => {
     usual = steady("encode", 3600) + pause(500ms)

@@ -32,11 +32,18 @@ fn parse_progress(fields: Str) -> Message? {
   (length_text, some(episode)) = after_position.cut(' ') else return none
   if stage.is_empty() { return none }
   position = try parse_seconds(position_text)
-  length = try Length.of(try parse_seconds(length_text))
+  length = try parse_length(length_text)
   :progress(episode, Report { stage, position, length })
 }
 
 fn parse_seconds(text: Str) -> Duration? {
   seconds = try Duration.from_float_seconds(try text.to_float())
   if seconds < 0s { none } else { seconds }
+}
+
+// No episode is refused for its length, so one that's too long to hold is read as the longest.
+fn parse_length(text: Str) -> Length? {
+  seconds = try text.to_float()
+  if seconds < 0.0 { return none }
+  Length.of(Duration.from_float_seconds(seconds) else (1us * Int.max_value()))
 }

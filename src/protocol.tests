@@ -25,10 +25,11 @@ test "other lines aren't messages" {
 }
 
 test "a time has to be a number of seconds, and a length can't be zero" {
-  seconds = each("-1", "nan", "inf", "1e300", "1:30", "")
+  seconds = each("-1", "nan", "inf", "-1e300", "1:30", "")
   expect parse("progress encode {seconds} 600 a") is none
   expect parse("progress encode 0 {seconds} a") is none
   expect parse("progress encode 0 0 a") is none
+  expect parse("progress encode 1e300 600 a") is none
 }
 
 test "any two numbers are refused or make a position inside the sound" (at: F64, length: F64) {
