@@ -383,6 +383,18 @@ test "two bad workers don't get good episodes set aside while a good one is busy
   })
 }
 
+test "two bad workers don't take each other's retries after a restart" with scenarios {
+  with_machine(() => {
+    for episode in ["a", "b", "c"] { deliver(episode, "ann:crash bob:crash") }
+    first = start_command("{two_workers} --worker cy")
+    wait(5s)
+    shut_down(first)
+    _ = start_command("{two_workers} --worker cy")
+    wait(1m)
+    expect ["a", "b", "c"].all(episode => is_in("done", episode))
+  })
+}
+
 test "a worker is retired for stalls that others finish, until it's reinstated" with scenarios {
   with_machine(() => {
     for episode in ["a", "b"] { deliver(episode, "ann:stall") }
