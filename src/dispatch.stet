@@ -50,6 +50,23 @@ pub proof fn no_retry_is_left_out(episode: Str, workers: [Worker], ledger: Ledge
   }
 }
 
+// Of a worker, only what outlasts a restart decides whether it may take a free episode.
+pub proof fn a_restart_changes_no_retry(
+  episode: Str,
+  earlier: [Worker],
+  later: [Worker],
+  ledger: Ledger,
+) {
+  require is_free(episode, earlier), is_free(episode, later), earlier.size == later.size
+  require every index in 0..earlier.size {
+    earlier[index].name == later[index].name and earlier[index].is_retired == later[index].is_retired
+  }
+
+  claim every index in 0..earlier.size {
+    may_take(earlier[index], episode, earlier, ledger) == may_take(later[index], episode, later, ledger)
+  }
+}
+
 // Every worker in service has stalled on the episode, and they're too few to set it aside.
 pub fn is_stranded(episode: Str, workers: [Worker], ledger: Ledger) -> Bool {
   ledger.is_suspect(episode) and not workers.any(each => could_try(each, episode, ledger))

@@ -1,5 +1,6 @@
 // A worker for the simulated machine. Each episode is ten minutes long and takes it ten seconds,
 // unless the episode's file has a word for this worker, such as ann:stall, ann:crash or ann:crawl.
+// With ann:quit, it crashes a second after it has finished.
 import io
 import sockets
 import tasks
@@ -36,6 +37,10 @@ fn work(name: Str, folder: Path) -> u8 {
     }
 
     io.write_stdout("done {episode}\nready\n")
+    if script.contains("{name}:quit") {
+      _ = tasks.sleep(1s)
+      return 3
+    }
   }
 
   0

@@ -4,7 +4,8 @@ import file_details
 import io
 import json
 import server/scenarios {
-  HostProcess, main_host, read_file, remove_file, run_command, start_command, wait, write_file,
+  HostProcess, main_host, power_loss, read_file, remove_file, run_command, start_command, wait,
+  write_file,
 }
 import ./fake_worker
 
@@ -392,6 +393,59 @@ test "two bad workers don't take each other's retries after a restart" with scen
     _ = start_command("{two_workers} --worker cy")
     wait(1m)
     expect ["a", "b", "c"].all(episode => is_in("done", episode))
+  })
+}
+
+table Turn     | script: Str {
+  finishes     | ""
+  crashes      | "ann:crash"
+  stalls       | "ann:stall"
+  crashes_idle | "ann:quit"
+}
+
+type Turns = List<Turn> where it.size <= 3
+
+table Outage {
+  stop
+  kill
+  power_failure
+}
+
+test "after any restart, a worker may take a retry just if its last turn went well" (
+  turns: Turns,
+  outage: Outage,
+  is_busy: Bool,
+) with scenarios {
+  set_time_limit(120s)
+  with_machine(() => {
+    options = "{two_workers} --worker cy --min-wait 1s --first-wait 6s --diagnostics-wait 1s"
+    for name in ["bob", "cy"] { write_file("show/retired/{name}", "") }
+    first = start_command(options)
+    for index, turn in turns {
+      deliver("{index}", turn.script)
+      wait(15s)
+      remove_file("show/working/{index}")
+    }
+
+    if is_busy { deliver("last") }
+    wait(8s)
+    match outage {
+      :stop => shut_down(first)
+      :kill => first.signal(:kill)
+      :power_failure => power_loss()
+    }
+
+    // Bob crashes on an episode before ann is ready, and cy is doing well but isn't ready.
+    for path in ["working/last", "retired/bob", "retired/cy"] { remove_file("show/{path}") }
+    deliver("retry", "bob:crash")
+    Exec.register("encoder", exec.Script { steps: [:sleep(2s), :stdout("ready\n"), :sleep(1h)] }, [
+      "ann",
+    ])
+    Exec.register("encoder", exec.Script { steps: [:sleep(1h)] }, ["cy"])
+    second = start_command(options)
+    wait(5s)
+    expect logged(second, "bob stalled on retry")
+    expect logged(second, "ann: given retry") == (turns.last() is none | some(:finishes))
   })
 }
 
