@@ -4,7 +4,6 @@
 - Should rule 6 hold if the watchdog and its workers' trackers are all killed at once, as by `kill -9 $(pidof PROGRAM)`? It doesn't now. A worker's child that has closed descriptor 3, as Python's subprocess does by default, runs on unseen while the next watchdog starts the replacement. Finding it would take a control group, or the right to search and kill other processes. For now README.md asks for a service manager that ends the whole group.
 - Is the same position under a new stage name a repeat? For now it's progress, since most stages begin at 0. So a worker that's stuck in `retry-1`, `retry-2` and so on can last 100 first waits, or nearly 17 hours. A lower limit would stop a healthy worker that has many stages.
 - Should an episode replace an earlier one of its name in done/ or set-aside/? It does, which suits a corrected upload. If two shows both upload `episode.wav`, the first is lost. The alternative is to keep both under numbered names.
-- Should the watchdog remember across a restart which workers are doing badly? It doesn't, so just after one, two bad workers can take each other's retries and get good episodes set aside while a good worker is free. The alternative is to save that in state.json.
 - Should a stage that's no longer reported be forgotten? None is, so stage names that differ for each episode make state.json grow for good, by about 70 bytes each, and it's rewritten for every episode. A limit could forget a rare stage, which would then get `--first-wait`.
 
 ## Rules that must always hold
@@ -17,6 +16,7 @@
 7. No episode, verdict or incident record that was saved is lost when the watchdog is killed or the power fails.
 8. A worker that goes through an episode just as the earlier, finished ones went is never stopped as stuck, given a slack above 1 and a `--first-wait` above its longest pause.
 9. However long a worker says that its episode is, it's waited for no longer than in an episode of `--max-length`.
+10. With the same workers, a restart doesn't change who may take a retry.
 
 ## Other rules
 - A worker is a name. Its replacement is the same worker, and keeps its stalls and blame.
@@ -31,16 +31,16 @@
 - A worker that's slow but advancing is logged once for the episode, and left alone. That goes by speed alone, up to the stage's end, so a usual warm-up can be logged as slow.
 - Only finished episodes teach speeds and pauses, and all the workers share them.
 - Episodes that have been begun go first, and then the inbox by name.
-- A retry goes to a worker that hasn't stalled or crashed since it last finished an episode or the watchdog started, if any such worker could take it.
+- A retry goes to a worker that hasn't stalled or crashed since it last finished an episode, if any such worker could take it. A crash with no episode counts, and neither a restart nor a retirement clears it.
 - If every worker in service has stalled on an episode, and they're too few to set it aside, it waits in working/ and is logged. A restart with a low enough `--set-aside-after` sets it aside.
 - A retired worker is stopped at once, and no spare takes its place. Its stalls no longer count against any episode, and an episode that it finishes meanwhile blames nobody.
 - Blame is dated by the system's clock. If that's set back, the blame lasts until `--forgive-after` has passed from its date.
-- A worker that fails again without finishing an episode is restarted after 1s, 5s, 15s and then 1m. It's never retired for that alone.
+- A worker that fails again without finishing an episode is restarted after 1s, 5s, 15s and then 1m. It's never retired for that alone. Each run starts every worker in service at once, and begins those delays afresh.
 - A worker that exits while it holds no episode is logged, and gets no incident record. One that never says `ready` gets a record, and no blame.
 - A child process that can't be killed holds up its worker and its episode for as long as it lasts, and the next watchdog too if it still has descriptor 3, which is workers.lock.
 - The children that the watchdog was started with, such as a shell's pipe to a logger, are left alone. Any other process that becomes its child is killed as a worker's stray, even an orphan of theirs. So in a container, run it under an init and not as process 1.
 - A record has the last 4 KiB of the worker's other output, and the first 64 KiB that it printed after it was asked for diagnostics. A line of standard output over 64 KiB is skipped, and so is any line in the form of a message. A last line with no line break is output, and never a message.
 - Links, folders, and names that aren't UTF-8 or have a character below the space, such as a line break, stay in the inbox.
 - An upload waits in the inbox while an episode of its name is in working/, and later replaces any of that name in done/ or set-aside/.
-- SIGINT, SIGTERM and SIGHUP stop the workers without blame. A stall is recorded once its worker has ended, so one that's still being stopped then is tried afresh.
+- SIGINT, SIGTERM and SIGHUP stop the workers without blame, and that's neither a stall nor a crash. A stall is recorded once its worker has ended, so one that's still being stopped then is tried afresh.
 - The watchdog stops its workers and exits with 1 if it can't use its folder, state.json is damaged or another watchdog has the folder. It exits with 2 for a wrong option or a missing worker program.

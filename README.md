@@ -23,7 +23,7 @@ The demo worker needs Python 3. Here one episode is corrupt, one is slow and one
 | set-aside/ | Bad episodes. Move one back to the inbox to try it again. |
 | retired/ | A file for each retired worker. Remove it to reinstate the worker, or create one to retire it. |
 | incidents/ | A numbered JSON record of each `stall`, with its diagnostics, and of each verdict: `episode_set_aside`, `worker_blamed` or `worker_retired`. |
-| state.json | The learned speeds and pauses, and the stalls and blame that still count. |
+| state.json | The learned speeds and pauses, the stalls and blame that still count, and which workers are doing badly. |
 
 | Option | Default | |
 |-|-|-|
@@ -93,6 +93,7 @@ These are about the watchdog's own decisions and calls. They take the workers' l
 **Handing out**
 - No episode is given to a worker while another holds it. A worker holds one until it finishes it, or has ended and been released.
 - A worker in service may take any begun episode that's free, unless its own stall on it still counts, or it's a retry that's kept for a worker that's doing well. Some worker may always take it, if any in service hasn't stalled on it.
+- A worker is doing badly from when it ends, unless it was being stopped for a retirement, until it finishes an episode. Nothing else changes that, and each round that changes it saves it. Who may take a free episode depends only on that, the saved stalls and who is in service.
 - After a hand-out, no worker is idle beside a begun episode that it may take. Only a name that has been seen to be a plain file is moved in from the inbox. The rest of the inbox's handling, and the order of the episodes, are only tested.
 
 **Child processes**
@@ -105,6 +106,7 @@ These are about the watchdog's own decisions and calls. They take the workers' l
 ## What's only tested
 - With real processes (test/): the signals, and that a worker's children are gone before its replacement starts. That includes children that ignore signals or leave the session, and a watchdog that's killed and started again. Also a frozen watchdog, a full log pipe, a logger that the launcher started, floods of output, and a backlog through 64 workers.
 - On a simulated machine: generated mixes of good and bad episodes, a child process that can't be killed, and a slow disk. That no episode, verdict or record is lost or repeated through kills, power failures and disk errors, even if the power fails after the next run has recovered.
+- That who may take a retry is the same after a stop, a kill or a power failure, and that a shutdown counts against no worker.
 - That a worker which goes as it went before is never suspected, over whole runs of generated reports and pauses. That pauses outlast a restart, and that a folder which has none learns them.
 - Reading the workers' lines, what a record keeps of their output, and that each option takes effect.
 

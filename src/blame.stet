@@ -18,6 +18,8 @@ pub type Ledger {
   // For each unsettled episode, the workers that stalled on it, each with its incident.
   stalls: Map<Text, Map<Text, Int>>,
   strikes: Map<Text, List<Strike>>,
+  // The workers that have stalled or crashed since they last finished an episode.
+  pub readonly doing_badly: Set<Text> = Set(),
 }
   // Nothing else holds a stall or a strike against anyone.
   claim every method except [add_stall] {
@@ -28,12 +30,25 @@ pub type Ledger {
 
   claim every method except [add_strike, forget_worker] { identical(@strikes, old @strikes) }
 
+  // Nothing else changes who is doing badly, not even a retirement.
+  claim every method except [set_doing_well] { identical(@doing_badly, old @doing_badly) }
+
 pub Ledger is Json
 
 pub fn Ledger.new() -> Ledger { Ledger { stalls: Map(), strikes: Map() } }
 
 pub fn Ledger.has_stalled(self, worker: Str, episode: Str) -> Bool {
   @stalls.get(episode) is some(workers) and workers.has(worker)
+}
+
+pub fn Ledger.is_doing_well(self, worker: Str) -> Bool { not @doing_badly.has(worker) }
+
+pub fn Ledger.set_doing_well(edit self, worker: Str, is_well: Bool) {
+  claim every other: Text {
+    @is_doing_well(other) == if other == worker { is_well } else { (old self).is_doing_well(other) }
+  }
+
+  if is_well { @doing_badly.swap_remove(worker) } else { @doing_badly.add(worker) }
 }
 
 pub fn Ledger.suspects(self) -> List<Text> { @stalls.keys() }

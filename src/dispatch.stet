@@ -22,17 +22,22 @@ pub fn may_take(taker: Worker, episode: Str, workers: [Worker], ledger: Ledger) 
   // Any other is allowed, except that a retry goes to a worker that's doing well, if one could take
   // it. Otherwise two bad workers could pass a good episode between them, and get it set aside.
   claim if is_eligible(taker, episode, ledger) and is_free(episode, workers) {
-    is_kept_for_another = taker.failures > 0
+    is_kept_for_another = not ledger.is_doing_well(taker.name)
       and ledger.is_suspect(episode)
-      and any each in workers { each.failures == 0 and is_eligible(each, episode, ledger) }
+      and any each in workers {
+        ledger.is_doing_well(each.name) and is_eligible(each, episode, ledger)
+      }
+
     result == not is_kept_for_another
   }
 
   could_try(taker, episode, ledger)
     and not is_held(episode, workers)
-    and (taker.failures == 0
+    and (ledger.is_doing_well(taker.name)
       or not ledger.is_suspect(episode)
-      or not workers.any(each => each.failures == 0 and could_try(each, episode, ledger)))
+      or not workers.any(
+        each => ledger.is_doing_well(each.name) and could_try(each, episode, ledger)
+      ))
 }
 
 // The workers never all leave an episode to each other. Some worker may take it, or else it's
@@ -59,11 +64,13 @@ pub proof fn a_restart_changes_no_retry(
 ) {
   require is_free(episode, earlier), is_free(episode, later), earlier.size == later.size
   require every index in 0..earlier.size {
-    earlier[index].name == later[index].name and earlier[index].is_retired == later[index].is_retired
+    earlier[index].name == later[index].name
+      and earlier[index].is_retired == later[index].is_retired
   }
 
   claim every index in 0..earlier.size {
-    may_take(earlier[index], episode, earlier, ledger) == may_take(later[index], episode, later, ledger)
+    may_take(earlier[index], episode, earlier, ledger)
+      == may_take(later[index], episode, later, ledger)
   }
 }
 

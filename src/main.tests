@@ -449,6 +449,18 @@ test "after any restart, a worker may take a retry just if its last turn went we
   })
 }
 
+test "a state.json from before has every worker doing well" with scenarios {
+  with_machine(() => {
+    ledger = `{"stalls":{"a":{"bob":1},"b":{"ann":2}},"strikes":{}}`
+    write_file("show/state.json", `{"ledger":` + ledger + `,"chores":[],"last_incident":2}`)
+    for episode in ["a", "b"] { write_file("show/working/{episode}", "") }
+    Exec.register("encoder", exec.Script { steps: [:sleep(1h)] }, ["cy"])
+    watchdog = start_command("{two_workers} --worker cy")
+    wait(2s)
+    expect logged(watchdog, "ann: given a") and logged(watchdog, "bob: given b")
+  })
+}
+
 test "a worker is retired for stalls that others finish, until it's reinstated" with scenarios {
   with_machine(() => {
     for episode in ["a", "b"] { deliver(episode, "ann:stall") }
@@ -668,6 +680,19 @@ test "a worker program that can't start gets no episode blamed" with scenarios {
     expect is_in("inbox", "a") and incident_fields(1, []) == "no record"
     expect logged(watchdog, "no licence") and Exec.calls.size == 14
     shut_down(watchdog)
+  })
+}
+
+test "a run starts failing workers at once, and their restart delays begin afresh" with scenarios {
+  with_machine(() => {
+    Exec.register("encoder", exec.Script { code: 1 })
+    first = start_command(two_workers)
+    wait(3m)
+    shut_down(first)
+    earlier = Exec.calls.size
+    _ = start_command(two_workers)
+    wait(800ms)
+    expect Exec.calls.size == earlier + 4
   })
 }
 

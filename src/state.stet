@@ -109,6 +109,10 @@ pub fn State.blame_workers(
   retired
 }
 
+pub fn State.set_doing_well(edit self, worker: Str, is_well: Bool) {
+  @ledger.set_doing_well(worker, is_well)
+}
+
 pub fn State.forget_worker(edit self, worker: Str) { @ledger.forget_worker(worker) }
 
 pub fn State.forget_episode(edit self, episode: Str) { _ = @ledger.close(episode) }

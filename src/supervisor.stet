@@ -78,6 +78,8 @@ pub fn run(layout: Folders, config: Config) {
   claim never uses Worker.set_retired except [Supervisor.retire, Supervisor.read_retirements]
   claim never uses Ledger.add_stall except [State.add_stall]
   claim never uses Ledger.add_strike except [State.blame_workers]
+  claim never uses Ledger.set_doing_well except [Supervisor.finish, Supervisor.handle_exit]
+  claim never uses Supervisor.handle except [Supervisor.respond]
 
   var supervisor = Supervisor.new(layout, config)
   supervisor.watch() catch e {
@@ -161,11 +163,19 @@ fn Supervisor.respond(edit self, now: MonotonicTime) {
   }
 
   claim if succeeds { @state.chores.is_empty() }
+  claim if succeeds and @state.ledger.doing_badly != (old @state).ledger.doing_badly {
+    last storage.commit(_, saved) returned _ and identical(saved, @state)
+  }
 
+  were_doing_badly = copy @state.ledger.doing_badly
   while @processes.next() is some(event) { @handle(event, now) }
   if @workers.any(each => each.phase is :clearing) { @clear_ended_workers(now) }
   for index in 0..@workers.size { @act(index, now) }
-  if not @state.chores.is_empty() { storage.commit(@folders, edit @state) }
+
+  // A worker that crashes with no episode leaves no chore.
+  if not @state.chores.is_empty() or @state.ledger.doing_badly != were_doing_badly {
+    storage.commit(@folders, edit @state)
+  }
 }
 
 fn Supervisor.next_deadline(self) -> MonotonicTime {
@@ -214,9 +224,16 @@ fn Supervisor.finish(edit self, index: Int, take finished: Attempt, now: Monoton
 
   claim State.blame_workers called or (old @workers)[index].is_retired
 
+  // The worker is now doing well, and that changes for no other.
+  claim every name: Text {
+    @state.ledger.is_doing_well(name)
+      == (name == (old @workers)[index].name or (old @state).ledger.is_doing_well(name))
+  }
+
   episode = copy finished.episode
   @log(index, "finished {episode}")
   @state.add_finish(episode, finished.finish(now))
+  @state.set_doing_well(@workers[index].name, true)
 
   // If a worker that has just been retired could retire others, there might be none left.
   if @workers[index].is_retired { return @state.forget_episode(episode) }
@@ -247,10 +264,20 @@ fn Supervisor.handle_exit(edit self, index: Int, result: exec.RunResult, now: Mo
     }
   }
 
+  // Unless it was dismissed, it's now doing badly, and that changes for no other worker.
+  claim every name: Text {
+    ended = (old @workers)[index]
+    has_failed = name == ended.name and ended.phase is not :dismissed
+    @state.ledger.is_doing_well(name)
+      == (not has_failed and (old @state).ledger.is_doing_well(name))
+  }
+
   @outputs[index].end()
   ending = describe(result)
   @log(index, system.unquoted_line(ending))
-  match @workers[index].end() {
+  how = @workers[index].end()
+  if how is not :dismissed { @state.set_doing_well(@workers[index].name, false) }
+  match how {
     :stuck => @add_stall(index, :stuck, ending, now)
     :crashed if @workers[index].attempt is not none => @add_stall(index, :crashed, ending, now)
     // A worker that can't start would fill the folder with records, so this is only logged.

@@ -30,8 +30,9 @@ pub type Worker {
   pub readonly phase: Phase = :down(MonotonicTime.distant_past()),
   // It holds an episode until that's finished, or until all of its processes are gone.
   pub readonly attempt: Attempt? = none,
-  // How often it has stalled or crashed since it last finished an episode.
-  pub readonly failures: Size = 0,
+  // How often it has stalled or crashed in this run since it last finished an episode, which sets
+  // its restart delay.
+  failures: Size = 0,
   pub readonly is_retired: Bool = false,
   // It has been found slow on the episode that it holds.
   is_slow: Bool = false,
