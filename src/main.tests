@@ -297,6 +297,15 @@ test "a damaged state file is reported and left alone" with scenarios {
   })
 }
 
+test "a state file with the largest count of incidents is refused as damaged" with scenarios {
+  with_machine(() => {
+    deliver("a", "ann:crash bob:crash")
+    write_file("show/state.json", `{"last_incident":9223372036854775807}`)
+    watchdog = start_command(two_workers)
+    expect watchdog.wait_for_exit(5s) == 1 and logged(watchdog, "state.json is damaged")
+  })
+}
+
 test "an episode is set aside at the required number of workers, across a restart" with scenarios {
   with_machine(() => {
     trouble = each("stall", "crash")
