@@ -306,6 +306,32 @@ test "a state file with the largest count of incidents is refused as damaged" wi
   })
 }
 
+test "a count of incidents is carried on from, unless no run could have reached it" (count: Int)
+    with scenarios {
+  expect_count_is_used_or_refused(count)
+}
+
+test "the counts on each side of those that a run could have reached" with scenarios {
+  limit = 100_000_000_000_000_000
+  expect_count_is_used_or_refused(each(-1, 0, (1 << 56) + 1, limit - 1, limit, Int.max_value() - 1))
+}
+
+fn expect_count_is_used_or_refused(count: Int) {
+  with_machine(() => {
+    deliver("a", "ann:crash bob:crash")
+    saved = "\{\"last_incident\":{count}}"
+    write_file("show/state.json", saved)
+    watchdog = start_command(two_workers)
+    wait(5s)
+    if count >= 0 and "{count}".size <= 17 {
+      expect incident_fields(count + 3, ["kind"]) == `"episode_set_aside"`
+    } else {
+      expect watchdog.exit_code() == 1 and logged(watchdog, "state.json is damaged")
+      expect read_file("show/state.json") == saved and is_in("inbox", "a")
+    }
+  })
+}
+
 test "an episode is set aside at the required number of workers, across a restart" with scenarios {
   with_machine(() => {
     trouble = each("stall", "crash")

@@ -35,6 +35,8 @@ pub State is Json { is_saved = true }
 
 pub fn State.new() -> State { State {} }
 
+pub fn State.incident_count(self) -> Int { @last_incident }
+
 // Keeps new records from replacing those of a state file that has been removed.
 pub fn State.number_after(edit self, incident_number: Int) {
   @last_incident = max(@last_incident, incident_number)

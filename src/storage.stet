@@ -14,6 +14,9 @@ Damaged is Shown {
 pub fn load(layout: Folders) -> State {
   claim if succeeds { result.chores.is_empty() }
 
+  // Whatever the folder holds, no run could use up the numbers that are left for incidents.
+  claim if succeeds { 0 <= result.incident_count() <= Int.max_value() / 2 }
+
   var loaded = State.new()
   if io.exists(layout.state_file()) {
     saved = io.read(layout.state_file())
