@@ -43,4 +43,5 @@
 - Links, folders, and names that aren't UTF-8 or have a character below the space, such as a line break, stay in the inbox.
 - An upload waits in the inbox while an episode of its name is in working/, and later replaces any of that name in done/ or set-aside/.
 - SIGINT, SIGTERM and SIGHUP stop the workers without blame, and that's neither a stall nor a crash. A stall is recorded once its worker has ended, so one that's still being stopped then is tried afresh.
+- A state.json counts as damaged if its `last_incident` is negative or has more than 17 digits.
 - The watchdog stops its workers and exits with 1 if it can't use its folder, state.json is damaged or another watchdog has the folder. It exits with 2 for a wrong option or a missing worker program.

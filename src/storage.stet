@@ -4,7 +4,10 @@ import json
 import ./folders { Folders }
 import ./state { Chore, State }
 
-pub data Damaged { reason: json.Error }
+// A name in incidents/ can raise the count to 2^56, and no run gets from there to this.
+const unreachable_count = 100_000_000_000_000_000
+
+pub data Damaged { reason: LogLine }
 
 Damaged is Shown {
   fn text(self) -> LogLine { "state.json is damaged: {@reason}" }
@@ -17,10 +20,10 @@ pub fn load(layout: Folders) -> State {
   // Whatever the folder holds, no run could use up the numbers that are left for incidents.
   claim if succeeds { 0 <= result.incident_count() <= Int.max_value() / 2 }
 
-  var loaded = State.new()
-  if io.exists(layout.state_file()) {
-    saved = io.read(layout.state_file())
-    loaded = json.decode_saved<State>(saved) catch reason { fail Damaged { reason } }
+  var loaded = if io.exists(layout.state_file()) {
+    decode(io.read(layout.state_file()))
+  } else {
+    State.new()
   }
 
   for name in io.list_names(layout.of(:incidents)) {
@@ -33,6 +36,15 @@ pub fn load(layout: Folders) -> State {
   layout.finish_admissions()
   commit(layout, edit loaded)
   loaded
+}
+
+fn decode(contents: [u8]) -> State {
+  saved = json.decode_saved<State>(contents) catch e { fail Damaged { reason: "{e}" } }
+  if not (0 <= saved.incident_count() < unreachable_count) {
+    fail Damaged { reason: "no run could have counted {saved.incident_count()} incidents" }
+  }
+
+  saved
 }
 
 pub fn commit(layout: Folders, edit current: State) {
