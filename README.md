@@ -101,6 +101,7 @@ These are about the watchdog's own decisions and calls. They take the workers' l
 - A sweep leaves out no stray that the system lists, and sends SIGKILL to each running one. It spares just the children that the watchdog had before it started any worker. That the system finds and ends a tree's processes is only tested.
 
 **Saving**
+- A run only begins once it has carried out every verdict and record that state.json had pending, however many, and loading keeps the file's speeds, stalls, blame and who is doing badly.
 - A run never begins with a count of incidents that's negative, or anywhere near overflowing.
 - A verdict or an incident record is saved in state.json before it's carried out, and stays there until that has succeeded. No round ends with one unsaved. Which files that writes, and recovery after a crash, are only tested.
 

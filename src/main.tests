@@ -288,6 +288,20 @@ test "learned speeds outlast a restart" with scenarios {
   })
 }
 
+test "every record that the last run left pending is written" with scenarios {
+  count = each(1, 60, 1000)
+  with_machine(() => {
+    fields = `"kind":"stall","at":"2027-01-07T12:00:00Z","worker":"ann","cause":"stuck",`
+      + `"ending":"ended by signal 2","recent_output":[]`
+    chores = List.filled_by(count, index => "\{\"record\":\{\"number\":{index + 1},{fields}}}")
+    write_file("show/state.json", "\{\"chores\":[{chores.join(",")}],\"last_incident\":{count}}")
+    watchdog = start_command(two_workers)
+    wait(1m)
+    for number in 1..=count { expect incident_fields(number, ["number"]) == "{number}" }
+    expect logged(watchdog, "incident {count}:")
+  })
+}
+
 test "a damaged state file is reported and left alone" with scenarios {
   with_machine(() => {
     write_file("show/state.json", "oops")

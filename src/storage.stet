@@ -17,6 +17,19 @@ Damaged is Shown {
 pub fn load(layout: Folders) -> State {
   claim if succeeds { result.chores.is_empty() }
 
+  // Nothing that was saved is thrown away. Each chore is done, however many there are.
+  claim if succeeds {
+    io.exists(layout.state_file()) returned false or any io.read(path) returned contents {
+      identical(path, layout.state_file()) and any json.decode_saved<State>(source) returned saved {
+        source == contents
+          and identical(result.speeds, saved.speeds)
+          and identical(result.ledger, saved.ledger)
+          and result.incident_count() >= saved.incident_count()
+          and every chore in saved.chores { carry_out(_, chore) returned _ }
+      }
+    }
+  }
+
   // Whatever the folder holds, no run could use up the numbers that are left for incidents.
   claim if succeeds { 0 <= result.incident_count() <= Int.max_value() / 2 }
 
@@ -39,6 +52,11 @@ pub fn load(layout: Folders) -> State {
 }
 
 fn decode(contents: [u8]) -> State {
+  // Nothing else is called damaged.
+  claim every json.decode_saved<State> returned decoded {
+    if 0 <= decoded.incident_count() < 100_000_000_000_000_000 { succeeds }
+  }
+
   saved = json.decode_saved<State>(contents) catch e { fail Damaged { reason: "{e}" } }
   if not (0 <= saved.incident_count() < unreachable_count) {
     fail Damaged { reason: "no run could have counted {saved.incident_count()} incidents" }
@@ -60,6 +78,15 @@ pub fn commit(layout: Folders, edit current: State) {
   claim if succeeds {
     current.chores.is_empty() and last save(_, saved) returned _ and identical(saved, current)
   }
+
+  // It does every chore, and changes nothing else.
+  claim if succeeds {
+    every chore in (old current).chores { carry_out(_, chore) returned _ }
+  }
+
+  claim identical(current.speeds, (old current).speeds)
+    and identical(current.ledger, (old current).ledger)
+    and current.incident_count() == (old current).incident_count()
 
   save(layout, current)
   if current.chores.is_empty() { return }
