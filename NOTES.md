@@ -1,10 +1,7 @@
 # Notes
 
 ## Open questions about the spec
-- Should rule 6 hold if the watchdog and its workers' trackers are all killed at once, as by `kill -9 $(pidof PROGRAM)`? It doesn't now. A worker's child that has closed descriptor 3, as Python's subprocess does by default, runs on unseen while the next watchdog starts the replacement. Finding it would take a control group, or the right to search and kill other processes. For now README.md asks for a service manager that ends the whole group.
-- Is the same position under a new stage name a repeat? For now it's progress, since most stages begin at 0. So a worker that's stuck in `retry-1`, `retry-2` and so on can last 100 first waits, or nearly 17 hours. A lower limit would stop a healthy worker that has many stages.
-- Should an episode replace an earlier one of its name in done/ or set-aside/? It does, which suits a corrected upload. If two shows both upload `episode.wav`, the first is lost. The alternative is to keep both under numbered names.
-- Should a stage that's no longer reported be forgotten? None is, so stage names that differ for each episode make state.json grow for good, by about 70 bytes each, and it's rewritten for every episode. A limit could forget a rare stage, which would then get `--first-wait`.
+None.
 
 ## Rules that must always hold
 1. Repeating a position never counts as progress, whether or not it's past the length. A worker that only does that is stopped, however much it talks.
@@ -12,7 +9,7 @@
 3. A stuck worker is asked for diagnostics before it's interrupted, and interrupted before it's killed.
 4. An episode is set aside only after stalling on the required number of different workers.
 5. The watchdog retires a worker only for stalling on episodes that other workers then finished.
-6. A worker's child processes are all gone before its replacement starts, and before its episode goes to another worker. The open questions have the one known exception.
+6. A worker's child processes are all gone before its replacement starts, and before its episode goes to another worker. Only when the trackers are killed along with the watchdog does this rely on the service manager.
 7. No episode, verdict or incident record that was saved is lost when the watchdog is killed or the power fails.
 8. A worker that goes through an episode just as the earlier, finished ones went is never stopped as stuck, given a slack above 1 and a `--first-wait` above its longest pause.
 9. However long a worker says that its episode is, it's waited for no longer than in an episode of `--max-length`.
@@ -24,12 +21,13 @@
 - A stage that has reached its end advances again if a longer length moves that end, but only beyond every position that it has reported.
 - A stall's record gives the position and the length of the last advance as they were reported.
 - A length above 36,000 years is read, and recorded, as about that long. A line with such a position, or with a number above 1e308, isn't a report.
-- A stage's first report is progress, for the first 100 stages of an episode.
+- A new stage name is progress, at any position, for the first 100 stages of an episode. So a worker that makes one up for each retry can last 100 first waits.
 - A report or a `done` about another episode is ignored, and so is `ready` from a worker that holds one.
 - An advance or a `done` during the diagnostics calls off the stop. After the interrupt, neither counts.
 - The wait for an episode's first report begins once that round's episodes have all been moved to working/.
 - A worker that's slow but advancing is logged once for the episode, and left alone. That goes by speed alone, up to the stage's end, so a usual warm-up can be logged as slow.
 - Only finished episodes teach speeds and pauses, and all the workers share them.
+- A stage is never forgotten, so each new stage name adds about 70 bytes to state.json for good.
 - Episodes that have been begun go first, and then the inbox by name.
 - A retry goes to a worker that hasn't stalled or crashed since it last finished an episode, if any such worker could take it. A crash with no episode counts, and neither a restart nor a retirement clears it.
 - If every worker in service has stalled on an episode, and they're too few to set it aside, it waits in working/ and is logged. A restart with a low enough `--set-aside-after` sets it aside.
@@ -41,7 +39,7 @@
 - The children that the watchdog was started with, such as a shell's pipe to a logger, are left alone. Any other process that becomes its child is killed as a worker's stray, even an orphan of theirs. So in a container, run it under an init and not as process 1.
 - A record has the last 4 KiB of the worker's other output, and the first 64 KiB that it printed after it was asked for diagnostics. A line of standard output over 64 KiB is skipped, and so is any line in the form of a message. A last line with no line break is output, and never a message.
 - Links, folders, and names that aren't UTF-8 or have a character below the space, such as a line break, stay in the inbox.
-- An upload waits in the inbox while an episode of its name is in working/, and later replaces any of that name in done/ or set-aside/.
+- An upload waits in the inbox while an episode of its name is in working/, and later replaces any of that name in done/ or set-aside/. So names must differ between shows.
 - SIGINT, SIGTERM and SIGHUP stop the workers without blame, and that's neither a stall nor a crash. A stall is recorded once its worker has ended, so one that's still being stopped then is tried afresh.
 - A state.json counts as damaged if its `last_incident` is negative or has more than 17 digits.
 - The watchdog stops its workers and exits with 1 if it can't use its folder, state.json is damaged or another watchdog has the folder. It exits with 2 for a wrong option or a missing worker program.

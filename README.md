@@ -17,7 +17,7 @@ The demo worker needs Python 3. Here one episode is corrupt, one is slow and one
 
 | In the folder | |
 |-|-|
-| inbox/ | Put episodes here. Copy one in under a name that begins with a dot, and then rename it. |
+| inbox/ | Put episodes here. Copy one in under a name that begins with a dot, and then rename it. It will replace an earlier episode of its name, so names must differ between shows. |
 | working/ | Episodes that have been begun. The next run takes up any that are left. |
 | done/ | Finished episodes. |
 | set-aside/ | Bad episodes. Move one back to the inbox to try it again. |
@@ -44,7 +44,7 @@ The wait also allows for a stage's pauses, such as a warm-up or writing the resu
 
 Both go by the length that the worker reports, but a longer one than `--max-length` counts as that long, so that a corrupt header can't hide a stuck worker. Only the wait is affected, and no episode is refused for its length. Raise `--max-length` to your longest real episode if that's longer. Otherwise a stage that reports seldom, or whose pause grows with the sound, may be taken for stuck in such an episode.
 
-Set `--first-wait` above a healthy worker's longest pause, or that stage is never learned. If state.json is from a version that kept no pauses, its speeds, stalls and blame still count, and each stage gets at least `--first-wait` until three more finished episodes have had it.
+Set `--first-wait` above a healthy worker's longest pause, or that stage is never learned. If state.json is from a version that kept no pauses, its speeds, stalls and blame still count, and each stage gets at least `--first-wait` until three more finished episodes have had it. If it's from one that didn't keep which workers are doing badly, they all count as doing well.
 
 ## When good episodes are set aside
 They aren't deleted, though a later episode of the same name that's set aside replaces one. Deal with the cause, and then move them from set-aside/ back to the inbox, which gives them a clean record.
@@ -65,7 +65,7 @@ It's started as `PROGRAM NAME FOLDER`, and prints these lines on standard output
 
 A header may understate the length, so a stage's end is twice the LENGTH in the report. A position beyond all that the stage has reported is an advance, unless the stage has already reported one at or past that end. That's how an encoder that loops is found.
 
-It should use the same stage names for every episode, and keep its own files out of FOLDER, where any file whose name doesn't begin with a dot is taken for an episode.
+A new stage name is progress too, up to 100 in an episode, and no stage is ever forgotten. So a worker should use the same stage names for every episode. It should keep its own files out of FOLDER, where any file whose name doesn't begin with a dot is taken for an episode.
 
 On SIGUSR1 it should print diagnostics and carry on. One that doesn't handle that signal dies of it, and loses its last chance to advance. SIGINT then goes to its whole process group, and SIGKILL to all of its descendants. If it can't process an episode, it should exit. An interrupted episode is begun again, so the work has to be safe to repeat.
 
