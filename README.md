@@ -93,7 +93,7 @@ These are about the watchdog's own decisions and calls. They take the workers' l
 **Handing out**
 - No episode is given to a worker while another holds it. A worker holds one until it finishes it, or has ended and been released.
 - A worker in service may take any begun episode that's free, unless its own stall on it still counts, or it's a retry that's kept for a worker that's doing well. Some worker may always take it, if any in service hasn't stalled on it.
-- A worker is doing badly from when it ends, unless it was being stopped for a retirement, until it finishes an episode. Nothing else changes that, and each round that changes it saves it. Who may take a free episode depends only on that, the saved stalls and who is in service.
+- A worker is doing badly once a round finds that it has ended, unless it was being stopped for a retirement, and until it finishes an episode. No verdict or retirement changes that, and each round that changes it saves it. Who may take a free episode depends only on that, the saved stalls and who is in service.
 - After a hand-out, no worker is idle beside a begun episode that it may take. Only a name that has been seen to be a plain file is moved in from the inbox. The rest of the inbox's handling, and the order of the episodes, are only tested.
 
 **Child processes**
@@ -101,8 +101,7 @@ These are about the watchdog's own decisions and calls. They take the workers' l
 - A sweep leaves out no stray that the system lists, and sends SIGKILL to each running one. It spares just the children that the watchdog had before it started any worker. That the system finds and ends a tree's processes is only tested.
 
 **Saving**
-- A run only begins once it has carried out every verdict and record that state.json had pending, however many, and loading keeps the file's speeds, stalls, blame and who is doing badly.
-- A run never begins with a count of incidents that's negative, or anywhere near overflowing.
+- Loading state.json only succeeds once every pending verdict and record has been carried out, however many there are. It keeps the file's speeds, stalls, blame and who is doing badly, and never gives a count of incidents that's negative or near overflowing.
 - A verdict or an incident record is saved in state.json before it's carried out, and stays there until that has succeeded. No round ends with one unsaved. Which files that writes, and recovery after a crash, are only tested.
 
 ## What's only tested

@@ -31,6 +31,11 @@ pub type State {
     every index in (old @chores).size..@chores.size { @chores[index] is not :retire(_) }
   }
 
+  // No verdict changes who is doing badly.
+  claim every method except [set_doing_well] {
+    identical(@ledger.doing_badly, (old @ledger).doing_badly)
+  }
+
 pub State is Json { is_saved = true }
 
 pub fn State.new() -> State { State {} }
