@@ -1,7 +1,8 @@
 # Notes
 
 ## Open questions about the spec
-None.
+1. A run without a canary can leave one worker with several stalls. Should the canary confirm them all? The ticket says that a stall is confirmed when its worker then finishes the canary, but also "with no failure in between". For now it confirms them all, and only a failure in a run with a canary counts as coming in between.
+2. Should a run without a canary write records for what an earlier run left? For now it does, since each change gets one. It begins by resuming each suspended worker, and an outage ends at its first finished episode.
 
 ## Rules that must always hold
 1. Repeating a position never counts as progress, whether or not it's past the length. A worker that only does that is stopped, however much it talks.
@@ -14,10 +15,18 @@ None.
 8. A worker that goes through an episode just as the earlier, finished ones went is never stopped as stuck, given a slack above 1 and a `--first-wait` above its longest pause.
 9. However long a worker says that its episode is, it's waited for no longer than in an episode of `--max-length`.
 10. With the same workers, a restart doesn't change who may take a retry.
+11. With a canary, an episode is set aside only once the required number of different workers have each stalled on it and then finished the canary, with no failure in between.
+12. With a canary, an outage that lasts until every worker is suspended counts against no episode and no worker, and work resumes by itself afterwards.
 
 ## Other rules
 - A worker is a name. Its replacement is the same worker, and keeps its stalls and blame.
 - A crash while a worker holds an episode counts as a stall.
+- The canary's FILE may be a link, but not a pipe or a device. One in inbox/ or working/ is refused, since it could be moved or replaced there.
+- A copy of the canary has FILE's ending, from the last dot in its name. That's left off if a worker couldn't be sent it on one line of UTF-8, or if it's over 183 bytes and so might not fit in a file's name.
+- A copy of the canary is removed once it's finished. Every run begins by removing any file in working/ whose name begins with `.canary-`.
+- A worker still owes the canary, and stays suspended, through a retirement or a run that has a canary but not that worker. A run without a canary clears both, and keeps what's confirmed.
+- An outage also begins when a retirement, a reinstatement or a restart leaves only suspended workers in service.
+- With a canary, the record of an episode that's set aside gives only its confirmed stalls.
 - A stage that has reached its end advances again if a longer length moves that end, but only beyond every position that it has reported.
 - A stall's record gives the position and the length of the last advance as they were reported.
 - A length above 36,000 years is read, and recorded, as about that long. A line with such a position, or with a number above 1e308, isn't a report.
@@ -29,12 +38,12 @@ None.
 - Only finished episodes teach speeds and pauses, and all the workers share them.
 - A stage is never forgotten, so each new stage name adds about 70 bytes to state.json for good.
 - Episodes that have been begun go first, and then the inbox by name.
-- A retry goes to a worker that hasn't stalled or crashed since it last finished an episode, if any such worker could take it. A crash with no episode counts, and neither a restart nor a retirement clears it.
+- A retry goes to a worker that hasn't stalled or crashed since it last finished an episode, if any such worker could take it. A crash with no episode counts, and no restart, retirement or canary clears it. One that owes the canary is waited for, as a busy one is.
 - If every worker in service has stalled on an episode, and they're too few to set it aside, it waits in working/ and is logged. A restart with a low enough `--set-aside-after` sets it aside.
 - A retired worker is stopped at once, and no spare takes its place. Its stalls no longer count against any episode, and an episode that it finishes meanwhile blames nobody.
 - Blame is dated by the system's clock. If that's set back, the blame lasts until `--forgive-after` has passed from its date.
-- A worker that fails again without finishing an episode is restarted after 1s, 5s, 15s and then 1m. It's never retired for that alone. Each run starts every worker in service at once, and begins those delays afresh.
-- A worker that exits while it holds no episode is logged, and gets no incident record. One that never says `ready` gets a record, and no blame.
+- A worker that fails again without finishing an episode or the canary is restarted after 1s, 5s, 15s and then 1m. It's never retired for that alone. Each run starts every worker in service at once, and begins those delays afresh.
+- A worker that exits while it holds no episode is logged, and gets no stall record. One that never says `ready` gets a record unless it's suspended, and no blame.
 - A child process that can't be killed holds up its worker and its episode for as long as it lasts, and the next watchdog too if it still has descriptor 3, which is workers.lock.
 - The children that the watchdog was started with, such as a shell's pipe to a logger, are left alone. Any other process that becomes its child is killed as a worker's stray, even an orphan of theirs. So in a container, run it under an init and not as process 1.
 - A record has the last 4 KiB of the worker's other output, and the first 64 KiB that it printed after it was asked for diagnostics. A line of standard output over 64 KiB is skipped, and so is any line in the form of a message. A last line with no line break is output, and never a message.
@@ -42,4 +51,4 @@ None.
 - An upload waits in the inbox while an episode of its name is in working/, and later replaces any of that name in done/ or set-aside/. So names must differ between shows.
 - SIGINT, SIGTERM and SIGHUP stop the workers without blame, and that's neither a stall nor a crash. A stall is recorded once its worker has ended, so one that's still being stopped then is tried afresh.
 - A state.json counts as damaged if its `last_incident` is negative or has more than 17 digits.
-- The watchdog stops its workers and exits with 1 if it can't use its folder, state.json is damaged or another watchdog has the folder. It exits with 2 for a wrong option or a missing worker program.
+- The watchdog stops its workers and exits with 1 if it can't use its folder, state.json is damaged or another watchdog has the folder. It exits with 2 for a wrong option, a missing worker program or a canary that it can't use.
