@@ -20,6 +20,11 @@ pub fn Folders.create(top: Path) -> Folders {
   folders
 }
 
+// Returns whether a watchdog with this folder might move or replace the file.
+pub fn may_move(top: Path, file: Path) -> Bool {
+  [Place.inbox, :working].any(place => io.is_within(file, Folders { top }.of(place)))
+}
+
 pub fn Folders.of(self, place: Place) -> Path { "{@top}/{place.folder_name}" }
 
 pub fn Folders.file(self, place: Place, name: Str) -> Path { "{@of(place)}/{name}" }

@@ -4,6 +4,7 @@ import exec
 import io
 import sockets
 import ./blame { Limits, StrikeCount, WorkerCount }
+import ./canary { Canary }
 import ./folders { Folders }
 import ./speeds { Patience, Slack }
 import ./state { State }
@@ -53,6 +54,7 @@ data Options {
   folder: cli.File,                  // where to keep inbox/ and the other folders
   run: cli.Setting,                  // the worker program
   workers: List<WorkerName>,         // a worker's name, given once for each worker
+  canary: cli.File?,                 // a short, good episode, for a worker to try after it fails
   set_aside_after: WorkerCount = 2,  // how many different workers an episode has to stall on
   retire_after: StrikeCount = 3,     // how many stalls a worker has to be blamed for
   forgive_after: Wait = 24h,         // how long that blame lasts
@@ -68,7 +70,10 @@ data Options {
     min_wait <= first_wait, "--min-wait is longer than --first-wait"
 
 Options is cli.Cli {
-  folder as "--folder FOLDER", run as "--run PROGRAM", workers as "--worker NAME"
+  folder as "--folder FOLDER",
+  run as "--run PROGRAM",
+  workers as "--worker NAME",
+  canary as "--canary FILE"
 }
 
 type Wait = Duration where it > 0s
@@ -86,7 +91,19 @@ fn is_worker_name(name: Str) -> Bool {
     and name.bytes.all(byte => byte.is_letter() or byte.is_digit() or byte is '-' | '_')
 }
 
-fn Options.config(self) -> Config {
+fn Options.read_canary(self) -> Canary? {
+  file = try @canary
+  if folders.may_move(@folder.path(), file.path()) { fail MisplacedCanary {} }
+  Canary.read(file.path())
+}
+
+type MisplacedCanary {}
+
+MisplacedCanary is Shown {
+  fn text(self) -> LogLine { "it has to be kept out of inbox/ and working/" }
+}
+
+fn Options.config(self, take chosen_canary: Canary?) -> Config {
   patience = Patience {
     min_wait: @min_wait,
     first_wait: @first_wait,
@@ -99,6 +116,7 @@ fn Options.config(self) -> Config {
     workers: @workers.map(name => Text(name)),
     timing: Timing { patience, diagnostics_wait: @diagnostics_wait },
     kill_wait: @kill_wait,
+    canary: chosen_canary,
     limits: Limits {
       set_aside_after: @set_aside_after,
       retire_after: @retire_after,
@@ -125,10 +143,16 @@ fn main() -> u8 {
     return io.report(2, "watchdog: can't run {options.run.text()}: {reason}")
   }
 
+  chosen_canary = options.read_canary() catch e {
+    return io.report(2, "watchdog: can't use --canary: {e}")
+  }
+
+  config = options.config(chosen_canary)
+
   // A signal cancels the work, which then needs long enough to stop the workers.
   grace = options.kill_wait + 30s
   (exit_code, received) = sockets.until_signal([:int, :term, :hup], grace, () => {
-    serve(options.folder.path(), options.config()) catch e { io.report(1, "watchdog: {e}") }
+    serve(options.folder.path(), config) catch e { io.report(1, "watchdog: {e}") }
   })
 
   if received is some(signal) { Signals.exit_with_signal(signal) }

@@ -8,6 +8,7 @@ import system
 import tasks
 import ./attempt { Attempt }
 import ./blame { Ledger, Limits }
+import ./canary { Canary }
 import ./dispatch
 import ./folders { Folders }
 import ./incident { Cause, StallRecord }
@@ -26,6 +27,7 @@ pub data Config {
   workers: List<Text>,
   timing: Timing,
   kill_wait: Duration,
+  canary: Canary? = none,
   limits: Limits,
 }
 
