@@ -12,6 +12,9 @@ pub table Place | folder_name: Str {
   incidents     | "incidents"
 }
 
+// The name of a copy of the canary, which no episode can have.
+pub type CopyName = Text where it.starts_with(".canary-")
+
 pub type Folders { top: Path }
 
 pub fn Folders.create(top: Path) -> Folders {
@@ -29,6 +32,8 @@ pub fn Folders.of(self, place: Place) -> Path { "{@top}/{place.folder_name}" }
 
 pub fn Folders.file(self, place: Place, name: Str) -> Path { "{@of(place)}/{name}" }
 
+pub fn Folders.copy_file(self, name: CopyName) -> Path { @file(:working, name) }
+
 pub fn Folders.state_file(self) -> Path { "{@top}/state.json" }
 
 pub fn Folders.workers_lock_file(self) -> Path { "{@top}/workers.lock" }
@@ -42,12 +47,12 @@ pub fn Folders.episodes(self, place: Place) -> List<Text> {
   })
 }
 
-// A name that begins with a dot is an unfinished upload, and a worker has to get a name on one line
-// of UTF-8.
-fn is_episode_name(name: Str) -> Bool {
-  not name.starts_with(".")
-    and system.raw_name_bytes(name) == name.bytes
-    and name.bytes.all(byte => byte >= ' ')
+// A name that begins with a dot is an unfinished upload, or a copy of the canary.
+fn is_episode_name(name: Str) -> Bool { not name.starts_with(".") and is_one_line(name) }
+
+// A worker has to get a name on one line of UTF-8.
+pub fn is_one_line(name: Str) -> Bool {
+  system.raw_name_bytes(name) == name.bytes and name.bytes.all(byte => byte >= ' ')
 }
 
 // Neither of these follows a link.
@@ -92,5 +97,20 @@ pub fn Folders.finish_admissions(self) {
   for episode in @episodes(:working) {
     in_inbox = @file(:inbox, episode)
     if is_one_file(in_inbox, @file(:working, episode)) { io.remove(in_inbox) }
+  }
+}
+
+// The last try may have left its copy read-only, or a link in its place, so that goes first.
+pub fn Folders.put_copy(self, name: CopyName, contents: [u8]) {
+  @remove_copy(name)
+  io.save(@copy_file(name), contents)
+}
+
+pub fn Folders.remove_copy(self, name: CopyName) { io.remove(@copy_file(name)) }
+
+// Removes the copies of the canary that an earlier run's workers didn't finish.
+pub fn Folders.remove_copies(self) {
+  for name in io.list_names(@of(:working)) {
+    if CopyName.of(name) is some(left) and is_file(@copy_file(left)) { @remove_copy(left) }
   }
 }

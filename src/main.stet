@@ -12,9 +12,13 @@ import ./storage
 import ./supervisor { Config }
 import ./worker { Timing }
 
-// A file is removed only if it has just been found under another name too, and a power failure
-// can't undo a save or a move.
-claim before io.remove(_, _) { last io.is_same_file returned true }
+// A file is removed only if it has just been found under another name too, or is a copy of the
+// canary. A power failure can't undo a save or a move.
+claim before io.remove(removed, _) {
+  last io.is_same_file returned true
+    or (last Folders.copy_file returned path and identical(path, removed))
+}
+
 claim before io.save(_, _, durable: is_durable) { is_durable }
 claim before io.rename(_, _, durable: is_durable) { is_durable }
 claim before io.rename_new(_, _, durable: is_durable) { is_durable }
@@ -44,6 +48,8 @@ claim never uses files except [
   Folders.admit,
   Folders.sync_moves,
   Folders.finish_admissions,
+  Folders.put_copy,
+  Folders.remove_copies,
   storage.commit,
 ]
 
@@ -94,7 +100,7 @@ fn is_worker_name(name: Str) -> Bool {
 fn Options.read_canary(self) -> Canary? {
   file = try @canary
   if folders.may_move(@folder.path(), file.path()) { fail MisplacedCanary {} }
-  Canary.read(file.path())
+  Canary.read(file.path(), file.text())
 }
 
 type MisplacedCanary {}

@@ -1,6 +1,11 @@
 // Runs with a canary, on a simulated machine with the workers of fake_worker.tests.
+import exec
 import file_details
-import server/scenarios { main_host, read_file, run_command, start_command, wait, write_file }
+import io
+import server/scenarios {
+  HostProcess, main_host, power_loss, read_file, remove_file, run_command, start_command, wait,
+  write_file,
+}
 import ./fake_worker
 import ./main as watchdog
 
@@ -18,6 +23,40 @@ fn with_machine(scene: fn()) {
 fn deliver(episode: Str, script: Str = "") { write_file("show/inbox/{episode}", script) }
 
 fn is_in(folder: Str, episode: Str) -> Bool { read_file("show/{folder}/{episode}") is not none }
+
+// Returns what a worker has been given, in order.
+fn given_to(worker: Str, run: HostProcess) -> List<Text> {
+  run.stderr()
+    .lines()
+    .filter_map(line => line.cut_text("{worker}: given ").1.map(name => copy name))
+}
+
+fn saved_state() -> Text {
+  read_file("show/state.json") else panic("there's no state.json")
+}
+
+table Interruption {
+  stop
+  kill
+  power_failure
+}
+
+fn end_run(run: HostProcess, how: Interruption) {
+  match how {
+    :stop => {
+      run.signal(:term)
+      expect run.wait_for_exit(1m) == 143
+    }
+    :kill => run.signal(:kill)
+    :power_failure => power_loss()
+  }
+}
+
+// Ann is the only worker in service.
+fn start_ann_alone(command: Str = two_workers) -> HostProcess {
+  write_file("show/retired/bob", "")
+  start_command("{command} --min-wait 1s --first-wait 5s --diagnostics-wait 1s")
+}
 
 test "a canary that isn't a readable file, or might be moved, is refused" with scenarios {
   with_machine(() => {
@@ -41,5 +80,82 @@ test "a canary may be a link, or a finished episode" with scenarios {
     _ = start_command("{without_canary} --canary {each("link", "show/done/good")}")
     wait(15s)
     expect is_in("done", "a")
+  })
+}
+
+test "a worker that fails is given the canary, and nothing else until it's done" with scenarios {
+  with_machine(() => {
+    deliver("a", each("ann:crash", "ann:stall", "ann:quit"))
+    run = start_ann_alone()
+    wait(12s)
+    deliver("b")
+    wait(30s)
+    expect given_to("ann", run) == ["a", ".canary-ann.wav", "b"]
+    expect io.list_names("show/done").all(name => name is "a" | "b")
+    expect not is_in("working", ".canary-ann.wav")
+  })
+}
+
+test "each try gets a fresh copy of what the file held at the start" with scenarios {
+  with_machine(() => {
+    write_file("tone.wav", "ann:stall")
+    deliver("a", "ann:crash")
+    run = start_ann_alone()
+    wait(2s)
+    write_file("tone.wav", "changed")
+    remove_file("show/working/.canary-ann.wav")
+    if each(true, false) {
+      write_file("show/working/.canary-ann.wav", "spoiled")
+    } else {
+      file_details.make_symlink("a", "show/working/.canary-ann.wav")
+    }
+
+    wait(10s)
+    expect given_to("ann", run) == ["a", ".canary-ann.wav", ".canary-ann.wav"]
+    expect read_file("show/working/.canary-ann.wav") == "ann:stall"
+    expect read_file("show/working/a") == "ann:crash" and read_file("tone.wav") == "changed"
+  })
+}
+
+test "the canary teaches nothing, and doesn't make its worker count as doing well" with scenarios {
+  with_machine(() => {
+    deliver("a", "ann:crash")
+    run = start_ann_alone()
+    wait(15s)
+    expect run.stderr().contains("ann: finished .canary-ann.wav")
+    expect not saved_state().contains("encode") and saved_state().contains(`"doing_badly":["ann"]`)
+  })
+}
+
+test "finishing the canary begins the restart delays afresh" with scenarios {
+  with_machine(() => {
+    for _ in 0..4 {
+      Exec.register_once("encoder", exec.Script { code: 1 }, ["ann"])
+    }
+
+    deliver("a", "ann:crash")
+    run = start_ann_alone()
+
+    // It waits 1s, 5s and 15s, does the canary and crashes, and a fifth delay would be a minute.
+    wait(33s)
+    expect given_to("ann", run) == [".canary-ann.wav", "a", ".canary-ann.wav"]
+  })
+}
+
+test "a worker still owes the canary after a restart, unless that has none" with scenarios {
+  with_machine(() => {
+    // Its second crash changes nothing else, as it holds no episode and is doing badly already.
+    write_file("show/state.json", `{"ledger":{"stalls":{},"strikes":{},"doing_badly":["ann"]}}`)
+    Exec.register_once("encoder", exec.Script { code: 1 }, ["ann"])
+    first = start_ann_alone()
+    wait(2s)
+    end_run(first, each(Interruption.all))
+
+    deliver("a")
+    has_canary = each(true, false)
+    second = start_ann_alone(if has_canary { two_workers } else { without_canary })
+    wait(2s)
+    expect given_to("ann", second) == [if has_canary { ".canary-ann.wav" } else { "a" }]
+    expect is_in("working", ".canary-ann.wav") == has_canary
   })
 }

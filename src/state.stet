@@ -3,16 +3,22 @@
 import format
 import json { Json }
 import ./blame { Ledger, Limits, Stall, Strike }
-import ./folders { Place }
+import ./folders { CopyName, Place }
 import ./incident { Blamed, Event, Incident, Retired, SetAside, StallRecord }
+import ./probation { Probation }
 import ./speeds { Sample, Speeds }
 
 // Doing a chore twice is the same as doing it once.
-pub type Chore = record(Incident) | settle(episode: Text, to: Place) | retire(worker: Text)
+pub type Chore =
+  | record(Incident)
+  | settle(episode: Text, to: Place)
+  | retire(worker: Text)
+  | remove_copy(CopyName)
 
 pub type State {
   pub readonly speeds: Speeds = Speeds.new(),
   pub readonly ledger: Ledger = Ledger.new(),
+  pub readonly probation: Probation = Probation.new(),
   pub readonly chores: List<Chore> = [],
   last_incident: Int = 0,
 }
@@ -157,6 +163,19 @@ pub fn State.add_stall(edit self, stall: StallRecord, now: Moment, limits: Limit
   stalls = @ledger.add_stall(episode, counted, limits) else return
   _ = @record(:episode_set_aside(SetAside { episode, stalls }), now)
   @chores.push(:settle(episode, :set_aside))
+}
+
+// In a run with a canary, the worker has stalled or crashed, with or without an episode.
+pub fn State.add_failure(edit self, worker: Str) { @probation.require_canary(worker) }
+
+// Unlike an episode, the canary teaches nothing, and doesn't show that its worker is doing well.
+pub fn State.finish_canary(edit self, worker: Str, finished: CopyName) {
+  @probation.release(worker)
+  @chores.push(:remove_copy(finished))
+}
+
+pub fn State.begin_without_canary(edit self) {
+  for worker in @probation.owing.keys() { @probation.release(worker) }
 }
 
 // An earlier run may have needed more stalls than this one does.

@@ -47,6 +47,7 @@ pub fn load(layout: Folders) -> State {
 
   layout.sync_moves()
   layout.finish_admissions()
+  layout.remove_copies()
   commit(layout, edit loaded)
   loaded
 }
@@ -110,7 +111,11 @@ fn carry_out(layout: Folders, chore: Chore) {
   }
 
   claim if succeeds {
-    if chore is :settle(_, _) { Folders.settle returned _ } else { io.save returned _ }
+    match chore {
+      :settle(_, _) => Folders.settle returned _
+      :record(_) | :retire(_) => io.save returned _
+      :remove_copy(_) => io.remove returned _
+    }
   }
 
   match chore {
@@ -122,5 +127,6 @@ fn carry_out(layout: Folders, chore: Chore) {
     :settle(episode, to) => layout.settle(episode, to)
     :retire(worker) =>
       io.save(layout.file(:retired, worker), "Remove this file to reinstate the worker.\n")
+    :remove_copy(name) => layout.remove_copy(name)
   }
 }

@@ -10,7 +10,7 @@ import ./attempt { Attempt }
 import ./blame { Ledger, Limits }
 import ./canary { Canary }
 import ./dispatch
-import ./folders { Folders }
+import ./folders { CopyName, Folders }
 import ./incident { Cause, StallRecord }
 import ./output { Output }
 import ./protocol { Message }
@@ -145,6 +145,7 @@ fn Supervisor.review_stalls(edit self) {
       and State.forget_episodes_except called
   }
 
+  if @config.canary is none { @state.begin_without_canary() }
   @read_retirements()
   _ = @state.forget_episodes_except(@folders.episodes(:working))
   @state.set_aside_overdue(Clock.now(), @config.limits)
@@ -170,12 +171,15 @@ fn Supervisor.respond(edit self, now: MonotonicTime) {
   }
 
   were_doing_badly = copy @state.ledger.doing_badly
+  were_owing = copy @state.probation.owing
   while @processes.next() is some(event) { @handle(event, now) }
   if @workers.any(each => each.phase is :clearing) { @clear_ended_workers(now) }
   for index in 0..@workers.size { @act(index, now) }
 
   // A worker that crashes with no episode leaves no chore.
-  if not @state.chores.is_empty() or @state.ledger.doing_badly != were_doing_badly {
+  if not @state.chores.is_empty()
+      or @state.ledger.doing_badly != were_doing_badly
+      or @state.probation.owing != were_owing {
     storage.commit(@folders, edit @state)
   }
 }
@@ -204,7 +208,10 @@ fn Supervisor.hear(edit self, index: Int, message: Message, now: MonotonicTime) 
     }
     :ready => @next_scan = now
     :recovered => @log(index, "advancing again")
-    :finished(finished) => @finish(index, finished, now)
+    :finished(finished) => match CopyName.of(finished.episode) {
+      some(name) => @finish_canary(index, name)
+      none => @finish(index, finished, now)
+    }
   }
 
   @outputs[index].end_diagnostics()
@@ -241,6 +248,11 @@ fn Supervisor.finish(edit self, index: Int, take finished: Attempt, now: Monoton
   if @workers[index].is_retired { return @state.forget_episode(episode) }
   retired = @state.blame_workers(episode, @workers[index].name, Clock.now(), @config.limits)
   for name in retired { @retire(name) }
+}
+
+fn Supervisor.finish_canary(edit self, index: Int, finished: CopyName) {
+  @log(index, "finished {finished}")
+  @state.finish_canary(@workers[index].name, finished)
 }
 
 // The name may be that of a worker from an earlier run.
@@ -286,8 +298,10 @@ fn Supervisor.handle_exit(edit self, index: Int, result: exec.RunResult, now: Mo
     :crashed => if @outputs[index].recent_lines().last() is some(line) {
       @log(index, "its last words were {line}")
     }
-    :dismissed => {}
+    :dismissed => return
   }
+
+  if @config.canary is not none { @state.add_failure(@workers[index].name) }
 }
 
 fn Supervisor.clear_ended_workers(edit self, now: MonotonicTime) {
@@ -357,7 +371,9 @@ fn Supervisor.add_stall(edit self, index: Int, cause: Cause, ending: Str, now: M
     counted.position == reported?.position and counted.length == reported?.length
   }
 
-  claim State.add_stall called or (old @workers)[index].is_retired
+  claim State.add_stall called
+    or (old @workers)[index].is_retired
+    or (old @state).probation.owes((old @workers)[index].name)
 
   held = @workers[index].attempt
   stall = StallRecord {
@@ -374,7 +390,8 @@ fn Supervisor.add_stall(edit self, index: Int, cause: Cause, ending: Str, now: M
     diagnostics: @outputs[index].diagnostic_lines(),
   }
 
-  if @workers[index].is_retired {
+  // A worker that owes the canary holds no real episode.
+  if @workers[index].is_retired or @state.probation.owes(stall.worker) {
     @state.note_stall(stall, Clock.now())
   } else {
     @state.add_stall(stall, Clock.now(), @config.limits)
@@ -499,8 +516,8 @@ fn Supervisor.read_retirements(edit self) {
   }
 }
 
-// Gives an episode to each idle worker, if there's one that it may take. Those that have been begun
-// go first.
+// Gives each idle worker the canary if it owes that, or else an episode that it may take. Those
+// that have been begun go first.
 fn Supervisor.hand_out(edit self) {
   // No worker is left idle beside a begun episode that it may take.
   claim if succeeds {
@@ -520,9 +537,14 @@ fn Supervisor.hand_out(edit self) {
   var given = List<Int>()
   for index in 0..@workers.size {
     if @workers[index].phase is not :idle or @workers[index].is_retired { continue }
-    retry =
-      begun.first_where(each => dispatch.may_take(@workers[index], each, @workers, @state.ledger))
-    @assign(index, copy retry else @admit_next() else continue)
+    if @state.probation.owes(@workers[index].name) {
+      @assign(index, @copy_canary(index))
+    } else {
+      retry =
+        begun.first_where(each => dispatch.may_take(@workers[index], each, @workers, @state.ledger))
+      @assign(index, copy retry else @admit_next() else continue)
+    }
+
     given.push(index)
   }
 
@@ -537,6 +559,14 @@ fn Supervisor.hand_out(edit self) {
   }
 
   @stranded = Set.of(stranded)
+}
+
+// Puts a fresh copy in working/ for this worker, and returns its name.
+fn Supervisor.copy_canary(self, index: Int) -> CopyName {
+  original = @config.canary else panic("a run without a canary begins with nobody owing it")
+  name = original.copy_name(@workers[index].name)
+  @folders.put_copy(name, original.contents)
+  name
 }
 
 fn Supervisor.admit_next(edit self) -> Text? {
