@@ -6,7 +6,13 @@ import json { Json }
 pub type WorkerCount = Int where it >= 2
 pub type StrikeCount = Int where it >= 1
 
-pub data Limits { set_aside_after: WorkerCount, retire_after: StrikeCount, forgive_after: Duration }
+pub data Limits {
+  set_aside_after: WorkerCount,
+  retire_after: StrikeCount,
+  forgive_after: Duration,
+  // If so, only a confirmed stall counts against an episode.
+  has_canary: Bool = false,
+}
 
 // `incident` is the number of the stall's record.
 pub data Stall { worker: Text, incident: Int }
@@ -17,6 +23,8 @@ pub data Strike { episode: Text, incident: Int, finished_by: Text, at: Moment }
 pub type Ledger {
   // For each unsettled episode, the workers that stalled on it, each with its incident.
   stalls: Map<Text, Map<Text, Int>>,
+  // For each of those episodes, the workers that have since finished the canary.
+  confirmed: Map<Text, Set<Text>> = Map(),
   strikes: Map<Text, List<Strike>>,
   // The workers that have stalled or crashed since they last finished an episode.
   pub readonly doing_badly: Set<Text> = Set(),
@@ -41,6 +49,10 @@ pub fn Ledger.has_stalled(self, worker: Str, episode: Str) -> Bool {
   @stalls.get(episode) is some(workers) and workers.has(worker)
 }
 
+pub fn Ledger.is_confirmed(self, worker: Str, episode: Str) -> Bool {
+  @has_stalled(worker, episode) and @confirmed.get(episode) is some(workers) and workers.has(worker)
+}
+
 pub fn Ledger.is_doing_well(self, worker: Str) -> Bool { not @doing_badly.has(worker) }
 
 pub fn Ledger.set_doing_well(edit self, worker: Str, is_well: Bool) {
@@ -57,15 +69,32 @@ pub fn Ledger.is_suspect(self, episode: Str) -> Bool {
   @stalls.get(episode) is some(workers) and not workers.is_empty()
 }
 
-// Returns the episodes that enough workers have stalled on, as they can be once the limit is
-// lowered.
+// Enough workers have stalled on the episode to set it aside, if their stalls are confirmed.
+pub fn Ledger.has_enough_stalls(self, episode: Str, limits: Limits) -> Bool {
+  @stalls.get(episode) is some(workers) and workers.size >= limits.set_aside_after
+}
+
+// Returns the stalls that count against an episode.
+pub fn Ledger.evidence(self, episode: Str, limits: Limits) -> List<Stall> {
+  workers = @stalls.get(episode) else return []
+  as_stalls(workers).filter(stall => not limits.has_canary or @is_confirmed(stall.worker, episode))
+}
+
+fn as_stalls(workers: Map<Text, Int>) -> List<Stall> {
+  workers.entry_list().map(entry => Stall { worker: entry.key, incident: entry.value })
+}
+
+// Returns the episodes that enough stalls count against, as they can be once a stall is confirmed
+// or the limit is lowered.
 pub fn Ledger.overdue(self, limits: Limits) -> List<Text> {
-  claim every episode: Text {
-    result.has(episode)
-      == (@stalls.get(episode) is some(workers) and workers.size >= limits.set_aside_after)
+  claim if not limits.has_canary {
+    every episode: Text {
+      result.has(episode)
+        == (@stalls.get(episode) is some(workers) and workers.size >= limits.set_aside_after)
+    }
   }
 
-  @stalls.keys().filter(episode => @stalls[episode].size >= limits.set_aside_after)
+  @stalls.keys().filter(episode => @evidence(episode, limits).size >= limits.set_aside_after)
 }
 
 // How many different workers have stalled on the episode, counting this one.
@@ -80,9 +109,10 @@ pub spec fn Ledger.strikes_against(self, worker: Str) -> [Strike] {
 
 // Returns the evidence against the episode, if it's now to be set aside.
 pub fn Ledger.add_stall(edit self, episode: Str, stall: Stall, limits: Limits) -> List<Stall>? {
-  // A worker that stalls on it again is counted once.
+  // A worker that stalls on it again is counted once. With a canary, the stall isn't confirmed yet.
   claim (result is not none)
-    == ((old self).workers_stalled_on(episode, stall.worker) >= limits.set_aside_after)
+    == (not limits.has_canary
+      and (old self).workers_stalled_on(episode, stall.worker) >= limits.set_aside_after)
 
   // The evidence is from enough different workers, and each of them did stall on this episode.
   claim if result is some(evidence) {
@@ -107,14 +137,22 @@ pub fn Ledger.add_stall(edit self, episode: Str, stall: Stall, limits: Limits) -
 
   edit workers = @stalls.get_or_insert(episode, Map())
   workers[stall.worker] = stall.incident
-  if workers.size < limits.set_aside_after { return none }
+  if edit @confirmed.get(episode) is some(earlier) { earlier.swap_remove(stall.worker) }
+  if limits.has_canary or workers.size < limits.set_aside_after { return none }
   @close(episode)
+}
+
+// The worker has finished the canary, which shows that it was able to work.
+pub fn Ledger.confirm(edit self, worker: Str) {
+  for episode, workers in @stalls {
+    if workers.has(worker) { @confirmed.get_or_insert(episode, Set()).add(worker) }
+  }
 }
 
 // Forgets the stalls on an episode, and returns them.
 pub fn Ledger.close(edit self, episode: Str) -> List<Stall> {
-  workers = @stalls.swap_remove(episode) else return []
-  workers.entry_list().map(entry => Stall { worker: entry.key, incident: entry.value })
+  @confirmed.swap_remove(episode)
+  as_stalls(@stalls.swap_remove(episode) else return [])
 }
 
 // Clears an episode that was finished, and returns the stalls that were their workers' fault.
@@ -183,4 +221,6 @@ pub fn Ledger.forget_worker(edit self, worker: Str) {
   @strikes.swap_remove(worker)
   for _, edit workers in @stalls { workers.swap_remove(worker) }
   @stalls.retain((_, workers) => not workers.is_empty())
+  for _, edit workers in @confirmed { workers.swap_remove(worker) }
+  @confirmed.retain((_, workers) => not workers.is_empty())
 }

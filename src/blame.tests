@@ -49,3 +49,28 @@ test "a retired worker's stalls and strikes no longer count" {
   expect ledger.has_stalled("bob", "a") and not ledger.has_stalled("ann", "a")
   expect ledger.add_strike("ann", strike_at(1h), limits) is none
 }
+
+const with_canary = Limits { ..limits, has_canary: true }
+
+test "with a canary, only the confirmed stalls count against an episode" {
+  var ledger = Ledger.new()
+  for worker in ["ann", "bob", "cy", "di"] {
+    expect ledger.add_stall("a", by(worker), with_canary) is none
+  }
+
+  for worker in ["ann", "ann", "di", "eve"] { ledger.confirm(worker) }
+  expect ledger.overdue(with_canary).is_empty() and ledger.overdue(limits) == ["a"]
+  ledger.confirm("bob")
+  expect ledger.overdue(with_canary) == ["a"]
+  expect ledger.evidence("a", with_canary) == [by("ann"), by("bob"), by("di")]
+}
+
+test "a confirmation isn't kept for a later stall" {
+  var ledger = Ledger.new()
+  _ = ledger.add_stall("a", by("ann"), with_canary)
+  ledger.confirm("ann")
+  if each(true, false) { _ = ledger.close("a") } else { ledger.forget_worker("ann") }
+  expect ledger == Ledger.new()
+  _ = ledger.add_stall("a", by("ann"), with_canary)
+  expect not ledger.is_confirmed("ann", "a")
+}

@@ -2,6 +2,7 @@
 import exec
 import file_details
 import io
+import json
 import server/scenarios {
   HostProcess, main_host, power_loss, read_file, remove_file, run_command, start_command, wait,
   write_file,
@@ -29,6 +30,21 @@ fn given_to(worker: Str, run: HostProcess) -> List<Text> {
   run.stderr()
     .lines()
     .filter_map(line => line.cut_text("{worker}: given ").1.map(name => copy name))
+}
+
+// Returns the values of these fields in an incident's record.
+fn incident_fields(number: Int, fields: [Str]) -> Text {
+  text = read_file("show/incidents/{number.zero_pad(6)}.json") else return "no record"
+  record = json.parse(text)
+  fields.map(field => record.at(field).json()).join(" ")
+}
+
+// Returns what has been logged after each `incident N: `.
+fn incidents(run: HostProcess) -> List<Text> {
+  run.stderr().lines().filter_map(line => {
+    (_, some(summary)) = (try line.cut_text("incident ").1).cut_text(": ") else return none
+    copy summary
+  })
 }
 
 fn saved_state() -> Text {
@@ -157,5 +173,58 @@ test "a worker still owes the canary after a restart, unless that has none" with
     wait(2s)
     expect given_to("ann", second) == [if has_canary { ".canary-ann.wav" } else { "a" }]
     expect is_in("working", ".canary-ann.wav") == has_canary
+  })
+}
+
+test "a bad episode is given to nobody until its stalls are confirmed, and is then set aside"
+    with scenarios {
+  with_machine(() => {
+    deliver("a", "ann:crash bob:crash cy:crash")
+    run = start_command("{two_workers}{each("", " --worker cy")}")
+    wait(10.9s)
+    expect run.stderr().count("finished .canary-") == 1 and is_in("working", "a")
+    wait(1s)
+    expect incidents(run)[2..] == ["episode a is set aside"] and is_in("set-aside", "a")
+    expect incident_fields(3, ["stalls"])
+      == `[{"worker":"ann","incident":1},{"worker":"bob","incident":2}]`
+    expect run.stderr().count("given a") == 2 and not run.stderr().contains("waiting for a worker")
+    expect io.list_names("show/working").is_empty() and io.list_names("show/done").is_empty()
+  })
+}
+
+test "finishing an episode blames those who stalled on it, confirmed or not" with scenarios {
+  with_machine(() => {
+    is_confirmed = each(true, false)
+    if not is_confirmed { write_file("tone.wav", "ann:crawl") }
+    deliver("a", if is_confirmed { "ann:crash bob:crawl" } else { "ann:crash" })
+    run = start_command(two_workers)
+    wait(if is_confirmed { 125s } else { 15s })
+    expect run.stderr().contains("ann: finished .canary") == is_confirmed
+    expect incidents(run) == ["worker ann stalled on a (crashed)", "worker ann is blamed for a"]
+  })
+}
+
+test "a confirmed stall outlasts a restart" with scenarios {
+  with_machine(() => {
+    deliver("a", "ann:crash bob:crash")
+    first = start_ann_alone()
+    wait(12s)
+    end_run(first, each(Interruption.all))
+    remove_file("show/retired/bob")
+    second = start_command(two_workers)
+    wait(12s)
+    expect is_in("set-aside", "a") and given_to("ann", second).is_empty()
+  })
+}
+
+test "without a canary, the stalls that an earlier run left unconfirmed count" with scenarios {
+  with_machine(() => {
+    deliver("a", "ann:crash bob:crash")
+    first = start_command(two_workers)
+    wait(5s)
+    end_run(first, :stop)
+    second = start_command(without_canary)
+    wait(1s)
+    expect incidents(second) == ["episode a is set aside"]
   })
 }

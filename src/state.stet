@@ -29,7 +29,7 @@ pub type State {
   claim every method except [clear_chores] { @chores.starts_with(old @chores) }
 
   // Only stalls set an episode aside, and only blame retires a worker.
-  claim every method except [add_stall, set_aside_overdue] {
+  claim every method except [add_stall, set_aside_overdue, finish_canary] {
     every index in (old @chores).size..@chores.size { @chores[index] is not :settle(_, :set_aside) }
   }
 
@@ -144,8 +144,9 @@ pub fn State.add_stall(edit self, stall: StallRecord, now: Moment, limits: Limit
     }
   }
 
-  // Then it always is.
-  claim if stall.episode is some(stalled)
+  // Then it always is, unless the stall has to be confirmed.
+  claim if not limits.has_canary
+      and stall.episode is some(stalled)
       and (old @ledger).workers_stalled_on(stalled, stall.worker) >= limits.set_aside_after {
     @chores.last() is some(:settle(settled, :set_aside)) and settled == stalled
   }
@@ -169,23 +170,32 @@ pub fn State.add_stall(edit self, stall: StallRecord, now: Moment, limits: Limit
 pub fn State.add_failure(edit self, worker: Str) { @probation.require_canary(worker) }
 
 // Unlike an episode, the canary teaches nothing, and doesn't show that its worker is doing well.
-pub fn State.finish_canary(edit self, worker: Str, finished: CopyName) {
+pub fn State.finish_canary(
+  edit self,
+  worker: Str,
+  finished: CopyName,
+  now: Moment,
+  limits: Limits,
+) {
   @probation.release(worker)
   @chores.push(:remove_copy(finished))
+  @ledger.confirm(worker)
+  @set_aside_overdue(now, limits)
 }
 
 pub fn State.begin_without_canary(edit self) {
   for worker in @probation.owing.keys() { @probation.release(worker) }
 }
 
-// An earlier run may have needed more stalls than this one does.
+// A stall may just have been confirmed, or an earlier run may have needed more than this one does.
 pub fn State.set_aside_overdue(edit self, now: Moment, limits: Limits) {
   claim every index in (old @chores).size..@chores.size {
     if @chores[index] is :settle(settled, _) { (old @ledger).overdue(limits).has(settled) }
   }
 
   for episode in @ledger.overdue(limits) {
-    stalls = @ledger.close(episode)
+    stalls = @ledger.evidence(episode, limits)
+    @forget_episode(episode)
     _ = @record(:episode_set_aside(SetAside { episode, stalls }), now)
     @chores.push(:settle(episode, :set_aside))
   }

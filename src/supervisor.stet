@@ -29,7 +29,7 @@ pub data Config {
   kill_wait: Duration,
   canary: Canary? = none,
   limits: Limits,
-}
+} where limits.has_canary == (canary is not none)
 
 type Supervisor {
   folders: Folders,
@@ -74,7 +74,7 @@ pub fn run(layout: Folders, config: Config) {
   claim never uses Worker.await_answer except [Supervisor.act]
   claim never uses State.add_stall except [Supervisor.add_stall]
   claim never uses Supervisor.add_stall except [Supervisor.handle_exit]
-  claim never uses State.set_aside_overdue except [Supervisor.review_stalls]
+  claim never uses State.set_aside_overdue except [Supervisor.review_stalls, State.finish_canary]
   claim never uses State.blame_workers except [Supervisor.finish]
   claim never uses Supervisor.retire except [Supervisor.finish, Supervisor.read_retirements]
   claim never uses Worker.set_retired except [Supervisor.retire, Supervisor.read_retirements]
@@ -252,7 +252,7 @@ fn Supervisor.finish(edit self, index: Int, take finished: Attempt, now: Monoton
 
 fn Supervisor.finish_canary(edit self, index: Int, finished: CopyName) {
   @log(index, "finished {finished}")
-  @state.finish_canary(@workers[index].name, finished)
+  @state.finish_canary(@workers[index].name, finished, Clock.now(), @config.limits)
 }
 
 // The name may be that of a worker from an earlier run.
@@ -523,7 +523,7 @@ fn Supervisor.hand_out(edit self) {
   claim if succeeds {
     last Folders.episodes(_, :working) returned begun and every each in @workers {
       each.phase is not :idle or every episode in begun {
-        not dispatch.may_take(each, episode, @workers, @state.ledger)
+        not dispatch.may_take(each, episode, @workers, @state.ledger, @config.limits)
       }
     }
   }
@@ -540,8 +540,9 @@ fn Supervisor.hand_out(edit self) {
     if @state.probation.owes(@workers[index].name) {
       @assign(index, @copy_canary(index))
     } else {
-      retry =
-        begun.first_where(each => dispatch.may_take(@workers[index], each, @workers, @state.ledger))
+      retry = begun.first_where(
+        each => dispatch.may_take(@workers[index], each, @workers, @state.ledger, @config.limits)
+      )
       @assign(index, copy retry else @admit_next() else continue)
     }
 
@@ -551,7 +552,8 @@ fn Supervisor.hand_out(edit self) {
   // Nothing is sent until the loop next waits, and the admissions may have taken long.
   for index in given { @workers[index].start_waiting(Clock.monotonic()) }
 
-  stranded = begun.filter(each => dispatch.is_stranded(each, @workers, @state.ledger))
+  stranded =
+    begun.filter(each => dispatch.is_stranded(each, @workers, @state.ledger, @config.limits))
   for episode in stranded {
     if not @stranded.has(episode) {
       Log.line("episode {episode} is waiting for a worker that hasn't stalled on it")
