@@ -17,6 +17,9 @@ pub data Limits {
 // `incident` is the number of the stall's record.
 pub data Stall { worker: Text, incident: Int }
 
+// A stall that no longer counts, since it wasn't confirmed.
+pub data Dropped { episode: Text, incident: Int }
+
 // A stall on an episode that another worker then finished.
 pub data Strike { episode: Text, incident: Int, finished_by: Text, at: Moment }
 
@@ -147,6 +150,19 @@ pub fn Ledger.confirm(edit self, worker: Str) {
   for episode, workers in @stalls {
     if workers.has(worker) { @confirmed.get_or_insert(episode, Set()).add(worker) }
   }
+}
+
+// Forgets a worker's unconfirmed stalls, and returns them.
+pub fn Ledger.drop_unconfirmed(edit self, worker: Str) -> List<Dropped> {
+  var dropped = List<Dropped>()
+  for episode in @stalls.keys() {
+    if @is_confirmed(worker, episode) { continue }
+    incident = @stalls[episode].swap_remove(worker) else continue
+    dropped.push(Dropped { episode, incident })
+  }
+
+  @stalls.retain((_, workers) => not workers.is_empty())
+  dropped
 }
 
 // Forgets the stalls on an episode, and returns them.

@@ -1,6 +1,7 @@
 // A worker for the simulated machine. Each episode is ten minutes long and takes it ten seconds,
 // unless the episode's file has a word for this worker, such as ann:stall, ann:crash or ann:crawl.
-// With ann:quit, it crashes a second after it has finished.
+// With ann:quit, it crashes a second after it has finished. If the file has the word shared, the
+// words in the file named service apply too, so a test can begin and end an outage.
 import io
 import sockets
 import tasks
@@ -21,7 +22,8 @@ fn work(name: Str, folder: Path) -> u8 {
   var input = io.stdin()
   while input.read_line() is some(line) {
     episode = line.utf8_lossy()
-    script = io.read_text("{folder}/{episode}")
+    var script = io.read_text("{folder}/{episode}")
+    if script.contains("shared") { script.add(io.read_text("service")) }
     step = if script.contains("{name}:crawl") { 5 } else { 30 }
     for position in 0..600 by step {
       loop {

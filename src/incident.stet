@@ -2,7 +2,7 @@
 import format
 import json { Json }
 import time
-import ./blame { Stall, Strike }
+import ./blame { Dropped, Stall, Strike }
 
 pub data Incident { number: Int, at: Moment, event: format.Flat<Event> }
 
@@ -11,6 +11,8 @@ pub type Event =
   | episode_set_aside(SetAside)
   | worker_blamed(Blamed)
   | worker_retired(Retired)
+  | worker_suspended(Suspended)
+  | worker_resumed(Resumed)
 
 pub type Cause = stuck | crashed
 
@@ -31,6 +33,8 @@ pub data StallRecord {
 pub data SetAside { episode: Text, stalls: List<Stall> }
 pub data Blamed { worker: Text, strike: Strike }
 pub data Retired { worker: Text, strikes: List<Strike> }
+pub data Suspended { worker: Text, dropped_stalls: List<Dropped> }
+pub data Resumed { worker: Text }
 
 pub Incident is Json
 pub Event is Json { tag = :member("kind") }
@@ -45,6 +49,8 @@ pub Incident is Shown {
       :episode_set_aside(verdict) => "episode {verdict.episode} is set aside"
       :worker_blamed(verdict) => "worker {verdict.worker} is blamed for {verdict.strike.episode}"
       :worker_retired(verdict) => "worker {verdict.worker} is retired"
+      :worker_suspended(change) => "worker {change.worker} is suspended"
+      :worker_resumed(change) => "worker {change.worker} is resumed"
     }
 
     "incident {@number}: {summary}"

@@ -12,14 +12,19 @@ import ./main as watchdog
 
 const without_canary = "--folder show --run encoder --worker ann --worker bob"
 const two_workers = "{without_canary} --canary tone.wav"
+const quick = "--min-wait 1s --first-wait 5s --diagnostics-wait 1s"
 
 // The canary is as long as any episode, and so takes ten seconds.
 fn with_machine(scene: fn()) {
   scenarios.run(watchdog.main, autostart: false, other_programs: _ => fake_worker.main(), () => {
-    write_file("tone.wav", "tone")
+    write_file("tone.wav", "shared")
+    set_service("")
     scene()
   })
 }
+
+// Says how the workers treat the canary, and any episode that needs the shared service.
+fn set_service(script: Str) { write_file("service", script) }
 
 fn deliver(episode: Str, script: Str = "") { write_file("show/inbox/{episode}", script) }
 
@@ -71,7 +76,7 @@ fn end_run(run: HostProcess, how: Interruption) {
 // Ann is the only worker in service.
 fn start_ann_alone(command: Str = two_workers) -> HostProcess {
   write_file("show/retired/bob", "")
-  start_command("{command} --min-wait 1s --first-wait 5s --diagnostics-wait 1s")
+  start_command("{command} {quick}")
 }
 
 test "a canary that isn't a readable file, or might be moved, is refused" with scenarios {
@@ -226,5 +231,82 @@ test "without a canary, the stalls that an earlier run left unconfirmed count" w
     second = start_command(without_canary)
     wait(1s)
     expect incidents(second) == ["episode a is set aside"]
+  })
+}
+
+test "a worker that fails the canary is suspended without blame, until it passes" with scenarios {
+  with_machine(() => {
+    (trouble, cause) = each(("crash", "crashed"), ("stall", "stuck"))
+    set_service("ann:{trouble}")
+    deliver("a", "shared")
+    run = start_command("{two_workers} --retire-after 1 {quick}")
+    wait(2m)
+    expect incidents(run) == [
+      "worker ann stalled on a ({cause})",
+      "worker ann stalled on .canary-ann.wav ({cause})",
+      "worker ann is suspended",
+    ]
+
+    expect incident_fields(2, ["diagnostics"])
+      == if cause == "stuck" { `["waiting for the codec"]` } else { "null" }
+    expect incident_fields(3, ["kind", "worker", "dropped_stalls"])
+      == `"worker_suspended" "ann" [{"episode":"a","incident":1}]`
+    expect is_in("done", "a") and given_to("ann", run).size == 6
+
+    set_service("")
+    wait(80s)
+    expect incidents(run)[3..] == ["worker ann is resumed"]
+    expect incident_fields(4, ["kind", "worker"]) == `"worker_resumed" "ann"`
+  })
+}
+
+test "a worker that owes the canary is suspended if it fails before it's ready" with scenarios {
+  with_machine(() => {
+    deliver("a", "ann:crash")
+    run = start_command("{two_workers} {quick}")
+    wait(250ms)
+    hangs = each(true, false)
+    steps: List<exec.ScriptStep> = [:sleep(if hangs { 1h } else { 1s })]
+    Exec.register("encoder", exec.Script { steps, code: 1 }, ["ann"])
+    wait(2m)
+    expect incidents(run)[1..]
+      == if hangs {
+        ["worker ann never became ready", "worker ann is suspended"]
+      } else {
+        ["worker ann is suspended"]
+      }
+  })
+}
+
+test "a suspension keeps the confirmed stalls, and the others' episodes can be taken again"
+    with scenarios {
+  with_machine(() => {
+    deliver("bad", "ann:crash")
+    run = start_ann_alone()
+    wait(5s)
+    set_service("ann:crash")
+    deliver("good", "shared")
+    wait(10s)
+    expect incident_fields(4, ["dropped_stalls"]) == `[{"episode":"good","incident":2}]`
+    set_service("")
+    wait(1m)
+    expect is_in("done", "good") and given_to("ann", run).count(name => name == "bad") == 1
+  })
+}
+
+test "a worker stays suspended after a restart, unless that has no canary" with scenarios {
+  with_machine(() => {
+    set_service("ann:crash")
+    deliver("a", "shared")
+    first = start_command(two_workers)
+    wait(15s)
+    end_run(first, each(Interruption.all))
+
+    has_canary = each(true, false)
+    deliver("b")
+    second = start_command(if has_canary { two_workers } else { without_canary })
+    wait(15s)
+    expect incidents(second) == if has_canary { [] } else { ["worker ann is resumed"] }
+    expect given_to("ann", second).has("b") == not has_canary
   })
 }

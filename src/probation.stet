@@ -1,7 +1,12 @@
 // Which workers have to finish the canary before they're given another episode.
 import json { Json }
 
-pub type Probation { pub readonly owing: Set<Text> = Set() }
+pub type Probation {
+  pub readonly owing: Set<Text> = Set(),
+  // Those of them that have failed again while they owed it.
+  pub readonly suspended: Set<Text> = Set(),
+}
+  claim every worker in @suspended { @owing.has(worker) }
 
 pub Probation is Json
 
@@ -9,6 +14,17 @@ pub fn Probation.new() -> Probation { Probation {} }
 
 pub fn Probation.owes(self, worker: Str) -> Bool { @owing.has(worker) }
 
+pub fn Probation.is_suspended(self, worker: Str) -> Bool { @suspended.has(worker) }
+
 pub fn Probation.require_canary(edit self, worker: Str) { @owing.add(worker) }
 
-pub fn Probation.release(edit self, worker: Str) { @owing.swap_remove(worker) }
+pub fn Probation.suspend(edit self, worker: Str) {
+  require @owes(worker)
+
+  @suspended.add(worker)
+}
+
+pub fn Probation.release(edit self, worker: Str) {
+  @suspended.swap_remove(worker)
+  @owing.swap_remove(worker)
+}

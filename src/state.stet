@@ -4,7 +4,7 @@ import format
 import json { Json }
 import ./blame { Ledger, Limits, Stall, Strike }
 import ./folders { CopyName, Place }
-import ./incident { Blamed, Event, Incident, Retired, SetAside, StallRecord }
+import ./incident { Blamed, Event, Incident, Resumed, Retired, SetAside, StallRecord, Suspended }
 import ./probation { Probation }
 import ./speeds { Sample, Speeds }
 
@@ -167,7 +167,13 @@ pub fn State.add_stall(edit self, stall: StallRecord, now: Moment, limits: Limit
 }
 
 // In a run with a canary, the worker has stalled or crashed, with or without an episode.
-pub fn State.add_failure(edit self, worker: Str) { @probation.require_canary(worker) }
+pub fn State.add_failure(edit self, worker: Str, now: Moment) {
+  if not @probation.owes(worker) { return @probation.require_canary(worker) }
+  if @probation.is_suspended(worker) { return }
+  @probation.suspend(worker)
+  dropped_stalls = @ledger.drop_unconfirmed(worker)
+  _ = @record(:worker_suspended(Suspended { worker, dropped_stalls }), now)
+}
 
 // Unlike an episode, the canary teaches nothing, and doesn't show that its worker is doing well.
 pub fn State.finish_canary(
@@ -177,14 +183,19 @@ pub fn State.finish_canary(
   now: Moment,
   limits: Limits,
 ) {
-  @probation.release(worker)
+  @release(worker, now)
   @chores.push(:remove_copy(finished))
   @ledger.confirm(worker)
   @set_aside_overdue(now, limits)
 }
 
-pub fn State.begin_without_canary(edit self) {
-  for worker in @probation.owing.keys() { @probation.release(worker) }
+pub fn State.begin_without_canary(edit self, now: Moment) {
+  for worker in @probation.owing.keys() { @release(worker, now) }
+}
+
+fn State.release(edit self, worker: Str, now: Moment) {
+  if @probation.is_suspended(worker) { _ = @record(:worker_resumed(Resumed { worker }), now) }
+  @probation.release(worker)
 }
 
 // A stall may just have been confirmed, or an earlier run may have needed more than this one does.

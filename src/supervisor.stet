@@ -145,7 +145,7 @@ fn Supervisor.review_stalls(edit self) {
       and State.forget_episodes_except called
   }
 
-  if @config.canary is none { @state.begin_without_canary() }
+  if @config.canary is none { @state.begin_without_canary(Clock.now()) }
   @read_retirements()
   _ = @state.forget_episodes_except(@folders.episodes(:working))
   @state.set_aside_overdue(Clock.now(), @config.limits)
@@ -271,10 +271,11 @@ fn Supervisor.handle_exit(edit self, index: Int, result: exec.RunResult, now: Mo
       and Supervisor.add_stall never called
   }
 
-  // Every stuck worker gets a record, and so does one that crashes with an episode.
+  // Every stuck worker gets a record, and so does one that crashes with an episode, unless it's
+  // suspended already.
   claim after Worker.end(ended) returned how {
     if how is :stuck or (how is :crashed and ended.attempt is not none) {
-      Supervisor.add_stall called
+      (Supervisor.add_stall called) == not (old @state).probation.is_suspended(ended.name)
     }
   }
 
@@ -289,19 +290,24 @@ fn Supervisor.handle_exit(edit self, index: Int, result: exec.RunResult, now: Mo
   @outputs[index].end()
   ending = describe(result)
   @log(index, system.unquoted_line(ending))
-  how = @workers[index].end()
-  if how is not :dismissed { @state.set_doing_well(@workers[index].name, false) }
-  match how {
-    :stuck => @add_stall(index, :stuck, ending, now)
-    :crashed if @workers[index].attempt is not none => @add_stall(index, :crashed, ending, now)
-    // A worker that can't start would fill the folder with records, so this is only logged.
-    :crashed => if @outputs[index].recent_lines().last() is some(line) {
-      @log(index, "its last words were {line}")
-    }
+  cause: Cause = match @workers[index].end() {
+    :stuck => :stuck
+    :crashed => :crashed
     :dismissed => return
   }
 
-  if @config.canary is not none { @state.add_failure(@workers[index].name) }
+  name = copy @workers[index].name
+  @state.set_doing_well(name, false)
+
+  // A worker that can't start, or is suspended, would fill the folder with records.
+  is_stall = cause is :stuck or @workers[index].attempt is not none
+  if is_stall and not @state.probation.is_suspended(name) {
+    @add_stall(index, cause, ending, now)
+  } else if @outputs[index].recent_lines().last() is some(line) {
+    @log(index, "its last words were {line}")
+  }
+
+  if @config.canary is not none { @state.add_failure(name, Clock.now()) }
 }
 
 fn Supervisor.clear_ended_workers(edit self, now: MonotonicTime) {
