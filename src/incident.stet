@@ -13,6 +13,8 @@ pub type Event =
   | worker_retired(Retired)
   | worker_suspended(Suspended)
   | worker_resumed(Resumed)
+  | outage_began(OutageBegan)
+  | outage_ended(OutageEnded)
 
 pub type Cause = stuck | crashed
 
@@ -35,6 +37,8 @@ pub data Blamed { worker: Text, strike: Strike }
 pub data Retired { worker: Text, strikes: List<Strike> }
 pub data Suspended { worker: Text, dropped_stalls: List<Dropped> }
 pub data Resumed { worker: Text }
+pub data OutageBegan { workers: List<Text> }
+pub data OutageEnded { worker: Text }  // the one that finished the canary or an episode
 
 pub Incident is Json
 pub Event is Json { tag = :member("kind") }
@@ -51,6 +55,8 @@ pub Incident is Shown {
       :worker_retired(verdict) => "worker {verdict.worker} is retired"
       :worker_suspended(change) => "worker {change.worker} is suspended"
       :worker_resumed(change) => "worker {change.worker} is resumed"
+      :outage_began(_) => "an outage has begun"
+      :outage_ended(_) => "the outage is over"
     }
 
     "incident {@number}: {summary}"

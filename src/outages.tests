@@ -310,3 +310,82 @@ test "a worker stays suspended after a restart, unless that has no canary" with 
     expect given_to("ann", second).has("b") == not has_canary
   })
 }
+
+const all_episodes = ["a", "b", "c"]
+
+test "an outage counts against nothing, and work resumes after it and any restart" with scenarios {
+  with_machine(() => {
+    set_service(each("ann:crash bob:crash", "ann:stall bob:stall"))
+    for episode in all_episodes { deliver(episode, "shared") }
+    first = start_command("{two_workers} --retire-after 1 {quick}")
+    wait(1m)
+    expect incidents(first).size == 7 and incidents(first)[6] == "an outage has begun"
+    expect incident_fields(7, ["kind", "workers"]) == `"outage_began" ["ann","bob"]`
+    end_run(first, each(Interruption.all))
+
+    second = start_command("{two_workers} --retire-after 1 {quick}")
+    wait(30s)
+    set_service("bob:crash")
+    wait(2m)
+    expect incidents(second) == ["worker ann is resumed", "the outage is over"]
+    expect incident_fields(9, ["kind", "worker"]) == `"outage_ended" "ann"`
+    expect all_episodes.all(episode => is_in("done", episode))
+    set_service("")
+    wait(80s)
+    expect incidents(second)[2..] == ["worker bob is resumed"]
+  })
+}
+
+test "workers that can't start are an outage, with no stall" with scenarios {
+  with_machine(() => {
+    Exec.register("encoder", exec.Script { code: 1 })
+    run = start_command(two_workers)
+    wait(5m)
+    expect incidents(run)
+      == ["worker ann is suspended", "worker bob is suspended", "an outage has begun"]
+  })
+}
+
+test "an outage goes by the workers in service, and any that finishes an episode ends it"
+    with scenarios {
+  with_machine(() => {
+    Exec.register("encoder", exec.Script { code: 1 }, ["ann"])
+    run = start_command(two_workers)
+    wait(5s)
+    for name in ["ann", "bob"] { write_file("show/retired/{name}", "") }
+    wait(5s)
+    expect incidents(run) == ["worker ann is suspended"]
+
+    remove_file("show/retired/ann")
+    wait(2s)
+    expect incident_fields(2, ["kind", "workers"]) == `"outage_began" ["ann"]`
+    remove_file("show/retired/bob")
+    wait(5s)
+    expect incidents(run).size == 2
+
+    deliver("a")
+    wait(15s)
+    expect incident_fields(3, ["kind", "worker"]) == `"outage_ended" "bob"`
+    write_file("show/retired/bob", "")
+    wait(2s)
+    expect incidents(run)[3..] == ["an outage has begun"]
+  })
+}
+
+test "a run without a canary goes to work in an outage that an earlier one left" with scenarios {
+  with_machine(() => {
+    set_service("ann:crash bob:crash")
+    deliver("a", "shared")
+    first = start_command(two_workers)
+    wait(5s)
+    end_run(first, :stop)
+    is_mended = each(true, false)
+    if is_mended { set_service("") }
+    second = start_command(without_canary)
+    wait(15s)
+    expect incidents(second)[..2] == ["worker ann is resumed", "worker bob is resumed"]
+    expect incidents(second).last()
+      == if is_mended { "the outage is over" } else { "episode a is set aside" }
+    expect is_in("done", "a") == is_mended
+  })
+}

@@ -1,10 +1,12 @@
-// Which workers have to finish the canary before they're given another episode.
+// Which workers have to finish the canary before they're given another episode, and whether there's
+// an outage.
 import json { Json }
 
 pub type Probation {
   pub readonly owing: Set<Text> = Set(),
   // Those of them that have failed again while they owed it.
   pub readonly suspended: Set<Text> = Set(),
+  pub readonly is_outage: Bool = false,
 }
   claim every worker in @suspended { @owing.has(worker) }
 
@@ -28,3 +30,5 @@ pub fn Probation.release(edit self, worker: Str) {
   @suspended.swap_remove(worker)
   @owing.swap_remove(worker)
 }
+
+pub fn Probation.set_outage(edit self, is_outage: Bool) { @is_outage = is_outage }

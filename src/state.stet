@@ -4,7 +4,10 @@ import format
 import json { Json }
 import ./blame { Ledger, Limits, Stall, Strike }
 import ./folders { CopyName, Place }
-import ./incident { Blamed, Event, Incident, Resumed, Retired, SetAside, StallRecord, Suspended }
+import ./incident {
+  Blamed, Event, Incident, OutageBegan, OutageEnded, Resumed, Retired, SetAside, StallRecord,
+  Suspended,
+}
 import ./probation { Probation }
 import ./speeds { Sample, Speeds }
 
@@ -184,6 +187,7 @@ pub fn State.finish_canary(
   limits: Limits,
 ) {
   @release(worker, now)
+  @end_outage(worker, now)
   @chores.push(:remove_copy(finished))
   @ledger.confirm(worker)
   @set_aside_overdue(now, limits)
@@ -196,6 +200,20 @@ pub fn State.begin_without_canary(edit self, now: Moment) {
 fn State.release(edit self, worker: Str, now: Moment) {
   if @probation.is_suspended(worker) { _ = @record(:worker_resumed(Resumed { worker }), now) }
   @probation.release(worker)
+}
+
+pub fn State.check_for_outage(edit self, in_service: [Text], now: Moment) {
+  if @probation.is_outage or in_service.is_empty() { return }
+  if not in_service.all(worker => @probation.is_suspended(worker)) { return }
+  @probation.set_outage(true)
+  _ = @record(:outage_began(OutageBegan { workers: in_service }), now)
+}
+
+// The worker has finished the canary or an episode, which ends any outage.
+pub fn State.end_outage(edit self, worker: Str, now: Moment) {
+  if not @probation.is_outage { return }
+  @probation.set_outage(false)
+  _ = @record(:outage_ended(OutageEnded { worker }), now)
 }
 
 // A stall may just have been confirmed, or an earlier run may have needed more than this one does.

@@ -243,6 +243,7 @@ fn Supervisor.finish(edit self, index: Int, take finished: Attempt, now: Monoton
   @log(index, "finished {episode}")
   @state.add_finish(episode, finished.finish(now))
   @state.set_doing_well(@workers[index].name, true)
+  @state.end_outage(@workers[index].name, Clock.now())
 
   // If a worker that has just been retired could retire others, there might be none left.
   if @workers[index].is_retired { return @state.forget_episode(episode) }
@@ -307,7 +308,14 @@ fn Supervisor.handle_exit(edit self, index: Int, result: exec.RunResult, now: Mo
     @log(index, "its last words were {line}")
   }
 
-  if @config.canary is not none { @state.add_failure(name, Clock.now()) }
+  if @config.canary is none { return }
+  @state.add_failure(name, Clock.now())
+  @check_for_outage()
+}
+
+fn Supervisor.check_for_outage(edit self) {
+  in_service = @workers.filter_map(each => if each.is_retired { none } else { copy each.name })
+  @state.check_for_outage(in_service, Clock.now())
 }
 
 fn Supervisor.clear_ended_workers(edit self, now: MonotonicTime) {
@@ -497,6 +505,10 @@ fn Supervisor.scan(edit self) {
   }
 
   @read_retirements()
+
+  // Who is in service may have changed, so that only suspended workers are left.
+  @check_for_outage()
+  if not @state.chores.is_empty() { storage.commit(@folders, edit @state) }
   if @workers.any(each => each.phase is :idle) { @hand_out() }
   @next_scan = Clock.monotonic() + scan_interval
 }
