@@ -152,6 +152,18 @@ pub fn Ledger.confirm(edit self, worker: Str) {
   }
 }
 
+// Returns the workers that have a stall which isn't confirmed.
+pub fn Ledger.unconfirmed_workers(self) -> Set<Text> {
+  var found = Set<Text>()
+  for episode, workers in @stalls {
+    for worker, _ in workers {
+      if not @is_confirmed(worker, episode) { found.add(worker) }
+    }
+  }
+
+  found
+}
+
 // Forgets a worker's unconfirmed stalls, and returns them.
 pub fn Ledger.drop_unconfirmed(edit self, worker: Str) -> List<Dropped> {
   var dropped = List<Dropped>()

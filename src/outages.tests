@@ -389,3 +389,68 @@ test "a run without a canary goes to work in an outage that an earlier one left"
     expect is_in("done", "a") == is_mended
   })
 }
+
+// Leaves these stalls, and their episodes, as a version without the canary would have.
+fn leave_old_stalls(stalls: Str) {
+  ledger = `{"stalls":` + stalls + `,"strikes":{},"doing_badly":[]}`
+  write_file("show/state.json", `{"ledger":` + ledger + `,"chores":[],"last_incident":3}`)
+  for episode in ["a", "b"] { write_file("show/working/{episode}", "shared") }
+}
+
+test "stalls from a run without a canary wait for it, and are confirmed or dropped" with scenarios {
+  with_machine(() => {
+    leave_old_stalls(`{"a":{"ann":1,"bob":2},"b":{"ann":3}}`)
+    is_down = each(true, false)
+    if is_down { set_service("ann:crash") }
+    run = start_command(two_workers)
+    wait(5s)
+    for name in ["ann", "bob"] { expect given_to(name, run)[0] == ".canary-{name}.wav" }
+    expect is_in("working", "a")
+    wait(20s)
+    if is_down {
+      expect incident_fields(5, ["dropped_stalls"])
+        == `[{"episode":"a","incident":1},{"episode":"b","incident":3}]`
+      expect is_in("working", "a") and is_in("done", "b") and incidents(run).size == 2
+    } else {
+      expect incidents(run) == ["episode a is set aside", "worker ann is blamed for b"]
+    }
+  })
+}
+
+test "a run with a canary drops just the unconfirmed stalls of workers that it doesn't have"
+    with scenarios {
+  with_machine(() => {
+    deliver("a", "cy:crash bob:crash")
+    for name in ["ann", "bob"] { write_file("show/retired/{name}", "") }
+    first = start_command("{two_workers} --worker cy")
+    is_confirmed = each(true, false)
+    wait(if is_confirmed { 15s } else { 5s })
+    end_run(first, :stop)
+
+    remove_file("show/retired/bob")
+    second = start_command(two_workers)
+    wait(15s)
+    expect is_in("set-aside", "a") == is_confirmed
+    expect second.stderr().contains("a is waiting for a worker") == not is_confirmed
+  })
+}
+
+test "a run that has only suspended workers begins an outage, and one without a canary doesn't"
+    with scenarios {
+  with_machine(() => {
+    set_service("ann:crash bob:crash")
+    for episode in all_episodes { deliver(episode, "shared") }
+    first = start_command("{two_workers} --worker cy")
+    wait(5s)
+    end_run(first, :stop)
+    has_canary = each(true, false)
+    second = start_command(if has_canary { two_workers } else { without_canary })
+    wait(250ms)
+    expect incidents(second)
+      == if has_canary {
+        ["an outage has begun"]
+      } else {
+        ["worker ann is resumed", "worker bob is resumed"]
+      }
+  })
+}

@@ -193,6 +193,17 @@ pub fn State.finish_canary(
   @set_aside_overdue(now, limits)
 }
 
+// An earlier run may have had no canary, or had workers that aren't here to confirm their stalls.
+pub fn State.begin_with_canary(edit self, workers: [Text]) {
+  for worker in @ledger.unconfirmed_workers() {
+    if workers.has(worker) {
+      @probation.require_canary(worker)
+    } else {
+      _ = @ledger.drop_unconfirmed(worker)
+    }
+  }
+}
+
 pub fn State.begin_without_canary(edit self, now: Moment) {
   for worker in @probation.owing.keys() { @release(worker, now) }
 }

@@ -145,9 +145,14 @@ fn Supervisor.review_stalls(edit self) {
       and State.forget_episodes_except called
   }
 
-  if @config.canary is none { @state.begin_without_canary(Clock.now()) }
   @read_retirements()
   _ = @state.forget_episodes_except(@folders.episodes(:working))
+  if @config.canary is none {
+    @state.begin_without_canary(Clock.now())
+  } else {
+    @state.begin_with_canary(@config.workers)
+  }
+
   @state.set_aside_overdue(Clock.now(), @config.limits)
   storage.commit(@folders, edit @state)
 }
