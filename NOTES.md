@@ -21,7 +21,7 @@
 ## Other rules
 - A worker is a name. Its replacement is the same worker, and keeps its stalls and blame.
 - A crash while a worker holds an episode counts as a stall.
-- The canary's FILE may be a link, but not a pipe or a device. One in inbox/ or working/ is refused, since it could be moved or replaced there.
+- The canary's FILE can't be a pipe, a device, or a link that leads out of the watchdog's folder. One in inbox/ or working/ is refused, since it could be moved or replaced there.
 - A copy of the canary has FILE's ending, from the last dot in its name. That's left off if a worker couldn't be sent it on one line of UTF-8, or if it's over 183 bytes and so might not fit in a file's name.
 - A copy of the canary is removed once it's finished. Every run begins by removing any file in working/ whose name begins with `.canary-`.
 - A worker still owes the canary, and stays suspended, through a retirement or a run that has a canary but not that worker. A run without a canary clears both, and keeps what's confirmed.

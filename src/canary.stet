@@ -11,7 +11,10 @@ pub type Canary { pub readonly contents: List<u8>, ending: Text }
 // `given_as` is the file's path as the operator wrote it.
 pub fn Canary.read(file: Path, given_as: Str) -> Canary {
   // Reading a pipe or a device might never end.
-  if io.stat(file) is some(found) and found.kind is not :file { fail io.error(file, :not_file) }
+  if io.stat(file)?.kind is some(kind) and kind is not :file | :folder {
+    fail io.error(file, :not_file)
+  }
+
   Canary { contents: io.read(file), ending: ending_of(given_as) }
 }
 

@@ -97,18 +97,6 @@ fn is_worker_name(name: Str) -> Bool {
     and name.bytes.all(byte => byte.is_letter() or byte.is_digit() or byte is '-' | '_')
 }
 
-fn Options.read_canary(self) -> Canary? {
-  file = try @canary
-  if folders.may_move(@folder.path(), file.path()) { fail MisplacedCanary {} }
-  Canary.read(file.path(), file.text())
-}
-
-type MisplacedCanary {}
-
-MisplacedCanary is Shown {
-  fn text(self) -> LogLine { "it has to be kept out of inbox/ and working/" }
-}
-
 fn Options.config(self, take chosen_canary: Canary?) -> Config {
   patience = Patience {
     min_wait: @min_wait,
@@ -150,8 +138,19 @@ fn main() -> u8 {
     return io.report(2, "watchdog: can't run {options.run.text()}: {reason}")
   }
 
-  chosen_canary = options.read_canary() catch e {
-    return io.report(2, "watchdog: can't use --canary: {e}")
+  var chosen_canary: Canary? = none
+  if options.canary is some(file) {
+    chosen_canary = Canary.read(file.path(), file.text()) catch e {
+      return io.report(2, "watchdog: can't use --canary: {e}")
+    }
+
+    may_move = folders.may_move(options.folder.path(), file.path()) catch e {
+      return io.report(1, "watchdog: {e}")
+    }
+
+    if may_move {
+      return io.report(2, "watchdog: keep --canary out of inbox/ and working/")
+    }
   }
 
   config = options.config(chosen_canary)

@@ -93,6 +93,14 @@ test "a canary that isn't a readable file, or might be moved, is refused" with s
   })
 }
 
+test "a folder that can't be used isn't put down to the canary" with scenarios {
+  with_machine(() => {
+    write_file("show", "")
+    refusal = run_command(two_workers)
+    expect refusal.exit_code == 1 and not refusal.stderr.contains("--canary")
+  })
+}
+
 test "a canary may be a link, or a finished episode" with scenarios {
   with_machine(() => {
     deliver("a")
