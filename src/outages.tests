@@ -52,6 +52,15 @@ fn incidents(run: HostProcess) -> List<Text> {
   })
 }
 
+// Returns the kind of each record in incidents/ that isn't a stall's, in order.
+fn changes() -> List<Text> {
+  kinds = io.list_names("show/incidents").filter(name => not name.starts_with(".")).map(name => {
+    json.parse(io.read_text("show/incidents/{name}")).at("kind").text()
+  })
+
+  kinds.filter(kind => kind != "stall")
+}
+
 fn saved_state() -> Text {
   read_file("show/state.json") else panic("there's no state.json")
 }
@@ -460,5 +469,140 @@ test "a run that has only suspended workers begins an outage, and one without a 
       } else {
         ["worker ann is resumed", "worker bob is resumed"]
       }
+  })
+}
+
+const three_workers = ["ann", "bob", "cy"]
+
+table Trouble {
+  crash
+  stall
+}
+
+test "an outage that suspends every worker counts against nothing, whenever it comes" (
+  begins_after: u8,
+  troubles: [Trouble; 3],
+  restart: (u8, Interruption)?,
+  needs_all: Bool,
+) with scenarios {
+  set_time_limit(120s)
+  with_machine(() => {
+    needed = if needs_all { 3 } else { 2 }
+    command = "{two_workers} --worker cy --set-aside-after {needed} --retire-after 1 {quick}"
+    for episode in ["a", "b"] { deliver(episode, "shared") }
+    var run = start_command(command)
+    wait(50ms * Int(begins_after))
+    set_service(List.filled_by(3, at => "{three_workers[at]}:{troubles[at].name}").join(" "))
+    deliver("c", "shared")
+    if restart is some((after, how)) {
+      wait(100ms * Int(after))
+      end_run(run, how)
+      run = start_command(command)
+    }
+
+    wait(50s)
+    expect changes().last() == "outage_began"
+    set_service("")
+
+    // That's time for a last stall, the longest restart delay, the canary and the episodes.
+    wait(8s + 1m + 10s + 30s)
+    expect all_episodes.all(episode => is_in("done", episode))
+    expect changes().sorted()
+      == ["outage_began", "outage_ended"]
+        + List.filled(3, Text("worker_resumed"))
+        + List.filled(3, Text("worker_suspended"))
+  })
+}
+
+// What the service does to each worker for a while, and then whether the watchdog is restarted.
+data Spell { is_down: [Bool; 3], lasts: u8, restart: Interruption? }
+
+test "whatever comes and goes, an episode is only set aside by workers that then did the canary" (
+  crashes: [[Bool; 3]; 3],
+  spells: [Spell; 3],
+) with scenarios {
+  set_time_limit(120s)
+  with_machine(() => {
+    command = "{two_workers} --worker cy --retire-after 9"
+    for at, episode in all_episodes { deliver(episode, "shared {crash_script(crashes[at])}") }
+    var run = start_command(command), log = ""
+    for spell in spells {
+      set_service(crash_script(spell.is_down))
+      wait(50ms * Int(spell.lasts))
+      end_run(run, spell.restart else continue)
+      log.add(run.stderr())
+      run = start_command(command)
+    }
+
+    set_service("")
+    wait(100s)
+    log.add(run.stderr())
+    for episode in all_episodes {
+      witnesses = three_workers.count(worker => has_confirmed(log, worker, episode))
+      expect is_in("set-aside", episode) != is_in("done", episode)
+      expect is_in("set-aside", episode) == (witnesses >= 2)
+    }
+  })
+}
+
+fn crash_script(crashes: [Bool; 3]) -> Text {
+  List.filled_by(3, at => if crashes[at] { "{three_workers[at]}:crash" } else { "" }).join(" ")
+}
+
+// By the log, the worker crashed on the episode, and its next finish or crash was the canary's
+// finish.
+fn has_confirmed(log: Str, worker: Str, episode: Str) -> Bool {
+  var held = "", last_crashed_on = ""
+  for line in log.lines() {
+    event = line.strip_prefix("{worker}: ") else continue
+    if event.strip_prefix("given ") is some(name) { held = name }
+    if event.starts_with("exited") { last_crashed_on = held }
+    if event.starts_with("finished .canary") and last_crashed_on == episode { return true }
+  }
+
+  false
+}
+
+test "no suspension or outage is lost or repeated, whatever fails" with scenarios {
+  set_time_limit(120s)
+  with_machine(() => {
+    set_service("ann:crash bob:crash")
+    deliver("a", "shared")
+    simulate(() => {
+      first = start_command("{two_workers} {quick}")
+      wait(2s)
+      first.signal(:kill)
+    })
+
+    power_loss()
+    _ = start_command("{two_workers} {quick}")
+    wait(5s)
+    expect changes() == ["worker_suspended", "worker_suspended", "outage_began"]
+    set_service("")
+    wait(40s)
+    expect changes()[3..] == ["worker_resumed", "outage_ended", "worker_resumed"]
+    expect is_in("done", "a") and io.list_names("show/working").is_empty()
+  })
+}
+
+test "a verdict that the canary confirms is carried out once, whatever fails" with scenarios {
+  set_time_limit(120s)
+  with_machine(() => {
+    deliver("a", "ann:crash bob:crash")
+    simulate(() => {
+      first = start_command("{two_workers} {quick}")
+      wait(12s)
+      first.signal(:kill)
+    })
+
+    power_loss()
+    _ = start_command("{two_workers} {quick}")
+    wait(30s)
+    expect is_in("set-aside", "a") and io.list_names("show/working").is_empty()
+
+    // A fault in a worker's own process can have it suspended, and then it's resumed.
+    suspensions = changes().count(kind => kind == "worker_suspended")
+    expect changes().count(kind => kind == "worker_resumed") == suspensions
+    expect changes().count(kind => kind == "episode_set_aside") == 1
   })
 }
