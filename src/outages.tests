@@ -353,6 +353,26 @@ test "an outage counts against nothing, and work resumes after it and any restar
   })
 }
 
+test "stalls that were waiting for the canary at a restart are dropped by an outage"
+    with scenarios {
+  with_machine(() => {
+    deliver("a", "ann:crash bob:crash")
+    first = start_command(two_workers)
+    wait(5s)
+    end_run(first, each(Interruption.all))
+
+    // The workers either crash on the canary, which gets records, or before they're ready.
+    can_start = each(true, false)
+    set_service("ann:crash bob:crash")
+    if not can_start { Exec.register("encoder", exec.Script { code: 1 }) }
+    _ = start_command(two_workers)
+    wait(1m)
+    expect changes() == ["worker_suspended", "worker_suspended", "outage_began"]
+    expect incident_fields(if can_start { 7 } else { 5 }, ["kind"]) == `"outage_began"`
+    expect is_in("working", "a") and saved_state().contains(`"stalls":{}`)
+  })
+}
+
 test "workers that can't start are an outage, with no stall" with scenarios {
   with_machine(() => {
     Exec.register("encoder", exec.Script { code: 1 })
