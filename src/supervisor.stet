@@ -559,16 +559,14 @@ fn Supervisor.hand_out(edit self) {
   if @state.forget_episodes_except(begun) { storage.commit(@folders, edit @state) }
   var given = List<Int>()
   for index in 0..@workers.size {
-    if @workers[index].phase is not :idle or @workers[index].is_retired { continue }
-    if @state.probation.owes(@workers[index].name) {
-      @assign(index, @copy_canary(index))
-    } else {
-      retry = begun.first_where(
-        each => dispatch.may_take(@workers[index], each, @workers, @state.ledger, @config.limits)
-      )
-      @assign(index, copy retry else @admit_next() else continue)
+    invariant every earlier in 0..index {
+      @workers[earlier].phase is not :idle or every episode in begun {
+        not dispatch.may_take(@workers[earlier], episode, @workers, @state.ledger, @config.limits)
+      }
     }
 
+    if @workers[index].phase is not :idle or @workers[index].is_retired { continue }
+    @assign(index, @next_for(index, begun) else continue)
     given.push(index)
   }
 
@@ -586,10 +584,32 @@ fn Supervisor.hand_out(edit self) {
   @stranded = Set.of(stranded)
 }
 
+// Returns what to give an idle worker, once that's in working/.
+fn Supervisor.next_for(edit self, index: Int, begun: [Text]) -> Text? {
+  claim identical(@workers, old @workers) and identical(@state, old @state)
+  claim @config.limits == (old @config).limits
+  claim if succeeds {
+    match result {
+      some(episode) => dispatch.is_free(episode, @workers)
+      none => every episode in begun {
+        not dispatch.may_take(@workers[index], episode, @workers, @state.ledger, @config.limits)
+      }
+    }
+  }
+
+  if @state.probation.owes(@workers[index].name) { return @copy_canary(index) }
+  retry = begun.first_where(
+    each => dispatch.may_take(@workers[index], each, @workers, @state.ledger, @config.limits)
+  )
+
+  copy retry else @admit_next()
+}
+
 // Puts a fresh copy in working/ for this worker, and returns its name.
 fn Supervisor.copy_canary(self, index: Int) -> CopyName {
   original = @config.canary else panic("a run without a canary begins with nobody owing it")
   name = original.copy_name(@workers[index].name)
+  if dispatch.is_held(name, @workers) { panic("each worker's copy has a name of its own") }
   @folders.put_copy(name, original.contents)
   name
 }
