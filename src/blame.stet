@@ -39,6 +39,13 @@ pub type Ledger {
     }
   }
 
+  // Nothing else confirms a stall, so a new one never begins as confirmed.
+  claim every method except [confirm] {
+    every worker: Text, episode: Text {
+      if @is_confirmed(worker, episode) { (old self).is_confirmed(worker, episode) }
+    }
+  }
+
   claim every method except [add_strike, forget_worker] { identical(@strikes, old @strikes) }
 
   // Nothing else changes who is doing badly, not even a retirement.
@@ -54,6 +61,10 @@ pub fn Ledger.has_stalled(self, worker: Str, episode: Str) -> Bool {
 
 pub fn Ledger.is_confirmed(self, worker: Str, episode: Str) -> Bool {
   @has_stalled(worker, episode) and @confirmed.get(episode) is some(workers) and workers.has(worker)
+}
+
+pub spec fn Ledger.is_unconfirmed(self, worker: Str, episode: Str) -> Bool {
+  @has_stalled(worker, episode) and not @is_confirmed(worker, episode)
 }
 
 pub fn Ledger.is_doing_well(self, worker: Str) -> Bool { not @doing_badly.has(worker) }
@@ -79,6 +90,22 @@ pub fn Ledger.has_enough_stalls(self, episode: Str, limits: Limits) -> Bool {
 
 // Returns the stalls that count against an episode.
 pub fn Ledger.evidence(self, episode: Str, limits: Limits) -> List<Stall> {
+  // They're from different workers, and with a canary they're just the confirmed ones.
+  claim every i in 0..result.size {
+    every j in 0..i { result[i].worker != result[j].worker }
+  }
+
+  claim every stall in result {
+    @has_stalled(stall.worker, episode)
+      and (not limits.has_canary or @is_confirmed(stall.worker, episode))
+  }
+
+  claim every worker: Text {
+    if @has_stalled(worker, episode) and (not limits.has_canary or @is_confirmed(worker, episode)) {
+      any stall in result { stall.worker == worker }
+    }
+  }
+
   workers = @stalls.get(episode) else return []
   as_stalls(workers).filter(stall => not limits.has_canary or @is_confirmed(stall.worker, episode))
 }
@@ -90,6 +117,10 @@ fn as_stalls(workers: Map<Text, Int>) -> List<Stall> {
 // Returns the episodes that enough stalls count against, as they can be once a stall is confirmed
 // or the limit is lowered.
 pub fn Ledger.overdue(self, limits: Limits) -> List<Text> {
+  claim every episode: Text {
+    result.has(episode) == (@evidence(episode, limits).size >= limits.set_aside_after)
+  }
+
   claim if not limits.has_canary {
     every episode: Text {
       result.has(episode)
@@ -138,6 +169,8 @@ pub fn Ledger.add_stall(edit self, episode: Str, stall: Stall, limits: Limits) -
       }
   }
 
+  claim not @is_confirmed(stall.worker, episode)
+
   edit workers = @stalls.get_or_insert(episode, Map())
   workers[stall.worker] = stall.incident
   if edit @confirmed.get(episode) is some(earlier) { earlier.swap_remove(stall.worker) }
@@ -147,18 +180,41 @@ pub fn Ledger.add_stall(edit self, episode: Str, stall: Stall, limits: Limits) -
 
 // The worker has finished the canary, which shows that it was able to work.
 pub fn Ledger.confirm(edit self, worker: Str) {
+  claim identical(@stalls, old @stalls)
+  claim every other: Text, episode: Text {
+    @is_confirmed(other, episode)
+      == if other == worker {
+        @has_stalled(worker, episode)
+      } else {
+        (old self).is_confirmed(other, episode)
+      }
+  }
+
   for episode, workers in @stalls {
+    invariant identical(@stalls, old @stalls)
+    invariant every other: Text, each: Text {
+      @is_confirmed(other, each)
+        == ((old self).is_confirmed(other, each)
+          or (other == worker and @has_stalled(worker, each) and not _rest.has(each)))
+    }
+
     if workers.has(worker) { @confirmed.get_or_insert(episode, Set()).add(worker) }
   }
 }
 
 // Returns the workers that have a stall which isn't confirmed.
 pub fn Ledger.unconfirmed_workers(self) -> Set<Text> {
+  claim every worker: Text, episode: Text {
+    if @is_unconfirmed(worker, episode) { result.has(worker) }
+  }
+
   var found = Set<Text>()
   for episode, workers in @stalls {
-    for worker, _ in workers {
-      if not @is_confirmed(worker, episode) { found.add(worker) }
+    invariant every worker: Text, each: Text {
+      if @is_unconfirmed(worker, each) and not _rest.has(each) { found.has(worker) }
     }
+
+    found.extend(workers.keys().filter(worker => not @is_confirmed(worker, episode)))
   }
 
   found
@@ -166,8 +222,29 @@ pub fn Ledger.unconfirmed_workers(self) -> Set<Text> {
 
 // Forgets a worker's unconfirmed stalls, and returns them.
 pub fn Ledger.drop_unconfirmed(edit self, worker: Str) -> List<Dropped> {
+  claim identical(@confirmed, old @confirmed)
+  claim every other: Text, episode: Text {
+    @has_stalled(other, episode)
+      == if other == worker {
+        (old self).is_confirmed(worker, episode)
+      } else {
+        (old self).has_stalled(other, episode)
+      }
+  }
+
   var dropped = List<Dropped>()
-  for episode in @stalls.keys() {
+  episodes = @stalls.keys()
+  for at, episode in episodes {
+    invariant identical(@confirmed, old @confirmed)
+    invariant every other: Text, each: Text {
+      @has_stalled(other, each)
+        == if other == worker and episodes[..at].has(each) {
+          (old self).is_confirmed(worker, each)
+        } else {
+          (old self).has_stalled(other, each)
+        }
+    }
+
     if @is_confirmed(worker, episode) { continue }
     incident = @stalls[episode].swap_remove(worker) else continue
     dropped.push(Dropped { episode, incident })

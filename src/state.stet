@@ -45,6 +45,21 @@ pub type State {
     identical(@ledger.doing_badly, (old @ledger).doing_badly)
   }
 
+  // Only a finished episode teaches anything or goes to done/, and the canary isn't one.
+  claim every method except [add_finish] {
+    identical(@speeds, old @speeds) and every index in (old @chores).size..@chores.size {
+      @chores[index] is not :settle(_, :done)
+    }
+  }
+
+  // Nothing else lets a worker off the canary, or ends its suspension.
+  claim every method except [finish_canary, begin_without_canary, release] {
+    every worker: Text {
+      (@probation.owes(worker) or not (old @probation).owes(worker))
+        and (@probation.is_suspended(worker) or not (old @probation).is_suspended(worker))
+    }
+  }
+
 pub State is Json { is_saved = true }
 
 pub fn State.new() -> State { State {} }
@@ -147,6 +162,10 @@ pub fn State.add_stall(edit self, stall: StallRecord, now: Moment, limits: Limit
     }
   }
 
+  claim if limits.has_canary {
+    every index in (old @chores).size..@chores.size { @chores[index] is :record(_) }
+  }
+
   // Then it always is, unless the stall has to be confirmed.
   claim if not limits.has_canary
       and stall.episode is some(stalled)
@@ -171,6 +190,24 @@ pub fn State.add_stall(edit self, stall: StallRecord, now: Moment, limits: Limit
 
 // In a run with a canary, the worker has stalled or crashed, with or without an episode.
 pub fn State.add_failure(edit self, worker: Str, now: Moment) {
+  // It now owes the canary, and is suspended just if it owed that already. No other is affected.
+  claim every name: Text {
+    did_owe = (old @probation).owes(name)
+    @probation.owes(name) == (did_owe or name == worker)
+      and @probation.is_suspended(name)
+        == ((old @probation).is_suspended(name) or (did_owe and name == worker))
+  }
+
+  // A suspension drops its unconfirmed stalls, so that no later canary can confirm them.
+  claim every name: Text, episode: Text {
+    is_dropped = name == worker
+      and (old @probation).owes(worker)
+      and not (old @probation).is_suspended(worker)
+      and (old @ledger).is_unconfirmed(worker, episode)
+    @ledger.has_stalled(name, episode)
+      == ((old @ledger).has_stalled(name, episode) and not is_dropped)
+  }
+
   if not @probation.owes(worker) { return @probation.require_canary(worker) }
   if @probation.is_suspended(worker) { return }
   @probation.suspend(worker)
@@ -186,6 +223,17 @@ pub fn State.finish_canary(
   now: Moment,
   limits: Limits,
 ) {
+  // It's free to work, and any outage is over. No other worker is let off.
+  claim not @probation.is_outage and every name: Text {
+    @probation.owes(name) == (name != worker and (old @probation).owes(name))
+      and @probation.is_suspended(name) == (name != worker and (old @probation).is_suspended(name))
+  }
+
+  // Its stalls are confirmed, and no others, and then the episodes are judged by these limits.
+  claim before Ledger.confirm(_, confirmer) { confirmer == worker }
+  claim before State.set_aside_overdue(_, _, given) { given == limits and Ledger.confirm called }
+  claim State.set_aside_overdue called
+
   @release(worker, now)
   @end_outage(worker, now)
   @chores.push(:remove_copy(finished))
@@ -195,7 +243,19 @@ pub fn State.finish_canary(
 
 // An earlier run may have had no canary, or had workers that aren't here to confirm their stalls.
 pub fn State.begin_with_canary(edit self, workers: [Text]) {
-  for worker in @ledger.unconfirmed_workers() {
+  // Each stall that's left unconfirmed has a worker that's due to confirm it or be suspended.
+  claim every name: Text, episode: Text {
+    if @ledger.is_unconfirmed(name, episode) { workers.has(name) and @probation.owes(name) }
+  }
+
+  stalled = @ledger.unconfirmed_workers().keys()
+  for at, worker in stalled {
+    invariant every name: Text, episode: Text {
+      if @ledger.is_unconfirmed(name, episode) {
+        stalled[at..].has(name) or (workers.has(name) and @probation.owes(name))
+      }
+    }
+
     if workers.has(worker) {
       @probation.require_canary(worker)
     } else {
@@ -205,6 +265,10 @@ pub fn State.begin_with_canary(edit self, workers: [Text]) {
 }
 
 pub fn State.begin_without_canary(edit self, now: Moment) {
+  claim every name: Text {
+    not @probation.owes(name) and not @probation.is_suspended(name)
+  }
+
   for worker in @probation.owing.keys() { @release(worker, now) }
 }
 
@@ -214,6 +278,10 @@ fn State.release(edit self, worker: Str, now: Moment) {
 }
 
 pub fn State.check_for_outage(edit self, in_service: [Text], now: Moment) {
+  claim @probation.is_outage
+    == ((old @probation).is_outage
+      or (in_service.size > 0 and every worker in in_service { @probation.is_suspended(worker) }))
+
   if @probation.is_outage or in_service.is_empty() { return }
   if not in_service.all(worker => @probation.is_suspended(worker)) { return }
   @probation.set_outage(true)
@@ -232,6 +300,9 @@ pub fn State.set_aside_overdue(edit self, now: Moment, limits: Limits) {
   claim every index in (old @chores).size..@chores.size {
     if @chores[index] is :settle(settled, _) { (old @ledger).overdue(limits).has(settled) }
   }
+
+  // Each of those is set aside.
+  claim every episode in (old @ledger).overdue(limits) { @chores.has(:settle(episode, :set_aside)) }
 
   for episode in @ledger.overdue(limits) {
     stalls = @ledger.evidence(episode, limits)

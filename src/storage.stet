@@ -24,6 +24,7 @@ pub fn load(layout: Folders) -> State {
         source == contents
           and identical(result.speeds, saved.speeds)
           and identical(result.ledger, saved.ledger)
+          and identical(result.probation, saved.probation)
           and result.incident_count() >= saved.incident_count()
           and every chore in saved.chores { carry_out(_, chore) returned _ }
       }
@@ -87,6 +88,7 @@ pub fn commit(layout: Folders, edit current: State) {
 
   claim identical(current.speeds, (old current).speeds)
     and identical(current.ledger, (old current).ledger)
+    and identical(current.probation, (old current).probation)
     and current.incident_count() == (old current).incident_count()
 
   save(layout, current)
