@@ -82,6 +82,14 @@ pub fn run(layout: Folders, config: Config) {
   claim never uses Ledger.add_strike except [State.blame_workers]
   claim never uses Ledger.set_doing_well except [Supervisor.finish, Supervisor.handle_exit]
   claim never uses Supervisor.handle except [Supervisor.respond]
+  claim never uses Supervisor.finish except [Supervisor.hear]
+  claim never uses Supervisor.finish_canary except [Supervisor.hear]
+  claim never uses State.finish_canary except [Supervisor.finish_canary]
+  claim never uses State.add_finish except [Supervisor.finish]
+  claim never uses Ledger.confirm except [State.finish_canary]
+  claim never uses State.add_failure except [Supervisor.handle_exit]
+  claim never uses State.begin_without_canary except [Supervisor.review_stalls]
+  claim never uses Supervisor.assign except [Supervisor.hand_out]
 
   var supervisor = Supervisor.new(layout, config)
   supervisor.watch() catch e {
@@ -145,6 +153,17 @@ fn Supervisor.review_stalls(edit self) {
       and State.forget_episodes_except called
   }
 
+  // With a canary, every stall that's unconfirmed waits for it. Without one, nobody owes it.
+  claim before State.set_aside_overdue(judged, _, _) {
+    every name: Text, episode: Text {
+      if (old @config).canary is none {
+        not judged.probation.owes(name)
+      } else {
+        judged.probation.owes(name) or not judged.ledger.is_unconfirmed(name, episode)
+      }
+    }
+  }
+
   @read_retirements()
   _ = @state.forget_episodes_except(@folders.episodes(:working))
   if @config.canary is none {
@@ -175,8 +194,12 @@ fn Supervisor.respond(edit self, now: MonotonicTime) {
     last storage.commit(_, saved) returned _ and identical(saved, @state)
   }
 
+  claim if succeeds and @state.probation != (old @state).probation {
+    last storage.commit(_, saved) returned _ and identical(saved, @state)
+  }
+
   were_doing_badly = copy @state.ledger.doing_badly
-  were_owing = copy @state.probation.owing
+  earlier_probation = copy @state.probation
   while @processes.next() is some(event) { @handle(event, now) }
   if @workers.any(each => each.phase is :clearing) { @clear_ended_workers(now) }
   for index in 0..@workers.size { @act(index, now) }
@@ -184,7 +207,7 @@ fn Supervisor.respond(edit self, now: MonotonicTime) {
   // A worker that crashes with no episode leaves no chore.
   if not @state.chores.is_empty()
       or @state.ledger.doing_badly != were_doing_badly
-      or @state.probation.owing != were_owing {
+      or @state.probation != earlier_probation {
     storage.commit(@folders, edit @state)
   }
 }
@@ -206,6 +229,13 @@ fn Supervisor.handle(edit self, take event: children.Event<Int>, now: MonotonicT
 }
 
 fn Supervisor.hear(edit self, index: Int, message: Message, now: MonotonicTime) {
+  // Only finishing a copy of the canary counts as that, and it never counts as an episode.
+  claim before Supervisor.finish_canary(_, finisher, name) {
+    finisher == index and last Worker.hear returned :finished(tried) and tried.episode == name
+  }
+
+  claim before Supervisor.finish(_, _, tried, _) { not tried.episode.starts_with(".canary-") }
+
   match @workers[index].hear(message, now) {
     :nothing => return
     :advanced => if @workers[index].has_become_slow(@state.speeds, @config.timing) {
@@ -244,6 +274,8 @@ fn Supervisor.finish(edit self, index: Int, take finished: Attempt, now: Monoton
       == (name == (old @workers)[index].name or (old @state).ledger.is_doing_well(name))
   }
 
+  claim not @state.probation.is_outage
+
   episode = copy finished.episode
   @log(index, "finished {episode}")
   @state.add_finish(episode, finished.finish(now))
@@ -257,6 +289,12 @@ fn Supervisor.finish(edit self, index: Int, take finished: Attempt, now: Monoton
 }
 
 fn Supervisor.finish_canary(edit self, index: Int, finished: CopyName) {
+  claim before State.finish_canary(_, finisher, _, _, limits) {
+    finisher == (old @workers)[index].name and limits == (old @config).limits
+  }
+
+  claim State.finish_canary called
+
   @log(index, "finished {finished}")
   @state.finish_canary(@workers[index].name, finished, Clock.now(), @config.limits)
 }
@@ -291,6 +329,27 @@ fn Supervisor.handle_exit(edit self, index: Int, result: exec.RunResult, now: Mo
     has_failed = name == ended.name and ended.phase is not :dismissed
     @state.ledger.is_doing_well(name)
       == (not has_failed and (old @state).ledger.is_doing_well(name))
+  }
+
+  // With a canary it then owes that, and is suspended if it owed it already.
+  claim if (old @config).canary is not none and (old @workers)[index].phase is not :dismissed {
+    failed = (old @workers)[index].name
+    did_owe = (old @state).probation.owes(failed)
+    @state.probation.owes(failed) and @state.probation.is_suspended(failed) == did_owe
+  } else {
+    identical(@state.probation, (old @state).probation)
+  }
+
+  // Failing while it owes the canary counts against no episode, and leaves no stall to confirm.
+  claim if (old @config).canary is not none and (old @workers)[index].phase is not :dismissed {
+    failed = (old @workers)[index].name
+    every episode: Text {
+      if (old @state).probation.owes(failed) and @state.ledger.has_stalled(failed, episode) {
+        (old @state).ledger.is_confirmed(failed, episode)
+          or ((old @state).probation.is_suspended(failed)
+            and (old @state).ledger.has_stalled(failed, episode))
+      }
+    }
   }
 
   @outputs[index].end()
@@ -381,6 +440,7 @@ fn Supervisor.add_stall(edit self, index: Int, cause: Cause, ending: Str, now: M
     counted.worker == stalled.name
       and counted.episode == stalled.attempt?.episode
       and not stalled.is_retired
+      and not (old @state).probation.owes(stalled.name)
       and limits == (old @config).limits
   }
 
@@ -548,6 +608,17 @@ fn Supervisor.hand_out(edit self) {
       each.phase is not :idle or every episode in begun {
         not dispatch.may_take(each, episode, @workers, @state.ledger, @config.limits)
       }
+    }
+  }
+
+  // One that owes the canary is given nothing else, and isn't left idle.
+  claim before Supervisor.assign(current, taker, episode) {
+    episode.starts_with(".canary-") or not current.state.probation.owes(current.workers[taker].name)
+  }
+
+  claim if succeeds {
+    every each in @workers {
+      each.phase is not :idle or each.is_retired or not @state.probation.owes(each.name)
     }
   }
 
