@@ -4,6 +4,8 @@ Runs a podcast host's permanent audio workers, hands them episodes, and learns h
 - If the episode stalls on enough different workers, it's **set aside**.
 - If another worker finishes it, the first one is blamed, and after enough of that it's **retired**.
 
+With a [canary](#riding-out-an-outage), it also tells when a shared service is down, and waits for that without blaming either.
+
 It runs on Linux. Run it under a service manager that ends all of its processes together, as systemd does. If the watchdog alone is killed, the `stet-exec` processes that track its workers end their children. If those are killed too, a child may run on.
 
 ## Try it
@@ -18,15 +20,16 @@ The demo worker needs Python 3. Here one episode is corrupt, one is slow and one
 | In the folder | |
 |-|-|
 | inbox/ | Put episodes here. Copy one in under a name that begins with a dot, and then rename it. It will replace an earlier episode of its name, so names must differ between shows. |
-| working/ | Episodes that have been begun. The next run takes up any that are left. |
+| working/ | Episodes that have been begun. The next run takes up any that are left. Copies of the canary go here too. |
 | done/ | Finished episodes. |
 | set-aside/ | Bad episodes. Move one back to the inbox to try it again. |
 | retired/ | A file for each retired worker. Remove it to reinstate the worker, or create one to retire it. |
-| incidents/ | A numbered JSON record of each `stall`, with its diagnostics, and of each verdict: `episode_set_aside`, `worker_blamed` or `worker_retired`. |
-| state.json | The learned speeds and pauses, the stalls and blame that still count, and which workers are doing badly. |
+| incidents/ | A numbered JSON record of each `stall`, with its diagnostics, and of each verdict: `episode_set_aside`, `worker_blamed` or `worker_retired`. The canary adds four more kinds. |
+| state.json | The learned speeds and pauses, the stalls and blame that still count, and which workers are doing badly. Also which stalls are confirmed, who owes the canary or is suspended, and any outage. |
 
 | Option | Default | |
 |-|-|-|
+| `--canary` | none | A short episode that's known to be good, which a worker has to finish after it fails |
 | `--set-aside-after` | 2 | How many different workers an episode has to stall on, at least 2 |
 | `--retire-after` | 3 | How many stalls a worker has to be blamed for |
 | `--forgive-after` | 24h | How long that blame lasts |
@@ -52,7 +55,48 @@ They aren't deleted, though a later episode of the same name that's set aside re
 - **A pause that earlier episodes didn't have can't be told from a stall.** If it outlasts the allowed wait, the worker is stopped, and the pause isn't learned, since only finished episodes teach. So when a change brings a new pause, restart with `--min-wait` above it, and `--first-wait` at least as high. You can lower `--min-wait` again once ten more episodes have finished with that pause.
 - **A pause that fewer than half of the episodes have** never becomes the usual one. Keep `--min-wait` above it, or have the worker report a stage of its own just before it, which is learned from only the episodes that have it.
 - **A header that gives less than half of the real length** looks like an encoder that loops, if the sound past twice that length outlasts the allowed wait. Mend the header.
-- **An outage sets episodes aside.** If every worker stalls on everything, as when a shared disk hangs, each episode that's handed out stalls on the required number of workers.
+- **Without a canary, an outage sets episodes aside.** If every worker stalls on everything, as when a shared service is down, each episode that's handed out stalls on the required number of workers.
+
+## Riding out an outage
+Give `--canary` a short episode that's known to be good, and keep it out of inbox/ and working/. It's read once, at the start, and never changed. Here the demo workers hang on everything for as long as the file `down` exists.
+
+    mkdir -p tmp/outage/inbox
+    touch tmp/tone.wav tmp/outage/down tmp/outage/inbox/1.wav tmp/outage/inbox/2.wav tmp/outage/inbox/3.wav
+    (sleep 10; rm tmp/outage/down) &
+    tmp/main --folder tmp/outage --run demo/worker.py --worker ann --worker bob --canary tmp/tone.wav \
+      --min-wait 1s --first-wait 2s --diagnostics-wait 1s
+
+Within about 15 seconds all three episodes are in done/, and the log has these lines among others. The two workers' lines may come in another order.
+
+    incident 1: worker ann stalled on 1.wav (stuck)
+    incident 2: worker bob stalled on 2.wav (stuck)
+    incident 3: worker ann stalled on .canary-ann.wav (stuck)
+    incident 4: worker ann is suspended
+    incident 5: worker bob stalled on .canary-bob.wav (stuck)
+    incident 6: worker bob is suspended
+    incident 7: an outage has begun
+    incident 8: worker ann is resumed
+    incident 9: the outage is over
+    incident 10: worker bob is resumed
+
+- **Trying it.** A worker that stalls or crashes, with or without an episode, *owes* the canary, and is given nothing else until it finishes it. Each try gets a fresh copy in working/, and is watched and stopped as any episode is. The canary never goes to done/ or set-aside/, and teaches no speeds or pauses. Finishing it begins the worker's restart delays afresh, but only a real episode makes it count as doing well.
+- **Confirming.** A stall is *confirmed* when its worker then finishes the canary. An episode is set aside as soon as it has confirmed stalls from `--set-aside-after` different workers. While it has that many stalls and too few are confirmed, it's given to nobody. With fewer it's retried, and finishing it blames those who stalled, confirmed or not.
+- **Suspending.** A worker that stalls or crashes while it owes the canary, even before `ready`, is *suspended*. Its unconfirmed stalls are dropped, so they count against nothing and it may take those episodes again. It keeps trying the canary, after the usual restart delays, and is resumed when it finishes it. The failure that suspends it gets the usual stall record, if any, and later ones are only logged. None of them brings blame.
+- **Outages.** One begins when there are workers in service and all are suspended. It ends when any worker next finishes the canary or an episode.
+- **Restarts.** All of this outlasts a stop, a kill and a power failure. Stalls from a run without a canary are unconfirmed, so their workers begin by owing it. A run with a canary drops the unconfirmed stalls of workers that it doesn't have. In a run without one, every stall counts and nobody is suspended.
+
+| Record | Its fields |
+|-|-|
+| `worker_suspended` | `worker`, and `dropped_stalls`, each with its `episode` and `incident` |
+| `worker_resumed` | `worker` |
+| `outage_began` | `workers`, which are those in service |
+| `outage_ended` | `worker`, which is the one that finished |
+
+The canary has limits:
+
+- **It only tests the steps that it goes through.** If the service that's down is one that it skips, as publishing may be, the workers pass it and good episodes are set aside.
+- **A bad canary suspends healthy workers,** each at its first stall or crash, and in the end looks like an outage. Restart with a good one, or with none.
+- **An outage that ends before the canary has failed goes unnoticed.** The stalls that it caused are then confirmed, and count like any others.
 
 ## Writing a worker
 It's started as `PROGRAM NAME FOLDER`, and prints these lines on standard output, flushing each one. demo/worker.py is an example.
@@ -66,6 +110,8 @@ It's started as `PROGRAM NAME FOLDER`, and prints these lines on standard output
 A header may understate the length, so a stage's end is twice the LENGTH in the report. A position beyond all that the stage has reported is an advance, unless the stage has already reported one at or past that end. That's how an encoder that loops is found.
 
 A new stage name is progress too, up to 100 in an episode, and no stage is ever forgotten. So a worker should use the same stage names for every episode. It should keep its own files out of FOLDER, where any file whose name doesn't begin with a dot is taken for an episode.
+
+A name that begins with `.canary-` is the canary, and no real episode's name begins with a dot. The worker's name and the file's ending follow, as in `.canary-ann.wav`. The worker should take it through as many of the usual steps as it can, and report them as usual, **but not publish it.** It has to keep running after `done`, since an exit counts as a crash, and it would owe the canary again.
 
 On SIGUSR1 it should print diagnostics and carry on. One that doesn't handle that signal dies of it, and loses its last chance to advance. SIGINT then goes to its whole process group, and SIGKILL to all of its descendants. If it can't process an episode, it should exit. An interrupted episode is begun again, so the work has to be safe to repeat.
 
@@ -87,13 +133,21 @@ These are about the watchdog's own decisions and calls. They take the workers' l
 - A finished episode yields each stage's longest pause, and learning it drops only the oldest of twenty. That the loop passes it on, and that it's read back after a restart, is only tested.
 
 **Verdicts**
-- When a worker in service ends stuck, or crashes with an episode, that's a stall. It's only counted against the episode that its worker held, and a counted stall sets it aside exactly when the required number of different workers have then stalled on it. Nothing else decides to set one aside, except that a run may begin by setting aside one that already has that many stalls. That it does is only tested.
+- When a worker in service ends stuck, or crashes with an episode, that's a stall, which is recorded unless the worker is suspended, and counted unless it owes the canary. It's only counted against the episode that its worker held. Without a canary, a counted stall sets it aside exactly when the required number of different workers have then stalled on it. Nothing else decides to set one aside, except that a finished canary or the start of a run may set aside one that has that many stalls that count. That a run does begin so is only tested.
 - When a worker in service finishes an episode, every other worker whose stall on it still counts is blamed. Blame retires a worker only then, and only with the required number of unexpired stalls against it. Nothing else decides to retire one, apart from the reading of retired/. That reading, carrying out a retirement, and dropping the stalls of a retired worker or a removed episode are only tested.
 
+**The canary**
+- With a canary, a stall alone never sets an episode aside. That takes confirmed stalls from the required number of different workers, and a finished canary sets aside every episode that then has them. A stall is confirmed by nothing but its own worker's finishing the canary.
+- A worker that ends owes the canary, unless it was being stopped for a retirement, and is suspended just if it owed it already. That failure counts against no episode, and the suspension drops just its unconfirmed stalls. Only finishing the canary, or a run without one, lets it off.
+- A run with a canary begins with every unconfirmed stall's worker owing it, and a run without one with nobody owing it.
+- A worker that owes the canary is given only a name that begins with `.canary-`, and a hand-out doesn't leave it idle if it's in service. Finishing such a name teaches nothing, blames nobody, sends nothing to done/ and doesn't change who is doing badly. What the copy holds is only tested.
+- A look for an outage finds one just when there are workers in service and all are suspended, and any finish ends it. When it looks and which workers it takes to be in service, and all four kinds of record, are only tested.
+- Over a whole run, it's only tested that no failure comes between a stall and its confirmation, and that an outage counts against nothing and work then resumes.
+
 **Handing out**
-- No episode is given to a worker while another holds it. A worker holds one until it finishes it, or has ended and been released.
-- A worker in service may take any begun episode that's free, unless its own stall on it still counts, or it's a retry that's kept for a worker that's doing well. Some worker may always take it, if any in service hasn't stalled on it.
-- A worker is doing badly once a round finds that it has ended, unless it was being stopped for a retirement, and until it finishes an episode. No verdict or retirement changes that, and each round that changes it saves it. Who may take a free episode depends only on that, the saved stalls and who is in service.
+- No episode is given to a worker while another holds it. A worker holds one until it finishes it, or has ended and been released. For a copy of the canary, that's checked on every call.
+- A worker in service may take any begun episode that's free, once it doesn't owe the canary, unless its own stall on it still counts, or it's a retry that's kept for a worker that's doing well. Nobody may take one that has the required number of stalls. With fewer, some worker may always take it, if any in service hasn't stalled on it.
+- A worker is doing badly once a round finds that it has ended, unless it was being stopped for a retirement, and until it finishes an episode. No verdict or retirement changes that, and each round that changes it saves it. Who may take a free episode depends only on that, the saved stalls, who owes the canary, the options and who is in service.
 - After a hand-out, no worker is idle beside a begun episode that it may take. Only a name that has been seen to be a plain file is moved in from the inbox. The rest of the inbox's handling, and the order of the episodes, are only tested.
 
 **Child processes**
@@ -101,15 +155,16 @@ These are about the watchdog's own decisions and calls. They take the workers' l
 - A sweep leaves out no stray that the system lists, and sends SIGKILL to each running one. It spares just the children that the watchdog had before it started any worker. That the system finds and ends a tree's processes is only tested.
 
 **Saving**
-- Loading state.json only succeeds once every pending verdict and record has been carried out, however many there are. It keeps the file's speeds, stalls, blame and who is doing badly, and never gives a count of incidents that's negative or near overflowing.
-- A verdict or an incident record is saved in state.json before it's carried out, and stays there until that has succeeded. No round ends with one unsaved. Which files that writes, and recovery after a crash, are only tested.
+- Loading state.json only succeeds once every pending verdict and record has been carried out, however many there are. It keeps the file's speeds, stalls, confirmations, blame, who is doing badly, who owes the canary or is suspended, and any outage. It never gives a count of incidents that's negative or near overflowing.
+- A verdict or an incident record is saved in state.json before it's carried out, and stays there until that has succeeded. No round ends with one unsaved, or with an unsaved change to who owes the canary, who is suspended or an outage. Which files that writes, and recovery after a crash, are only tested.
 
 ## What's only tested
-- With real processes (test/): the signals, and that a worker's children are gone before its replacement starts. That includes children that ignore signals or leave the session, and a watchdog that's killed and started again. Also a frozen watchdog, a full log pipe, a logger that the launcher started, floods of output, and a backlog through 64 workers.
+- With real processes (test/): the signals, and that a worker's children are gone before its replacement starts. That includes children that ignore signals or leave the session, and a watchdog that's killed and started again. Also a frozen watchdog, a full log pipe, a logger that the launcher started, floods of output, a backlog through 64 workers, and an outage in which workers hang, crash and spoil their copies of the canary.
 - On a simulated machine: generated mixes of good and bad episodes, a child process that can't be killed, and a slow disk. That no episode, verdict or record is lost or repeated through kills, power failures and disk errors, even if the power fails after the next run has recovered.
+- With a canary: generated outages and restarts, and that no suspension, outage or confirmation is lost or repeated through stops, kills and power failures.
 - That who may take a retry is the same after a stop, a kill or a power failure, and that a shutdown counts against no worker.
 - That a worker which goes as it went before is never suspected, over whole runs of generated reports and pauses. That pauses outlast a restart, and that a folder which has none learns them.
 - Reading the workers' lines, what a record keeps of their output, and that each option takes effect.
 
 ## What's checked at run time
-A wrong option or a damaged state.json is refused at the start. Indexes, arithmetic and the order of a worker's phases have guards, so a bug there ends the watchdog with a panic. It isn't proved never to panic.
+A wrong option, a canary that can't be read or a damaged state.json is refused at the start. Indexes, arithmetic and the order of a worker's phases have guards, so a bug there ends the watchdog with a panic. It isn't proved never to panic.
