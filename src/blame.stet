@@ -85,6 +85,9 @@ pub fn Ledger.is_suspect(self, episode: Str) -> Bool {
 
 // Enough workers have stalled on the episode to set it aside, if their stalls are confirmed.
 pub fn Ledger.has_enough_stalls(self, episode: Str, limits: Limits) -> Bool {
+  claim result
+    == (@evidence(episode, Limits { ..limits, has_canary: false }).size >= limits.set_aside_after)
+
   @stalls.get(episode) is some(workers) and workers.size >= limits.set_aside_after
 }
 

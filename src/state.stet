@@ -150,6 +150,8 @@ pub fn State.forget_episode(edit self, episode: Str) { _ = @ledger.close(episode
 
 // Records a stall that isn't held against anything.
 pub fn State.note_stall(edit self, stall: StallRecord, now: Moment) {
+  claim @chores.last() is some(:record(incident)) and incident.event.value == :stall(stall)
+
   _ = @record(:stall(stall), now)
 }
 

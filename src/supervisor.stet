@@ -164,6 +164,8 @@ fn Supervisor.review_stalls(edit self) {
     }
   }
 
+  claim before State.begin_without_canary { (old @config).canary is none }
+
   @read_retirements()
   _ = @state.forget_episodes_except(@folders.episodes(:working))
   if @config.canary is none {
@@ -453,6 +455,8 @@ fn Supervisor.add_stall(edit self, index: Int, cause: Cause, ending: Str, now: M
   claim State.add_stall called
     or (old @workers)[index].is_retired
     or (old @state).probation.owes((old @workers)[index].name)
+
+  claim State.add_stall called or State.note_stall called
 
   held = @workers[index].attempt
   stall = StallRecord {
