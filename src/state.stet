@@ -234,7 +234,14 @@ pub fn State.finish_canary(
   // Its stalls are confirmed, and no others, and then the episodes are judged by these limits.
   claim before Ledger.confirm(_, confirmer) { confirmer == worker }
   claim before State.set_aside_overdue(_, _, given) { given == limits and Ledger.confirm called }
-  claim State.set_aside_overdue called
+
+  // That judging is its last step, and the only one that moves an episode.
+  claim last State.set_aside_overdue(judged, _, _) returned _ and identical(judged, self)
+  claim before State.set_aside_overdue(unjudged, _, _) {
+    every index in (old @chores).size..unjudged.chores.size {
+      unjudged.chores[index] is not :settle(_, _)
+    }
+  }
 
   @release(worker, now)
   @end_outage(worker, now)
@@ -306,7 +313,12 @@ pub fn State.set_aside_overdue(edit self, now: Moment, limits: Limits) {
   // Each of those is set aside.
   claim every episode in (old @ledger).overdue(limits) { @chores.has(:settle(episode, :set_aside)) }
 
-  for episode in @ledger.overdue(limits) {
+  overdue = @ledger.overdue(limits)
+  for episode in overdue {
+    invariant every index in (old @chores).size..@chores.size {
+      if @chores[index] is :settle(settled, _) { overdue.has(settled) }
+    }
+
     stalls = @ledger.evidence(episode, limits)
     @forget_episode(episode)
     _ = @record(:episode_set_aside(SetAside { episode, stalls }), now)
