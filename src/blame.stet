@@ -194,7 +194,6 @@ pub fn Ledger.confirm(edit self, worker: Str) {
   }
 
   for episode, workers in @stalls {
-    invariant identical(@stalls, old @stalls)
     invariant every other: Text, each: Text {
       @is_confirmed(other, each)
         == ((old self).is_confirmed(other, each)

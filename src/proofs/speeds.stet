@@ -22,6 +22,7 @@ proof fn bound_per_minute(speeds: Speeds, stage: Str, per_minute: Duration) {
   claim every bound: Pace, length: Length {
     if speeds.usually_needs(stage, length, bound) { per_minute.micros() >= bound.per_minute }
   } by {
+    // At least half of the samples reach the bound, so their median does.
     median_at_least(
       speeds.recent(stage),
       sample => scaled(sample.took, 1m, sample.length),
@@ -50,6 +51,7 @@ proof fn bound_step(speeds: Speeds, stage: Str, length: Length, step: Duration) 
   claim every bound: Pace {
     if speeds.usually_needs(stage, length, bound) { step.micros() >= bound.step }
   } by {
+    // At least half of the samples reach the bound, so their median does.
     median_at_least(
       speeds.recent(stage),
       sample => sample.likely_step(length),
