@@ -1,11 +1,10 @@
 # Notes
 
 ## Open questions about the spec
-1. A run without a canary can leave one worker with several stalls. Should the canary confirm them all? The ticket says that a stall is confirmed when its worker then finishes the canary, but also "with no failure in between". For now it confirms them all, and only a failure in a run with a canary counts as coming in between.
-2. Should a run without a canary write records for what an earlier run left? For now it does, since each change gets one. It begins by resuming each suspended worker, and an outage ends at its first finished episode.
+1. What should a second `pause` with no advance in between give? The ticket doesn't say. If they added up, or each ran from when it was printed, a stuck worker that kept announcing would never be stopped, against rule 1. For now the longest counts, from the last advance, and one that's no longer than an earlier one isn't logged. So a worker that's told to wait again has to announce the total.
 
 ## Rules that must always hold
-1. Repeating a position never counts as progress, whether or not it's past the length. A worker that only does that is stopped, however much it talks.
+1. Repeating a position never counts as progress, whether or not it's past the length. A worker that only does that is stopped, however much it talks and however many pauses it announces.
 2. A worker that advances within its allowed wait is never stopped as stuck, however long the whole episode takes.
 3. A stuck worker is asked for diagnostics before it's interrupted, and interrupted before it's killed.
 4. An episode is set aside only after stalling on the required number of different workers.
@@ -15,8 +14,10 @@
 8. A worker that goes through an episode just as the earlier, finished ones went is never stopped as stuck, given a slack above 1 and a `--first-wait` above its longest pause.
 9. However long a worker says that its episode is, it's waited for no longer than in an episode of `--max-length`.
 10. With the same workers, a restart doesn't change who may take a retry.
-11. With a canary, an episode is set aside only once the required number of different workers have each stalled on it and then finished the canary, with no failure in between.
+11. With a canary, an episode is set aside only once the required number of different workers have each stalled on it and then finished the canary, with no failure in between in a run that has one.
 12. With a canary, an outage that lasts until every worker is suspended counts against no episode and no worker, and work resumes by itself afterwards.
+13. A worker that announces one pause of up to an hour, and advances within its allowed wait plus that pause, isn't stopped as stuck. It has to announce it before it's asked for diagnostics.
+14. A worker that announces no pause gets no extra time, whatever other workers, earlier episodes or its earlier processes announced.
 
 ## Other rules
 - A worker is a name. Its replacement is the same worker, and keeps its stalls and blame.
@@ -25,11 +26,15 @@
 - A copy of the canary has FILE's ending, from the last dot in its name. That's left off if a worker couldn't be sent it on one line of UTF-8, or if it's over 183 bytes and so might not fit in a file's name.
 - A copy of the canary is removed once it's finished. Every run begins by removing any file in working/ whose name begins with `.canary-`.
 - A worker still owes the canary, and stays suspended, through a retirement or a run that has a canary but not that worker. A run without a canary clears both, and keeps what's confirmed.
+- Finishing the canary confirms all of that worker's stalls, even several from a run without one.
+- A run without a canary begins by recording that each suspended worker is resumed, and records the end of an outage at its first finished episode.
 - An outage also begins when a retirement, a reinstatement or a restart leaves only suspended workers in service.
 - With a canary, the record of an episode that's set aside gives only its confirmed stalls.
 - A stage that has reached its end advances again if a longer length moves that end, but only beyond every position that it has reported.
 - A stall's record gives the position and the length of the last advance as they were reported.
 - A length above 36,000 years is read, and recorded, as about that long. A line with such a position, or with a number above 1e308, isn't a report.
+- A pause of any length up to 1e308 seconds is read, and counts as at most an hour. With a larger number, the line is ordinary output.
+- A worker that's pausing still holds its episode, and is stopped at once by a retirement or a shutdown. The time counts toward its stage's speed, so it can be logged as slow.
 - A new stage name is progress, at any position, for the first 100 stages of an episode. So a worker that makes one up for each retry can last 100 first waits.
 - A report or a `done` about another episode is ignored, and so is `ready` from a worker that holds one.
 - An advance or a `done` during the diagnostics calls off the stop. After the interrupt, neither counts.
