@@ -1,5 +1,5 @@
 // One worker's try at one episode: how far it has come, and when it last advanced.
-import ./protocol { Report }
+import ./protocol { Pause, Report }
 import ./speeds { Patience, Sample, Speeds }
 
 // Without a limit, a worker that made up a new stage for each retry would advance forever.
@@ -16,6 +16,8 @@ pub type Attempt {
   pub readonly episode: Text,
   pub readonly advanced_at: MonotonicTime,
   pub readonly last_advance: Report? = none,
+  // The longest pause that has been announced since the last advance.
+  pub readonly announced: Pause? = none,
   stages: Map<Text, Stage> = Map(),
 }
 
@@ -105,6 +107,15 @@ pub fn Attempt.observe(edit self, report: Report, now: MonotonicTime) -> Bool {
   stage.longest_step = max(stage.longest_step, report.covered() - stage.reached)
   stage.reached = report.position
   @last_advance = report
+  @announced = none
+  true
+}
+
+// Returns whether it's the first pause since the last advance, or the longest yet. Pauses don't add
+// up, or a worker that kept announcing them would never be stopped.
+pub fn Attempt.announce(edit self, pause: Pause) -> Bool {
+  if @announced is some(longest) and pause <= longest { return false }
+  @announced = pause
   true
 }
 
@@ -123,13 +134,19 @@ fn Attempt.charge_wait(edit self, now: MonotonicTime) {
 // Returns how long the worker may go from its last advance to its next.
 pub fn Attempt.allowed_wait(self, learned: Speeds, patience: Patience) -> Duration {
   claim result >= patience.min_wait
-  claim result == match @last_advance {
+  claim result == @unannounced_wait(learned, patience) + (@announced else 0s)
+
+  extra = @announced else 0s
+  last = @last_advance else return patience.first_wait + extra
+  learned.allowed_wait(last.stage, last.length, patience) + extra
+}
+
+// What that is for a worker that has announced no pause.
+pub spec fn Attempt.unannounced_wait(self, learned: Speeds, patience: Patience) -> Duration {
+  match @last_advance {
     some(last) => learned.allowed_wait(last.stage, last.length, patience)
     none => patience.first_wait
   }
-
-  last = @last_advance else return patience.first_wait
-  learned.allowed_wait(last.stage, last.length, patience)
 }
 
 // A stage is slow if it has needed more than the slack allows to come as far as it has.

@@ -13,7 +13,16 @@ pub fn Report.covered(self) -> Duration { min(@position, @length) }
 // Where the stage has to end. A header may understate the length, as with a variable bit rate.
 pub fn Report.end(self) -> Duration { @length * 2 }
 
-pub type Message = ready | progress(episode: Text, report: Report) | done(episode: Text)
+const max_pause = 1h
+
+// How much longer than its allowed wait a worker says that it will take to advance.
+pub type Pause = Duration where 0s <= it <= max_pause
+
+pub type Message =
+  | ready
+  | progress(episode: Text, report: Report)
+  | pause(episode: Text, pause: Pause)
+  | done(episode: Text)
 
 // Returns none for any other line. An episode's name comes last, so it may have spaces.
 pub fn parse(line: [u8]) -> Message? {
@@ -22,6 +31,7 @@ pub fn parse(line: [u8]) -> Message? {
     ("ready", none) => :ready
     ("done", some(episode)) => :done(episode)
     ("progress", some(fields)) => parse_progress(fields)
+    ("pause", some(fields)) => parse_pause(fields)
     else => none
   }
 }
@@ -34,6 +44,15 @@ fn parse_progress(fields: Str) -> Message? {
   position = try parse_seconds(position_text)
   length = try parse_length(length_text)
   :progress(episode, Report { stage, position, length })
+}
+
+fn parse_pause(fields: Str) -> Message? {
+  (seconds_text, some(episode)) = fields.cut(' ') else return none
+  seconds = try seconds_text.to_float()
+  if seconds < 0.0 or episode.is_empty() { return none }
+
+  // One that's too long to hold is over the limit too.
+  :pause(episode, min(Duration.from_float_seconds(seconds) else max_pause, max_pause))
 }
 
 fn parse_seconds(text: Str) -> Duration? {

@@ -245,6 +245,7 @@ fn Supervisor.hear(edit self, index: Int, message: Message, now: MonotonicTime) 
     }
     :ready => @next_scan = now
     :recovered => @log(index, "advancing again")
+    :pausing(episode) => @log(index, "pausing on {episode}")
     :finished(finished) => match CopyName.of(finished.episode) {
       some(name) => @finish_canary(index, name)
       none => @finish(index, finished, now)

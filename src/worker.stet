@@ -20,7 +20,7 @@ pub type Phase =
 pub type Action = start | ask_for_diagnostics | interrupt | dismiss
 
 // What a message changed. A worker has `recovered` if it advanced after it had seemed stuck.
-pub type Heard = nothing | ready | advanced | recovered | finished(Attempt)
+pub type Heard = nothing | ready | advanced | recovered | pausing(Text) | finished(Attempt)
 
 // Why a process ended.
 pub type Ending = stuck | crashed | dismissed
@@ -118,7 +118,8 @@ pub fn Worker.act(edit self, now: MonotonicTime, learned: Speeds, timing: Timing
     }
   }
 
-  // And it's suspected once it has used up what most of the earlier episodes would earn.
+  // And it's suspected once it has used up what most of the earlier episodes would earn, and any
+  // pause that it announced.
   claim if old @phase is :working and not @is_retired and @attempt is some(held) {
     every usual: Pace {
       if held.last_advance is some(last)
@@ -127,7 +128,8 @@ pub fn Worker.act(edit self, now: MonotonicTime, learned: Speeds, timing: Timing
             min(last.length, timing.patience.max_length),
             usual,
           )
-          and (now - held.advanced_at).micros() >= usual.wait(timing.patience) {
+          and (now - held.advanced_at).micros()
+            >= usual.wait(timing.patience) + (held.announced else 0s).micros() {
         result is some(:ask_for_diagnostics)
       }
     }
@@ -228,7 +230,7 @@ pub fn Worker.hear(edit self, message: Message, now: MonotonicTime) -> Heard {
   // Nor does anything else that it says, unless that's about its own episode.
   claim if old @attempt is some(held) {
     is_about_it = match message {
-      :progress(episode, _) | :done(episode) => episode == held.episode
+      :progress(episode, _) | :pause(episode, _) | :done(episode) => episode == held.episode
       :ready => false
     }
 
@@ -288,6 +290,11 @@ pub fn Worker.hear(edit self, message: Message, now: MonotonicTime) -> Heard {
       edit held = @attempt else return :nothing
       if held.episode != episode or not held.observe(report, now) { return :nothing }
       if replace(edit @phase, :working) is :diagnosing(_) { :recovered } else { :advanced }
+    }
+    :pause(episode, pause) => {
+      if @phase is not :working { return :nothing }
+      edit held = @attempt else panic("a worker at work holds an episode")
+      if held.episode == episode and held.announce(pause) { :pausing(episode) } else { :nothing }
     }
     :done(episode) => {
       if not @holds(episode) { return :nothing }

@@ -60,6 +60,59 @@ test "messages about anything but its own episode are ignored" {
   expect ann.act_at(60s) == :ask_for_diagnostics
 }
 
+test "a pause lengthens the wait from the last advance, and an overstay is stopped as usual" {
+  var ann = busy_worker()
+  expect ann.say(50s, "pause 90 a") is :pausing("a")
+  expect ann.say(100s, "progress encode 1 600 a") is :nothing
+  expect ann.act_at(150s - 1us) is none and ann.act_at(150s) == :ask_for_diagnostics
+  expect ann.act_at(153s) == :interrupt
+}
+
+test "the next advance ends the extra time" {
+  var ann = busy_worker()
+  expect ann.say(1s, "pause 600 a") is :pausing("a")
+  expect ann.say(2s, each("progress encode 2 600 a", "progress upload 0 600 a")) is :advanced
+  expect ann.act_at(61s) is none and ann.act_at(62s) == :ask_for_diagnostics
+}
+
+test "of several pauses with no advance in between, the longest counts" {
+  var ann = busy_worker()
+  expect ann.say(1s, "pause 0 a") is :pausing("a") and ann.say(2s, "pause 90 a") is :pausing("a")
+  expect ann.say(149s, each("pause 90 a", "pause 5 a", "pause 0 a")) is :nothing
+  expect ann.act_at(149s) is none and ann.act_at(150s) == :ask_for_diagnostics
+}
+
+test "a pause is ignored if it's about another episode, or the worker holds none" {
+  var ann = busy_worker()
+  expect ann.say(1s, "pause 600 b") is :nothing and ann.act_at(60s) == :ask_for_diagnostics
+  expect ann.say(61s, "done a") is :finished(_) and ann.say(61s, "pause 600 a") is :nothing
+  expect ann.deadline(Speeds.new(), timing) == at(121s)
+  expect ann.say(62s, "ready") is :ready and ann.say(62s, "pause 600 a") is :nothing
+}
+
+test "a pause is ignored during the diagnostics, and after the interrupt" {
+  var ann = busy_worker()
+  expect ann.act_at(60s) == :ask_for_diagnostics and ann.say(61s, "pause 600 a") is :nothing
+  expect ann.act_at(63s) == :interrupt and ann.say(64s, "pause 600 a") is :nothing
+  expect ann.attempt?.allowed_wait(Speeds.new(), timing.patience) == 1m
+}
+
+test "no extra time is carried over to the next episode or to a replacement" {
+  var ann = busy_worker()
+  expect ann.say(0s, "pause 600 a") is :pausing("a")
+  if each(true, false) {
+    expect ann.say(0s, "done a") is :finished(_)
+  } else {
+    expect ann.end() == :crashed
+    ann.clear(Set(), at(0s))
+    expect ann.act_at(0s) == :start
+  }
+
+  expect ann.deadline(Speeds.new(), timing) == at(1m) and ann.say(0s, "ready") is :ready
+  ann.assign("a", at(0s))
+  expect ann.act_at(1m) == :ask_for_diagnostics
+}
+
 test "after an episode it has to say that it's ready" {
   var ann = busy_worker()
   expect ann.say(10s, "done a") is :finished(_) and not ann.holds("a")
