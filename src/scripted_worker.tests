@@ -10,6 +10,13 @@ pub fn say(stage: Str, position: Int, length: Int) -> Text {
 
 pub fn pause(time: Duration) -> Text { "sleep {time.ms()}\n" }
 
+pub fn announce(time: Duration) -> Text { "pause {time.float_seconds()}\n" }
+
+// Prints the line without the episode's name after it.
+pub fn print(line: Str) -> Text { "print {line}\n" }
+
+pub fn crash() -> Text { "crash\n" }
+
 // Reports every 30 seconds of sound, from the start to the end.
 pub fn steady(stage: Str, length: Int, gap: Duration = 0s) -> Text {
   var script = say(stage, 0, length)
@@ -31,6 +38,10 @@ fn work(folder: Path) -> u8 {
     for step in script.lines() {
       if step.strip_prefix("sleep ")?.to_int() is some(ms) {
         if ms > 0 and tasks.sleep(1ms * ms) is not :woke { return 1 }
+      } else if step.strip_prefix("print ") is some(whole) {
+        io.write_stdout("{whole}\n")
+      } else if step == "crash" {
+        return 1
       } else {
         io.write_stdout("{step} {episode}\n")
       }
