@@ -172,6 +172,63 @@ test "a line is progress only at a new position, whatever lengths were given" (l
   }
 }
 
+type Remark = report(position: Second) | announce(seconds: u16) | announce_for_another(seconds: u16)
+
+fn Remark.line(self) -> Text {
+  match self {
+    :report(position) => "progress encode {position} 600 a"
+    :announce(seconds) => "pause {seconds} a"
+    :announce_for_another(seconds) => "pause {seconds} b"
+  }
+}
+
+// When a worker is due to be suspected, if it has made these remarks a second apart.
+fn due_after(remarks: [Remark]) -> Duration {
+  var advanced_at = 0s, reached = -1, pauses: List<Int> = []
+  for index, remark in remarks {
+    if remark is :report(position) and position > reached {
+      advanced_at = 1s * index
+      reached = position
+      pauses.clear()
+    } else if remark is :announce(seconds) {
+      pauses.push(Int(seconds))
+    }
+  }
+
+  advanced_at + 1m + min(1s * (pauses.max() else 0), 1h)
+}
+
+test "a worker is suspected just when its wait and its longest pause have both passed" (
+  remarks: List<Remark>,
+) {
+  var ann = Worker { name: "ann", phase: :idle }
+  ann.assign("a", at(0s))
+  for index, remark in remarks {
+    _ = ann.say(1s * index, remark.line())
+    expect ann.deadline(Speeds.new(), timing) == at(due_after(remarks[..=index]))
+  }
+
+  expect ann.act_at(due_after(remarks) - 1us) is none
+  expect ann.act_at(due_after(remarks)) == :ask_for_diagnostics
+}
+
+test "an episode teaches the same whether or not its pauses were announced" (
+  remarks: List<Remark>,
+) {
+  var ann = Worker { name: "ann", phase: :idle }, bob = Worker { name: "bob", phase: :idle }
+  ann.assign("a", at(0s))
+  bob.assign("a", at(0s))
+  for index, remark in remarks {
+    _ = ann.say(1s * index, remark.line())
+    if remark is :report(_) { _ = bob.say(1s * index, remark.line()) }
+  }
+
+  end = 1s * remarks.size
+  :finished(announced) = ann.say(end, "done a") else panic("it held the episode")
+  :finished(unannounced) = bob.say(end, "done a") else panic("it held the episode")
+  expect announced.finish(at(end)) == unannounced.finish(at(end))
+}
+
 // A report, and the silence after it. The position is in 255ths of the episode.
 data Step { stage: StageName, position: u8, silent_ms: u32 }
 
