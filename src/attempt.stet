@@ -34,6 +34,11 @@ pub spec fn Attempt.has_room_for(self, stage: Str) -> Bool {
   @stages.has(stage) or @stages.size < 100
 }
 
+// The two differ in nothing but the pause that has been announced.
+pub spec fn Attempt.is_as_far_as(self, other: Attempt) -> Bool {
+  identical(self, Attempt { ..other, announced: @announced })
+}
+
 // The stage's longest pause that has ended, or none if the stage hasn't been reported.
 pub spec fn Attempt.longest_pause(self, stage: Str) -> Duration? {
   @stages.get(stage)?.longest_pause
@@ -65,7 +70,7 @@ pub fn Attempt.observe(edit self, report: Report, now: MonotonicTime) -> Bool {
   }
 
   claim if result {
-    @advanced_at == now and @last_advance == report
+    @advanced_at == now and @last_advance == report and @announced is none
   } else {
     identical(self, Attempt { ..old self, stages: @stages })
       and @stages.size == (old @stages).size

@@ -453,6 +453,15 @@ fn Supervisor.add_stall(edit self, index: Int, cause: Cause, ending: Str, now: M
     counted.position == reported?.position and counted.length == reported?.length
   }
 
+  // Its allowed wait includes any pause that was announced.
+  spec waited = (old @workers)[index].attempt.map(
+    tried => tried.unannounced_wait((old @state).speeds, (old @config).timing.patience)
+      + (tried.announced else 0s)
+  )
+
+  claim before State.add_stall(_, counted, _, _) { counted.allowed_wait == waited }
+  claim before State.note_stall(_, noted, _) { noted.allowed_wait == waited }
+
   claim State.add_stall called
     or (old @workers)[index].is_retired
     or (old @state).probation.owes((old @workers)[index].name)

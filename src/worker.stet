@@ -107,7 +107,23 @@ pub fn Worker.act(edit self, now: MonotonicTime, learned: Speeds, timing: Timing
     }
   }
 
-  // So it's left alone through a pause that the earlier episodes all had, until the clock reaches
+  // A pause that it announced is waited out in full. With none it gets no extra time, and whatever
+  // it has announced, it gets no more than an hour.
+  claim if old @phase is :working and not @is_retired and @attempt is some(held) {
+    wait = held.unannounced_wait(learned, timing.patience)
+    match held.announced {
+      some(pause) => (result is none) == (now < held.advanced_at + (wait + pause))
+      none => (result is none) == (now < held.advanced_at + wait)
+    }
+  }
+
+  claim if old @phase is :working and not @is_retired and @attempt is some(held) {
+    if now >= held.advanced_at + (held.unannounced_wait(learned, timing.patience) + 1h) {
+      result is some(:ask_for_diagnostics)
+    }
+  }
+
+  // It's left alone through a pause that the earlier episodes all had, until the clock reaches
   // its limit of 18,000 years.
   claim if old @phase is :working and not @is_retired and @attempt is some(held) {
     silence = now - held.advanced_at
@@ -200,6 +216,7 @@ pub fn Worker.assign(edit self, episode: Str, now: MonotonicTime) {
     and held.episode == episode
     and held.advanced_at == now
     and held.last_advance is none
+    and held.announced is none
 
   @phase = :working
   @attempt = Attempt.new(episode, now)
@@ -210,6 +227,7 @@ pub fn Worker.assign(edit self, episode: Str, now: MonotonicTime) {
 pub fn Worker.start_waiting(edit self, now: MonotonicTime) {
   require @attempt is some(held) and held.last_advance is none
   claim @attempt?.episode == (old @attempt)?.episode and @attempt?.advanced_at == now
+  claim @attempt?.announced is none
 
   @attempt = @attempt.map(unbegun => Attempt.new(unbegun.episode, now))
 }
@@ -264,8 +282,40 @@ pub fn Worker.hear(edit self, message: Message, now: MonotonicTime) -> Heard {
         and held.has_room_for(report.stage)
         and not held.has_reached(report.stage, report.position)
         and not held.has_reached(report.stage, report.length * 2) {
-      @phase is :working and @attempt?.advanced_at == now and @attempt?.last_advance == report
+      @phase is :working
+        and @attempt?.advanced_at == now
+        and @attempt?.last_advance == report
+        and @attempt?.announced is none
     }
+  }
+
+  // A pause counts just while it's at work on that episode. It isn't progress, and the longest
+  // stands for them all.
+  claim if message is :pause(episode, pause) {
+    if old @phase is :working and old @attempt is some(held) and held.episode == episode {
+      @phase is :working
+        and @attempt is some(paused)
+        and paused.announced == max(pause, held.announced else 0s)
+        and paused.is_as_far_as(held)
+    } else {
+      identical(self, old self) and result is :nothing
+    }
+  }
+
+  // Nothing else gives it extra time, and just an advance or `done` ends that.
+  claim if message is not :pause(_, _) {
+    @attempt?.announced
+      == if result is :advanced | :recovered | :finished(_) {
+        none
+      } else {
+        (old @attempt)?.announced
+      }
+  }
+
+  claim if result is :advanced | :recovered {
+    message is :progress(_, report)
+      and @attempt?.advanced_at == now
+      and @attempt?.last_advance == report
   }
 
   // It's idle, and so has no deadline, just when it has asked for an episode.
