@@ -47,13 +47,15 @@ The wait also allows for a stage's pauses, such as a warm-up or writing the resu
 
 Both go by the length that the worker reports, but a longer one than `--max-length` counts as that long, so that a corrupt header can't hide a stuck worker. Only the wait is affected, and no episode is refused for its length. Raise `--max-length` to your longest real episode if that's longer. Otherwise a stage that reports seldom, or whose pause grows with the sound, may be taken for stuck in such an episode.
 
-Set `--first-wait` above a healthy worker's longest pause, or that stage is never learned. If state.json is from a version that kept no pauses, its speeds, stalls and blame still count, and each stage gets at least `--first-wait` until three more finished episodes have had it. If it's from one that didn't keep which workers are doing badly, they all count as doing well.
+A worker that [announces a pause](#announcing-a-pause) gets that much time on top of all this.
+
+Set `--first-wait` above the longest pause that a healthy worker doesn't announce, or that stage is never learned. If state.json is from a version that kept no pauses, its speeds, stalls and blame still count, and each stage gets at least `--first-wait` until three more finished episodes have had it. If it's from one that didn't keep which workers are doing badly, they all count as doing well.
 
 ## When good episodes are set aside
 They aren't deleted, though a later episode of the same name that's set aside replaces one. Deal with the cause, and then move them from set-aside/ back to the inbox, which gives them a clean record.
 
-- **A pause that earlier episodes didn't have can't be told from a stall.** If it outlasts the allowed wait, the worker is stopped, and the pause isn't learned, since only finished episodes teach. So when a change brings a new pause, restart with `--min-wait` above it, and `--first-wait` at least as high. You can lower `--min-wait` again once ten more episodes have finished with that pause.
-- **A pause that fewer than half of the episodes have** never becomes the usual one. Keep `--min-wait` above it, or have the worker report a stage of its own just before it, which is learned from only the episodes that have it.
+- **A pause that earlier episodes didn't have can't be told from a stall,** unless it's announced. If it outlasts the allowed wait, the worker is stopped, and the pause isn't learned, since only finished episodes teach. So when a change brings a new pause, restart with `--min-wait` above it, and `--first-wait` at least as high. You can lower `--min-wait` again once ten more episodes have finished with that pause.
+- **A pause that fewer than half of the episodes have** never becomes the usual one. Have the worker announce it, keep `--min-wait` above it, or have the worker report a stage of its own just before it, which is learned from only the episodes that have it.
 - **A header that gives less than half of the real length** looks like an encoder that loops, if the sound past twice that length outlasts the allowed wait. Mend the header.
 - **Without a canary, an outage sets episodes aside.** If every worker stalls on everything, as when a shared service is down, each episode that's handed out stalls on the required number of workers.
 
@@ -105,6 +107,7 @@ It's started as `PROGRAM NAME FOLDER`, and prints these lines on standard output
 |-|-|
 | `ready` | It wants an episode. It then reads a line of standard input, which names a file in FOLDER. |
 | `progress STAGE POSITION LENGTH EPISODE` | STAGE is one word. POSITION and the episode's LENGTH are in seconds of sound, such as 12.5. |
+| `pause SECONDS EPISODE` | It's about to wait, and needs SECONDS longer for its next advance or `done`. |
 | `done EPISODE` | It has finished, and will say `ready` again. |
 
 A header may understate the length, so a stage's end is twice the LENGTH in the report. A position beyond all that the stage has reported is an advance, unless the stage has already reported one at or past that end. That's how an encoder that loops is found.
@@ -115,21 +118,32 @@ A name that begins with `.canary-` is the canary, and no real episode's name beg
 
 On SIGUSR1 it should print diagnostics and carry on. One that doesn't handle that signal dies of it, and loses its last chance to advance. SIGINT then goes to its whole process group, and SIGKILL to all of its descendants. If it can't process an episode, it should exit. An interrupted episode is begun again, so the work has to be safe to repeat.
 
+### Announcing a pause
+A worker that knows how long it will wait, as when a publishing service tells it to come back in a minute and a half, prints `pause 90 1.wav` first. The watchdog logs `ann: pausing on 1.wav`, and writes no record. That works before an episode's first report, and on the canary too.
+
+- **The number** is written as a position is, such as 90 or 2.5, and more than an hour counts as an hour. With a negative or unreadable number, or no episode, the line is ordinary output.
+- **The extra time** is added to the allowed wait, which still runs from the last advance. The next advance ends it, and none is carried over to another episode or a replacement. A worker that overstays is stopped in the usual way, and the `allowed_wait` in a stall's record includes the extra time.
+- **Pauses don't add up.** Until the next advance the longest one counts, and one that's no longer than an earlier one isn't logged. So a worker that's told to wait for another 90 seconds should announce the total, 180.
+- **The line is ignored** if it's about another episode, if the worker holds none, or while it's being asked for diagnostics or stopped.
+- **A finished episode teaches the same** whether or not its pauses were announced. So if most episodes pause in a stage, its allowed wait grows, and a real stall there takes longer to find.
+
 ## What's proved
 These are about the watchdog's own decisions and calls. They take the workers' lines as parsed, the options as passed on, and the system's answers as true.
 
 **Progress**
 - A position that a stage has already reached never counts as progress, whatever was reported in between. It doesn't extend the wait or call off a stop, and nor does `ready` or a line about another episode. Until the interrupt, any new position restarts the wait, in up to 100 stages of an episode, unless its stage had already reached twice the length in that report.
 - A worker in service that holds an episode is asked for diagnostics exactly when its allowed wait has passed. Unless it then advances or finishes, it's interrupted exactly when the time for them has passed. That time, like the wait for a new process's `ready`, runs from when it was asked or started, however late that was.
+- A pause that a worker announces for its episode, before it's asked for diagnostics, adds exactly that much to its wait, or the longest does if there are several. It never adds more than an hour, and isn't progress. Any other `pause` changes nothing.
+- Nothing else gives extra time. It lasts until the next advance or `done`, and each try at an episode begins with none. A stall's record includes it in the allowed wait.
 - After the interrupt, nothing that a worker says calls off the stop. A retired worker is stopped at its next round, and a released one that's in service is due to start again within a minute.
 - Each round of the loop takes all that was read, and then looks at every worker's deadline. That each line, finish and exit is passed on, that a first wait is begun only once, and that the rounds come on time are only tested.
 - A worker's process has no time limit of its own. The loop begins a stop, set to SIGINT and then `--kill-wait`, only for that interrupt or a retirement. Which signals then reach the process, and that it gets no others, is only tested.
 
-**The allowed wait**
+**The allowed wait, before any announced pause is added**
 - It's never under `--min-wait`. It's `--first-wait` before an episode's first report, and in a stage that fewer than three episodes have had.
 - An episode that's longer than `--max-length` gets just the wait that one of that length would. That a shorter one gets no more is only tested.
 - In a learned stage, take any speed, gap between reports and pause. If most of a stage's remembered episodes were within all three, the wait is no longer than "How long it waits" gives for them, once the stage's pauses are learned. If at least half were beyond all three, it's no shorter, up to 31 years. So a few odd episodes can't hide a stuck worker or stop a healthy one. Measuring an episode's speed and gaps is only tested.
-- A worker is left alone through a pause if the stage's remembered longest pauses are all at least as long, in an episode of any length, given a slack above 1 and a `--first-wait` above the pause. Pauses never raise a wait above `--first-wait`.
+- A worker is left alone through a pause if the stage's remembered longest pauses are all at least as long, in an episode of any length, given a slack above 1 and a `--first-wait` above the pause. Learned pauses never raise a wait above `--first-wait`.
 - A finished episode yields each stage's longest pause, and learning it drops only the oldest of twenty. That the loop passes it on, and that it's read back after a restart, is only tested.
 
 **Verdicts**
@@ -159,11 +173,12 @@ These are about the watchdog's own decisions and calls. They take the workers' l
 - A verdict or an incident record is saved in state.json before it's carried out, and stays there until that has succeeded. No round ends with one unsaved, or with an unsaved change to who owes the canary, who is suspended or an outage. Which files that writes, and recovery after a crash, are only tested.
 
 ## What's only tested
-- With real processes (test/): the signals, and that a worker's children are gone before its replacement starts. That includes children that ignore signals or leave the session, and a watchdog that's killed and started again. Also a frozen watchdog, a full log pipe, a logger that the launcher started, floods of output, a backlog through 64 workers, and an outage in which workers hang, crash and spoil their copies of the canary.
+- With real processes (test/): the signals, and that a worker's children are gone before its replacement starts. That includes children that ignore signals or leave the session, and a watchdog that's killed and started again. Also a frozen watchdog, a full log pipe, a logger that the launcher started, floods of output, a backlog through 64 workers, workers that pause beside one that floods it with announcements, and an outage in which workers hang, crash and spoil their copies of the canary.
 - On a simulated machine: generated mixes of good and bad episodes, a child process that can't be killed, and a slow disk. That no episode, verdict or record is lost or repeated through kills, power failures and disk errors, even if the power fails after the next run has recovered.
 - With a canary: generated outages and restarts, and that no suspension, outage or confirmation is lost or repeated through stops, kills and power failures.
 - That who may take a retry is the same after a stop, a kill or a power failure, and that a shutdown counts against no worker.
 - That a worker which goes as it went before is never suspected, over whole runs of generated reports and pauses. That pauses outlast a restart, and that a folder which has none learns them.
+- That an announced pause is logged, writes no record and changes nothing that an episode teaches.
 - Reading the workers' lines, what a record keeps of their output, and that each option takes effect.
 
 ## What's checked at run time
