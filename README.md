@@ -128,45 +128,53 @@ A worker that knows how long it will wait, as when a publishing service tells it
 - **A finished episode teaches the same** whether or not its pauses were announced. So if most episodes pause in a stage, its allowed wait grows, and a real stall there takes longer to find.
 
 ## What's proved
-These are about the watchdog's own decisions and calls. They take the workers' lines as parsed, the options as passed on, and the system's answers as true.
+These are about the watchdog's own decisions and calls. They take the workers' lines as parsed, the options as passed on, and the system's answers as true. It's only tested that each stall and verdict gets its incident record, and that a run begins by going over the stalls that earlier runs left. REVIEWS.md has the known bugs.
+
+A worker is *in service* unless it's retired. Once it has ended, it's *released* when it gives up its episode and may be replaced.
 
 **Progress**
 - A position that a stage has already reached never counts as progress, whatever was reported in between. It doesn't extend the wait or call off a stop, and nor does `ready` or a line about another episode. Until the interrupt, any new position restarts the wait, in up to 100 stages of an episode, unless its stage had already reached twice the length in that report.
 - A worker in service that holds an episode is asked for diagnostics exactly when its allowed wait has passed. Unless it then advances or finishes, it's interrupted exactly when the time for them has passed. That time, like the wait for a new process's `ready`, runs from when it was asked or started, however late that was.
-- A pause that a worker announces for its episode, before it's asked for diagnostics, adds exactly that much to its wait, or the longest does if there are several. It never adds more than an hour, and isn't progress. Any other `pause` changes nothing.
-- Nothing else gives extra time. It lasts until the next advance or `done`, and each try at an episode begins with none. A stall's record includes it in the allowed wait.
+- A pause that a worker announces for its episode adds exactly that much to its wait, if the line is read before the worker is asked for diagnostics. Of several, the longest counts. It never adds more than an hour, and isn't progress. Any other `pause` changes nothing.
+- Nothing else gives extra time. It lasts until the next advance or `done`, and each try at an episode begins with none. A stall's record includes it in the allowed wait. The rest of that figure is worked out once the worker has ended, so it may not be the wait that ran out.
 - After the interrupt, nothing that a worker says calls off the stop. A retired worker is stopped at its next round, and a released one that's in service is due to start again within a minute.
-- Each round of the loop takes all that was read, and then looks at every worker's deadline. That each line, finish and exit is passed on, that a first wait is begun only once, and that the rounds come on time are only tested.
+- Each round of the loop takes all that was read, and then looks at every worker's deadline. That each line, finish and exit is passed on, that a first wait is begun only once, and that the rounds come on time are only tested. A wait keeps running while the watchdog is held up, even if the worker is blocked because its output isn't being read.
 - A worker's process has no time limit of its own. The loop begins a stop, set to SIGINT and then `--kill-wait`, only for that interrupt or a retirement. Which signals then reach the process, and that it gets no others, is only tested.
 
 **The allowed wait, before any announced pause is added**
+
+It goes by what has been learned so far, so it can change while a worker is waiting.
+
 - It's never under `--min-wait`. It's `--first-wait` before an episode's first report, and in a stage that fewer than three episodes have had.
 - An episode that's longer than `--max-length` gets just the wait that one of that length would. That a shorter one gets no more is only tested.
-- In a learned stage, take any speed, gap between reports and pause. If most of a stage's remembered episodes were within all three, the wait is no longer than "How long it waits" gives for them, once the stage's pauses are learned. If at least half were beyond all three, it's no shorter, up to 31 years. So a few odd episodes can't hide a stuck worker or stop a healthy one. Measuring an episode's speed and gaps is only tested.
-- A worker is left alone through a pause if the stage's remembered longest pauses are all at least as long, in an episode of any length, given a slack above 1 and a `--first-wait` above the pause. Learned pauses never raise a wait above `--first-wait`.
+- Once a stage and its pauses are learned, a minority of odd episodes can't hide a stuck worker or stop a healthy one. If most of its remembered episodes kept within some time per minute, gap between reports and pause, the wait is no longer than "How long it waits" gives for those three figures. If at least half reached all three, it's no shorter, up to 31 years. Measuring an episode's speed and gaps is only tested.
+- A worker is left alone through a pause if the stage's remembered longest pauses are all at least as long, in an episode of any length, given a slack above 1 and a `--first-wait` above the pause.
+- Only a stage's speed can raise the wait above `--first-wait`. But the time spent in a pause, announced or not, counts toward that speed. So long pauses in most episodes can raise it far higher.
 - A finished episode yields each stage's longest pause, and learning it drops only the oldest of twenty. That the loop passes it on, and that it's read back after a restart, is only tested.
 
 **Verdicts**
-- When a worker in service ends stuck, or crashes with an episode, that's a stall, which is recorded unless the worker is suspended, and counted unless it owes the canary. It's only counted against the episode that its worker held. Without a canary, a counted stall sets it aside exactly when the required number of different workers have then stalled on it. Nothing else decides to set one aside, except that a finished canary or the start of a run may set aside one that has that many stalls that count. That a run does begin so is only tested.
-- When a worker in service finishes an episode, every other worker whose stall on it still counts is blamed. Blame retires a worker only then, and only with the required number of unexpired stalls against it. Nothing else decides to retire one, apart from the reading of retired/. That reading, carrying out a retirement, and dropping the stalls of a retired worker or a removed episode are only tested.
+- When a worker in service ends stuck, or crashes with an episode, that's a stall. It can only count against the episode that the worker held, and not if the worker owes the canary. That it does count otherwise, and is kept until a verdict, is only tested.
+- Without a canary, a stall sets its episode aside exactly when the episode then has stalls from the required number of different workers. Otherwise only a finished canary or the start of a run can set one aside, and that takes as many stalls.
+- When a worker in service finishes an episode, every other worker whose stall on it still counts is blamed. Blame retires a worker only then, and only with the required number of unexpired stalls against it. Nothing else decides to retire one, apart from the reading of retired/. That reading, carrying out a retirement, and dropping the stalls of a retired worker or a removed episode are only tested. If a worker is retired by hand and isn't in the run's `--worker` list, its stalls may still count.
 
 **The canary**
 - With a canary, a stall alone never sets an episode aside. That takes confirmed stalls from the required number of different workers, and a finished canary sets aside every episode that then has them. A stall is confirmed by nothing but its own worker's finishing the canary.
-- A worker that ends owes the canary, unless it was being stopped for a retirement, and is suspended just if it owed it already. That failure counts against no episode, and the suspension drops just its unconfirmed stalls. Only finishing the canary, or a run without one, lets it off.
+- A worker that ends owes the canary, unless it was stopped for a retirement or a shutdown. Only finishing the canary, or a run without one, lets it off.
+- A worker is suspended exactly when it fails while it already owes the canary. That second failure counts against no episode, and the suspension drops its unconfirmed stalls and no others.
 - A run with a canary begins with every unconfirmed stall's worker owing it, and a run without one with nobody owing it.
 - A worker that owes the canary is given only a name that begins with `.canary-`, and a hand-out doesn't leave it idle if it's in service. Finishing such a name teaches nothing, blames nobody, sends nothing to done/ and doesn't change who is doing badly. What the copy holds is only tested.
-- A look for an outage finds one just when there are workers in service and all are suspended, and any finish ends it. When it looks and which workers it takes to be in service, and all four kinds of record, are only tested.
+- A check for an outage begins one exactly when there are workers in service and all are suspended. Finishing the canary or an episode ends it. When it checks, which workers it takes to be in service, and the canary's four kinds of record are only tested.
 - Over a whole run, it's only tested that no failure comes between a stall and its confirmation, and that an outage counts against nothing and work then resumes.
 
 **Handing out**
 - No episode is given to a worker while another holds it. A worker holds one until it finishes it, or has ended and been released. For a copy of the canary, that's checked on every call.
-- A worker in service may take any begun episode that's free, once it doesn't owe the canary, unless its own stall on it still counts, or it's a retry that's kept for a worker that's doing well. Nobody may take one that has the required number of stalls. With fewer, some worker may always take it, if any in service hasn't stalled on it.
+- A worker in service may take any begun episode that's free, once it doesn't owe the canary, unless its own stall on it still counts, or it's a retry that's kept for a worker that's doing well. Nobody may take one that has the required number of stalls. With fewer, some worker may always take it, if any in service hasn't stalled on it. That the hand-out keeps to these restrictions is only tested.
 - A worker is doing badly once a round finds that it has ended, unless it was being stopped for a retirement, and until it finishes an episode. No verdict or retirement changes that, and each round that changes it saves it. Who may take a free episode depends only on that, the saved stalls, who owes the canary, the options and who is in service.
 - After a hand-out, no worker is idle beside a begun episode that it may take. Only a name that has been seen to be a plain file is moved in from the inbox. The rest of the inbox's handling, and the order of the episodes, are only tested.
 
 **Child processes**
-- A worker that has ended is released for replacement only when each stray process that a sweep then finds is known to be another's. That's only concluded if this worker had no process, or its tree was seen still running after the stray was found. Each such check forgets the strays that have gone.
-- A sweep leaves out no stray that the system lists, and sends SIGKILL to each running one. It spares just the children that the watchdog had before it started any worker. That the system finds and ends a tree's processes is only tested.
+- A worker that has ended is released only after a sweep for *strays*, which are processes that have outlived their worker's tracker, and only if each one found is known to be another worker's. That's known only if this worker had no process when the stray was found, or its tracker was seen still running afterwards. Each such check forgets the strays that have gone.
+- A sweep leaves out no stray that the system lists, and sends SIGKILL to each running one. It spares just the children that the watchdog had before it started any worker. That a tracker finds and ends its worker's processes is only tested.
 
 **Saving**
 - Loading state.json only succeeds once every pending verdict and record has been carried out, however many there are. It keeps the file's speeds, stalls, confirmations, blame, who is doing badly, who owes the canary or is suspended, and any outage. It never gives a count of incidents that's negative or near overflowing.
