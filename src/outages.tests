@@ -180,6 +180,33 @@ test "finishing the canary begins the restart delays afresh" with scenarios {
   })
 }
 
+test "a canary that passes doesn't speed up an outage that it can't see" with scenarios {
+  with_machine(() => {
+    for number in 1..=20 { deliver("{number}", "ann:crash") }
+    run = start_ann_alone()
+
+    // Each canary takes ten seconds. The fifth crash comes at 64s, and is followed by a minute.
+    wait(2m)
+    expect given_to("ann", run).filter(name => name != ".canary-ann.wav").size == 5
+  })
+}
+
+test "the canary takes back a failure on it, and not the one that it followed" with scenarios {
+  with_machine(() => {
+    set_service("ann:crash")
+    deliver("a", "ann:crash")
+    run = start_ann_alone()
+    wait(1.5s)
+    set_service("")
+
+    // It crashes on the episode again at 12.5s. That's the second failure to count, so it waits 1s.
+    wait(11.5s)
+    expect incidents(run).last() == "worker ann stalled on a (crashed)" and Exec.calls.size == 3
+    wait(1s)
+    expect Exec.calls.size == 4
+  })
+}
+
 test "a worker still owes the canary after a restart, unless that has none" with scenarios {
   with_machine(() => {
     // Its second crash changes nothing else, as it holds no episode and is doing badly already.
