@@ -207,6 +207,66 @@ test "the canary takes back a failure on it, and not the one that it followed" w
   })
 }
 
+// How a worker's next try goes, whether that's at an episode or at the canary.
+table Outcome | script: Str {
+  finishes    | ""
+  crashes     | "ann:crash"
+}
+
+// What a worker has been through in this run.
+data Try { is_canary: Bool, outcome: Outcome }
+
+// By README.md, the restart delay after the last of these tries, which crashed.
+fn delay_after(tries: [Try]) -> Duration {
+  var counted = 0
+  for at, each in tries {
+    is_taken_back = tries[at..].any(
+      later => later.outcome is :finishes and (each.is_canary or not later.is_canary)
+    )
+    if not is_taken_back and each.outcome is :crashes { counted += 1 }
+  }
+
+  [0s, 1s, 5s, 15s].get(counted - 1) else 1m
+}
+
+fn count_tries(run: HostProcess) -> Int {
+  run.stderr().count("ann: finished") + run.stderr().count("ann: exited")
+}
+
+test "each restart is delayed by the failures that no finish has taken back" (
+  outcomes: [Outcome; 9],
+) with scenarios {
+  set_time_limit(120s)
+  with_machine(() => {
+    run = start_ann_alone()
+    var tries = List<Try>()
+    for at, outcome in outcomes {
+      // The canary may follow a crash on an episode at once, so it's set up beforehand.
+      next_script = outcomes.get(at + 1)?.script else ""
+      is_canary = tries.last()?.outcome is some(:crashes)
+      if not is_canary {
+        set_service(next_script)
+        deliver("{at}", outcome.script)
+      }
+
+      while count_tries(run) == at { wait(100ms) }
+      if is_canary { set_service(next_script) }
+      remove_file("show/working/{at}")
+      tries.push(Try { is_canary, outcome })
+      if outcome is :finishes { continue }
+
+      restarts = tries.count(each => each.outcome is :crashes)
+      if delay_after(tries) > 0s {
+        wait(delay_after(tries) - 200ms)
+        expect Exec.calls.size == restarts
+      }
+
+      wait(300ms)
+      expect Exec.calls.size == restarts + 1
+    }
+  })
+}
+
 test "a worker still owes the canary after a restart, unless that has none" with scenarios {
   with_machine(() => {
     // Its second crash changes nothing else, as it holds no episode and is doing badly already.
