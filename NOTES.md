@@ -18,6 +18,7 @@
 12. With a canary, an outage that lasts until every worker is suspended counts against no episode and no worker, and work resumes by itself afterwards.
 13. A worker that announces one pause of up to an hour, and advances within its allowed wait plus that pause, isn't stopped as stuck. It has to announce it before it's asked for diagnostics.
 14. A worker that announces no pause gets no extra time, whatever other workers, earlier episodes or its earlier processes announced.
+15. A worker that keeps failing on real episodes is slowed by the usual restart delays, however often it finishes the canary.
 
 ## Other rules
 - A worker is a name. Its replacement is the same worker, and keeps its stalls and blame.
@@ -47,7 +48,7 @@
 - If every worker in service has stalled on an episode, and they're too few to set it aside, it waits in working/ and is logged. A restart with a low enough `--set-aside-after` sets it aside.
 - A retired worker is stopped at once, and no spare takes its place. Its stalls no longer count against any episode, and an episode that it finishes meanwhile blames nobody.
 - Blame is dated by the system's clock. If that's set back, the blame lasts until `--forgive-after` has passed from its date.
-- A worker that fails again without finishing an episode or the canary is restarted after 1s, 5s, 15s and then 1m. It's never retired for that alone. Each run starts every worker in service at once, and begins those delays afresh.
+- A worker that fails again without finishing a real episode is restarted after 1s, 5s, 15s and then 1m. Finishing the canary takes back only the failures that it had while it owed that. It's never retired for that alone. Each run starts every worker in service at once, and begins those delays afresh.
 - A worker that exits while it holds no episode is logged, and gets no stall record. One that never says `ready` gets a record unless it's suspended, and no blame.
 - A child process that can't be killed holds up its worker and its episode for as long as it lasts, and the next watchdog too if it still has descriptor 3, which is workers.lock.
 - The children that the watchdog was started with, such as a shell's pipe to a logger, are left alone. Any other process that becomes its child is killed as a worker's stray, even an orphan of theirs. So in a container, run it under an init and not as process 1.

@@ -81,7 +81,8 @@ Within about 15 seconds all three episodes are in done/, and the log has these l
     incident 9: the outage is over
     incident 10: worker bob is resumed
 
-- **Trying it.** A worker that stalls or crashes, with or without an episode, *owes* the canary, and is given nothing else until it finishes it. Each try gets a fresh copy in working/, and is watched and stopped as any episode is. The canary never goes to done/ or set-aside/, and teaches no speeds or pauses. Finishing it begins the worker's restart delays afresh, but only a real episode makes it count as doing well.
+- **Trying it.** A worker that stalls or crashes, with or without an episode, *owes* the canary, and is given nothing else until it finishes it. Each try gets a fresh copy in working/, and is watched and stopped as any episode is. The canary never goes to done/ or set-aside/, and teaches no speeds or pauses. Only a real episode makes a worker count as doing well.
+- **Restart delays.** A worker that keeps failing is restarted at once, and then after 1s, 5s, 15s and 1m. Finishing the canary takes back only the failures that it had while it owed the canary. The others count until it finishes a real episode, or a new run begins. So several corrupt uploads in a row may take as long as without a canary.
 - **Confirming.** A stall is *confirmed* when its worker then finishes the canary. An episode is set aside as soon as it has confirmed stalls from `--set-aside-after` different workers. While it has that many stalls and too few are confirmed, it's given to nobody. With fewer it's retried, and finishing it blames those who stalled, confirmed or not.
 - **Suspending.** A worker that stalls or crashes while it owes the canary, even before `ready`, is *suspended*. Its unconfirmed stalls are dropped, so they count against nothing and it may take those episodes again. It keeps trying the canary, after the usual restart delays, and is resumed when it finishes it. The failure that suspends it gets the usual stall record, if any, and later ones are only logged. None of them brings blame.
 - **Outages.** One begins when there are workers in service and all are suspended. It ends when any worker next finishes the canary or an episode.
@@ -96,7 +97,7 @@ Within about 15 seconds all three episodes are in done/, and the log has these l
 
 The canary has limits:
 
-- **It only tests the steps that it goes through.** If the service that's down is one that it skips, as publishing may be, the workers pass it and good episodes are set aside.
+- **It only tests the steps that it goes through.** If the service that's down is one that it skips, as publishing may be, the workers pass it and good episodes are set aside, about as fast as without a canary.
 - **A bad canary suspends healthy workers,** each at its first stall or crash, and in the end looks like an outage. Restart with a good one, or with none.
 - **An outage that ends before the canary has failed goes unnoticed.** The stalls that it caused are then confirmed, and count like any others.
 

@@ -165,7 +165,8 @@ test "the canary teaches nothing, and doesn't make its worker count as doing wel
   })
 }
 
-test "finishing the canary begins the restart delays afresh" with scenarios {
+test "finishing the canary takes back the failures before `ready` while it was owed"
+    with scenarios {
   with_machine(() => {
     for _ in 0..4 {
       Exec.register_once("encoder", exec.Script { code: 1 }, ["ann"])
@@ -174,8 +175,11 @@ test "finishing the canary begins the restart delays afresh" with scenarios {
     deliver("a", "ann:crash")
     run = start_ann_alone()
 
-    // It waits 1s, 5s and 15s, does the canary and crashes, and a fifth delay would be a minute.
-    wait(33s)
+    // It waits 1s, 5s and 15s, does the canary and crashes. Only the first of those four failures
+    // still counts, so it then waits 1s and not a minute.
+    wait(32.3s)
+    expect given_to("ann", run) == [".canary-ann.wav", "a"]
+    wait(700ms)
     expect given_to("ann", run) == [".canary-ann.wav", "a", ".canary-ann.wav"]
   })
 }
@@ -249,12 +253,17 @@ test "each restart is delayed by the failures that no finish has taken back" (
         deliver("{at}", outcome.script)
       }
 
-      while count_tries(run) == at { wait(100ms) }
+      for _ in 0..120 {
+        if count_tries(run) == at { wait(100ms) }
+      }
+
+      expect count_tries(run) == at + 1
       if is_canary { set_service(next_script) }
-      remove_file("show/working/{at}")
       tries.push(Try { is_canary, outcome })
       if outcome is :finishes { continue }
 
+      // Otherwise a suspension would let it take this episode again.
+      remove_file("show/working/{at}")
       restarts = tries.count(each => each.outcome is :crashes)
       if delay_after(tries) > 0s {
         wait(delay_after(tries) - 200ms)

@@ -318,6 +318,9 @@ fn Supervisor.handle_exit(edit self, index: Int, result: exec.RunResult, now: Mo
       and Supervisor.add_stall never called
   }
 
+  // The canary can only take this failure back if the worker owed it already.
+  claim before Worker.end(ended, owed) { owed == (old @state).probation.owes(ended.name) }
+
   // Every stuck worker gets a record, and so does one that crashes with an episode, unless it's
   // suspended already.
   claim after Worker.end(ended) returned how {
@@ -358,13 +361,13 @@ fn Supervisor.handle_exit(edit self, index: Int, result: exec.RunResult, now: Mo
   @outputs[index].end()
   ending = describe(result)
   @log(index, system.unquoted_line(ending))
-  cause: Cause = match @workers[index].end() {
+  name = copy @workers[index].name
+  cause: Cause = match @workers[index].end(owes_canary: @state.probation.owes(name)) {
     :stuck => :stuck
     :crashed => :crashed
     :dismissed => return
   }
 
-  name = copy @workers[index].name
   @state.set_doing_well(name, false)
 
   // A worker that can't start, or is suspended, would fill the folder with records.

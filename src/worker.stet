@@ -1,6 +1,7 @@
 // One named worker, through all the processes that run under its name. This decides what to do to
 // it and when, and the supervisor does it.
 import ./attempt { Attempt }
+import ./folders { CopyName }
 import ./pace { Pace }
 import ./protocol { Message }
 import ./speeds { Patience, Speeds }
@@ -30,9 +31,10 @@ pub type Worker {
   pub readonly phase: Phase = :down(MonotonicTime.distant_past()),
   // It holds an episode until that's finished, or until all of its processes are gone.
   pub readonly attempt: Attempt? = none,
-  // How often it has stalled or crashed in this run since it last finished an episode, which sets
-  // its restart delay.
-  failures: Size = 0,
+  // Its stalls and crashes in this run set its restart delay. Those that it had while it owed the
+  // canary count until it finishes that, and the others until it finishes a real episode.
+  pub readonly failures: Size = 0,
+  pub readonly canary_failures: Size = 0,
   pub readonly is_retired: Bool = false,
   // It has been found slow on the episode that it holds.
   is_slow: Bool = false,
@@ -66,6 +68,10 @@ pub type Worker {
   }
 
   claim every method except [act, await_answer, assign, hear, end, clear] { @phase == old @phase }
+
+  claim every method except [hear, end] {
+    @failures == old @failures and @canary_failures == old @canary_failures
+  }
 
   claim every method except [set_retired] { @is_retired == old @is_retired }
 
@@ -273,7 +279,14 @@ pub fn Worker.hear(edit self, message: Message, now: MonotonicTime) -> Heard {
     else => @attempt?.episode == (old @attempt)?.episode
   }
 
-  claim @failures == if result is :finished(_) { 0 } else { old @failures }
+  // The canary takes back only the failures that it had while it owed that.
+  claim @canary_failures == if result is :finished(_) { 0 } else { old @canary_failures }
+  claim @failures
+    == if result is :finished(finished) and not finished.episode.starts_with(".canary-") {
+      0
+    } else {
+      old @failures
+    }
 
   // A new position in its episode starts the wait again, even during the diagnostics.
   claim if message is :progress(episode, report) and old @attempt is some(held) {
@@ -349,20 +362,23 @@ pub fn Worker.hear(edit self, message: Message, now: MonotonicTime) -> Heard {
     :done(episode) => {
       if not @holds(episode) { return :nothing }
       @phase = :preparing(now)
-      @failures = 0
+      @canary_failures = 0
+      if CopyName.of(episode) is none { @failures = 0 }
       :finished(@attempt.take() else panic("it holds the episode"))
     }
   }
 }
 
 // The process has ended, or couldn't be started.
-pub fn Worker.end(edit self) -> Ending {
+pub fn Worker.end(edit self, owes_canary: Bool) -> Ending {
   claim @phase is :clearing
 
   // It's only called stuck if it was asked for diagnostics, and being dismissed is no failure.
   claim (result is :stuck) == (old @phase is :diagnosing(_) | :interrupted)
   claim (result is :dismissed) == (old @phase is :dismissed)
-  claim @failures == old @failures + if result is :dismissed { 0 } else { 1 }
+  spec added = if result is :dismissed { 0 } else { 1 }
+  claim @failures == old @failures + if owes_canary { 0 } else { added }
+  claim @canary_failures == old @canary_failures + if owes_canary { added } else { 0 }
 
   ending: Ending = match replace(edit @phase, :clearing) {
     :diagnosing(_) | :interrupted => :stuck
@@ -371,7 +387,8 @@ pub fn Worker.end(edit self) -> Ending {
     :down(_) | :clearing => panic("there was no process to end")
   }
 
-  if ending is not :dismissed { @failures += 1 }
+  if ending is :dismissed { return ending }
+  if owes_canary { @canary_failures += 1 } else { @failures += 1 }
   ending
 }
 
@@ -394,6 +411,13 @@ pub fn Worker.clear(edit self, strays: Set<Int>, now: MonotonicTime) {
 
   claim if @phase is :down(restart_at) { restart_at <= now + 1m }
 
+  // Whatever the canary has shown, a worker that keeps failing on real episodes is slowed.
+  claim if @phase is :down(restart_at) {
+    every (count, delay) in [(2, 1s), (3, 5s), (4, 15s), (5, 1m)] {
+      if @failures >= count { restart_at >= now + delay }
+    }
+  }
+
   // A stray that has gone is forgotten, since one of its own processes may get that ID later.
   claim every pid: Int {
     @others_strays.has(pid) == ((old @others_strays).has(pid) and strays.has(pid))
@@ -402,7 +426,7 @@ pub fn Worker.clear(edit self, strays: Set<Int>, now: MonotonicTime) {
   @others_strays.retain(pid => strays.has(pid))
   if strays.any(pid => not @others_strays.has(pid)) { return }
   @attempt = none
-  @phase = :down(now + restart_delay(@failures))
+  @phase = :down(now + restart_delay(@failures + @canary_failures))
 }
 
 // A worker that keeps failing is slowed down, so that it doesn't run through the whole inbox.

@@ -28,7 +28,7 @@ test "a worker that talks without advancing is asked, interrupted, cleared and r
   expect ann.act_at(60s) == :ask_for_diagnostics
   expect ann.say(62s, "progress encode 1 600 a") is :nothing and ann.act_at(62s) is none
   expect ann.act_at(63s) == :interrupt and ann.act_at(1h) is none
-  expect ann.end() == :stuck and ann.act_at(2h) is none and ann.holds("a")
+  expect ann.end(owes_canary: false) == :stuck and ann.act_at(2h) is none and ann.holds("a")
   ann.clear(Set(), at(2h))
   expect not ann.holds("a") and ann.act_at(2h) == :start
 }
@@ -103,7 +103,7 @@ test "no extra time is carried over to the next episode or to a replacement" {
   if each(true, false) {
     expect ann.say(0s, "done a") is :finished(_)
   } else {
-    expect ann.end() == :crashed
+    expect ann.end(owes_canary: false) == :crashed
     ann.clear(Set(), at(0s))
     expect ann.act_at(0s) == :start
   }
@@ -123,7 +123,7 @@ test "after an episode it has to say that it's ready" {
 test "a worker that keeps crashing is restarted ever later" {
   var ann = Worker.new("ann"), now = 0s
   for delay in [0s, 1s, 5s, 15s, 1m, 1m] {
-    expect ann.act_at(now) == :start and ann.end() == :crashed
+    expect ann.act_at(now) == :start and ann.end(owes_canary: false) == :crashed
     ann.clear(Set(), at(now))
     now += delay
     expect ann.deadline(Speeds.new(), timing) == at(now)
@@ -133,7 +133,9 @@ test "a worker that keeps crashing is restarted ever later" {
 test "a retired worker is stopped without blame, and stays down until it's reinstated" {
   var ann = busy_worker()
   ann.is_retired = true
-  expect ann.act_at(1s) == :dismiss and ann.end() == :dismissed and ann.failures == 0
+  expect ann.act_at(1s) == :dismiss
+    and ann.end(owes_canary: false) == :dismissed
+    and ann.failures == 0
   ann.clear(Set(), at(2s))
   expect ann.act_at(1h) is none
   ann.is_retired = false
@@ -143,7 +145,7 @@ test "a retired worker is stopped without blame, and stays down until it's reins
 test "its own stray process holds up its replacement and its episode, and another's doesn't" {
   var ann = busy_worker()
   ann.rule_out(Set.of([70]))
-  expect ann.end() == :crashed
+  expect ann.end(owes_canary: false) == :crashed
   ann.clear(Set.of([70, 71]), at(1s))
   expect ann.act_at(1h) is none and ann.holds("a")
   ann.clear(Set.of([70]), at(1h))
