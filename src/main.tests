@@ -594,6 +594,24 @@ test "an episode that replaces one removed by hand doesn't inherit its stalls" w
   })
 }
 
+test "an episode may be removed by hand at any moment as it's being moved out" with scenarios {
+  lag = 1ms * each(0..40)
+  with_machine(() => {
+    (script, last_line) = each(("", "ann: finished a"), ("ann:crash bob:crash", "bob: exited"))
+    deliver("a", script)
+    watchdog = start_command(two_workers)
+    wait(if script.is_empty() { 10s } else { 1s })
+    for _ in 0..1000 {
+      if not logged(watchdog, last_line) { wait(1ms) }
+    }
+
+    wait(lag)
+    remove_file("show/working/a")
+    wait(1s)
+    expect logged(watchdog, last_line) and watchdog.exit_code() is none
+  })
+}
+
 test "stalls that were dropped don't come back when the watchdog is killed" with scenarios {
   with_machine(() => {
     write_file("show/state.json", `{"ledger":{"stalls":{"a":{"ann":1}},"strikes":{}}}`)
