@@ -83,7 +83,9 @@ pub fn Folders.settle(self, episode: Str, to: Place) {
 
   // Renaming one hard link to a file over another does nothing, and leaves both.
   target = @file(to, episode)
-  if is_one_file(from, target) { io.remove(from) } else { io.rename(from, target) }
+  (if is_one_file(from, target) { io.remove(from) } else { io.rename(from, target) }) catch e {
+    if e.reason is not :missing or io.exists(from) { fail e }
+  }
 }
 
 // A run that's killed during a move may not have synced it. It would look done, and a later power
