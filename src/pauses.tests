@@ -137,6 +137,40 @@ test "an encoder that loops is stopped at twice the length, and its record says 
   })
 }
 
+// Reports ever higher positions, ten seconds of sound and 20 ms apart, for twenty seconds.
+fn looping(length_at: fn(Int) -> Text) -> Text {
+  var script = ""
+  for position in 10..=10_000 by 10 {
+    script.add("progress encode {position} {length_at(position)}\n" + pause(20ms))
+  }
+
+  script
+}
+
+// Runs an episode with this script and a --max-length of a minute, and expects both workers to be
+// stopped on it. Returns the position and the length in the first record.
+fn where_it_stalls(script: Text) -> Text {
+  deliver([script])
+  _ = start_command("{two_workers} {short_waits} --first-wait 1s --max-length 1m")
+  wait(5s)
+  expect read_file("show/set-aside/1") is not none
+  record = json.parse(first_incident() else "")
+  "{record.at("position").json()} of {record.at("length").json()}"
+}
+
+test "an encoder that loops is stopped at twice --max-length, if its length is more"
+    with scenarios {
+  with_machine(() => {
+    expect where_it_stalls(looping(_ => "3600000")) == "120 of 3600000"
+  })
+}
+
+test "an encoder that loops is stopped, though its length grows with its position" with scenarios {
+  with_machine(() => {
+    expect where_it_stalls(looping(position => "{position}")) == "120 of 120"
+  })
+}
+
 test "a worker that hangs on an episode of 1,000 hours gets the wait for six" with scenarios {
   with_machine(() => {
     chatter = (say("encode", 30, 3_600_000) + pause(50ms)).repeat(1000)
