@@ -171,6 +171,30 @@ test "an encoder that loops is stopped, though its length grows with its positio
   })
 }
 
+// What a corrupt header makes a worker give as the length.
+type Header = fixed(Length) | ahead_of_position(seconds: u8)
+
+fn Header.length_at(self, position: Int) -> Text {
+  match self {
+    :fixed(length) => "{length.float_seconds()}"
+    :ahead_of_position(seconds) => "{position + Int(seconds)}"
+  }
+}
+
+test "whatever lengths it gives, a worker doesn't advance beyond twice --max-length" (
+  headers: [Header; 3],
+  extra_seconds: u8,
+) with scenarios {
+  with_machine(() => {
+    max_length = 1 + Int(extra_seconds)
+    deliver([looping(position => headers[position / 10 % 3].length_at(position))])
+    _ = start_command("{two_workers} {short_waits} --first-wait 1s --max-length {max_length}s")
+    wait(3s)
+    expect first_stall() == "1 in encode, allowed 1.0"
+    expect json.parse(first_incident() else "").at("position").int() < 2 * max_length + 10
+  })
+}
+
 test "a worker that hangs on an episode of 1,000 hours gets the wait for six" with scenarios {
   with_machine(() => {
     chatter = (say("encode", 30, 3_600_000) + pause(50ms)).repeat(1000)
