@@ -11,7 +11,7 @@
 5. The watchdog retires a worker only for stalling on episodes that other workers then finished.
 6. A worker's child processes are all gone before its replacement starts, and before its episode goes to another worker. Only when the trackers are killed along with the watchdog does this rely on the service manager.
 7. No episode, verdict or incident record that was saved is lost when the watchdog is killed or the power fails.
-8. A worker that goes through an episode just as the earlier, finished ones went is never stopped as stuck, given a slack above 1 and a `--first-wait` above its longest pause.
+8. A worker that goes through an episode just as the earlier, finished ones went is never stopped as stuck, given a slack above 1 and a `--first-wait` above its longest pause. All that a stage does after its end counts as one pause.
 9. However long a worker says that its episode is, it's waited for no longer than in an episode of `--max-length`.
 10. With the same workers, a restart doesn't change who may take a retry.
 11. With a canary, an episode is set aside only once the required number of different workers have each stalled on it and then finished the canary, with no failure in between in a run that has one.
@@ -19,6 +19,7 @@
 13. A worker that announces one pause of up to an hour, and advances within its allowed wait plus that pause, isn't stopped as stuck. It has to announce it before it's asked for diagnostics.
 14. A worker that announces no pause gets no extra time, whatever other workers, earlier episodes or its earlier processes announced.
 15. A worker that keeps failing on real episodes is slowed by the usual restart delays, however often it finishes the canary.
+16. Whatever lengths a worker reports, a stage that has reached twice `--max-length` never advances again.
 
 ## Other rules
 - A worker is a name. Its replacement is the same worker, and keeps its stalls and blame.
@@ -31,7 +32,7 @@
 - A run without a canary begins by recording that each suspended worker is resumed, and records the end of an outage at its first finished episode.
 - An outage also begins when a retirement, a reinstatement or a restart leaves only suspended workers in service.
 - With a canary, the record of an episode that's set aside gives only its confirmed stalls.
-- A stage that has reached its end advances again if a longer length moves that end, but only beyond every position that it has reported.
+- A stage that has reached its end advances again if a longer length moves that end, but only beyond every position that it has reported. No length moves it past twice `--max-length`.
 - A stall's record gives the position and the length of the last advance as they were reported.
 - A length above 36,000 years is read, and recorded, as about that long. A line with such a position, or with a number above 1e308, isn't a report.
 - A pause of any length up to 1e308 seconds is read, and counts as at most an hour. With a larger number, the line is ordinary output.

@@ -36,7 +36,7 @@ The demo worker needs Python 3. Here one episode is corrupt, one is slow and one
 | `--slack` | 4 | How many times a stage's usual time, or usual longest pause, to wait for an advance |
 | `--min-wait` | 30s | The shortest wait for an advance |
 | `--first-wait` | 10m | The wait for `ready`, for an episode's first report, and in a stage that isn't learned yet. Also the most that a usual pause can earn |
-| `--max-length` | 6h | The longest episode that the wait grows with, at least 1s |
+| `--max-length` | 6h | The longest episode that the wait grows with, at least 1s. No stage advances past twice this |
 | `--diagnostics-wait` | 5s | The time between asking for diagnostics and interrupting |
 | `--kill-wait` | 10s | The time between interrupting and killing, up to 1m |
 
@@ -45,7 +45,7 @@ A stage is learned once three finished episodes have had it, from the median of 
 
 The wait also allows for a stage's pauses, such as a warm-up or writing the result. A pause runs from one advance to the next, or to `done`, and belongs to the stage of the advance that began it. A repeated position doesn't end it. The stage's usual longest pause is the median of its longest pause in each of those same episodes, scaled up in proportion where the present episode is longer, and never down. The wait in that stage is at least the slack times that, or `--first-wait` if that's less.
 
-Both go by the length that the worker reports, but a longer one than `--max-length` counts as that long, so that a corrupt header can't hide a stuck worker. Only the wait is affected, and no episode is refused for its length. Raise `--max-length` to your longest real episode if that's longer. Otherwise a stage that reports seldom, or whose pause grows with the sound, may be taken for stuck in such an episode.
+Both go by the length that the worker reports, but a longer one than `--max-length` counts as that long, so that a corrupt header can't hide a stuck worker. The same goes for [a stage's end](#writing-a-worker). No episode is refused for its length, but raise `--max-length` to your longest real episode if that's longer. Otherwise a stage that reports seldom, or whose pause grows with the sound, may be taken for stuck in such an episode.
 
 A worker that [announces a pause](#announcing-a-pause) gets that much time on top of all this.
 
@@ -57,6 +57,7 @@ They aren't deleted, though a later episode of the same name that's set aside re
 - **A pause that earlier episodes didn't have can't be told from a stall,** unless it's announced. If it outlasts the allowed wait, the worker is stopped, and the pause isn't learned, since only finished episodes teach. So when a change brings a new pause, restart with `--min-wait` above it, and `--first-wait` at least as high. You can lower `--min-wait` again once ten more episodes have finished with that pause.
 - **A pause that fewer than half of the episodes have** never becomes the usual one. Have the worker announce it, keep `--min-wait` above it, or have the worker report a stage of its own just before it, which is learned from only the episodes that have it.
 - **A header that gives less than half of the real length** looks like an encoder that loops, if the sound past twice that length outlasts the allowed wait. Mend the header.
+- **A real episode that's longer than twice `--max-length`** can be taken for a loop in the same way, even with a true header. That's 12 hours by default. Raise the option.
 - **Without a canary, an outage sets episodes aside.** If every worker stalls on everything, as when a shared service is down, each episode that's handed out stalls on the required number of workers.
 
 ## Riding out an outage
@@ -111,7 +112,7 @@ It's started as `PROGRAM NAME FOLDER`, and prints these lines on standard output
 | `pause SECONDS EPISODE` | It's about to wait, and needs SECONDS longer for its next advance or `done`. |
 | `done EPISODE` | It has finished, and will say `ready` again. |
 
-A header may understate the length, so a stage's end is twice the LENGTH in the report. A position beyond all that the stage has reported is an advance, unless the stage has already reported one at or past that end. That's how an encoder that loops is found.
+A header may understate the length, so a stage's end is twice the LENGTH in the report, or twice `--max-length` if that's less. A position beyond all that the stage has reported is an advance, unless the stage has already reported one at or past that end. That's how an encoder that loops is found.
 
 A new stage name is progress too, up to 100 in an episode, and no stage is ever forgotten. So a worker should use the same stage names for every episode. It should keep its own files out of FOLDER, where any file whose name doesn't begin with a dot is taken for an episode.
 
@@ -134,7 +135,7 @@ These are about the watchdog's own decisions and calls. They take the workers' l
 A worker is *in service* unless it's retired. Once it has ended, it's *released* when it gives up its episode and may be replaced.
 
 **Progress**
-- A position that a stage has already reached never counts as progress, whatever was reported in between. It doesn't extend the wait or call off a stop, and nor does `ready` or a line about another episode. Until the interrupt, any new position restarts the wait, in up to 100 stages of an episode, unless its stage had already reached twice the length in that report.
+- A position that a stage has already reached never counts as progress, whatever was reported in between. It doesn't extend the wait or call off a stop, and nor does `ready` or a line about another episode. Until the interrupt, any new position restarts the wait, in up to 100 stages of an episode, unless its stage had already reached twice the length in that report, or twice `--max-length`. Once a stage has reached twice `--max-length`, no length makes it advance again.
 - A worker in service that holds an episode is asked for diagnostics exactly when its allowed wait has passed. Unless it then advances or finishes, it's interrupted exactly when the time for them has passed. That time, like the wait for a new process's `ready`, runs from when it was asked or started, however late that was.
 - A pause that a worker announces for its episode adds exactly that much to its wait, if the line is read before the worker is asked for diagnostics. Of several, the longest counts. It never adds more than an hour, and isn't progress. Any other `pause` changes nothing.
 - Nothing else gives extra time. It lasts until the next advance or `done`, and each try at an episode begins with none. A stall's record includes it in the allowed wait. The rest of that figure is worked out once the worker has ended, so it may not be the wait that ran out.

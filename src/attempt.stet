@@ -1,5 +1,5 @@
 // One worker's try at one episode: how far it has come, and when it last advanced.
-import ./protocol { Pause, Report }
+import ./protocol { Length, Pause, Report }
 import ./speeds { Patience, Sample, Speeds }
 
 // Without a limit, a worker that made up a new stage for each retry would advance forever.
@@ -30,6 +30,11 @@ pub spec fn Attempt.has_reached(self, stage: Str, position: Duration) -> Bool {
   @stages.get(stage) is some(known) and position <= known.reached
 }
 
+// The report's stage has already been at twice its length, or at twice the longest length.
+pub spec fn Attempt.has_reached_end(self, report: Report, max_length: Length) -> Bool {
+  @has_reached(report.stage, report.length * 2) or @has_reached(report.stage, max_length * 2)
+}
+
 pub spec fn Attempt.has_room_for(self, stage: Str) -> Bool {
   @stages.has(stage) or @stages.size < 100
 }
@@ -56,17 +61,17 @@ pub spec fn Attempt.longest_pause_by(self, stage: Str, now: MonotonicTime) -> Du
 
 // Returns whether the report is progress: a new stage, or a stage's furthest position yet. A stage
 // that has reached the end can't advance, or an encoder that loops would advance forever.
-pub fn Attempt.observe(edit self, report: Report, now: MonotonicTime) -> Bool {
+pub fn Attempt.observe(edit self, report: Report, now: MonotonicTime, max_length: Length) -> Bool {
   // A repeat isn't progress, and buys no time.
   claim if (old self).has_reached(report.stage, report.position) {
     not result and identical(self, old self)
   }
 
-  // Anything else is progress, up to twice the length and the limit on stages.
+  // Anything else is progress, up to the stage's end and the limit on stages.
   claim if not (old self).has_reached(report.stage, report.position) {
     result
       == ((old self).has_room_for(report.stage)
-        and not (old self).has_reached(report.stage, report.length * 2))
+        and not (old self).has_reached_end(report, max_length))
   }
 
   claim if result {
@@ -98,7 +103,7 @@ pub fn Attempt.observe(edit self, report: Report, now: MonotonicTime) -> Bool {
 
   if edit @stages.get(report.stage) is some(known) {
     if report.position <= known.reached { return false }
-    if known.reached >= report.end() {
+    if known.reached >= report.end(max_length) {
       // It's still a repeat if it comes again with a longer length.
       known.reached = report.position
       return false
@@ -157,7 +162,8 @@ pub spec fn Attempt.unannounced_wait(self, learned: Speeds, patience: Patience) 
 // A stage is slow if it has needed more than the slack allows to come as far as it has.
 pub fn Attempt.is_slow(self, learned: Speeds, patience: Patience) -> Bool {
   last = @last_advance else return false
-  usual = learned.usual_time(last.stage, min(last.position, last.end())) else return false
+  sound = min(last.position, last.end(patience.max_length))
+  usual = learned.usual_time(last.stage, sound) else return false
   @stages[last.stage].took > max(usual * patience.slack, patience.min_wait)
 }
 

@@ -3,7 +3,7 @@ const patience = Patience { min_wait: 5s, first_wait: 10m, slack: 4, max_length:
 fn at(time: Duration) -> MonotonicTime { MonotonicTime.distant_past() + time }
 
 fn Attempt.hear(edit self, time: Duration, stage: Str, position: Duration) -> Bool {
-  @observe(Report { stage, position, length: 10m }, at(time))
+  @observe(Report { stage, position, length: 10m }, at(time), patience.max_length)
 }
 
 // Encoding takes 3 s for a minute of sound.

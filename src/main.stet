@@ -67,7 +67,7 @@ data Options {
   slack: Slack = 4,                  // how many times a stage's usual time to wait for an advance
   min_wait: Wait = 30s,              // the shortest wait for an advance
   first_wait: Wait = 10m,            // the wait for an advance where no speed has been learned
-  max_length: MaxLength = 6h,        // the longest episode that the wait grows with
+  max_length: MaxLength = 6h,        // the longest episode that a wait or a stage allows for
   diagnostics_wait: Wait = 5s,       // the time between asking for diagnostics and interrupting
   kill_wait: KillWait = 10s,         // the time between interrupting and killing
 }

@@ -216,9 +216,19 @@ test "a long episode finishes if --max-length allows for it" with scenarios {
 test "an episode beyond --max-length advances and teaches by its own length" with scenarios {
   with_machine(() => {
     script = steady("encode", 3600, gap: 20ms)
-    run_five(script, script, "--max-length 1s")
+    run_five(script, script, "--max-length 30m")
     expect count_done(5) == 5 and first_incident() is none
     expect (read_file("show/state.json") else "").count(`"length":3600,"longest_step":30,`) == 5
+  })
+}
+
+test "a real episode past twice --max-length is taken for a loop, unless that's raised"
+    with scenarios {
+  (max_length, done) = each(("10m", 4), ("30m", 5))
+  with_machine(() => {
+    usual = steady("encode", 600, gap: 20ms)
+    run_five(usual, steady("encode", 3600, gap: 20ms), "--max-length {max_length}")
+    expect count_done(5) == done
   })
 }
 

@@ -10,8 +10,11 @@ pub data Report { stage: Text, position: Duration, length: Length } where positi
 // A position past the length counts as the length.
 pub fn Report.covered(self) -> Duration { min(@position, @length) }
 
+// The length that the allowed wait and the stage's end go by.
+pub fn Report.counted_length(self, max_length: Length) -> Length { min(@length, max_length) }
+
 // Where the stage has to end. A header may understate the length, as with a variable bit rate.
-pub fn Report.end(self) -> Duration { @length * 2 }
+pub fn Report.end(self, max_length: Length) -> Duration { @counted_length(max_length) * 2 }
 
 const max_pause = 1h
 

@@ -231,6 +231,9 @@ fn Supervisor.handle(edit self, take event: children.Event<Int>, now: MonotonicT
 }
 
 fn Supervisor.hear(edit self, index: Int, message: Message, now: MonotonicTime) {
+  // A stage's end goes by the operator's limit on lengths.
+  claim before Worker.hear(_, _, _, timing) { timing == (old @config).timing }
+
   // Only finishing a copy of the canary counts as that, and it never counts as an episode.
   claim before Supervisor.finish_canary(_, finisher, name) {
     finisher == index and last Worker.hear returned :finished(tried) and tried.episode == name
@@ -238,7 +241,7 @@ fn Supervisor.hear(edit self, index: Int, message: Message, now: MonotonicTime) 
 
   claim before Supervisor.finish(_, _, tried, _) { not tried.episode.starts_with(".canary-") }
 
-  match @workers[index].hear(message, now) {
+  match @workers[index].hear(message, now, @config.timing) {
     :nothing => return
     :advanced => if @workers[index].has_become_slow(@state.speeds, @config.timing) {
       @log(index, "slow, but still advancing")

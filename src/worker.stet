@@ -245,7 +245,7 @@ pub fn Worker.has_become_slow(edit self, learned: Speeds, timing: Timing) -> Boo
   @is_slow
 }
 
-pub fn Worker.hear(edit self, message: Message, now: MonotonicTime) -> Heard {
+pub fn Worker.hear(edit self, message: Message, now: MonotonicTime, timing: Timing) -> Heard {
   // Repeating a position changes nothing, so it neither moves the deadline nor calls off a stop.
   claim if message is :progress(_, report) and old @attempt is some(held) {
     if held.has_reached(report.stage, report.position) { identical(self, old self) }
@@ -261,9 +261,10 @@ pub fn Worker.hear(edit self, message: Message, now: MonotonicTime) -> Heard {
     is_about_it or (identical(self, old self) and result is :nothing)
   }
 
-  // A stage that has reached twice the length gets no more time for going past it.
+  // A stage that has reached its end gets no more time for going past it. No length puts that end
+  // beyond twice the longest one.
   claim if message is :progress(_, report) and old @attempt is some(held) {
-    if held.has_reached(report.stage, report.length * 2) {
+    if held.has_reached_end(report, timing.patience.max_length) {
       @phase == old @phase and @attempt?.advanced_at == held.advanced_at
     }
   }
@@ -294,7 +295,7 @@ pub fn Worker.hear(edit self, message: Message, now: MonotonicTime) -> Heard {
         and held.episode == episode
         and held.has_room_for(report.stage)
         and not held.has_reached(report.stage, report.position)
-        and not held.has_reached(report.stage, report.length * 2) {
+        and not held.has_reached_end(report, timing.patience.max_length) {
       @phase is :working
         and @attempt?.advanced_at == now
         and @attempt?.last_advance == report
@@ -351,7 +352,8 @@ pub fn Worker.hear(edit self, message: Message, now: MonotonicTime) -> Heard {
     }
     :progress(episode, report) => {
       edit held = @attempt else return :nothing
-      if held.episode != episode or not held.observe(report, now) { return :nothing }
+      if held.episode != episode { return :nothing }
+      if not held.observe(report, now, timing.patience.max_length) { return :nothing }
       if replace(edit @phase, :working) is :diagnosing(_) { :recovered } else { :advanced }
     }
     :pause(episode, pause) => {

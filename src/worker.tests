@@ -9,8 +9,9 @@ fn at(time: Duration) -> MonotonicTime { MonotonicTime.distant_past() + time }
 
 fn Worker.act_at(edit self, time: Duration) -> Action? { @act(at(time), Speeds.new(), timing) }
 
-fn Worker.say(edit self, time: Duration, line: Str) -> Heard {
-  @hear(protocol.parse(line) else panic("not a message"), at(time))
+fn Worker.say(edit self, time: Duration, line: Str, max_length: Length = 6h) -> Heard {
+  patience = Patience { ..timing.patience, max_length }
+  @hear(protocol.parse(line) else panic("not a message"), at(time), Timing { ..timing, patience })
 }
 
 // At 0 s it has reported the first second of episode a.
@@ -162,14 +163,19 @@ table StageName {
 type Second = Int where 0 <= it <= 9
 data Line { stage: StageName, position: Second, length: Second } where length > 0
 
-test "a line is progress only at a new position, whatever lengths were given" (lines: List<Line>) {
+test "a line is progress only at a new position, whatever lengths were given" (
+  lines: List<Line>,
+  extra_seconds: Second,
+) {
+  longest = 1 + extra_seconds
   var ann = Worker { name: "ann", phase: :idle }
   ann.assign("a", at(0s))
   for index, line in lines {
     earlier = lines[..index].filter(each => each.stage == line.stage)
     is_new = earlier.all(each => each.position < line.position)
-    had_sound_left = earlier.all(each => each.position < 2 * line.length)
-    heard = ann.say(1s * index, "progress {line.stage.name} {line.position} {line.length} a")
+    had_sound_left = earlier.all(each => each.position < 2 * min(line.length, longest))
+    text = "progress {line.stage.name} {line.position} {line.length} a"
+    heard = ann.say(1s * index, text, max_length: 1s * longest)
     expect (heard is :advanced) == (is_new and had_sound_left)
   }
 }
@@ -242,11 +248,12 @@ type Scale = Int where 1 <= it <= 100
 type History = List<Scale> where 3 <= it.size <= 25
 type AmpleSlack = Int where it > 1
 
-fn longest_pause(routine: Routine) -> Duration {
+// A stage that has reached the end, which is in 255ths too, makes no more advances.
+fn longest_pause(routine: Routine, end: Int = 2 * 255) -> Duration {
   var longest = 0s, pause = 0s
   for index, step in routine {
     earlier = routine[..index].filter(each => each.stage == step.stage)
-    if earlier.all(each => each.position < step.position) { pause = 0s }
+    if earlier.all(each => each.position < min(Int(step.position), end)) { pause = 0s }
     pause += 1ms * Int(step.silent_ms)
     longest = max(longest, pause)
   }
@@ -262,7 +269,7 @@ fn Speeds.watch(edit self, routine: Routine, scale: Scale, stretch: Int, patienc
   for step in routine {
     position = 1s * Int(step.position) * scale
     report = Report { stage: step.stage.name, position, length: 255s * scale }
-    _ = ann.hear(:progress("a", report), at(now))
+    _ = ann.hear(:progress("a", report), at(now), Timing { ..timing, patience })
     now += 1ms * Int(step.silent_ms) * stretch
     expect ann.act(at(now), self, Timing { ..timing, patience }) is none
   }
@@ -283,9 +290,23 @@ test "a worker that pauses as it did before is never suspected, whatever the epi
   slack: AmpleSlack,
   max_length: Length,
 ) {
-  patience = barely_patient(longest_pause(routine), slack, max_length)
+  // An episode that runs past twice --max-length may be taken for a loop, so none of these does.
+  longest = 255s * ((history + [last]).max() else last)
+  patience = barely_patient(longest_pause(routine), slack, max(max_length, longest / 2))
   var learned = Speeds.new()
   for scale in history + [last] { learned.watch(routine, scale, 1, patience) }
+}
+
+test "a worker that goes just as it did before is never suspected, even past a stage's end" (
+  routine: Routine,
+  scale: Scale,
+  longest: Scale,
+  slack: AmpleSlack,
+) {
+  pause = longest_pause(routine, end: 2 * longest)
+  patience = barely_patient(pause, slack, max_length: 1s * longest * scale)
+  var learned = Speeds.new()
+  for _ in 0..5 { learned.watch(routine, scale, 1, patience) }
 }
 
 test "a worker whose pauses are in proportion to each episode's length is never suspected" (
