@@ -195,6 +195,38 @@ test "whatever lengths it gives, a worker doesn't advance beyond twice --max-len
   })
 }
 
+test "a new stage is progress with a length of 0" with scenarios {
+  with_machine(() => {
+    stages = ["decode", "level", "encode", "publish"]
+    deliver([stages.map(stage => say(stage, 0, 0) + pause(1s)).join("")])
+    watchdog = start_command("{two_workers} --min-wait 2s --first-wait 2s")
+    wait(5s)
+    expect count_done(1) == 1 and not watchdog.stderr().contains("not advancing")
+  })
+}
+
+test "episodes teach by a length that's known, and nothing if none is" with scenarios {
+  with_machine(() => {
+    var unknown = ""
+    for position in 0..=300 by 60 { unknown.add(say("transcode", position, 0) + pause(300ms)) }
+    stages = [say("probe", 0, 0), say("loudness", 0, 600), say("publish", 0, 0)]
+    deliver([unknown, stages.map(report => report + pause(600ms)).join("")])
+    _ = start_command("{two_workers} {short_waits} --first-wait 1s")
+    wait(3s)
+    saved = read_file("show/state.json") else ""
+    expect count_done(2) == 2 and first_incident() is none
+    expect saved.count(`"length":600,`) == 3 and not saved.contains("transcode")
+  })
+}
+
+test "with an unknown length a stage ends at twice --max-length, and a record gives it as reported"
+    with scenarios {
+  length = each("0", "0.0005")
+  with_machine(() => {
+    expect where_it_stalls(looping(_ => length)) == "120 of {length}"
+  })
+}
+
 test "a worker that hangs on an episode of 1,000 hours gets the wait for six" with scenarios {
   with_machine(() => {
     chatter = (say("encode", 30, 3_600_000) + pause(50ms)).repeat(1000)
