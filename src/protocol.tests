@@ -46,6 +46,15 @@ test "no length is too long for a report" (digits: u8, exponent: u16) {
     and report.length.float_seconds() >= min(seconds, 1e12) * 0.999
 }
 
+test "no length is too short for a report, and none under a millisecond is read as more" (
+  nanoseconds: u32,
+) {
+  seconds = F64(Int(nanoseconds) % 2_000_000) / 1e9
+  expect parse("progress encode 30 {seconds} a") is some(:progress(_, report))
+    and (report.length.float_seconds() - seconds).abs() <= 1e-6
+    and (report.length < 1ms) == (seconds < 0.001)
+}
+
 test "a pause of more than an hour counts as an hour" {
   expect parse("pause 0 a") == :pause("a", 0s) and parse("pause 3599.5 a") == :pause("a", 3599.5s)
   expect parse("pause {each("3600", "3600.001", "86400", "1e300")} a") == :pause("a", 1h)

@@ -1,4 +1,5 @@
 import ./protocol { Length, Report }
+import ./speeds { Sample }
 
 const timing = Timing {
   patience: Patience { min_wait: 5s, first_wait: 1m, slack: 4, max_length: 6h },
@@ -178,6 +179,54 @@ test "a line is progress only at a new position, whatever lengths were given" (
     heard = ann.say(1s * index, text, max_length: 1s * longest)
     expect (heard is :advanced) == (is_new and had_sound_left)
   }
+}
+
+// A report in an episode of nine seconds, which may give an unknown length in microseconds instead.
+data Glimpse { stage: StageName, position: Second, unknown_as: u8? }
+
+fn Glimpse.line(self, length: Str) -> Text { "progress {@stage.name} {@position} {length} a" }
+
+fn Glimpse.as_printed(self) -> Text {
+  @line(if @unknown_as is some(micros) { "{micros}e-6" } else { "9" })
+}
+
+test "with an unknown length, a worker advances and is waited for as with --max-length" (
+  glimpses: List<Glimpse>,
+  samples: [Sample; 3],
+  extra_seconds: Second,
+) {
+  longest = 1 + extra_seconds
+  limits = Timing { ..timing, patience: Patience { ..timing.patience, max_length: 1s * longest } }
+  var learned = Speeds.new()
+  for sample in samples { learned.learn("encode", sample) }
+  var ann = Worker { name: "ann", phase: :idle }, bob = Worker { name: "bob", phase: :idle }
+  ann.assign("a", at(0s))
+  bob.assign("a", at(0s))
+  for index, glimpse in glimpses {
+    in_full = glimpse.line(if glimpse.unknown_as is none { "9" } else { "{longest}" })
+    _ = ann.say(1s * index, glimpse.as_printed(), max_length: 1s * longest)
+    _ = bob.say(1s * index, in_full, max_length: 1s * longest)
+    expect ann.deadline(learned, limits) == bob.deadline(learned, limits)
+  }
+}
+
+test "an episode teaches the same if any advance gave its length, and otherwise nothing" (
+  glimpses: List<Glimpse>,
+) {
+  var ann = Worker { name: "ann", phase: :idle }, bob = Worker { name: "bob", phase: :idle }
+  ann.assign("a", at(0s))
+  bob.assign("a", at(0s))
+  var is_known = false
+  for index, glimpse in glimpses {
+    _ = ann.say(1s * index, glimpse.as_printed())
+    heard = bob.say(1s * index, glimpse.line("9"))
+    if heard is :advanced and glimpse.unknown_as is none { is_known = true }
+  }
+
+  end = 1s * glimpses.size
+  :finished(in_part) = ann.say(end, "done a") else panic("it held the episode")
+  :finished(in_full) = bob.say(end, "done a") else panic("it held the episode")
+  expect in_part.finish(at(end)) == if is_known { in_full.finish(at(end)) } else { [] }
 }
 
 type Remark = report(position: Second) | announce(seconds: u16) | announce_for_another(seconds: u16)
