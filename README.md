@@ -108,11 +108,13 @@ It's started as `PROGRAM NAME FOLDER`, and prints these lines on standard output
 | Line | Meaning |
 |-|-|
 | `ready` | It wants an episode. It then reads a line of standard input, which names a file in FOLDER. |
-| `progress STAGE POSITION LENGTH EPISODE` | STAGE is one word. POSITION and the episode's LENGTH are in seconds of sound, such as 12.5. |
+| `progress STAGE POSITION LENGTH EPISODE` | STAGE is one word. POSITION and the episode's LENGTH are in seconds of sound, such as 12.5. A LENGTH under a millisecond, such as 0, means that it's unknown. |
 | `pause SECONDS EPISODE` | It's about to wait, and needs SECONDS longer for its next advance or `done`. |
 | `done EPISODE` | It has finished, and will say `ready` again. |
 
 A header may understate the length, so a stage's end is twice the LENGTH in the report, or twice `--max-length` if that's less. A position beyond all that the stage has reported is an advance, unless the stage has already reported one at or past that end. That's how an encoder that loops is found.
+
+An unknown length counts as `--max-length` for the stage's end and the allowed wait, and a stall's record gives it as reported. A finished episode teaches by the last known length that an advance gave, and teaches nothing if there was none. With a negative length, the line is ordinary output.
 
 A new stage name is progress too, up to 100 in an episode, and no stage is ever forgotten. So a worker should use the same stage names for every episode. It should keep its own files out of FOLDER, where any file whose name doesn't begin with a dot is taken for an episode.
 
@@ -135,7 +137,7 @@ These are about the watchdog's own decisions and calls. They take the workers' l
 A worker is *in service* unless it's retired. Once it has ended, it's *released* when it gives up its episode and may be replaced.
 
 **Progress**
-- A position that a stage has already reached never counts as progress, whatever was reported in between. It doesn't extend the wait or call off a stop, and nor does `ready` or a line about another episode. Until the interrupt, any new position restarts the wait, in up to 100 stages of an episode, unless its stage had already reached twice the length in that report, or twice `--max-length`. Once a stage has reached twice `--max-length`, no length makes it advance again.
+- A position that a stage has already reached never counts as progress, whatever was reported in between. It doesn't extend the wait or call off a stop, and nor does `ready` or a line about another episode. Until the interrupt, any new position restarts the wait, in up to 100 stages of an episode, unless its stage had already reached twice a known length in that report, or twice `--max-length`. Once a stage has reached twice `--max-length`, no length makes it advance again.
 - A worker in service that holds an episode is asked for diagnostics exactly when its allowed wait has passed. Unless it then advances or finishes, it's interrupted exactly when the time for them has passed. That time, like the wait for a new process's `ready`, runs from when it was asked or started, however late that was.
 - A pause that a worker announces for its episode adds exactly that much to its wait, if the line is read before the worker is asked for diagnostics. Of several, the longest counts. It never adds more than an hour, and isn't progress. Any other `pause` changes nothing.
 - Nothing else gives extra time. It lasts until the next advance or `done`, and each try at an episode begins with none. A stall's record includes it in the allowed wait. The rest of that figure is worked out once the worker has ended, so it may not be the wait that ran out.
@@ -148,11 +150,11 @@ A worker is *in service* unless it's retired. Once it has ended, it's *released*
 It goes by what has been learned so far, so it can change while a worker is waiting.
 
 - It's never under `--min-wait`. It's `--first-wait` before an episode's first report, and in a stage that fewer than three episodes have had.
-- An episode that's longer than `--max-length` gets just the wait that one of that length would. That a shorter one gets no more is only tested.
+- An episode that's longer than `--max-length`, or whose length is unknown, gets just the wait that one of that length would. That a shorter one gets no more is only tested.
 - Once a stage and its pauses are learned, a minority of odd episodes can't hide a stuck worker or stop a healthy one. If most of its remembered episodes kept within some time per minute, gap between reports and pause, the wait is no longer than "How long it waits" gives for those three figures. If at least half reached all three, it's no shorter, up to 31 years. Measuring an episode's speed and gaps is only tested.
 - A worker is left alone through a pause if the stage's remembered longest pauses are all at least as long, in an episode of any length, given a slack above 1 and a `--first-wait` above the pause.
 - Only a stage's speed can raise the wait above `--first-wait`. But the time spent in a pause, announced or not, counts toward that speed. So long pauses in most episodes can raise it far higher.
-- A finished episode yields each stage's longest pause, and learning it drops only the oldest of twenty. That the loop passes it on, and that it's read back after a restart, is only tested.
+- A finished episode yields each stage's longest pause, with the last known length that an advance gave, or nothing if there was none. Learning it drops only the oldest of twenty. That the loop passes it on, and that it's read back after a restart, is only tested.
 
 **Verdicts**
 - When a worker in service ends stuck, or crashes with an episode, that's a stall. It can only count against the episode that the worker held, and not if the worker owes the canary. That it does count otherwise, and is kept until a verdict, is only tested.

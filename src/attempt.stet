@@ -9,6 +9,8 @@ type Stage {
   reached: Duration = 0s,  // its furthest position, even past the end
   took: Duration = 0s,
   longest_step: Duration = 0s,
+  // The same for reports with an unknown length, which can only be cut to the length at the finish.
+  longest_uncut_step: Duration = 0s,
   longest_pause: Duration = 0s,
 }
 
@@ -16,6 +18,8 @@ pub type Attempt {
   pub readonly episode: Text,
   pub readonly advanced_at: MonotonicTime,
   pub readonly last_advance: Report? = none,
+  // The last known length that an advance gave.
+  pub readonly length: Length? = none,
   // The longest pause that has been announced since the last advance.
   pub readonly announced: Pause? = none,
   stages: Map<Text, Stage> = Map(),
@@ -30,9 +34,10 @@ pub spec fn Attempt.has_reached(self, stage: Str, position: Duration) -> Bool {
   @stages.get(stage) is some(known) and position <= known.reached
 }
 
-// The report's stage has already been at twice its length, or at twice the longest length.
+// The report's stage has already been at twice the longest length, or at twice a known one.
 pub spec fn Attempt.has_reached_end(self, report: Report, max_length: Length) -> Bool {
-  @has_reached(report.stage, report.length * 2) or @has_reached(report.stage, max_length * 2)
+  @has_reached(report.stage, max_length * 2)
+    or (report.length >= 1ms and @has_reached(report.stage, report.length * 2))
 }
 
 pub spec fn Attempt.has_room_for(self, stage: Str) -> Bool {
@@ -83,6 +88,11 @@ pub fn Attempt.observe(edit self, report: Report, now: MonotonicTime, max_length
   }
 
   claim @episode == old @episode
+  claim if result and report.length >= 1ms {
+    @length == report.length
+  } else {
+    @length == old @length
+  }
 
   // No position is forgotten or made up, so it's a repeat whatever was reported in between.
   claim every stage: Text, position: Duration {
@@ -114,7 +124,14 @@ pub fn Attempt.observe(edit self, report: Report, now: MonotonicTime, max_length
 
   @charge_wait(now)
   edit stage = @stages.get_or_insert(report.stage, Stage {})
-  stage.longest_step = max(stage.longest_step, report.covered() - stage.reached)
+  step = report.covered() - stage.reached
+  if report.known_length() is some(length) {
+    @length = length
+    stage.longest_step = max(stage.longest_step, step)
+  } else {
+    stage.longest_uncut_step = max(stage.longest_uncut_step, step)
+  }
+
   stage.reached = report.position
   @last_advance = report
   @announced = none
@@ -148,12 +165,14 @@ pub fn Attempt.allowed_wait(self, learned: Speeds, patience: Patience) -> Durati
 
   extra = @announced else 0s
   last = @last_advance else return patience.first_wait + extra
-  learned.allowed_wait(last.stage, last.length, patience) + extra
+  learned.allowed_wait(last.stage, last.counted_length(patience.max_length), patience) + extra
 }
 
 // What that is for a worker that has announced no pause.
 pub spec fn Attempt.unannounced_wait(self, learned: Speeds, patience: Patience) -> Duration {
   match @last_advance {
+    some(last) if last.length < 1ms =>
+      learned.allowed_wait(last.stage, patience.max_length, patience)
     some(last) => learned.allowed_wait(last.stage, last.length, patience)
     none => patience.first_wait
   }
@@ -173,18 +192,19 @@ pub fn Attempt.finish(take self, now: MonotonicTime) -> List<(Text, Sample)> {
   claim every (stage, sample) in result {
     sample.longest_pause is not none
       and sample.longest_pause == (old self).longest_pause_by(stage, now)
-      and sample.length == (old @last_advance)?.length
+      and sample.length == old @length
   }
 
-  claim if old @last_advance is not none {
-    result.map(((stage, _)) => stage) == (old @stages).keys()
-  }
+  // With no known length it teaches nothing.
+  claim result.map(((stage, _)) => stage)
+    == if old @length is none { [] } else { (old @stages).keys() }
 
   var attempt = self
   attempt.charge_wait(now)
-  length = attempt.last_advance?.length else return []
+  length = attempt.length else return []
   attempt.stages.map((name, stage) => {
-    longest_step = max(stage.longest_step, length - stage.reached)
+    reported_step = max(stage.longest_step, min(stage.longest_uncut_step, length))
+    longest_step = max(reported_step, length - stage.reached)
     sample = Sample { took: stage.took, length, longest_step, longest_pause: stage.longest_pause }
     (copy name, sample)
   })

@@ -79,6 +79,17 @@ test "an episode that ran past its length teaches no step beyond that length" {
     == [("encode", Sample { took: 30s, length: 10m, longest_step: 10m, longest_pause: 30s })]
 }
 
+test "an episode teaches by the last known length that an advance gave, and no step beyond it" {
+  var attempt = Attempt.new("a", at(0s))
+  reports = [(0s, 20m), (1m, 10m), (1m, 30m), (15m, 0s)]
+  for index, (position, length) in reports {
+    _ = attempt.observe(Report { stage: "encode", position, length }, at(1s * index), 6h)
+  }
+
+  expect attempt.finish(at(3s))
+    == [("encode", Sample { took: 3s, length: 10m, longest_step: 10m, longest_pause: 2s })]
+}
+
 test "a finished episode gives each stage's time, longest step and longest pause" {
   var attempt = Attempt.new("a", at(0s))
   expect attempt.hear(1s, "encode", 0s) and attempt.hear(10s, "encode", 4m)

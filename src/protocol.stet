@@ -4,14 +4,20 @@ import time
 // The length of an episode's sound.
 pub type Length = time.Seconds where it >= 1ms
 
-// How far a stage says that it has come, which may be past the length.
-pub data Report { stage: Text, position: Duration, length: Length } where position >= 0s
+// How far a stage says that it has come, which may be past the length. A length that's too short to
+// be a Length, such as 0, means that the worker doesn't know it.
+pub data Report { stage: Text, position: Duration, length: Duration }
+  where position >= 0s, length >= 0s
 
-// A position past the length counts as the length.
-pub fn Report.covered(self) -> Duration { min(@position, @length) }
+pub fn Report.known_length(self) -> Length? { Length.of(@length) }
+
+// A position past a known length counts as that length.
+pub fn Report.covered(self) -> Duration { min(@position, @known_length() else @position) }
 
 // The length that the allowed wait and the stage's end go by.
-pub fn Report.counted_length(self, max_length: Length) -> Length { min(@length, max_length) }
+pub fn Report.counted_length(self, max_length: Length) -> Length {
+  min(@known_length() else max_length, max_length)
+}
 
 // Where the stage has to end. A header may understate the length, as with a variable bit rate.
 pub fn Report.end(self, max_length: Length) -> Duration { @counted_length(max_length) * 2 }
@@ -64,8 +70,11 @@ fn parse_seconds(text: Str) -> Duration? {
 }
 
 // No episode is refused for its length, so one that's too long to hold is read as the longest.
-fn parse_length(text: Str) -> Length? {
+fn parse_length(text: Str) -> Duration? {
   seconds = try text.to_float()
   if seconds < 0.0 { return none }
-  Length.of(Duration.from_float_seconds(seconds) else (1us * Int.max_value()))
+  length = Duration.from_float_seconds(seconds) else (1us * Int.max_value())
+
+  // Rounding mustn't turn an unknown length into a known one.
+  if seconds < 0.001 { min(length, 999us) } else { length }
 }

@@ -26,17 +26,17 @@ test "other lines aren't messages" {
   expect parse([0xff]) is none
 }
 
-test "a time has to be a number of seconds, and a length can't be zero" {
+test "a time has to be a number of seconds" {
   seconds = each("-1", "nan", "inf", "-1e300", "1:30", "")
   expect parse("progress encode {seconds} 600 a") is none
   expect parse("progress encode 0 {seconds} a") is none
-  expect parse("progress encode 0 0 a") is none
+  expect parse("progress encode 0 -1e-9 a") is none
   expect parse("progress encode 1e300 600 a") is none
 }
 
 test "any two numbers are refused or make a position inside the sound" (at: F64, length: F64) {
   if parse("progress encode {at} {length} a") is some(:progress(_, report)) {
-    expect 0s <= report.covered() <= report.length
+    expect 0s <= report.covered() <= (report.known_length() else report.position)
   }
 }
 
@@ -44,6 +44,11 @@ test "no length is too long for a report" (digits: u8, exponent: u16) {
   seconds = F64(Int(digits) + 1) * 10.0.powi(Int(exponent) % 300)
   expect parse("progress encode 30 {seconds} a") is some(:progress(_, report))
     and report.length.float_seconds() >= min(seconds, 1e12) * 0.999
+}
+
+test "a length just under a millisecond is unknown" {
+  expect parse("progress encode 0 0.0009999 a") is some(:progress(_, report))
+    and report.known_length() is none
 }
 
 test "no length is too short for a report, and none under a millisecond is read as more" (

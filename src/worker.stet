@@ -147,7 +147,7 @@ pub fn Worker.act(edit self, now: MonotonicTime, learned: Speeds, timing: Timing
       if held.last_advance is some(last)
           and learned.is_usually_within(
             last.stage,
-            min(last.length, timing.patience.max_length),
+            last.counted_length(timing.patience.max_length),
             usual,
           )
           and (now - held.advanced_at).micros()
