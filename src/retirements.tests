@@ -57,3 +57,41 @@ test "a worker that finishes just after it's retired blames nobody" with scenari
     expect verdicts(run).is_empty() and not is_in("retired", "ann")
   })
 }
+
+// What bob does with an episode that ann has stalled on, and how long he takes to bring a verdict.
+table Deed      | script: Str | takes: Duration | last_line: Str {
+  crash         | "bob:crash" | 500ms           | "bob: exited"
+  stall         | "bob:stall" | 7s              | "bob: ended by"
+  finish        | ""          | 10s             | "bob: finished a"
+  finish_canary | "bob:crash" | 10.5s           | "bob: finished .canary"
+}
+
+// Leaves episode a in working/, with a confirmed stall of ann's.
+fn leave_stall(script: Str) {
+  ledger = `{"stalls":{"a":{"ann":1}},"confirmed":{"a":["ann"]},"strikes":{},"doing_badly":["ann"]}`
+  write_file("show/state.json", `{"ledger":` + ledger + `,"last_incident":1}`)
+  write_file("show/working/a", script)
+}
+
+test "no verdict involves a worker whose file was there, however late it came" (early_ms: u16)
+    with scenarios {
+  set_time_limit(120s)
+  deed = each(Deed.all)
+  (retired, other) = each(("ann", "bob"), ("bob", "ann"))
+  with_machine(() => {
+    leave_stall(deed.script)
+    write_file("tone.wav", "")
+    canary = if deed is :finish_canary { " --canary tone.wav" } else { "" }
+    run = start_command("{common} --worker ann --worker bob --worker cy{canary}")
+    wait_for_log(run, "bob: given a")
+    wait(max(deed.takes - 50ms - 1ms * (Int(early_ms) % 1500), 0s))
+    expect not logged(run, deed.last_line)
+    retire(retired)
+    wait(15s)
+
+    // The other's stall still counts, if it takes cy to finish the episode.
+    is_blamed = logged(run, "cy: finished a")
+    expect is_in("done", "a")
+    expect verdicts(run) == if is_blamed { ["worker {other} is blamed for a"] } else { [] }
+  })
+}
