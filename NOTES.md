@@ -36,7 +36,7 @@
 - A stall's record gives the position and the length of the last advance as they were reported.
 - A length above 36,000 years is read, and recorded, as about that long. A line with such a position, or with a number above 1e308, isn't a report.
 - A pause of any length up to 1e308 seconds is read, and counts as at most an hour. With a larger number, the line is ordinary output.
-- A worker that's pausing still holds its episode, and is stopped at once by a retirement or a shutdown. The time counts toward its stage's speed, so it can be logged as slow.
+- A worker that's pausing still holds its episode, and doesn't hold up a retirement or a shutdown. The time counts toward its stage's speed, so it can be logged as slow.
 - A new stage name is progress, at any position, for the first 100 stages of an episode. So a worker that makes one up for each retry can last 100 first waits.
 - A report or a `done` about another episode is ignored, and so is `ready` from a worker that holds one.
 - An advance or a `done` during the diagnostics calls off the stop. After the interrupt, neither counts.
@@ -47,7 +47,7 @@
 - Episodes that have been begun go first, and then the inbox by name.
 - A retry goes to a worker that hasn't stalled or crashed since it last finished an episode, if any such worker could take it. A crash with no episode counts, and no restart, retirement or canary clears it. One that owes the canary is waited for, as a busy one is.
 - If every worker in service has stalled on an episode, and they're too few to set it aside, it waits in working/ and is logged. A restart with a low enough `--set-aside-after` sets it aside.
-- A retired worker is stopped at once, and no spare takes its place. Its stalls no longer count against any episode, and an episode that it finishes meanwhile blames nobody.
+- A retired worker is stopped within two seconds, and no spare takes its place. From when its file exists, none of its stalls counts against any episode, and an episode that it finishes blames nobody. Verdicts that were reached before then stand, including the blame from its earlier finishes.
 - Blame is dated by the system's clock. If that's set back, the blame lasts until `--forgive-after` has passed from its date.
 - A worker that fails again without finishing a real episode is restarted after 1s, 5s, 15s and then 1m. Finishing the canary takes back only the failures that it had while it owed that. It's never retired for that alone. Each run starts every worker in service at once, and begins those delays afresh.
 - A worker that exits while it holds no episode is logged, and gets no stall record. One that never says `ready` gets a record unless it's suspended, and no blame.

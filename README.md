@@ -23,7 +23,7 @@ The demo worker needs Python 3. Here one episode is corrupt, one is slow and one
 | working/ | Episodes that have been begun. The next run takes up any that are left. Copies of the canary go here too. |
 | done/ | Finished episodes. |
 | set-aside/ | Bad episodes. Move one back to the inbox to try it again. |
-| retired/ | A file for each retired worker. Remove it to reinstate the worker, or create one to retire it. |
+| retired/ | A file for each retired worker. Remove it to reinstate the worker, or create one to retire it. That counts at once, for its earlier stalls too, though stopping it may take two seconds. |
 | incidents/ | A numbered JSON record of each `stall`, with its diagnostics, and of each verdict: `episode_set_aside`, `worker_blamed` or `worker_retired`. The canary adds four more kinds. |
 | state.json | The learned speeds and pauses, the stalls and blame that still count, and which workers are doing badly. Also which stalls are confirmed, who owes the canary or is suspended, and any outage. |
 

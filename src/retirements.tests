@@ -1,5 +1,6 @@
 // Workers that are retired by hand, on a simulated machine with the workers of fake_worker.tests.
-import server/scenarios { HostProcess, read_file, start_command, wait, write_file }
+import exec
+import server/scenarios { HostProcess, read_file, remove_file, start_command, wait, write_file }
 import ./fake_worker
 import ./main as watchdog
 
@@ -93,5 +94,25 @@ test "no verdict involves a worker whose file was there, however late it came" (
     is_blamed = logged(run, "cy: finished a")
     expect is_in("done", "a")
     expect verdicts(run) == if is_blamed { ["worker {other} is blamed for a"] } else { [] }
+  })
+}
+
+test "a retirement that an idle crash brings to light outlasts a kill" with scenarios {
+  with_machine(() => {
+    // Ann's crash changes nothing else, as she holds no episode and is doing badly already.
+    leave_stall("")
+    Exec.register_once("encoder", exec.Script { steps: [:sleep(500ms)], code: 1 }, ["ann"])
+    command = "{common} --worker ann --worker bob"
+    first = start_command(command)
+    wait(250ms)
+    retire("ann")
+    wait_for_log(first, "ann: exited")
+    wait(100ms)
+    first.signal(:kill)
+
+    remove_file("show/retired/ann")
+    second = start_command(command)
+    wait(15s)
+    expect is_in("done", "a") and verdicts(second).is_empty()
   })
 }

@@ -47,6 +47,8 @@ type Supervisor {
   stranded: Set<Text> = Set(),
   // The stray processes that have been logged.
   strays: Set<Int> = Set(),
+  // A retirement by hand drops stalls and blame, and leaves no chore.
+  is_retirement_unsaved: Bool = false,
   next_scan: MonotonicTime = MonotonicTime.distant_past(),
 }
 
@@ -77,11 +79,13 @@ pub fn run(layout: Folders, config: Config) {
   claim never uses State.set_aside_overdue except [Supervisor.review_stalls, State.finish_canary]
   claim never uses State.blame_workers except [Supervisor.finish]
   claim never uses Supervisor.retire except [Supervisor.finish, Supervisor.read_retirements]
-  claim never uses Worker.set_retired except [Supervisor.retire, Supervisor.read_retirements]
+  claim never uses Worker.set_retired except [Supervisor.retire, Supervisor.reinstate_except]
+  claim never uses Supervisor.reinstate_except except [Supervisor.scan]
   claim never uses Ledger.add_stall except [State.add_stall]
   claim never uses Ledger.add_strike except [State.blame_workers]
   claim never uses Ledger.set_doing_well except [Supervisor.finish, Supervisor.handle_exit]
   claim never uses Supervisor.handle except [Supervisor.respond]
+  claim never uses Supervisor.handle_exit except [Supervisor.handle]
   claim never uses Supervisor.finish except [Supervisor.hear]
   claim never uses Supervisor.finish_canary except [Supervisor.hear]
   claim never uses State.finish_canary except [Supervisor.finish_canary]
@@ -166,8 +170,8 @@ fn Supervisor.review_stalls(edit self) {
 
   claim before State.begin_without_canary { (old @config).canary is none }
 
-  @read_retirements()
   _ = @state.forget_episodes_except(@folders.episodes(:working))
+  _ = @read_retirements()
   if @config.canary is none {
     @state.begin_without_canary(Clock.now())
   } else {
@@ -175,7 +179,12 @@ fn Supervisor.review_stalls(edit self) {
   }
 
   @state.set_aside_overdue(Clock.now(), @config.limits)
+  @commit()
+}
+
+fn Supervisor.commit(edit self) {
   storage.commit(@folders, edit @state)
+  @is_retirement_unsaved = false
 }
 
 // Handles what has just been read, and does what's due.
@@ -191,7 +200,7 @@ fn Supervisor.respond(edit self, now: MonotonicTime) {
     every index in 0..@workers.size { Supervisor.act(index: index) called }
   }
 
-  claim if succeeds { @state.chores.is_empty() }
+  claim if succeeds { @state.chores.is_empty() and not @is_retirement_unsaved }
   claim if succeeds and @state.ledger.doing_badly != (old @state).ledger.doing_badly {
     last storage.commit(_, saved) returned _ and identical(saved, @state)
   }
@@ -209,8 +218,9 @@ fn Supervisor.respond(edit self, now: MonotonicTime) {
   // A worker that crashes with no episode leaves no chore.
   if not @state.chores.is_empty()
       or @state.ledger.doing_badly != were_doing_badly
-      or @state.probation != earlier_probation {
-    storage.commit(@folders, edit @state)
+      or @state.probation != earlier_probation
+      or @is_retirement_unsaved {
+    @commit()
   }
 }
 
@@ -225,7 +235,12 @@ fn Supervisor.handle(edit self, take event: children.Event<Int>, now: MonotonicT
       @hear(index, message, now)
     }
     :error(index, chunk) => @outputs[index].keep(chunk)
-    :exited(index, result) => @handle_exit(index, result, now)
+    :exited(index, result) => {
+      ending = describe(result)
+      @log(index, system.unquoted_line(ending))
+      _ = @read_retirements()
+      @handle_exit(index, ending, now)
+    }
     :writable(_) => {}
   }
 }
@@ -249,9 +264,13 @@ fn Supervisor.hear(edit self, index: Int, message: Message, now: MonotonicTime) 
     :ready => @next_scan = now
     :recovered => @log(index, "advancing again")
     :pausing(episode) => @log(index, "pausing on {episode}")
-    :finished(finished) => match CopyName.of(finished.episode) {
-      some(name) => @finish_canary(index, name)
-      none => @finish(index, finished, now)
+    :finished(finished) => {
+      @log(index, "finished {finished.episode}")
+      _ = @read_retirements()
+      match CopyName.of(finished.episode) {
+        some(name) => @finish_canary(index, name)
+        none => @finish(index, finished, now)
+      }
     }
   }
 
@@ -283,7 +302,6 @@ fn Supervisor.finish(edit self, index: Int, take finished: Attempt, now: Monoton
   claim not @state.probation.is_outage
 
   episode = copy finished.episode
-  @log(index, "finished {episode}")
   @state.add_finish(episode, finished.finish(now))
   @state.set_doing_well(@workers[index].name, true)
   @state.end_outage(@workers[index].name, Clock.now())
@@ -301,7 +319,6 @@ fn Supervisor.finish_canary(edit self, index: Int, finished: CopyName) {
 
   claim State.finish_canary called
 
-  @log(index, "finished {finished}")
   @state.finish_canary(@workers[index].name, finished, Clock.now(), @config.limits)
 }
 
@@ -313,7 +330,7 @@ fn Supervisor.retire(edit self, name: Str) {
   }
 }
 
-fn Supervisor.handle_exit(edit self, index: Int, result: exec.RunResult, now: MonotonicTime) {
+fn Supervisor.handle_exit(edit self, index: Int, ending: Str, now: MonotonicTime) {
   // A worker that the watchdog dismissed hasn't stalled, and one exit is at most one stall.
   claim before Supervisor.add_stall(_, stalled, _, _, _) {
     stalled == index
@@ -362,8 +379,6 @@ fn Supervisor.handle_exit(edit self, index: Int, result: exec.RunResult, now: Mo
   }
 
   @outputs[index].end()
-  ending = describe(result)
-  @log(index, system.unquoted_line(ending))
   name = copy @workers[index].name
   cause: Cause = match @workers[index].end(owes_canary: @state.probation.owes(name)) {
     :stuck => :stuck
@@ -589,30 +604,43 @@ fn Supervisor.scan(edit self) {
     Supervisor.hand_out returned _ or every each in @workers { each.phase is not :idle }
   }
 
-  @read_retirements()
+  @reinstate_except(@read_retirements())
 
   // Who is in service may have changed, so that only suspended workers are left.
   @check_for_outage()
-  if not @state.chores.is_empty() { storage.commit(@folders, edit @state) }
+  if not @state.chores.is_empty() or @is_retirement_unsaved { @commit() }
   if @workers.any(each => each.phase is :idle) { @hand_out() }
   @next_scan = Clock.monotonic() + scan_interval
 }
 
-// The operator can retire a worker or reinstate it while the watchdog runs.
-fn Supervisor.read_retirements(edit self) {
+// Returns the names in retired/, once none of them counts any more. A retirement counts from when
+// its file exists, so nothing else is waited for between this and a verdict.
+fn Supervisor.read_retirements(edit self) -> List<Text> {
   claim before Supervisor.retire(_, named) {
     last io.list_names returned files and files.has(named)
   }
 
-  retired = io.list_names(@folders.of(:retired))
-  for index in 0..@workers.size {
-    name = copy @workers[index].name
-    if retired.has(name) == @workers[index].is_retired { continue }
-    if retired.has(name) {
-      @log(index, "out of service")
+  loop {
+    retired = io.list_names(@folders.of(:retired))
+    fresh = retired.filter(name => @still_counts(name))
+    if fresh.is_empty() { return retired }
+    for name in fresh {
+      Log.line("{system.unquoted_line(name)}: out of service")
       @retire(name)
-      storage.commit(@folders, edit @state)
-    } else {
+    }
+
+    @is_retirement_unsaved = true
+  }
+}
+
+fn Supervisor.still_counts(self, name: Str) -> Bool {
+  @workers.any(each => each.name == name and not each.is_retired)
+}
+
+// This has to wait until a round is over, as a worker that it retires has no file until then.
+fn Supervisor.reinstate_except(edit self, retired: [Text]) {
+  for index in 0..@workers.size {
+    if @workers[index].is_retired and not retired.has(@workers[index].name) {
       @log(index, "back in service")
       @workers[index].set_retired(false)
     }
@@ -647,7 +675,7 @@ fn Supervisor.hand_out(edit self) {
   }
 
   begun = @folders.episodes(:working)
-  if @state.forget_episodes_except(begun) { storage.commit(@folders, edit @state) }
+  if @state.forget_episodes_except(begun) { @commit() }
   var given = List<Int>()
   for index in 0..@workers.size {
     invariant every earlier in 0..index {
