@@ -116,3 +116,14 @@ test "a retirement that an idle crash brings to light outlasts a kill" with scen
     expect is_in("done", "a") and verdicts(second).is_empty()
   })
 }
+
+test "a retired worker's stall doesn't count in a run that doesn't have it" with scenarios {
+  with_machine(() => {
+    leave_stall("bob:crash")
+    retire("ann")
+    run = start_command("{common} --worker bob --worker cy")
+    wait(15s)
+    expect logged(run, "cy: finished a") and verdicts(run) == ["worker bob is blamed for a"]
+    expect logged(run, "incident 3: worker bob is blamed")
+  })
+}
