@@ -74,16 +74,17 @@ fn leave_stall(script: Str) {
   write_file("show/working/a", script)
 }
 
-test "no verdict involves a worker whose file was there, however late it came" (early_ms: u16)
+test "no verdict involves a worker whose file was there, in the run or not" (early_ms: u16)
     with scenarios {
   set_time_limit(120s)
   deed = each(Deed.all)
   (retired, other) = each(("ann", "bob"), ("bob", "ann"))
+  workers = "{each("--worker ann ", "")}--worker bob --worker cy"
   with_machine(() => {
     leave_stall(deed.script)
     write_file("tone.wav", "")
     canary = if deed is :finish_canary { " --canary tone.wav" } else { "" }
-    run = start_command("{common} --worker ann --worker bob --worker cy{canary}")
+    run = start_command("{common} {workers}{canary}")
     wait_for_log(run, "bob: given a")
     wait(max(deed.takes - 50ms - 1ms * (Int(early_ms) % 1500), 0s))
     expect not logged(run, deed.last_line)

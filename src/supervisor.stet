@@ -152,9 +152,11 @@ fn Supervisor.watch(edit self) {
 fn Supervisor.review_stalls(edit self) {
   // Those of a retired worker or a removed episode don't count.
   claim before State.set_aside_overdue(_, _, limits) {
-    limits == (old @config).limits
-      and Supervisor.read_retirements returned _
-      and State.forget_episodes_except called
+    limits == (old @config).limits and State.forget_episodes_except called
+  }
+
+  claim before State.set_aside_overdue(judged, _, _) {
+    has_dropped_the_retired(old @folders, judged.ledger, [])
   }
 
   // With a canary, every stall that's unconfirmed waits for it. Without one, nobody owes it.
@@ -230,6 +232,11 @@ fn Supervisor.next_deadline(self) -> MonotonicTime {
 }
 
 fn Supervisor.handle(edit self, take event: children.Event<Int>, now: MonotonicTime) {
+  // An exit is judged by what retired/ holds now.
+  claim before Supervisor.handle_exit(current, _, _, _) {
+    has_dropped_the_retired(old @folders, current.state.ledger, current.workers)
+  }
+
   match take event {
     :output(index, chunk) => for message in @outputs[index].read_messages(chunk) {
       @hear(index, message, now)
@@ -255,6 +262,15 @@ fn Supervisor.hear(edit self, index: Int, message: Message, now: MonotonicTime) 
   }
 
   claim before Supervisor.finish(_, _, tried, _) { not tried.episode.starts_with(".canary-") }
+
+  // Either is judged by what retired/ holds now.
+  claim before Supervisor.finish(current, _, _, _) {
+    has_dropped_the_retired(old @folders, current.state.ledger, current.workers)
+  }
+
+  claim before Supervisor.finish_canary(current, _, _) {
+    has_dropped_the_retired(old @folders, current.state.ledger, current.workers)
+  }
 
   match @workers[index].hear(message, now, @config.timing) {
     :nothing => return
@@ -611,6 +627,16 @@ fn Supervisor.scan(edit self) {
   if not @state.chores.is_empty() or @is_retirement_unsaved { @commit() }
   if @workers.any(each => each.phase is :idle) { @hand_out() }
   @next_scan = Clock.monotonic() + scan_interval
+}
+
+// retired/ has been listed in this call. No name in it has a stall that counts, or is in service.
+spec fn has_dropped_the_retired(layout: Folders, ledger: Ledger, workers: [Worker]) -> Bool {
+  last io.list_names(path) returned names
+    and identical(path, layout.of(:retired))
+    and every name in names {
+      every episode: Text { not ledger.has_stalled(name, episode) }
+        and every each in workers { each.name != name or each.is_retired }
+    }
 }
 
 // Returns the names in retired/, once none of them counts any more. A retirement counts from when
