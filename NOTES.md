@@ -20,6 +20,7 @@
 14. A worker that announces no pause gets no extra time, whatever other workers, earlier episodes or its earlier processes announced.
 15. A worker that keeps failing on real episodes is slowed by the usual restart delays, however often it finishes the canary.
 16. Whatever lengths a worker reports, a stage that has reached twice `--max-length` never advances again.
+17. A worker whose file is already in retired/ never helps to set an episode aside or to blame another worker, whether or not the run has it.
 
 ## Other rules
 - A worker is a name. Its replacement is the same worker, and keeps its stalls and blame.
@@ -47,7 +48,7 @@
 - Episodes that have been begun go first, and then the inbox by name.
 - A retry goes to a worker that hasn't stalled or crashed since it last finished an episode, if any such worker could take it. A crash with no episode counts, and no restart, retirement or canary clears it. One that owes the canary is waited for, as a busy one is.
 - If every worker in service has stalled on an episode, and they're too few to set it aside, it waits in working/ and is logged. A restart with a low enough `--set-aside-after` sets it aside.
-- A retired worker is stopped within two seconds, and no spare takes its place. From when its file exists, none of its stalls counts against any episode, and an episode that it finishes blames nobody. Verdicts that were reached before then stand, including the blame from its earlier finishes.
+- A retired worker is stopped within two seconds, and no spare takes its place. From when its file exists, none of its stalls counts against any episode, and an episode that it finishes blames nobody. Verdicts that were reached before then stand, including the blame from its earlier finishes. Its own blame is wiped, even by a run that doesn't have it.
 - Blame is dated by the system's clock. If that's set back, the blame lasts until `--forgive-after` has passed from its date.
 - A worker that fails again without finishing a real episode is restarted after 1s, 5s, 15s and then 1m. Finishing the canary takes back only the failures that it had while it owed that. It's never retired for that alone. Each run starts every worker in service at once, and begins those delays afresh.
 - A worker that exits while it holds no episode is logged, and gets no stall record. One that never says `ready` gets a record unless it's suspended, and no blame.

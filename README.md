@@ -159,7 +159,8 @@ It goes by what has been learned so far, so it can change while a worker is wait
 **Verdicts**
 - When a worker in service ends stuck, or crashes with an episode, that's a stall. It can only count against the episode that the worker held, and not if the worker owes the canary. That it does count otherwise, and is kept until a verdict, is only tested.
 - Without a canary, a stall sets its episode aside exactly when the episode then has stalls from the required number of different workers. Otherwise only a finished canary or the start of a run can set one aside, and that takes as many stalls.
-- When a worker in service finishes an episode, every other worker whose stall on it still counts is blamed. Blame retires a worker only then, and only with the required number of unexpired stalls against it. Nothing else decides to retire one, apart from the reading of retired/. That reading, carrying out a retirement, and dropping the stalls of a retired worker or a removed episode are only tested. If a worker is retired by hand and isn't in the run's `--worker` list, its stalls may still count.
+- When a worker in service finishes an episode, every other worker whose stall on it still counts is blamed. Blame retires a worker only then, and only with the required number of unexpired stalls against it. Nothing else decides to retire one, apart from the reading of retired/. Carrying out a retirement, reinstating a worker and dropping the stalls of a removed episode are only tested.
+- retired/ is read anew before each exit or finish is judged, and before a run judges the stalls that it began with. No name that's in it then has a stall that counts, whether or not the run has that worker. Its exit counts against no episode, and its finish blames nobody.
 
 **The canary**
 - With a canary, a stall alone never sets an episode aside. That takes confirmed stalls from the required number of different workers, and a finished canary sets aside every episode that then has them. A stall is confirmed by nothing but its own worker's finishing the canary.

@@ -314,6 +314,11 @@ pub fn Ledger.add_strike(edit self, worker: Str, strike: Strike, limits: Limits)
   if strikes.size < limits.retire_after { none } else { copy strikes }
 }
 
+// A stall or a strike is held against the worker.
+pub fn Ledger.has_record(self, worker: Str) -> Bool {
+  @strikes.has(worker) or @stalls.any((_, workers) => workers.has(worker))
+}
+
 // Wipes a retired worker's record. Its stalls say nothing about the episodes, and if it's repaired
 // it starts afresh.
 pub fn Ledger.forget_worker(edit self, worker: Str) {
@@ -324,6 +329,8 @@ pub fn Ledger.forget_worker(edit self, worker: Str) {
   claim every other: Text, episode: Text {
     @has_stalled(other, episode) == (other != worker and (old self).has_stalled(other, episode))
   }
+
+  claim not @has_record(worker)
 
   @strikes.swap_remove(worker)
   for _, edit workers in @stalls { workers.swap_remove(worker) }

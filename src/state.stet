@@ -257,6 +257,11 @@ pub fn State.begin_with_canary(edit self, workers: [Text]) {
     if @ledger.is_unconfirmed(name, episode) { workers.has(name) and @probation.owes(name) }
   }
 
+  // It brings no stall back.
+  claim every name: Text, episode: Text {
+    if @ledger.has_stalled(name, episode) { (old @ledger).has_stalled(name, episode) }
+  }
+
   stalled = @ledger.unconfirmed_workers().keys()
   for at, worker in stalled {
     invariant every name: Text, episode: Text {

@@ -659,8 +659,9 @@ fn Supervisor.read_retirements(edit self) -> List<Text> {
   }
 }
 
+// The name may be that of a worker from an earlier run, which only the ledger knows.
 fn Supervisor.still_counts(self, name: Str) -> Bool {
-  @workers.any(each => each.name == name and not each.is_retired)
+  @state.ledger.has_record(name) or @workers.any(each => each.name == name and not each.is_retired)
 }
 
 // This has to wait until a round is over, as a worker that it retires has no file until then.
