@@ -1,11 +1,11 @@
 # Notes
 
 ## Open questions about the spec
-1. What should a second `pause` with no advance in between give? The ticket doesn't say. If they added up, or each ran from when it was printed, a stuck worker that kept announcing would never be stopped, against rule 1. For now the longest counts, from the last advance, and one that's no longer than an earlier one isn't logged. So a worker that's told to wait again has to announce the total.
+None.
 
 ## Rules that must always hold
 1. Repeating a position never counts as progress, whether or not it's past the length. A worker that only does that is stopped, however much it talks and however many pauses it announces.
-2. A worker that advances within its allowed wait is never stopped as stuck, however long the whole episode takes.
+2. A worker that advances within its allowed wait is never stopped as stuck, however long the whole episode takes. The wait is the one that has been learned by then, and keeps running while the watchdog is held up, even if that blocks the worker's output.
 3. A stuck worker is asked for diagnostics before it's interrupted, and interrupted before it's killed.
 4. An episode is set aside only after stalling on the required number of different workers.
 5. The watchdog retires a worker only for stalling on episodes that other workers then finished.
@@ -16,7 +16,7 @@
 10. With the same workers, a restart doesn't change who may take a retry.
 11. With a canary, an episode is set aside only once the required number of different workers have each stalled on it and then finished the canary, with no failure in between in a run that has one.
 12. With a canary, an outage that lasts until every worker is suspended counts against no episode and no worker, and work resumes by itself afterwards.
-13. A worker that announces one pause of up to an hour, and advances within its allowed wait plus that pause, isn't stopped as stuck. It has to announce it before it's asked for diagnostics.
+13. A worker that announces one pause of up to an hour, and advances within its allowed wait plus that pause, isn't stopped as stuck. The line has to be read before it's asked for diagnostics, and the wait is as in rule 2.
 14. A worker that announces no pause gets no extra time, whatever other workers, earlier episodes or its earlier processes announced.
 15. A worker that keeps failing on real episodes is slowed by the usual restart delays, however often it finishes the canary.
 16. Whatever lengths a worker reports, a stage that has reached twice `--max-length` never advances again.
@@ -25,7 +25,7 @@
 ## Other rules
 - A worker is a name. Its replacement is the same worker, and keeps its stalls and blame.
 - A crash while a worker holds an episode counts as a stall.
-- The canary's FILE can't be a pipe, a device, or a link that leads out of the watchdog's folder. One in inbox/ or working/ is refused, since it could be moved or replaced there.
+- The canary's FILE can't be a pipe, a device, or a link that leads out of the watchdog's folder.
 - A copy of the canary has FILE's ending, from the last dot in its name. That's left off if a worker couldn't be sent it on one line of UTF-8, or if it's over 183 bytes and so might not fit in a file's name.
 - A copy of the canary is removed once it's finished. Every run begins by removing any file in working/ whose name begins with `.canary-`.
 - A worker still owes the canary, and stays suspended, through a retirement or a run that has a canary but not that worker. A run without a canary clears both, and keeps what's confirmed.
@@ -35,6 +35,7 @@
 - With a canary, the record of an episode that's set aside gives only its confirmed stalls.
 - A stage that has reached its end advances again if a longer length moves that end, but only beyond every position that it has reported. No length moves it past twice `--max-length`.
 - A stall's record gives the position and the length of the last advance as they were reported.
+- A stage that's only reported in episodes with no known length is never learned, and keeps `--first-wait`.
 - A length above 36,000 years is read, and recorded, as about that long. A line with such a position, or with a number above 1e308, isn't a report.
 - A pause of any length up to 1e308 seconds is read, and counts as at most an hour. With a larger number, the line is ordinary output.
 - A worker that's pausing still holds its episode, and doesn't hold up a retirement or a shutdown. The time counts toward its stage's speed, so it can be logged as slow.
@@ -45,7 +46,7 @@
 - A worker that's slow but advancing is logged once for the episode, and left alone. That goes by speed alone, up to the stage's end, so a usual warm-up can be logged as slow.
 - Only finished episodes teach speeds and pauses, and all the workers share them.
 - A stage is never forgotten, so each new stage name adds about 70 bytes to state.json for good.
-- Episodes that have been begun go first, and then the inbox by name.
+- Episodes that have been begun go first, and then each listing of the inbox by name. The next listing is only made once that one has been handed out.
 - A retry goes to a worker that hasn't stalled or crashed since it last finished an episode, if any such worker could take it. A crash with no episode counts, and no restart, retirement or canary clears it. One that owes the canary is waited for, as a busy one is.
 - If every worker in service has stalled on an episode, and they're too few to set it aside, it waits in working/ and is logged. A restart with a low enough `--set-aside-after` sets it aside.
 - A retired worker is stopped within two seconds, and no spare takes its place. From when its file exists, none of its stalls counts against any episode, and an episode that it finishes blames nobody. Verdicts that were reached before then stand, including the blame from its earlier finishes. Its own blame is wiped, even by a run that doesn't have it.
@@ -54,8 +55,9 @@
 - A worker that exits while it holds no episode is logged, and gets no stall record. One that never says `ready` gets a record unless it's suspended, and no blame.
 - A child process that can't be killed holds up its worker and its episode for as long as it lasts, and the next watchdog too if it still has descriptor 3, which is workers.lock.
 - The children that the watchdog was started with, such as a shell's pipe to a logger, are left alone. Any other process that becomes its child is killed as a worker's stray, even an orphan of theirs. So in a container, run it under an init and not as process 1.
-- A record has the last 4 KiB of the worker's other output, and the first 64 KiB that it printed after it was asked for diagnostics. A line of standard output over 64 KiB is skipped, and so is any line in the form of a message. A last line with no line break is output, and never a message.
-- Links, folders, and names that aren't UTF-8 or have a character below the space, such as a line break, stay in the inbox.
+- A record has the last 4 KiB of the worker's other output, and the first 64 KiB that it printed after it was asked for diagnostics, counting a line of standard output from when it ends. A line of standard output over 64 KiB is skipped, and so is any line in the form of a message. A last line with no line break is output, and never a message.
+- Links, folders, and names that aren't UTF-8 or have a character below the space, such as a line break, stay in the inbox. So does a name with the private character U+10FE80. Rename such an upload.
+- An episode may be removed from working/ by hand, even as it's being moved out.
 - An upload waits in the inbox while an episode of its name is in working/, and later replaces any of that name in done/ or set-aside/. So names must differ between shows.
 - SIGINT, SIGTERM and SIGHUP stop the workers without blame, and that's neither a stall nor a crash. A stall is recorded once its worker has ended, so one that's still being stopped then is tried afresh.
 - A state.json counts as damaged if its `last_incident` is negative or has more than 17 digits.

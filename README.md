@@ -56,12 +56,18 @@ They aren't deleted, though a later episode of the same name that's set aside re
 
 - **A pause that earlier episodes didn't have can't be told from a stall,** unless it's announced. If it outlasts the allowed wait, the worker is stopped, and the pause isn't learned, since only finished episodes teach. So when a change brings a new pause, restart with `--min-wait` above it, and `--first-wait` at least as high. You can lower `--min-wait` again once ten more episodes have finished with that pause.
 - **A pause that fewer than half of the episodes have** never becomes the usual one. Have the worker announce it, keep `--min-wait` above it, or have the worker report a stage of its own just before it, which is learned from only the episodes that have it.
+- **A warm-up that only a new process has** is such a pause, and the worst kind. If it outlasts the learned wait, each replacement is stopped in the same warm-up, so all work stops after a restart. A new process should warm up before it says `ready`, for which it has `--first-wait`, or else announce a pause on its first episode.
 - **A header that gives less than half of the real length** looks like an encoder that loops, if the sound past twice that length outlasts the allowed wait. Mend the header.
 - **A real episode that's longer than twice `--max-length`** can be taken for a loop in the same way, even with a true header. That's 12 hours by default. Raise the option.
 - **Without a canary, an outage sets episodes aside.** If every worker stalls on everything, as when a shared service is down, each episode that's handed out stalls on the required number of workers.
 
+## When healthy workers are retired
+**A short outage can retire healthy workers, unless a canary fails too.** The episodes that they stalled on are finished by another worker once it's over, and each of those is blame. With the default options, two seconds of crashes can retire three workers of four.
+
+Give a canary that needs the same services as a real episode, and raise `--retire-after` if short outages are common. Watch for `worker_retired` records, since nothing reinstates a worker but removing its file from retired/. That gives it a clean record.
+
 ## Riding out an outage
-Give `--canary` a short episode that's known to be good, and keep it out of inbox/ and working/. It's read once, at the start, and never changed. Here the demo workers hang on everything for as long as the file `down` exists.
+Give `--canary` a short episode that's known to be good, and keep it out of the watchdog's folder. It's read once, at the start. One in inbox/ or working/ is refused. One in done/ or set-aside/ is accepted, but a later episode of its name replaces it, so use a copy. Here the demo workers hang on everything for as long as the file `down` exists.
 
     mkdir -p tmp/outage/inbox
     touch tmp/tone.wav tmp/outage/down tmp/outage/inbox/1.wav tmp/outage/inbox/2.wav tmp/outage/inbox/3.wav
@@ -98,16 +104,16 @@ Within about 15 seconds all three episodes are in done/, and the log has these l
 
 The canary has limits:
 
-- **It only tests the steps that it goes through.** If the service that's down is one that it skips, as publishing may be, the workers pass it and good episodes are set aside, about as fast as without a canary.
+- **It only tests the steps that it goes through.** If the service that's down is one that it skips, as publishing may be, the workers pass it and good episodes are set aside, about as fast as without a canary. Have it use every service that it safely can.
 - **A bad canary suspends healthy workers,** each at its first stall or crash, and in the end looks like an outage. Restart with a good one, or with none.
-- **An outage that ends before the canary has failed goes unnoticed.** The stalls that it caused are then confirmed, and count like any others.
+- **An outage that ends before the canary has failed goes unnoticed.** The stalls that it caused are then confirmed, and count like any others. They can set an episode aside, or [retire a healthy worker](#when-healthy-workers-are-retired).
 
 ## Writing a worker
 It's started as `PROGRAM NAME FOLDER`, and prints these lines on standard output, flushing each one. demo/worker.py is an example.
 
 | Line | Meaning |
 |-|-|
-| `ready` | It wants an episode. It then reads a line of standard input, which names a file in FOLDER. |
+| `ready` | It has warmed up, and wants an episode. It then reads a line of standard input, which names a file in FOLDER. |
 | `progress STAGE POSITION LENGTH EPISODE` | STAGE is one word. POSITION and the episode's LENGTH are in seconds of sound, such as 12.5. A LENGTH under a millisecond, such as 0, means that it's unknown. |
 | `pause SECONDS EPISODE` | It's about to wait, and needs SECONDS longer for its next advance or `done`. |
 | `done EPISODE` | It has finished, and will say `ready` again. |
@@ -118,7 +124,11 @@ An unknown length counts as `--max-length` for the stage's end and the allowed w
 
 A new stage name is progress too, up to 100 in an episode, and no stage is ever forgotten. So a worker should use the same stage names for every episode. It should keep its own files out of FOLDER, where any file whose name doesn't begin with a dot is taken for an episode.
 
-A name that begins with `.canary-` is the canary, and no real episode's name begins with a dot. The worker's name and the file's ending follow, as in `.canary-ann.wav`. The worker should take it through as many of the usual steps as it can, and report them as usual, **but not publish it.** It has to keep running after `done`, since an exit counts as a crash, and it would owe the canary again.
+Every stage is learned by the episode's last known length, so each should give the length of the whole episode. A last stage that gives that of a short clip makes the others look far slower than they are, which hides their stalls.
+
+A worker shouldn't exit between episodes, even with 0, since any exit is a crash. After `ready` it can be charged with an episode that it never read, and retired for that. One that exits after each `done` only ever gets the canary, if there is one. To start afresh each time, have it run each episode in a child process.
+
+A name that begins with `.canary-` is the canary, and no real episode's name begins with a dot. The worker's name and the file's ending follow, as in `.canary-ann.wav`. The worker should take it through as many of the usual steps as it can, and report them as usual, **but not publish it.**
 
 On SIGUSR1 it should print diagnostics and carry on. One that doesn't handle that signal dies of it, and loses its last chance to advance. SIGINT then goes to its whole process group, and SIGKILL to all of its descendants. If it can't process an episode, it should exit. An interrupted episode is begun again, so the work has to be safe to repeat.
 
@@ -129,10 +139,19 @@ A worker that knows how long it will wait, as when a publishing service tells it
 - **The extra time** is added to the allowed wait, which still runs from the last advance. The next advance ends it, and none is carried over to another episode or a replacement. A worker that overstays is stopped in the usual way, and the `allowed_wait` in a stall's record includes the extra time.
 - **Pauses don't add up.** Until the next advance the longest one counts, and one that's no longer than an earlier one isn't logged. So a worker that's told to wait for another 90 seconds should announce the total, 180.
 - **The line is ignored** if it's about another episode, if the worker holds none, or while it's being asked for diagnostics or stopped.
-- **A finished episode teaches the same** whether or not its pauses were announced. So if most episodes pause in a stage, its allowed wait grows, and a real stall there takes longer to find.
+- **A finished episode teaches the same** whether or not its pauses were announced. So if most episodes pause in a stage, its allowed wait grows, and a real stall there takes longer to find. That counts toward the stage's speed, which `--first-wait` doesn't limit: after three 30-second trailers that each paused for 5 minutes, an hour-long episode is allowed 40 hours. Report a stage of its own just before such a pause, so that the other stages aren't affected.
+- **The allowed wait can shrink during a pause,** as other episodes finish and teach its stage. So announce the whole time that's needed, and don't count on more than `--min-wait` beside it.
+
+## Other limits
+- **A watchdog that's held up can stop a healthy worker.** If it's frozen, or its log is a pipe that nobody reads, a worker that prints more than its own pipe holds is blocked too, and its wait keeps running. It may then be stopped and blamed. Send the log to a file or a logger that keeps up, and announce a pause before printing much.
+- **During a backlog, the inbox isn't taken by name.** It's only listed again once the last listing has been handed out, so a new or renamed upload goes after those. To bring one forward, move it to working/, or restart the watchdog.
+- **Mending an episode in working/ gets those who stalled on it blamed,** once another worker finishes it. Remove it, and upload the mended one under another name.
+- **A folder in done/ or set-aside/ that has an episode's name ends the watchdog** when that episode is to be moved there, and ends each restart too. Move the folder away.
+- **A stall's `allowed_wait` is worked out once the worker has ended.** If other episodes finished while it was being stopped, that may not be the wait that ran out, and can be more than `since_advance`. The log shows when it was asked for diagnostics.
+- **A line of standard output that's unfinished at SIGUSR1 is recorded under `diagnostics`,** joined to the answer, and not under `recent_output`. End each line, or print such text on standard error.
 
 ## What's proved
-These are about the watchdog's own decisions and calls. They take the workers' lines as parsed, the options as passed on, and the system's answers as true. It's only tested that each stall and verdict gets its incident record, and that a run begins by going over the stalls that earlier runs left. REVIEWS.md has the known bugs.
+These are about the watchdog's own decisions and calls. They take the workers' lines as parsed, the options as passed on, and the system's answers as true. It's only tested that each stall and verdict gets its incident record, and that a run begins by going over the stalls that earlier runs left. The limits above still apply.
 
 A worker is *in service* unless it's retired. Once it has ended, it's *released* when it gives up its episode and may be replaced.
 
@@ -142,6 +161,7 @@ A worker is *in service* unless it's retired. Once it has ended, it's *released*
 - A pause that a worker announces for its episode adds exactly that much to its wait, if the line is read before the worker is asked for diagnostics. Of several, the longest counts. It never adds more than an hour, and isn't progress. Any other `pause` changes nothing.
 - Nothing else gives extra time. It lasts until the next advance or `done`, and each try at an episode begins with none. A stall's record includes it in the allowed wait. The rest of that figure is worked out once the worker has ended, so it may not be the wait that ran out.
 - After the interrupt, nothing that a worker says calls off the stop. A retired worker is stopped at its next round, and a released one that's in service is due to start again within a minute.
+- A worker that keeps failing on real episodes waits at least the usual restart delay, however often it finishes the canary. In a run, only finishing a real episode takes back a failure that came while it didn't owe the canary. The exact delay is only tested.
 - Each round of the loop takes all that was read, and then looks at every worker's deadline. That each line, finish and exit is passed on, that a first wait is begun only once, and that the rounds come on time are only tested. A wait keeps running while the watchdog is held up, even if the worker is blocked because its output isn't being read.
 - A worker's process has no time limit of its own. The loop begins a stop, set to SIGINT and then `--kill-wait`, only for that interrupt or a retirement. Which signals then reach the process, and that it gets no others, is only tested.
 
@@ -188,9 +208,11 @@ It goes by what has been learned so far, so it can change while a worker is wait
 ## What's only tested
 - With real processes (test/): the signals, and that a worker's children are gone before its replacement starts. That includes children that ignore signals or leave the session, and a watchdog that's killed and started again. Also a frozen watchdog, a full log pipe, a logger that the launcher started, floods of output, a backlog through 64 workers, workers that pause beside one that floods it with announcements, and an outage in which workers hang, crash and spoil their copies of the canary.
 - On a simulated machine: generated mixes of good and bad episodes, a child process that can't be killed, and a slow disk. That no episode, verdict or record is lost or repeated through kills, power failures and disk errors, even if the power fails after the next run has recovered.
-- With a canary: generated outages and restarts, and that no suspension, outage or confirmation is lost or repeated through stops, kills and power failures.
+- With a canary: the restart delays over generated runs of finishes and crashes, generated outages and restarts, and that no suspension, outage or confirmation is lost or repeated through stops, kills and power failures.
 - That who may take a retry is the same after a stop, a kill or a power failure, and that a shutdown counts against no worker.
 - That a worker which goes as it went before is never suspected, over whole runs of generated reports and pauses. That pauses outlast a restart, and that a folder which has none learns them.
+- That a retirement just before a crash, a stall, a finish or a finished canary keeps that worker out of the verdict, over whole runs.
+- That an unknown length changes nothing else that an episode teaches.
 - That an announced pause is logged, writes no record and changes nothing that an episode teaches.
 - Reading the workers' lines, what a record keeps of their output, and that each option takes effect.
 

@@ -1,4 +1,5 @@
 # Reviews
+The owner has settled all that these two reviews found. The first one's bug 1, and the second one's bugs 1 and 2 and questions 2 and 4, have been fixed. The rest stays as it is, and README.md gives each as a limit.
 
 ## 2027-01-07, at e434f94
 Three bugs, each under narrow conditions. None loses a file.
