@@ -222,6 +222,7 @@ pub fn Worker.assign(edit self, episode: Str, now: MonotonicTime) {
     and held.episode == episode
     and held.advanced_at == now
     and held.last_advance is none
+    and held.length is none
     and held.announced is none
 
   @phase = :working
@@ -233,7 +234,7 @@ pub fn Worker.assign(edit self, episode: Str, now: MonotonicTime) {
 pub fn Worker.start_waiting(edit self, now: MonotonicTime) {
   require @attempt is some(held) and held.last_advance is none
   claim @attempt?.episode == (old @attempt)?.episode and @attempt?.advanced_at == now
-  claim @attempt?.announced is none
+  claim @attempt?.length is none and @attempt?.announced is none
 
   @attempt = @attempt.map(unbegun => Attempt.new(unbegun.episode, now))
 }
