@@ -143,11 +143,12 @@ pub fn Worker.act(edit self, now: MonotonicTime, learned: Speeds, timing: Timing
   // And it's suspected once it has used up what most of the earlier episodes would earn, and any
   // pause that it announced.
   claim if old @phase is :working and not @is_retired and @attempt is some(held) {
+    longest = timing.patience.max_length
     every usual: Pace {
       if held.last_advance is some(last)
           and learned.is_usually_within(
             last.stage,
-            last.counted_length(timing.patience.max_length),
+            if last.length < 1ms { longest } else { min(last.length, longest) },
             usual,
           )
           and (now - held.advanced_at).micros()
