@@ -4,38 +4,16 @@ import file_details
 import io
 import json
 import server/scenarios {
-  HostProcess, main_host, power_loss, read_file, remove_file, run_command, start_command, wait,
-  write_file,
+  main_host, read_file, remove_file, run_command, start_command, wait, write_file,
 }
-import ./fake_worker
-
-const two_workers = "--folder show --run encoder --worker ann --worker bob"
-
-fn with_machine(scene: fn()) {
-  scenarios.run(main, autostart: false, other_programs: _ => fake_worker.main(), scene)
+import ./scenarios/helpers/machine {
+  Interruption, deliver, end_run, leave_begun, reinstate, retire, shut_down, start_ann_alone,
+  two_workers, with_fake_workers,
 }
-
-// An episode's file says how the fake workers treat it.
-fn deliver(episode: Str, script: Str = "") { write_file("show/inbox/{episode}", script) }
-
-fn is_in(folder: Str, episode: Str) -> Bool { read_file("show/{folder}/{episode}") is not none }
-
-// Returns the values of these fields in an incident's record.
-fn incident_fields(number: Int, fields: [Str]) -> Text {
-  text = read_file("show/incidents/{number.zero_pad(6)}.json") else return "no record"
-  record = json.parse(text)
-  fields.map(field => record.at(field).json()).join(" ")
-}
-
-fn logged(watchdog: HostProcess, text: Str) -> Bool { watchdog.stderr().contains(text) }
-
-fn shut_down(watchdog: HostProcess) {
-  watchdog.signal(:term)
-  expect watchdog.wait_for_exit(1m) == 143
-}
+import ./scenarios/helpers/results { incident_fields, is_in, logged }
 
 test "workers finish episodes side by side, and take those that arrive later" with scenarios {
-  with_machine(() => {
+  with_fake_workers(() => {
     for episode in ["a", "b", "-c d"] { deliver(episode) }
     watchdog = start_command(two_workers)
     wait(15s)
@@ -48,7 +26,7 @@ test "workers finish episodes side by side, and take those that arrive later" wi
 }
 
 test "unfinished uploads, folders and names with line breaks stay in the inbox" with scenarios {
-  with_machine(() => {
+  with_fake_workers(() => {
     names = [".partial", "album/track", "two\nlines"]
     for name in names { deliver(name) }
     watchdog = start_command(two_workers)
@@ -59,8 +37,8 @@ test "unfinished uploads, folders and names with line breaks stay in the inbox" 
 }
 
 test "a link stays in the inbox" with scenarios {
-  with_machine(() => {
-    write_file("show/inbox/.target", "")
+  with_fake_workers(() => {
+    deliver(".target")
     file_details.make_symlink(".target", "show/inbox/link")
     deliver("real")
     watchdog = start_command(two_workers)
@@ -70,8 +48,8 @@ test "a link stays in the inbox" with scenarios {
 }
 
 test "a broken link with a begun episode's name doesn't keep it from starting" with scenarios {
-  with_machine(() => {
-    write_file("show/working/a", "")
+  with_fake_workers(() => {
+    leave_begun("a")
     deliver("b")
     file_details.make_symlink("a", "show/inbox/a")
     _ = start_command(two_workers)
@@ -81,7 +59,7 @@ test "a broken link with a begun episode's name doesn't keep it from starting" w
 }
 
 test "a link or a folder stays in the inbox if it replaces a waiting episode" with scenarios {
-  with_machine(() => {
+  with_fake_workers(() => {
     for episode in ["a", "b", "c", "d", ".target"] { deliver(episode) }
     watchdog = start_command(two_workers)
     wait(5s)
@@ -98,17 +76,18 @@ test "a link or a folder stays in the inbox if it replaces a waiting episode" wi
 }
 
 test "begun episodes go before the inbox" with scenarios {
-  with_machine(() => {
-    write_file("show/working/z", "")
-    watchdog = start_ann_alone("")
+  with_fake_workers(() => {
+    leave_begun("z")
+    deliver("a")
+    watchdog = start_ann_alone(two_workers)
     wait(5s)
     expect logged(watchdog, "ann: given z") and is_in("inbox", "a")
   })
 }
 
 test "a restart keeps an upload that waits for an episode of its name" with scenarios {
-  with_machine(() => {
-    write_file("show/working/a", "first")
+  with_fake_workers(() => {
+    leave_begun("a", "first")
     deliver("a", "second")
     _ = start_command(two_workers)
     wait(15s)
@@ -117,7 +96,7 @@ test "a restart keeps an upload that waits for an episode of its name" with scen
 }
 
 test "a new upload waits for the earlier episode of its name" with scenarios {
-  with_machine(() => {
+  with_fake_workers(() => {
     deliver("a", "first")
     watchdog = start_command(two_workers)
     wait(5s)
@@ -129,7 +108,7 @@ test "a new upload waits for the earlier episode of its name" with scenarios {
 }
 
 test "a stuck worker is replaced by the learned speed, and a slow one isn't" with scenarios {
-  with_machine(() => {
+  with_fake_workers(() => {
     for episode in ["a", "b", "c", "d"] { deliver(episode) }
     watchdog = start_command("{two_workers} --min-wait 1s")
     wait(25s)
@@ -145,7 +124,7 @@ test "a stuck worker is replaced by the learned speed, and a slow one isn't" wit
 }
 
 test "the next run takes up what a signal interrupted" with scenarios {
-  with_machine(() => {
+  with_fake_workers(() => {
     deliver("a")
     first = start_command(two_workers)
     wait(5s)
@@ -158,7 +137,7 @@ test "the next run takes up what a signal interrupted" with scenarios {
 }
 
 test "a second watchdog refuses the folder" with scenarios {
-  with_machine(() => {
+  with_fake_workers(() => {
     first = start_command(two_workers)
     wait(1s)
     second = run_command(two_workers)
@@ -168,7 +147,7 @@ test "a second watchdog refuses the folder" with scenarios {
 }
 
 test "a watchdog says so if it has to wait for an earlier one's workers" with scenarios {
-  with_machine(() => {
+  with_fake_workers(() => {
     deliver("a")
     earlier = io.open_to_write("show/workers.lock")
     is_held = each(true, false)
@@ -183,7 +162,7 @@ test "a watchdog says so if it has to wait for an earlier one's workers" with sc
 }
 
 test "options that make no sense are refused" with scenarios {
-  with_machine(() => {
+  with_fake_workers(() => {
     for (options, message) in [
       ("--worker ann", "the same name"),
       ("--worker ../cy", "letters, digits"),
@@ -203,7 +182,7 @@ test "options that make no sense are refused" with scenarios {
 }
 
 test "a stall's record has the position and the diagnostics" with scenarios {
-  with_machine(() => {
+  with_fake_workers(() => {
     deliver("a", "ann:stall bob:stall")
     watchdog = start_command("{two_workers} --first-wait 30s")
     wait(40s)
@@ -216,7 +195,7 @@ test "a stall's record has the position and the diagnostics" with scenarios {
 }
 
 test "a crash's record has the exit code and the last output" with scenarios {
-  with_machine(() => {
+  with_fake_workers(() => {
     deliver("a", "ann:crash bob:crash")
     write_file("show/incidents/000041.json", "from before the state was removed")
     watchdog = start_command(two_workers)
@@ -228,7 +207,7 @@ test "a crash's record has the exit code and the last output" with scenarios {
 }
 
 test "a file in incidents/ with an absurd number doesn't affect the numbering" with scenarios {
-  with_machine(() => {
+  with_fake_workers(() => {
     deliver("a", "ann:crash bob:crash")
     write_file("show/incidents/{Int.max_value() - each(0, 1)}.json", "")
     _ = start_command(two_workers)
@@ -238,10 +217,11 @@ test "a file in incidents/ with an absurd number doesn't affect the numbering" w
 }
 
 test "a crash's record has last words that no line break followed" with scenarios {
-  with_machine(() => {
+  with_fake_workers(() => {
     steps: List<exec.ScriptStep> = [:stdout("ready\n"), :sleep(1s), :stdout("fatal: bad frame")]
     Exec.register_once("encoder", exec.Script { steps, code: 3 })
-    _ = start_ann_alone("")
+    deliver("a")
+    _ = start_ann_alone(two_workers)
     wait(5s)
     expect incident_fields(1, ["recent_output"]) == `["fatal: bad frame"]`
   })
@@ -258,7 +238,7 @@ test "a record has all that was printed, wherever the lines end" (
   is_on_stdout: Bool,
   is_asked: Bool,
 ) with scenarios {
-  with_machine(() => {
+  with_fake_workers(() => {
     printed = pieces.map(piece => piece.text).join("")
     steps: List<exec.ScriptStep> = [
       :stdout("ready\n"),
@@ -267,7 +247,8 @@ test "a record has all that was printed, wherever the lines end" (
     ]
 
     Exec.register_once("encoder", exec.Script { steps, code: 3, ignores_signals: true })
-    _ = start_ann_alone("--first-wait 30s")
+    deliver("a")
+    _ = start_ann_alone("{two_workers} --first-wait 30s")
     wait(35s)
     field = if is_asked { "diagnostics" } else { "recent_output" }
     expect incident_fields(1, [field]) == json.encode(printed.lines())
@@ -275,7 +256,7 @@ test "a record has all that was printed, wherever the lines end" (
 }
 
 test "learned speeds outlast a restart" with scenarios {
-  with_machine(() => {
+  with_fake_workers(() => {
     for episode in ["a", "b", "c"] { deliver(episode) }
     first = start_command(two_workers)
     wait(25s)
@@ -290,7 +271,7 @@ test "learned speeds outlast a restart" with scenarios {
 
 test "every record that the last run left pending is written" with scenarios {
   count = each(1, 60, 1000)
-  with_machine(() => {
+  with_fake_workers(() => {
     fields = `"kind":"stall","at":"2027-01-07T12:00:00Z","worker":"ann","cause":"stuck",`
       + `"ending":"ended by signal 2","recent_output":[]`
     chores = List.filled_by(count, index => "\{\"record\":\{\"number\":{index + 1},{fields}}}")
@@ -303,7 +284,7 @@ test "every record that the last run left pending is written" with scenarios {
 }
 
 test "a damaged state file is reported and left alone" with scenarios {
-  with_machine(() => {
+  with_fake_workers(() => {
     write_file("show/state.json", "oops")
     refusal = run_command(two_workers)
     expect refusal.exit_code == 1 and refusal.stderr.contains("state.json is damaged")
@@ -312,7 +293,7 @@ test "a damaged state file is reported and left alone" with scenarios {
 }
 
 test "a state file with the largest count of incidents is refused as damaged" with scenarios {
-  with_machine(() => {
+  with_fake_workers(() => {
     deliver("a", "ann:crash bob:crash")
     write_file("show/state.json", `{"last_incident":9223372036854775807}`)
     watchdog = start_command(two_workers)
@@ -331,7 +312,7 @@ test "the counts on each side of those that a run could have reached" with scena
 }
 
 fn expect_count_is_used_or_refused(count: Int) {
-  with_machine(() => {
+  with_fake_workers(() => {
     deliver("a", "ann:crash bob:crash")
     saved = "\{\"last_incident\":{count}}"
     write_file("show/state.json", saved)
@@ -347,7 +328,7 @@ fn expect_count_is_used_or_refused(count: Int) {
 }
 
 test "an episode is set aside at the required number of workers, across a restart" with scenarios {
-  with_machine(() => {
+  with_fake_workers(() => {
     trouble = each("stall", "crash")
     deliver("a", "ann:{trouble} bob:{trouble} cy:stall")
     options = "{two_workers} --worker cy --set-aside-after 3 --first-wait 30s"
@@ -366,9 +347,9 @@ test "an episode is set aside at the required number of workers, across a restar
 }
 
 test "a waiting episode is set aside once --set-aside-after is lowered" with scenarios {
-  with_machine(() => {
+  with_fake_workers(() => {
     deliver("a", "ann:crash bob:crash")
-    write_file("show/retired/cy", "")
+    retire("cy")
     first = start_command("{two_workers} --worker cy --set-aside-after 3")
     wait(10s)
     expect logged(first, "a is waiting for a worker")
@@ -390,16 +371,16 @@ test "a bad episode is set aside just if it's there and enough workers are in se
   needs_all: Bool,
   is_there: Bool,
 ) with scenarios {
-  with_machine(() => {
+  with_fake_workers(() => {
     var stalls = Map<Text, Int>()
     for index, name in ["ann", "bob", "cy"] {
       if pasts[index].has_stalled { stalls[name] = index + 1 }
-      if pasts[index].is_retired { write_file("show/retired/{name}", "") }
+      if pasts[index].is_retired { retire(name) }
     }
 
     ledger = `{"stalls":{"a":` + json.encode(stalls) + `},"strikes":{}}`
     write_file("show/state.json", `{"ledger":` + ledger + `}`)
-    if is_there { write_file("show/working/a", "ann:crash bob:crash cy:crash") }
+    if is_there { leave_begun("a", "ann:crash bob:crash cy:crash") }
     needed = if needs_all { 3 } else { 2 }
     watchdog = start_command("{two_workers} --worker cy --set-aside-after {needed}")
     wait(10s)
@@ -409,7 +390,7 @@ test "a bad episode is set aside just if it's there and enough workers are in se
 }
 
 test "an episode that's put back gets a clean record" with scenarios {
-  with_machine(() => {
+  with_fake_workers(() => {
     deliver("a", "ann:crash bob:crash")
     watchdog = start_command(two_workers)
     wait(5s)
@@ -423,7 +404,7 @@ test "an episode that's put back gets a clean record" with scenarios {
 }
 
 test "two bad workers don't get good episodes set aside while a good one is busy" with scenarios {
-  with_machine(() => {
+  with_fake_workers(() => {
     episodes = ["a", "b", "c", "d", "e"]
     for episode in episodes { deliver(episode, "ann:crash bob:crash") }
     watchdog = start_command("{two_workers} --worker cy")
@@ -434,7 +415,7 @@ test "two bad workers don't get good episodes set aside while a good one is busy
 }
 
 test "two bad workers don't take each other's retries after a restart" with scenarios {
-  with_machine(() => {
+  with_fake_workers(() => {
     for episode in ["a", "b", "c"] { deliver(episode, "ann:crash bob:crash") }
     first = start_command("{two_workers} --worker cy")
     wait(5s)
@@ -454,21 +435,15 @@ table Turn     | script: Str {
 
 type Turns = List<Turn> where it.size <= 3
 
-table Outage {
-  stop
-  kill
-  power_failure
-}
-
 test "after any restart, a worker may take a retry just if its last turn went well" (
   turns: Turns,
-  outage: Outage,
+  interruption: Interruption,
   is_busy: Bool,
 ) with scenarios {
   set_time_limit(120s)
-  with_machine(() => {
+  with_fake_workers(() => {
     options = "{two_workers} --worker cy --min-wait 1s --first-wait 6s --diagnostics-wait 1s"
-    for name in ["bob", "cy"] { write_file("show/retired/{name}", "") }
+    for name in ["bob", "cy"] { retire(name) }
     first = start_command(options)
     for index, turn in turns {
       deliver("{index}", turn.script)
@@ -478,11 +453,7 @@ test "after any restart, a worker may take a retry just if its last turn went we
 
     if is_busy { deliver("last") }
     wait(8s)
-    match outage {
-      :stop => shut_down(first)
-      :kill => first.signal(:kill)
-      :power_failure => power_loss()
-    }
+    end_run(first, interruption)
 
     // Bob crashes on an episode before ann is ready, and cy is doing well but isn't ready.
     for path in ["working/last", "retired/bob", "retired/cy"] { remove_file("show/{path}") }
@@ -499,10 +470,10 @@ test "after any restart, a worker may take a retry just if its last turn went we
 }
 
 test "a state.json from before has every worker doing well" with scenarios {
-  with_machine(() => {
+  with_fake_workers(() => {
     ledger = `{"stalls":{"a":{"bob":1},"b":{"ann":2}},"strikes":{}}`
     write_file("show/state.json", `{"ledger":` + ledger + `,"chores":[],"last_incident":2}`)
-    for episode in ["a", "b"] { write_file("show/working/{episode}", "") }
+    for episode in ["a", "b"] { leave_begun(episode) }
     Exec.register("encoder", exec.Script { steps: [:sleep(1h)] }, ["cy"])
     watchdog = start_command("{two_workers} --worker cy")
     wait(2s)
@@ -511,15 +482,15 @@ test "a state.json from before has every worker doing well" with scenarios {
 }
 
 test "a worker is retired for stalls that others finish, until it's reinstated" with scenarios {
-  with_machine(() => {
+  with_fake_workers(() => {
     for episode in ["a", "b"] { deliver(episode, "ann:stall") }
     options = "{two_workers} --worker cy --retire-after 2 --first-wait 10s --min-wait 1s"
-    for name in ["bob", "cy"] { write_file("show/retired/{name}", "") }
+    for name in ["bob", "cy"] { retire(name) }
     first = start_command(options)
     wait(1m)
     expect first.stderr().count("a is waiting for a worker") == 1 and not is_in("retired", "ann")
 
-    remove_file("show/retired/bob")
+    reinstate("bob")
     wait(15s)
     expect incident_fields(3, ["kind", "worker"]) == `"worker_blamed" "ann"`
     expect not is_in("retired", "ann")
@@ -532,7 +503,7 @@ test "a worker is retired for stalls that others finish, until it's reinstated" 
     second = start_command(options)
     wait(5s)
     expect not logged(second, "ann: given")
-    remove_file("show/retired/ann")
+    reinstate("ann")
     wait(3s)
     expect logged(second, "ann: given d")
     shut_down(second)
@@ -540,23 +511,23 @@ test "a worker is retired for stalls that others finish, until it's reinstated" 
 }
 
 test "every worker that stalled on an episode is blamed when another finishes it" with scenarios {
-  with_machine(() => {
+  with_fake_workers(() => {
     deliver("a", "ann:crash bob:crash")
-    write_file("show/retired/cy", "")
+    retire("cy")
     _ = start_command("{two_workers} --worker cy --set-aside-after 3 --retire-after 1")
     wait(5s)
-    remove_file("show/retired/cy")
+    reinstate("cy")
     wait(15s)
     expect is_in("done", "a") and is_in("retired", "ann") and is_in("retired", "bob")
   })
 }
 
 test "a worker that's retired by hand gives up its episode without blame" with scenarios {
-  with_machine(() => {
+  with_fake_workers(() => {
     for episode in ["a", "b"] { deliver(episode) }
     watchdog = start_command(two_workers)
     wait(3s)
-    write_file("show/retired/ann", "")
+    retire("ann")
     wait(20s)
     expect logged(watchdog, "bob: finished a") and logged(watchdog, "bob: finished b")
     expect incident_fields(1, []) == "no record"
@@ -565,12 +536,12 @@ test "a worker that's retired by hand gives up its episode without blame" with s
 }
 
 test "two workers that finish each other's episodes at once aren't both retired" with scenarios {
-  with_machine(() => {
+  with_fake_workers(() => {
     write_file(
       "show/state.json",
       `{"ledger":{"stalls":{"a":{"ann":1},"b":{"bob":2}},"strikes":{}}}`,
     )
-    for episode in ["a", "b"] { write_file("show/working/{episode}", "") }
+    for episode in ["a", "b"] { leave_begun(episode) }
     watchdog = start_command("{two_workers} --retire-after 1")
     wait(5s)
     watchdog.signal(:stop)
@@ -584,7 +555,7 @@ test "two workers that finish each other's episodes at once aren't both retired"
 }
 
 test "an episode that replaces one removed by hand doesn't inherit its stalls" with scenarios {
-  with_machine(() => {
+  with_fake_workers(() => {
     write_file("show/state.json", `{"ledger":{"stalls":{"a":{"ann":1}},"strikes":{}}}`)
     deliver("a", "bob:crash")
     watchdog = start_command(two_workers)
@@ -596,7 +567,7 @@ test "an episode that replaces one removed by hand doesn't inherit its stalls" w
 
 test "an episode may be removed by hand at any moment as it's being moved out" with scenarios {
   lag = 1ms * each(0..40)
-  with_machine(() => {
+  with_fake_workers(() => {
     (script, last_line) = each(("", "ann: finished a"), ("ann:crash bob:crash", "bob: exited"))
     deliver("a", script)
     watchdog = start_command(two_workers)
@@ -613,17 +584,17 @@ test "an episode may be removed by hand at any moment as it's being moved out" w
 }
 
 test "stalls that were dropped don't come back when the watchdog is killed" with scenarios {
-  with_machine(() => {
+  with_fake_workers(() => {
     write_file("show/state.json", `{"ledger":{"stalls":{"a":{"ann":1}},"strikes":{}}}`)
 
     // They're dropped either because ann is retired, or because the episode is a new one.
     is_retired = each(true, false)
     write_file(if is_retired { "show/working/a" } else { "show/inbox/a" }, "")
-    if is_retired { write_file("show/retired/ann", "") }
+    if is_retired { retire("ann") }
     first = start_command(two_workers)
     wait(3s)
     first.signal(:kill)
-    if is_retired { remove_file("show/retired/ann") }
+    if is_retired { reinstate("ann") }
     _ = start_command(two_workers)
     wait(15s)
     expect is_in("done", "a") and incident_fields(1, []) == "no record"
@@ -631,12 +602,13 @@ test "stalls that were dropped don't come back when the watchdog is killed" with
 }
 
 test "a stall is recorded but not counted if its worker is retired meanwhile" with scenarios {
-  with_machine(() => {
+  with_fake_workers(() => {
     Exec.register("encoder", stubborn(), ["ann"])
-    _ = start_ann_alone("--first-wait 30s")
+    deliver("a")
+    _ = start_ann_alone("{two_workers} --first-wait 30s")
     wait(40s)
-    write_file("show/retired/ann", "")
-    remove_file("show/retired/bob")
+    retire("ann")
+    reinstate("bob")
     wait(20s)
     expect incident_fields(1, ["kind", "worker", "episode"]) == `"stall" "ann" "a"`
     expect is_in("done", "a") and incident_fields(2, []) == "no record"
@@ -644,10 +616,11 @@ test "a stall is recorded but not counted if its worker is retired meanwhile" wi
 }
 
 test "a crash's record has no output from an earlier process" with scenarios {
-  with_machine(() => {
+  with_fake_workers(() => {
     Exec.register_once("encoder", stubborn(), ["ann"])
     deliver("b", "ann:crash")
-    _ = start_ann_alone("--first-wait 30s")
+    deliver("a")
+    _ = start_ann_alone("{two_workers} --first-wait 30s")
     wait(50s)
     expect incident_fields(2, ["episode", "recent_output", "diagnostics"])
       == `"b" ["bad frame"] null`
@@ -655,7 +628,7 @@ test "a crash's record has no output from an earlier process" with scenarios {
 }
 
 test "a crash's record has no diagnostics from a stop that was called off" with scenarios {
-  with_machine(() => {
+  with_fake_workers(() => {
     steps: List<exec.ScriptStep> = [
       :stdout("ready\n"),
       :sleep(32s),
@@ -664,7 +637,8 @@ test "a crash's record has no diagnostics from a stop that was called off" with 
     ]
 
     Exec.register_once("encoder", exec.Script { steps, code: 3, ignores_signals: true })
-    _ = start_ann_alone("--first-wait 30s")
+    deliver("a")
+    _ = start_ann_alone("{two_workers} --first-wait 30s")
     wait(40s)
     expect incident_fields(1, ["cause", "recent_output", "diagnostics"])
       == `"crashed" ["busy"] null`
@@ -672,7 +646,7 @@ test "a crash's record has no diagnostics from a stop that was called off" with 
 }
 
 test "a process that won't die holds up its worker and its episode" with scenarios {
-  with_machine(() => {
+  with_fake_workers(() => {
     deliver("a", "ann:crash")
     watchdog = start_command(two_workers)
     wait(250ms)
@@ -697,7 +671,7 @@ table Arrival {
 
 test "it kills the children that came while workers ran, and no others" (arrivals: [Arrival; 3])
     with scenarios {
-  with_machine(() => {
+  with_fake_workers(() => {
     deliver("a", "ann:crash")
     Exec.orphans.append(orphans_at(:before_the_start, arrivals))
     watchdog = start_command(two_workers)
@@ -726,7 +700,7 @@ fn orphans_at(now: Arrival, arrivals: [Arrival]) -> List<exec.Orphan> {
 }
 
 test "a worker that never becomes ready is given no episode, and is replaced" with scenarios {
-  with_machine(() => {
+  with_fake_workers(() => {
     Exec.register("encoder", exec.Script { steps: [:sleep(24h)], ignores_signals: true }, ["ann"])
     deliver("a")
     watchdog = start_command("{two_workers} --first-wait 30s")
@@ -739,7 +713,7 @@ test "a worker that never becomes ready is given no episode, and is replaced" wi
 }
 
 test "a worker program that can't start gets no episode blamed" with scenarios {
-  with_machine(() => {
+  with_fake_workers(() => {
     Exec.register("encoder", exec.Script { steps: [:stderr("no licence\n")], code: 1 })
     deliver("a")
     watchdog = start_command(two_workers)
@@ -751,7 +725,7 @@ test "a worker program that can't start gets no episode blamed" with scenarios {
 }
 
 test "a run starts failing workers at once, and their restart delays begin afresh" with scenarios {
-  with_machine(() => {
+  with_fake_workers(() => {
     Exec.register("encoder", exec.Script { code: 1 })
     first = start_command(two_workers)
     wait(3m)
@@ -769,17 +743,13 @@ fn stubborn() -> exec.Script {
   exec.Script { steps, ignores_signals: true }
 }
 
-// Ann is the only worker in service, and has episode a to do.
-fn start_ann_alone(options: Str) -> HostProcess {
-  write_file("show/retired/bob", "")
-  deliver("a")
-  start_command("{two_workers} {options}")
-}
-
 test "a stuck worker is asked, interrupted and killed at the times that were set" with scenarios {
-  with_machine(() => {
+  with_fake_workers(() => {
     Exec.register("encoder", stubborn())
-    _ = start_ann_alone("--min-wait 1s --first-wait 20s --diagnostics-wait 7s --kill-wait 13s")
+    deliver("a")
+    _ = start_ann_alone(
+      "{two_workers} --min-wait 1s --first-wait 20s --diagnostics-wait 7s --kill-wait 13s"
+    )
     wait(19.5s)
     expect Exec.signals.is_empty()
     wait(1s)
@@ -796,7 +766,7 @@ test "a stuck worker is asked, interrupted and killed at the times that were set
 }
 
 test "a worker that never reports is stopped while another is idle" with scenarios {
-  with_machine(() => {
+  with_fake_workers(() => {
     Exec.register_once("encoder", stubborn(), ["ann"])
     deliver("a")
     watchdog = start_command("{two_workers} --first-wait 30s")
@@ -807,9 +777,10 @@ test "a worker that never reports is stopped while another is idle" with scenari
 }
 
 test "a watchdog that has to exit gives its workers the whole kill wait" with scenarios {
-  with_machine(() => {
+  with_fake_workers(() => {
     Exec.register("encoder", stubborn())
-    watchdog = start_ann_alone("--kill-wait 1m")
+    deliver("a")
+    watchdog = start_ann_alone("{two_workers} --kill-wait 1m")
     wait(5s)
     is_signaled = each(true, false)
     if is_signaled {
@@ -834,11 +805,11 @@ test "blame lasts for --forgive-after from its date, even one in the future" wit
     ("2099-01-01T00:00:00Z", true),
   )
 
-  with_machine(() => {
+  with_fake_workers(() => {
     strike = `{"episode":"z","incident":1,"finished_by":"bob","at":"` + blamed_at + `"}`
     ledger = `{"stalls":{"a":{"ann":2}},"strikes":{"ann":[` + strike + `]}}`
     write_file("show/state.json", `{"ledger":` + ledger + `}`)
-    write_file("show/working/a", "")
+    leave_begun("a")
     watchdog = start_command("{two_workers} --retire-after 2 --forgive-after 2h")
     wait(15s)
     expect logged(watchdog, "ann is blamed") and is_in("retired", "ann") == is_retired

@@ -1,61 +1,33 @@
 // Workers that pause or give a wrong length, under the real main on a simulated machine.
 import json
-import server/scenarios { HostProcess, read_file, set_disk_fault, start_command, wait, write_file }
-import ./main as command
-import ./protocol { Length }
-import ./scripted_worker { pause, say, steady }
-
-const two_workers = "--folder show --run encoder --worker ann --worker bob"
-const short_waits = "--min-wait 300ms --diagnostics-wait 100ms --kill-wait 1s"
-
-fn with_machine(scene: fn()) {
-  scenarios.run(command.main, autostart: false, other_programs: _ => scripted_worker.main(), scene)
+import server/scenarios { HostProcess, set_disk_fault, start_command, wait, write_file }
+import /src/protocol { Length }
+import ./helpers/machine {
+  deliver, deliver_numbered, leave_begun, short_waits, two_workers, with_scripted_workers,
 }
-
-// The episodes are named 1, 2 and so on.
-fn deliver(scripts: [Text]) {
-  for index, script in scripts { write_file("show/inbox/{index + 1}", script) }
-}
-
-fn count_done(episodes: Int) -> Int {
-  var done = 0
-  for number in 1..=episodes {
-    if read_file("show/done/{number}") is not none { done += 1 }
-  }
-
-  done
-}
-
-fn first_incident() -> Text? { read_file("show/incidents/000001.json") }
-
-// The wait is rounded, since each report takes 2 ms on the simulated machine and adds to a pause.
-fn first_stall() -> Text {
-  record = json.parse(first_incident() else return "none")
-  expect record.at("cause").text() == "stuck"
-  place = "{record.at("episode").text()} in {record.at("stage").text()}"
-  "{place}, allowed {record.at("allowed_wait").float().to_fixed(1)}"
-}
+import ./helpers/results { count_done, first_stall, incident_record, is_in, logged, saved_state }
+import ./helpers/scripted_worker { pause, say, steady }
 
 // Runs four episodes that go the usual way, and then a fifth.
 fn run_five(usual: Text, fifth: Text, options: Str = "--first-wait 60s") {
-  deliver(List.filled(4, usual) + [fifth])
+  deliver_numbered(List.filled(4, usual) + [fifth])
   _ = start_command("{two_workers} {short_waits} {options}")
   wait(15s)
 }
 
 fn expect_five_finish(usual: Text, fifth: Text) {
-  with_machine(() => {
+  with_scripted_workers(() => {
     run_five(usual, fifth)
-    expect count_done(5) == 5 and first_incident() is none
+    expect count_done(5) == 5 and incident_record(1) is none
   })
 }
 
 test "episodes that all take 45 seconds to write finish with the default options" with scenarios {
-  with_machine(() => {
-    deliver(List.filled(8, steady("encode", 3600, gap: 100ms) + pause(45s)))
+  with_scripted_workers(() => {
+    deliver_numbered(List.filled(8, steady("encode", 3600, gap: 100ms) + pause(45s)))
     _ = start_command(two_workers)
     wait(5m)
-    expect count_done(8) == 8 and first_incident() is none
+    expect count_done(8) == 8 and incident_record(1) is none
   })
 }
 
@@ -87,7 +59,7 @@ test "a longer episode may pause longer in proportion" with scenarios {
 }
 
 test "a pause in one stage doesn't lengthen the wait in another" with scenarios {
-  with_machine(() => {
+  with_scripted_workers(() => {
     stages = steady("decode", 3600) + steady("encode", 3600)
     hang = say("decode", 0, 3600) + say("decode", 30, 3600) + pause(2s)
     run_five(stages + pause(1s), hang + stages)
@@ -97,7 +69,7 @@ test "a pause in one stage doesn't lengthen the wait in another" with scenarios 
 
 test "a worker that repeats its position through a pause is still stopped" with scenarios {
   options = each("--first-wait 60s", "--first-wait 2s --slack 100")
-  with_machine(() => {
+  with_scripted_workers(() => {
     chatter = (say("encode", 3600, 3600) + pause(50ms)).repeat(1000)
     run_five(steady("encode", 3600) + pause(500ms), steady("encode", 3600) + chatter, options)
     expect count_done(5) == 4 and first_stall() == "5 in encode, allowed 2.0"
@@ -106,10 +78,10 @@ test "a worker that repeats its position through a pause is still stopped" with 
 
 test "a worker that repeats a position past the end is stopped as its length grows" with scenarios {
   position = each(900, 1200, 1500)
-  with_machine(() => {
+  with_scripted_workers(() => {
     var script = ""
     for length in 600..700 { script.add(say("encode", position, length) + pause(500ms)) }
-    deliver([script])
+    deliver_numbered([script])
     _ = start_command("{two_workers} {short_waits} --first-wait 2s")
     wait(4s)
     expect first_stall() == "1 in encode, allowed 2.0"
@@ -129,10 +101,10 @@ test "an episode whose header understates its length is finished" with scenarios
 
 test "an encoder that loops is stopped at twice the length, and its record says where"
     with scenarios {
-  with_machine(() => {
+  with_scripted_workers(() => {
     run_five(steady("encode", 600), overrun(1170) + say("encode", 1210, 600) + overrun(9000))
     expect count_done(5) == 4 and first_stall() == "5 in encode, allowed 0.3"
-    record = json.parse(first_incident() else "")
+    record = json.parse(incident_record(1) else "")
     expect record.at("position").json() == "1210" and record.at("length").json() == "600"
   })
 }
@@ -150,23 +122,23 @@ fn looping(length_at: fn(Int) -> Text) -> Text {
 // Runs an episode with this script and a --max-length of a minute, and expects both workers to be
 // stopped on it. Returns the position and the length in the first record.
 fn where_it_stalls(script: Text) -> Text {
-  deliver([script])
+  deliver_numbered([script])
   _ = start_command("{two_workers} {short_waits} --first-wait 1s --max-length 1m")
   wait(5s)
-  expect read_file("show/set-aside/1") is not none
-  record = json.parse(first_incident() else "")
+  expect is_in("set-aside", "1")
+  record = json.parse(incident_record(1) else "")
   "{record.at("position").json()} of {record.at("length").json()}"
 }
 
 test "an encoder that loops is stopped at twice --max-length, if its length is more"
     with scenarios {
-  with_machine(() => {
+  with_scripted_workers(() => {
     expect where_it_stalls(looping(_ => "3600000")) == "120 of 3600000"
   })
 }
 
 test "an encoder that loops is stopped, though its length grows with its position" with scenarios {
-  with_machine(() => {
+  with_scripted_workers(() => {
     expect where_it_stalls(looping(position => "{position}")) == "120 of 120"
   })
 }
@@ -185,36 +157,36 @@ test "whatever lengths it gives, a worker doesn't advance beyond twice --max-len
   headers: [Header; 3],
   extra_seconds: u8,
 ) with scenarios {
-  with_machine(() => {
+  with_scripted_workers(() => {
     max_length = 1 + Int(extra_seconds)
-    deliver([looping(position => headers[position / 10 % 3].length_at(position))])
+    deliver_numbered([looping(position => headers[position / 10 % 3].length_at(position))])
     _ = start_command("{two_workers} {short_waits} --first-wait 1s --max-length {max_length}s")
     wait(3s)
     expect first_stall() == "1 in encode, allowed 1.0"
-    expect json.parse(first_incident() else "").at("position").int() < 2 * max_length + 10
+    expect json.parse(incident_record(1) else "").at("position").int() < 2 * max_length + 10
   })
 }
 
 test "a new stage is progress with a length of 0" with scenarios {
-  with_machine(() => {
+  with_scripted_workers(() => {
     stages = ["decode", "level", "encode", "publish"]
-    deliver([stages.map(stage => say(stage, 0, 0) + pause(1s)).join("")])
+    deliver_numbered([stages.map(stage => say(stage, 0, 0) + pause(1s)).join("")])
     watchdog = start_command("{two_workers} --min-wait 2s --first-wait 2s")
     wait(5s)
-    expect count_done(1) == 1 and not watchdog.stderr().contains("not advancing")
+    expect count_done(1) == 1 and not logged(watchdog, "not advancing")
   })
 }
 
 test "episodes teach by a length that's known, and nothing if none is" with scenarios {
-  with_machine(() => {
+  with_scripted_workers(() => {
     var unknown = ""
     for position in 0..=300 by 60 { unknown.add(say("transcode", position, 0) + pause(300ms)) }
     stages = [say("probe", 0, 0), say("loudness", 0, 600), say("publish", 0, 0)]
-    deliver([unknown, stages.map(report => report + pause(600ms)).join("")])
+    deliver_numbered([unknown, stages.map(report => report + pause(600ms)).join("")])
     _ = start_command("{two_workers} {short_waits} --first-wait 1s")
     wait(3s)
-    saved = read_file("show/state.json") else ""
-    expect count_done(2) == 2 and first_incident() is none
+    saved = saved_state()
+    expect count_done(2) == 2 and incident_record(1) is none
     expect saved.count(`"length":600,`) == 3 and not saved.contains("transcode")
   })
 }
@@ -222,23 +194,23 @@ test "episodes teach by a length that's known, and nothing if none is" with scen
 test "with an unknown length a stage ends at twice --max-length, and a record gives it as reported"
     with scenarios {
   length = each("0", "0.0005")
-  with_machine(() => {
+  with_scripted_workers(() => {
     expect where_it_stalls(looping(_ => length)) == "120 of {length}"
   })
 }
 
 test "a worker that hangs on an episode of 1,000 hours gets the wait for six" with scenarios {
-  with_machine(() => {
+  with_scripted_workers(() => {
     chatter = (say("encode", 30, 3_600_000) + pause(50ms)).repeat(1000)
     run_five(steady("encode", 3600) + pause(200ms), chatter)
     expect count_done(5) == 4 and first_stall() == "5 in encode, allowed 4.8"
-    expect json.parse(first_incident() else "").at("length").json() == "3600000"
+    expect json.parse(incident_record(1) else "").at("length").json() == "3600000"
   })
 }
 
 test "a long episode finishes if --max-length allows for it" with scenarios {
   (max_length, done) = each(("100h", 5), ("6h", 4), ("1s", 4))
-  with_machine(() => {
+  with_scripted_workers(() => {
     long = say("encode", 0, 360_000) + say("encode", 360_000, 360_000) + pause(4s)
     run_five(steady("encode", 3600) + pause(50ms), long, "--max-length {max_length}")
     expect count_done(5) == done
@@ -246,18 +218,18 @@ test "a long episode finishes if --max-length allows for it" with scenarios {
 }
 
 test "an episode beyond --max-length advances and teaches by its own length" with scenarios {
-  with_machine(() => {
+  with_scripted_workers(() => {
     script = steady("encode", 3600, gap: 20ms)
     run_five(script, script, "--max-length 30m")
-    expect count_done(5) == 5 and first_incident() is none
-    expect (read_file("show/state.json") else "").count(`"length":3600,"longest_step":30,`) == 5
+    expect count_done(5) == 5 and incident_record(1) is none
+    expect saved_state().count(`"length":3600,"longest_step":30,`) == 5
   })
 }
 
 test "a real episode past twice --max-length is taken for a loop, unless that's raised"
     with scenarios {
   (max_length, done) = each(("10m", 4), ("30m", 5))
-  with_machine(() => {
+  with_scripted_workers(() => {
     usual = steady("encode", 600, gap: 20ms)
     run_five(usual, steady("encode", 3600, gap: 20ms), "--max-length {max_length}")
     expect count_done(5) == done
@@ -281,36 +253,36 @@ fn hang_after(taught: Taught, length: Str) -> HostProcess {
   sample = json.encode(taught).replace("}", `,"length":3600}`)
   samples = List.filled(3, sample).join(",")
   write_file("show/state.json", `{"speeds":{"samples":{"encode":[` + samples + "]}}}")
-  deliver(["progress encode 0 {length}\n" + pause(24h)])
+  deliver_numbered(["progress encode 0 {length}\n" + pause(24h)])
   start_command(two_workers)
 }
 
 test "no length earns a longer wait than six hours does" (taught: Taught, length: Length)
     with scenarios {
-  with_machine(() => {
+  with_scripted_workers(() => {
     watchdog = hang_after(taught, "{length.float_seconds()}")
     wait(taught.wait_for_six_hours() + 1s)
-    expect watchdog.stderr().contains("not advancing")
+    expect logged(watchdog, "not advancing")
   })
 }
 
 test "a length of the most microseconds that 64 bits hold doesn't hide a stuck worker"
     with scenarios {
-  with_machine(() => {
+  with_scripted_workers(() => {
     taught = Taught { took: 1, longest_step: 30, longest_pause: 1 }
     watchdog = hang_after(taught, "9223372036854.775807")
     wait(31s)
-    expect watchdog.stderr().contains("not advancing")
+    expect logged(watchdog, "not advancing")
   })
 }
 
 test "an episode of any length finishes, and what it taught is read back" with scenarios {
-  with_machine(() => {
-    deliver(["progress encode 0 1e300\n"])
+  with_scripted_workers(() => {
+    deliver_numbered(["progress encode 0 1e300\n"])
     first = start_command(two_workers)
     wait(1s)
     first.signal(:kill)
-    write_file("show/inbox/2", "")
+    deliver("2")
     _ = start_command(two_workers)
     wait(1s)
     expect count_done(2) == 2
@@ -318,7 +290,7 @@ test "an episode of any length finishes, and what it taught is read back" with s
 }
 
 test "the wait is --slack times the usual pause" with scenarios {
-  with_machine(() => {
+  with_scripted_workers(() => {
     usual = steady("encode", 3600) + pause(500ms)
     run_five(usual, usual + pause(1h), "--first-wait 60s --slack 7")
     expect first_stall() == "5 in encode, allowed 3.5"
@@ -326,16 +298,16 @@ test "the wait is --slack times the usual pause" with scenarios {
 }
 
 test "pauses outlast a restart" with scenarios {
-  with_machine(() => {
+  with_scripted_workers(() => {
     script = steady("encode", 3600) + pause(1s)
-    deliver(List.filled(3, script))
+    deliver_numbered(List.filled(3, script))
     first = start_command("{two_workers} {short_waits}")
     wait(5s)
     first.signal(:term)
     expect first.wait_for_exit(1m) == 143 and count_done(3) == 3
 
-    write_file("show/inbox/4", script)
-    write_file("show/inbox/5", script + pause(1h))
+    deliver("4", script)
+    deliver("5", script + pause(1h))
     _ = start_command("{two_workers} {short_waits}")
     wait(6s)
     expect count_done(5) == 4 and first_stall() == "5 in encode, allowed 4.0"
@@ -343,28 +315,28 @@ test "pauses outlast a restart" with scenarios {
 }
 
 test "the time that the watchdog's disk takes isn't held against a worker" with scenarios {
-  with_machine(() => {
+  with_scripted_workers(() => {
     watchdog = start_command("{two_workers} {short_waits} --first-wait 2s")
     wait(1.5s)
-    deliver(List.filled(3, pause(1s) + steady("encode", 300, gap: 1s)))
+    deliver_numbered(List.filled(3, pause(1s) + steady("encode", 300, gap: 1s)))
     set_disk_fault(:slow(1s))
     wait(3m)
-    expect count_done(3) == 3 and not watchdog.stderr().contains("not advancing")
+    expect count_done(3) == 3 and not logged(watchdog, "not advancing")
   })
 }
 
 // On the simulated machine, the waiting reports come 2 ms after the first poll, so the worker is
 // asked for diagnostics. test/processes.py checks that a real one isn't.
 test "a worker isn't stopped for the time that the watchdog was frozen" with scenarios {
-  with_machine(() => {
-    deliver([steady("encode", 3600, gap: 500ms)])
+  with_scripted_workers(() => {
+    deliver_numbered([steady("encode", 3600, gap: 500ms)])
     watchdog = start_command("{two_workers} {short_waits} --first-wait 2s")
     wait(5s)
     watchdog.signal(:stop)
     wait(30s)
     watchdog.signal(:cont)
     wait(30s)
-    expect count_done(1) == 1 and first_incident() is none
+    expect count_done(1) == 1 and incident_record(1) is none
   })
 }
 
@@ -380,18 +352,18 @@ fn state_without_pauses(episodes: Size) -> Text {
 }
 
 test "a folder that has no pauses keeps its stalls and blame, and learns them" with scenarios {
-  with_machine(() => {
+  with_scripted_workers(() => {
     script = steady("encode", 3600) + pause(1s)
     write_file("show/state.json", state_without_pauses(each(3, 20)))
-    write_file("show/working/1", script)
-    for episode in ["2", "3"] { write_file("show/inbox/{episode}", script) }
+    leave_begun("1", script)
+    for episode in ["2", "3"] { deliver(episode, script) }
     watchdog = start_command("{two_workers} --worker cy {short_waits} --retire-after 2")
     wait(5s)
-    expect count_done(3) == 3 and not watchdog.stderr().contains("not advancing")
-    expect read_file("show/retired/ann") is not none
+    expect count_done(3) == 3 and not logged(watchdog, "not advancing")
+    expect is_in("retired", "ann")
 
-    write_file("show/inbox/4", script + pause(1h))
+    deliver("4", script + pause(1h))
     wait(12s)
-    expect read_file("show/set-aside/4") is not none
+    expect is_in("set-aside", "4")
   })
 }

@@ -1,25 +1,21 @@
 // Whole fleets on the simulated machine, judged only by where the files end up.
 import json
-import server/scenarios { power_loss, read_file, start_command, wait, write_file }
-import ./fake_worker
-import ./main as watchdog
+import server/scenarios { power_loss, start_command, wait, write_file }
+import ./helpers/machine { deliver, folder_and_program, leave_begun, with_fake_workers }
+import ./helpers/results { incident_record, is_in }
 
-const options = "--folder show --run encoder --first-wait 5s --min-wait 2s --diagnostics-wait 1s"
-
-fn with_machine(scene: fn()) {
-  scenarios.run(watchdog.main, autostart: false, other_programs: _ => fake_worker.main(), scene)
-}
+const options = "{folder_and_program} --first-wait 5s --min-wait 2s --diagnostics-wait 1s"
 
 fn places_of(episode: Str) -> Text {
   folders = ["inbox", "working", "done", "set-aside"]
-  folders.filter(folder => read_file("show/{folder}/{episode}") is not none).join(" ")
+  folders.filter(folder => is_in(folder, episode)).join(" ")
 }
 
 // Returns each incident's kind, in order. The simulation can also hang a worker before it's ready,
 // which says nothing about an episode, so those stalls are left out.
 fn incident_kinds() -> List<Text> {
   var kinds = List<Text>(), number = 1
-  while read_file("show/incidents/{number.zero_pad(6)}.json") is some(record) {
+  while incident_record(number) is some(record) {
     fields = json.parse(record)
     kind = fields.at("kind").text()
     if kind != "stall" or fields.at("episode").opt_text() is not none { kinds.push(kind) }
@@ -40,25 +36,25 @@ table Episode | script: Str                    | is_bad: Bool {
 test "only bad episodes are set aside, and no good worker is retired" (episodes: [Episode; 5])
     with scenarios {
   set_time_limit(120s)
-  with_machine(() => {
-    for number, episode in episodes { write_file("show/inbox/{number}", episode.script) }
+  with_fake_workers(() => {
+    for number, episode in episodes { deliver("{number}", episode.script) }
     _ = start_command("{options} --worker ann --worker bob --worker cy --retire-after 2")
     wait(2m)
     for number, episode in episodes {
       expect places_of("{number}") == if episode.is_bad { "set-aside" } else { "done" }
     }
 
-    expect read_file("show/retired/bob") is none and read_file("show/retired/cy") is none
+    expect not is_in("retired", "bob") and not is_in("retired", "cy")
     blamed = incident_kinds().count(kind => kind == "worker_blamed")
-    expect (read_file("show/retired/ann") is not none) == (blamed >= 2)
+    expect is_in("retired", "ann") == (blamed >= 2)
   })
 }
 
 test "no episode, verdict or record is lost or repeated, whatever fails" with scenarios {
   set_time_limit(120s)
-  with_machine(() => {
+  with_fake_workers(() => {
     command = "{options} --worker ann --worker bob"
-    write_file("show/inbox/bad", "ann:crash bob:crash")
+    deliver("bad", "ann:crash bob:crash")
     simulate(() => {
       first = start_command(command)
       wait(2s)
@@ -93,17 +89,17 @@ fn lasting_place_of(episode: Str) -> Text {
 
 test "a verdict that a killed run began outlasts a later power failure" with scenarios {
   set_time_limit(120s)
-  with_machine(() => {
+  with_fake_workers(() => {
     write_file("show/state.json", `{"chores":[{"settle":["bad","set_aside"]}]}`)
-    write_file("show/working/bad", "")
+    leave_begun("bad")
     expect lasting_place_of("bad") == "set-aside"
   })
 }
 
 test "an episode that a killed run admitted isn't back after a later power failure" with scenarios {
   set_time_limit(120s)
-  with_machine(() => {
-    write_file("show/inbox/good", "")
+  with_fake_workers(() => {
+    deliver("good")
     place = lasting_place_of("good")
 
     // If the faults hit both workers' own processes, the episode has stalled on both.
@@ -114,10 +110,10 @@ test "an episode that a killed run admitted isn't back after a later power failu
 
 test "a retirement is carried out in full, whatever fails" with scenarios {
   set_time_limit(120s)
-  with_machine(() => {
+  with_fake_workers(() => {
     command = "{options} --worker ann --worker bob --retire-after 1"
     write_file("show/state.json", `{"ledger":{"stalls":{"a":{"ann":1}},"strikes":{}}}`)
-    write_file("show/working/a", "")
+    leave_begun("a")
 
     simulate(() => {
       first = start_command(command)
@@ -130,7 +126,7 @@ test "a retirement is carried out in full, whatever fails" with scenarios {
     wait(15s)
 
     // If the fault hit bob's own process, the episode has stalled on both workers.
-    outcome = (places_of("a"), incident_kinds(), read_file("show/retired/ann") is not none)
+    outcome = (places_of("a"), incident_kinds(), is_in("retired", "ann"))
     if incident_kinds().has("stall") {
       expect outcome == ("set-aside", ["stall", "episode_set_aside"], false)
     } else {

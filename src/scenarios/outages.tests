@@ -7,94 +7,27 @@ import server/scenarios {
   HostProcess, main_host, power_loss, read_file, remove_file, run_command, start_command, wait,
   write_file,
 }
-import ./fake_worker
-import ./main as watchdog
-
-const without_canary = "--folder show --run encoder --worker ann --worker bob"
-const two_workers = "{without_canary} --canary tone.wav"
-const quick = "--min-wait 1s --first-wait 5s --diagnostics-wait 1s"
-
-// The canary is as long as any episode, and so takes ten seconds.
-fn with_machine(scene: fn()) {
-  scenarios.run(watchdog.main, autostart: false, other_programs: _ => fake_worker.main(), () => {
-    write_file("tone.wav", "shared")
-    set_service("")
-    scene()
-  })
+import ./helpers/machine {
+  Interruption, deliver, end_run, leave_begun, quick, reinstate, retire, set_service, shut_down,
+  start_ann_alone, two_with_canary, two_workers, with_service,
 }
-
-// Says how the workers treat the canary, and any episode that needs the shared service.
-fn set_service(script: Str) { write_file("service", script) }
-
-fn deliver(episode: Str, script: Str = "") { write_file("show/inbox/{episode}", script) }
-
-fn is_in(folder: Str, episode: Str) -> Bool { read_file("show/{folder}/{episode}") is not none }
-
-// Returns what a worker has been given, in order.
-fn given_to(worker: Str, run: HostProcess) -> List<Text> {
-  run.stderr()
-    .lines()
-    .filter_map(line => line.cut_text("{worker}: given ").1.map(name => copy name))
-}
-
-// Returns the values of these fields in an incident's record.
-fn incident_fields(number: Int, fields: [Str]) -> Text {
-  text = read_file("show/incidents/{number.zero_pad(6)}.json") else return "no record"
-  record = json.parse(text)
-  fields.map(field => record.at(field).json()).join(" ")
-}
-
-// Returns what has been logged after each `incident N: `.
-fn incidents(run: HostProcess) -> List<Text> {
-  run.stderr().lines().filter_map(line => {
-    (_, some(summary)) = (try line.cut_text("incident ").1).cut_text(": ") else return none
-    copy summary
-  })
+import ./helpers/results {
+  given_to, incident_fields, incident_records, incidents, is_in, logged, saved_state,
 }
 
 // Returns the kind of each record in incidents/ that isn't a stall's, in order.
 fn changes() -> List<Text> {
-  kinds = io.list_names("show/incidents").filter(name => not name.starts_with(".")).map(name => {
-    json.parse(io.read_text("show/incidents/{name}")).at("kind").text()
-  })
-
+  kinds = incident_records().map(record => json.parse(record).at("kind").text())
   kinds.filter(kind => kind != "stall")
 }
 
-fn saved_state() -> Text {
-  read_file("show/state.json") else panic("there's no state.json")
-}
-
-table Interruption {
-  stop
-  kill
-  power_failure
-}
-
-fn end_run(run: HostProcess, how: Interruption) {
-  match how {
-    :stop => {
-      run.signal(:term)
-      expect run.wait_for_exit(1m) == 143
-    }
-    :kill => run.signal(:kill)
-    :power_failure => power_loss()
-  }
-}
-
-// Ann is the only worker in service.
-fn start_ann_alone(command: Str = two_workers) -> HostProcess {
-  write_file("show/retired/bob", "")
-  start_command("{command} {quick}")
-}
-
 test "a canary that isn't a readable file, or might be moved, is refused" with scenarios {
-  with_machine(() => {
+  with_service(() => {
     deliver("a")
     for path in ["album/track", "secret", "show/working/b"] { write_file(path, "") }
     main_host().edit_disk(disk => disk.denied.push("secret"))
     for file in ["missing", "album", "secret", "show/inbox/a", "show/working/b"] {
-      refusal = run_command("{without_canary} --canary {file}")
+      refusal = run_command("{two_workers} --canary {file}")
       expect refusal.exit_code == 2 and refusal.stderr.contains("--canary")
     }
 
@@ -103,28 +36,28 @@ test "a canary that isn't a readable file, or might be moved, is refused" with s
 }
 
 test "a folder that can't be used isn't put down to the canary" with scenarios {
-  with_machine(() => {
+  with_service(() => {
     write_file("show", "")
-    refusal = run_command(two_workers)
+    refusal = run_command(two_with_canary)
     expect refusal.exit_code == 1 and not refusal.stderr.contains("--canary")
   })
 }
 
 test "a canary may be a link, or a finished episode" with scenarios {
-  with_machine(() => {
+  with_service(() => {
     deliver("a")
     write_file("show/done/good", "")
     file_details.make_symlink("tone.wav", "link")
-    _ = start_command("{without_canary} --canary {each("link", "show/done/good")}")
+    _ = start_command("{two_workers} --canary {each("link", "show/done/good")}")
     wait(15s)
     expect is_in("done", "a")
   })
 }
 
 test "a worker that fails is given the canary, and nothing else until it's done" with scenarios {
-  with_machine(() => {
+  with_service(() => {
     deliver("a", each("ann:crash", "ann:stall", "ann:quit"))
-    run = start_ann_alone()
+    run = start_ann_alone("{two_with_canary} {quick}")
     wait(12s)
     deliver("b")
     wait(30s)
@@ -135,10 +68,10 @@ test "a worker that fails is given the canary, and nothing else until it's done"
 }
 
 test "each try gets a fresh copy of what the file held at the start" with scenarios {
-  with_machine(() => {
+  with_service(() => {
     write_file("tone.wav", "ann:stall")
     deliver("a", "ann:crash")
-    run = start_ann_alone()
+    run = start_ann_alone("{two_with_canary} {quick}")
     wait(2s)
     write_file("tone.wav", "changed")
     remove_file("show/working/.canary-ann.wav")
@@ -156,24 +89,24 @@ test "each try gets a fresh copy of what the file held at the start" with scenar
 }
 
 test "the canary teaches nothing, and doesn't make its worker count as doing well" with scenarios {
-  with_machine(() => {
+  with_service(() => {
     deliver("a", "ann:crash")
-    run = start_ann_alone()
+    run = start_ann_alone("{two_with_canary} {quick}")
     wait(15s)
-    expect run.stderr().contains("ann: finished .canary-ann.wav")
+    expect logged(run, "ann: finished .canary-ann.wav")
     expect not saved_state().contains("encode") and saved_state().contains(`"doing_badly":["ann"]`)
   })
 }
 
 test "finishing the canary takes back the failures before `ready` while it was owed"
     with scenarios {
-  with_machine(() => {
+  with_service(() => {
     for _ in 0..4 {
       Exec.register_once("encoder", exec.Script { code: 1 }, ["ann"])
     }
 
     deliver("a", "ann:crash")
-    run = start_ann_alone()
+    run = start_ann_alone("{two_with_canary} {quick}")
 
     // It waits 1s, 5s and 15s, does the canary and crashes. Only the first of those four failures
     // still counts, so it then waits 1s and not a minute.
@@ -185,9 +118,9 @@ test "finishing the canary takes back the failures before `ready` while it was o
 }
 
 test "a canary that passes doesn't speed up an outage that it can't see" with scenarios {
-  with_machine(() => {
+  with_service(() => {
     for number in 1..=20 { deliver("{number}", "ann:crash") }
-    run = start_ann_alone()
+    run = start_ann_alone("{two_with_canary} {quick}")
 
     // Each canary takes ten seconds. The fifth crash comes at 64s, and is followed by a minute.
     wait(2m)
@@ -196,10 +129,10 @@ test "a canary that passes doesn't speed up an outage that it can't see" with sc
 }
 
 test "the canary takes back a failure on it, and not the one that it followed" with scenarios {
-  with_machine(() => {
+  with_service(() => {
     set_service("ann:crash")
     deliver("a", "ann:crash")
-    run = start_ann_alone()
+    run = start_ann_alone("{two_with_canary} {quick}")
     wait(1.5s)
     set_service("")
 
@@ -241,8 +174,8 @@ test "each restart is delayed by the failures that no finish has taken back" (
   outcomes: [Outcome; 9],
 ) with scenarios {
   set_time_limit(120s)
-  with_machine(() => {
-    run = start_ann_alone()
+  with_service(() => {
+    run = start_ann_alone("{two_with_canary} {quick}")
     var tries = List<Try>()
     for at, outcome in outcomes {
       // The canary may follow a crash on an episode at once, so it's set up beforehand.
@@ -277,17 +210,18 @@ test "each restart is delayed by the failures that no finish has taken back" (
 }
 
 test "a worker still owes the canary after a restart, unless that has none" with scenarios {
-  with_machine(() => {
+  with_service(() => {
     // Its second crash changes nothing else, as it holds no episode and is doing badly already.
     write_file("show/state.json", `{"ledger":{"stalls":{},"strikes":{},"doing_badly":["ann"]}}`)
     Exec.register_once("encoder", exec.Script { code: 1 }, ["ann"])
-    first = start_ann_alone()
+    first = start_ann_alone("{two_with_canary} {quick}")
     wait(2s)
     end_run(first, each(Interruption.all))
 
     deliver("a")
     has_canary = each(true, false)
-    second = start_ann_alone(if has_canary { two_workers } else { without_canary })
+    command = if has_canary { two_with_canary } else { two_workers }
+    second = start_ann_alone("{command} {quick}")
     wait(2s)
     expect given_to("ann", second) == [if has_canary { ".canary-ann.wav" } else { "a" }]
     expect is_in("working", ".canary-ann.wav") == has_canary
@@ -296,63 +230,63 @@ test "a worker still owes the canary after a restart, unless that has none" with
 
 test "a bad episode is given to nobody until its stalls are confirmed, and is then set aside"
     with scenarios {
-  with_machine(() => {
+  with_service(() => {
     deliver("a", "ann:crash bob:crash cy:crash")
-    run = start_command("{two_workers}{each("", " --worker cy")}")
+    run = start_command("{two_with_canary}{each("", " --worker cy")}")
     wait(10.9s)
     expect run.stderr().count("finished .canary-") == 1 and is_in("working", "a")
     wait(1s)
     expect incidents(run)[2..] == ["episode a is set aside"] and is_in("set-aside", "a")
     expect incident_fields(3, ["stalls"])
       == `[{"worker":"ann","incident":1},{"worker":"bob","incident":2}]`
-    expect run.stderr().count("given a") == 2 and not run.stderr().contains("waiting for a worker")
+    expect run.stderr().count("given a") == 2 and not logged(run, "waiting for a worker")
     expect io.list_names("show/working").is_empty() and io.list_names("show/done").is_empty()
   })
 }
 
 test "finishing an episode blames those who stalled on it, confirmed or not" with scenarios {
-  with_machine(() => {
+  with_service(() => {
     is_confirmed = each(true, false)
     if not is_confirmed { write_file("tone.wav", "ann:crawl") }
     deliver("a", if is_confirmed { "ann:crash bob:crawl" } else { "ann:crash" })
-    run = start_command(two_workers)
+    run = start_command(two_with_canary)
     wait(if is_confirmed { 125s } else { 15s })
-    expect run.stderr().contains("ann: finished .canary") == is_confirmed
+    expect logged(run, "ann: finished .canary") == is_confirmed
     expect incidents(run) == ["worker ann stalled on a (crashed)", "worker ann is blamed for a"]
   })
 }
 
 test "a confirmed stall outlasts a restart" with scenarios {
-  with_machine(() => {
+  with_service(() => {
     deliver("a", "ann:crash bob:crash")
-    first = start_ann_alone()
+    first = start_ann_alone("{two_with_canary} {quick}")
     wait(12s)
     end_run(first, each(Interruption.all))
-    remove_file("show/retired/bob")
-    second = start_command(two_workers)
+    reinstate("bob")
+    second = start_command(two_with_canary)
     wait(12s)
     expect is_in("set-aside", "a") and given_to("ann", second).is_empty()
   })
 }
 
 test "without a canary, the stalls that an earlier run left unconfirmed count" with scenarios {
-  with_machine(() => {
+  with_service(() => {
     deliver("a", "ann:crash bob:crash")
-    first = start_command(two_workers)
+    first = start_command(two_with_canary)
     wait(5s)
-    end_run(first, :stop)
-    second = start_command(without_canary)
+    shut_down(first)
+    second = start_command(two_workers)
     wait(1s)
     expect incidents(second) == ["episode a is set aside"]
   })
 }
 
 test "a worker that fails the canary is suspended without blame, until it passes" with scenarios {
-  with_machine(() => {
+  with_service(() => {
     (trouble, cause) = each(("crash", "crashed"), ("stall", "stuck"))
     set_service("ann:{trouble}")
     deliver("a", "shared")
-    run = start_command("{two_workers} --retire-after 1 {quick}")
+    run = start_command("{two_with_canary} --retire-after 1 {quick}")
     wait(2m)
     expect incidents(run) == [
       "worker ann stalled on a ({cause})",
@@ -374,9 +308,9 @@ test "a worker that fails the canary is suspended without blame, until it passes
 }
 
 test "a worker that owes the canary is suspended if it fails before it's ready" with scenarios {
-  with_machine(() => {
+  with_service(() => {
     deliver("a", "ann:crash")
-    run = start_command("{two_workers} {quick}")
+    run = start_command("{two_with_canary} {quick}")
     wait(250ms)
     hangs = each(true, false)
     steps: List<exec.ScriptStep> = [:sleep(if hangs { 1h } else { 1s })]
@@ -393,9 +327,9 @@ test "a worker that owes the canary is suspended if it fails before it's ready" 
 
 test "a suspension keeps the confirmed stalls, and the others' episodes can be taken again"
     with scenarios {
-  with_machine(() => {
+  with_service(() => {
     deliver("bad", "ann:crash")
-    run = start_ann_alone()
+    run = start_ann_alone("{two_with_canary} {quick}")
     wait(5s)
     set_service("ann:crash")
     deliver("good", "shared")
@@ -408,16 +342,16 @@ test "a suspension keeps the confirmed stalls, and the others' episodes can be t
 }
 
 test "a worker stays suspended after a restart, unless that has no canary" with scenarios {
-  with_machine(() => {
+  with_service(() => {
     set_service("ann:crash")
     deliver("a", "shared")
-    first = start_command(two_workers)
+    first = start_command(two_with_canary)
     wait(15s)
     end_run(first, each(Interruption.all))
 
     has_canary = each(true, false)
     deliver("b")
-    second = start_command(if has_canary { two_workers } else { without_canary })
+    second = start_command(if has_canary { two_with_canary } else { two_workers })
     wait(15s)
     expect incidents(second) == if has_canary { [] } else { ["worker ann is resumed"] }
     expect given_to("ann", second).has("b") == not has_canary
@@ -427,16 +361,16 @@ test "a worker stays suspended after a restart, unless that has no canary" with 
 const all_episodes = ["a", "b", "c"]
 
 test "an outage counts against nothing, and work resumes after it and any restart" with scenarios {
-  with_machine(() => {
+  with_service(() => {
     set_service(each("ann:crash bob:crash", "ann:stall bob:stall"))
     for episode in all_episodes { deliver(episode, "shared") }
-    first = start_command("{two_workers} --retire-after 1 {quick}")
+    first = start_command("{two_with_canary} --retire-after 1 {quick}")
     wait(1m)
     expect incidents(first).size == 7 and incidents(first)[6] == "an outage has begun"
     expect incident_fields(7, ["kind", "workers"]) == `"outage_began" ["ann","bob"]`
     end_run(first, each(Interruption.all))
 
-    second = start_command("{two_workers} --retire-after 1 {quick}")
+    second = start_command("{two_with_canary} --retire-after 1 {quick}")
     wait(30s)
     set_service("bob:crash")
     wait(2m)
@@ -451,9 +385,9 @@ test "an outage counts against nothing, and work resumes after it and any restar
 
 test "stalls that were waiting for the canary at a restart are dropped by an outage"
     with scenarios {
-  with_machine(() => {
+  with_service(() => {
     deliver("a", "ann:crash bob:crash")
-    first = start_command(two_workers)
+    first = start_command(two_with_canary)
     wait(5s)
     end_run(first, each(Interruption.all))
 
@@ -461,7 +395,7 @@ test "stalls that were waiting for the canary at a restart are dropped by an out
     can_start = each(true, false)
     set_service("ann:crash bob:crash")
     if not can_start { Exec.register("encoder", exec.Script { code: 1 }) }
-    _ = start_command(two_workers)
+    _ = start_command(two_with_canary)
     wait(1m)
     expect changes() == ["worker_suspended", "worker_suspended", "outage_began"]
     expect incident_fields(if can_start { 7 } else { 5 }, ["kind"]) == `"outage_began"`
@@ -470,9 +404,9 @@ test "stalls that were waiting for the canary at a restart are dropped by an out
 }
 
 test "workers that can't start are an outage, with no stall" with scenarios {
-  with_machine(() => {
+  with_service(() => {
     Exec.register("encoder", exec.Script { code: 1 })
-    run = start_command(two_workers)
+    run = start_command(two_with_canary)
     wait(5m)
     expect incidents(run)
       == ["worker ann is suspended", "worker bob is suspended", "an outage has begun"]
@@ -481,40 +415,40 @@ test "workers that can't start are an outage, with no stall" with scenarios {
 
 test "an outage goes by the workers in service, and any that finishes an episode ends it"
     with scenarios {
-  with_machine(() => {
+  with_service(() => {
     Exec.register("encoder", exec.Script { code: 1 }, ["ann"])
-    run = start_command(two_workers)
+    run = start_command(two_with_canary)
     wait(5s)
-    for name in ["ann", "bob"] { write_file("show/retired/{name}", "") }
+    for name in ["ann", "bob"] { retire(name) }
     wait(5s)
     expect incidents(run) == ["worker ann is suspended"]
 
-    remove_file("show/retired/ann")
+    reinstate("ann")
     wait(2s)
     expect incident_fields(2, ["kind", "workers"]) == `"outage_began" ["ann"]`
-    remove_file("show/retired/bob")
+    reinstate("bob")
     wait(5s)
     expect incidents(run).size == 2
 
     deliver("a")
     wait(15s)
     expect incident_fields(3, ["kind", "worker"]) == `"outage_ended" "bob"`
-    write_file("show/retired/bob", "")
+    retire("bob")
     wait(2s)
     expect incidents(run)[3..] == ["an outage has begun"]
   })
 }
 
 test "a run without a canary goes to work in an outage that an earlier one left" with scenarios {
-  with_machine(() => {
+  with_service(() => {
     set_service("ann:crash bob:crash")
     deliver("a", "shared")
-    first = start_command(two_workers)
+    first = start_command(two_with_canary)
     wait(5s)
-    end_run(first, :stop)
+    shut_down(first)
     is_mended = each(true, false)
     if is_mended { set_service("") }
-    second = start_command(without_canary)
+    second = start_command(two_workers)
     wait(15s)
     expect incidents(second)[..2] == ["worker ann is resumed", "worker bob is resumed"]
     expect incidents(second).last()
@@ -527,15 +461,15 @@ test "a run without a canary goes to work in an outage that an earlier one left"
 fn leave_old_stalls(stalls: Str) {
   ledger = `{"stalls":` + stalls + `,"strikes":{},"doing_badly":[]}`
   write_file("show/state.json", `{"ledger":` + ledger + `,"chores":[],"last_incident":3}`)
-  for episode in ["a", "b"] { write_file("show/working/{episode}", "shared") }
+  for episode in ["a", "b"] { leave_begun(episode, "shared") }
 }
 
 test "stalls from a run without a canary wait for it, and are confirmed or dropped" with scenarios {
-  with_machine(() => {
+  with_service(() => {
     leave_old_stalls(`{"a":{"ann":1,"bob":2},"b":{"ann":3}}`)
     is_down = each(true, false)
     if is_down { set_service("ann:crash") }
-    run = start_command(two_workers)
+    run = start_command(two_with_canary)
     wait(5s)
     for name in ["ann", "bob"] { expect given_to(name, run)[0] == ".canary-{name}.wav" }
     expect is_in("working", "a")
@@ -552,32 +486,32 @@ test "stalls from a run without a canary wait for it, and are confirmed or dropp
 
 test "a run with a canary drops just the unconfirmed stalls of workers that it doesn't have"
     with scenarios {
-  with_machine(() => {
+  with_service(() => {
     deliver("a", "cy:crash bob:crash")
-    for name in ["ann", "bob"] { write_file("show/retired/{name}", "") }
-    first = start_command("{two_workers} --worker cy")
+    for name in ["ann", "bob"] { retire(name) }
+    first = start_command("{two_with_canary} --worker cy")
     is_confirmed = each(true, false)
     wait(if is_confirmed { 15s } else { 5s })
-    end_run(first, :stop)
+    shut_down(first)
 
-    remove_file("show/retired/bob")
-    second = start_command(two_workers)
+    reinstate("bob")
+    second = start_command(two_with_canary)
     wait(15s)
     expect is_in("set-aside", "a") == is_confirmed
-    expect second.stderr().contains("a is waiting for a worker") == not is_confirmed
+    expect logged(second, "a is waiting for a worker") == not is_confirmed
   })
 }
 
 test "a run that has only suspended workers begins an outage, and one without a canary doesn't"
     with scenarios {
-  with_machine(() => {
+  with_service(() => {
     set_service("ann:crash bob:crash")
     for episode in all_episodes { deliver(episode, "shared") }
-    first = start_command("{two_workers} --worker cy")
+    first = start_command("{two_with_canary} --worker cy")
     wait(5s)
-    end_run(first, :stop)
+    shut_down(first)
     has_canary = each(true, false)
-    second = start_command(if has_canary { two_workers } else { without_canary })
+    second = start_command(if has_canary { two_with_canary } else { two_workers })
     wait(250ms)
     expect incidents(second)
       == if has_canary {
@@ -602,9 +536,9 @@ test "an outage that suspends every worker counts against nothing, whenever it c
   needs_all: Bool,
 ) with scenarios {
   set_time_limit(120s)
-  with_machine(() => {
+  with_service(() => {
     needed = if needs_all { 3 } else { 2 }
-    command = "{two_workers} --worker cy --set-aside-after {needed} --retire-after 1 {quick}"
+    command = "{two_with_canary} --worker cy --set-aside-after {needed} --retire-after 1 {quick}"
     for episode in ["a", "b"] { deliver(episode, "shared") }
     var run = start_command(command)
     wait(50ms * Int(begins_after))
@@ -638,8 +572,8 @@ test "whatever comes and goes, an episode is only set aside by workers that then
   spells: [Spell; 3],
 ) with scenarios {
   set_time_limit(120s)
-  with_machine(() => {
-    command = "{two_workers} --worker cy --retire-after 9"
+  with_service(() => {
+    command = "{two_with_canary} --worker cy --retire-after 9"
     for at, episode in all_episodes { deliver(episode, "shared {crash_script(crashes[at])}") }
     var run = start_command(command), log = ""
     for spell in spells {
@@ -681,17 +615,17 @@ fn has_confirmed(log: Str, worker: Str, episode: Str) -> Bool {
 
 test "no suspension or outage is lost or repeated, whatever fails" with scenarios {
   set_time_limit(120s)
-  with_machine(() => {
+  with_service(() => {
     set_service("ann:crash bob:crash")
     deliver("a", "shared")
     simulate(() => {
-      first = start_command("{two_workers} {quick}")
+      first = start_command("{two_with_canary} {quick}")
       wait(2s)
       first.signal(:kill)
     })
 
     power_loss()
-    _ = start_command("{two_workers} {quick}")
+    _ = start_command("{two_with_canary} {quick}")
     wait(5s)
     expect changes() == ["worker_suspended", "worker_suspended", "outage_began"]
     set_service("")
@@ -703,16 +637,16 @@ test "no suspension or outage is lost or repeated, whatever fails" with scenario
 
 test "a verdict that the canary confirms is carried out once, whatever fails" with scenarios {
   set_time_limit(120s)
-  with_machine(() => {
+  with_service(() => {
     deliver("a", "ann:crash bob:crash")
     simulate(() => {
-      first = start_command("{two_workers} {quick}")
+      first = start_command("{two_with_canary} {quick}")
       wait(12s)
       first.signal(:kill)
     })
 
     power_loss()
-    _ = start_command("{two_workers} {quick}")
+    _ = start_command("{two_with_canary} {quick}")
     wait(30s)
     expect is_in("set-aside", "a") and io.list_names("show/working").is_empty()
 

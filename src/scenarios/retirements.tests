@@ -1,42 +1,22 @@
 // Workers that are retired by hand, on a simulated machine with the workers of fake_worker.tests.
 import exec
-import server/scenarios { HostProcess, read_file, remove_file, start_command, wait, write_file }
-import ./fake_worker
-import ./main as watchdog
-
-const common = "--folder show --run encoder --min-wait 1s --first-wait 5s --diagnostics-wait 1s"
-
-fn with_machine(scene: fn()) {
-  scenarios.run(watchdog.main, autostart: false, other_programs: _ => fake_worker.main(), scene)
+import server/scenarios { HostProcess, start_command, wait, write_file }
+import ./helpers/machine {
+  deliver, folder_and_program, leave_begun, quick, reinstate, retire, with_fake_workers,
 }
+import ./helpers/results { incidents, is_in, logged, wait_for_log }
 
-fn retire(worker: Str) { write_file("show/retired/{worker}", "") }
-
-fn is_in(folder: Str, name: Str) -> Bool { read_file("show/{folder}/{name}") is not none }
-
-fn logged(run: HostProcess, text: Str) -> Bool { run.stderr().contains(text) }
-
-// Returns as soon as the log has this text.
-fn wait_for_log(run: HostProcess, text: Str) {
-  for _ in 0..200 {
-    if not logged(run, text) { wait(50ms) }
-  }
-
-  expect logged(run, text)
-}
+const common = "{folder_and_program} {quick}"
 
 // Returns what has been logged for each record that isn't a stall's.
 fn verdicts(run: HostProcess) -> List<Text> {
-  run.stderr().lines().filter_map(line => {
-    (_, some(summary)) = (try line.strip_prefix("incident ")).cut_text(": ") else return none
-    if summary.contains(" stalled on ") { none } else { copy summary }
-  })
+  incidents(run).filter(summary => not summary.contains(" stalled on "))
 }
 
 test "a worker that crashes just after it's retired doesn't get its episode set aside"
     with scenarios {
-  with_machine(() => {
-    write_file("show/inbox/a", "ann:crash bob:crash")
+  with_fake_workers(() => {
+    deliver("a", "ann:crash bob:crash")
     run = start_command("{common} --worker ann --worker bob --worker cy")
     wait_for_log(run, "bob: given a")
     wait(250ms)
@@ -47,8 +27,8 @@ test "a worker that crashes just after it's retired doesn't get its episode set 
 }
 
 test "a worker that finishes just after it's retired blames nobody" with scenarios {
-  with_machine(() => {
-    write_file("show/inbox/a", "ann:crash")
+  with_fake_workers(() => {
+    deliver("a", "ann:crash")
     run = start_command("{common} --worker ann --worker bob --retire-after 1")
     wait_for_log(run, "bob: given a")
     wait(9.9s)
@@ -71,7 +51,7 @@ table Deed      | script: Str | takes: Duration | last_line: Str {
 fn leave_stall(script: Str) {
   ledger = `{"stalls":{"a":{"ann":1}},"confirmed":{"a":["ann"]},"strikes":{},"doing_badly":["ann"]}`
   write_file("show/state.json", `{"ledger":` + ledger + `,"last_incident":1}`)
-  write_file("show/working/a", script)
+  leave_begun("a", script)
 }
 
 test "no verdict involves a worker whose file was there, in the run or not" (early_ms: u16)
@@ -80,7 +60,7 @@ test "no verdict involves a worker whose file was there, in the run or not" (ear
   deed = each(Deed.all)
   (retired, other) = each(("ann", "bob"), ("bob", "ann"))
   workers = "{each("--worker ann ", "")}--worker bob --worker cy"
-  with_machine(() => {
+  with_fake_workers(() => {
     leave_stall(deed.script)
     write_file("tone.wav", "")
     canary = if deed is :finish_canary { " --canary tone.wav" } else { "" }
@@ -99,7 +79,7 @@ test "no verdict involves a worker whose file was there, in the run or not" (ear
 }
 
 test "a retirement that an idle crash brings to light outlasts a kill" with scenarios {
-  with_machine(() => {
+  with_fake_workers(() => {
     // Ann's crash changes nothing else, as she holds no episode and is doing badly already.
     leave_stall("")
     Exec.register_once("encoder", exec.Script { steps: [:sleep(500ms)], code: 1 }, ["ann"])
@@ -111,7 +91,7 @@ test "a retirement that an idle crash brings to light outlasts a kill" with scen
     wait(100ms)
     first.signal(:kill)
 
-    remove_file("show/retired/ann")
+    reinstate("ann")
     second = start_command(command)
     wait(15s)
     expect is_in("done", "a") and verdicts(second).is_empty()
@@ -119,7 +99,7 @@ test "a retirement that an idle crash brings to light outlasts a kill" with scen
 }
 
 test "a retired worker's stall doesn't count in a run that doesn't have it" with scenarios {
-  with_machine(() => {
+  with_fake_workers(() => {
     leave_stall("bob:crash")
     retire("ann")
     run = start_command("{common} --worker bob --worker cy")
