@@ -10,7 +10,8 @@ import ./scenarios/helpers/machine {
   Interruption, deliver, end_run, leave_begun, reinstate, retire, shut_down, start_ann_alone,
   two_workers, with_fake_workers,
 }
-import ./scenarios/helpers/results { incident_fields, is_in, logged }
+import ./scenarios/helpers/results { incident_fields, is_in, logged, saved_state }
+import ./scenarios/helpers/state_file { PendingStall, SavedChore, SavedStrike, leave_state }
 
 test "workers finish episodes side by side, and take those that arrive later" with scenarios {
   with_fake_workers(() => {
@@ -272,10 +273,8 @@ test "learned speeds outlast a restart" with scenarios {
 test "every record that the last run left pending is written" with scenarios {
   count = each(1, 60, 1000)
   with_fake_workers(() => {
-    fields = `"kind":"stall","at":"2027-01-07T12:00:00Z","worker":"ann","cause":"stuck",`
-      + `"ending":"ended by signal 2","recent_output":[]`
-    chores = List.filled_by(count, index => "\{\"record\":\{\"number\":{index + 1},{fields}}}")
-    write_file("show/state.json", "\{\"chores\":[{chores.join(",")}],\"last_incident\":{count}}")
+    chores = List.filled_by(count, index => SavedChore.record(PendingStall { number: index + 1 }))
+    leave_state(chores: chores, last_incident: count)
     watchdog = start_command(two_workers)
     wait(1m)
     for number in 1..=count { expect incident_fields(number, ["number"]) == "{number}" }
@@ -295,7 +294,7 @@ test "a damaged state file is reported and left alone" with scenarios {
 test "a state file with the largest count of incidents is refused as damaged" with scenarios {
   with_fake_workers(() => {
     deliver("a", "ann:crash bob:crash")
-    write_file("show/state.json", `{"last_incident":9223372036854775807}`)
+    leave_state(last_incident: Int.max_value())
     watchdog = start_command(two_workers)
     expect watchdog.wait_for_exit(5s) == 1 and logged(watchdog, "state.json is damaged")
   })
@@ -314,8 +313,8 @@ test "the counts on each side of those that a run could have reached" with scena
 fn expect_count_is_used_or_refused(count: Int) {
   with_fake_workers(() => {
     deliver("a", "ann:crash bob:crash")
-    saved = "\{\"last_incident\":{count}}"
-    write_file("show/state.json", saved)
+    leave_state(last_incident: count)
+    saved = saved_state()
     watchdog = start_command(two_workers)
     wait(5s)
     if count >= 0 and "{count}".size <= 17 {
@@ -372,14 +371,13 @@ test "a bad episode is set aside just if it's there and enough workers are in se
   is_there: Bool,
 ) with scenarios {
   with_fake_workers(() => {
-    var stalls = Map<Text, Int>()
+    var stalled = List<(Text, Int)>()
     for index, name in ["ann", "bob", "cy"] {
-      if pasts[index].has_stalled { stalls[name] = index + 1 }
+      if pasts[index].has_stalled { stalled.push((name, index + 1)) }
       if pasts[index].is_retired { retire(name) }
     }
 
-    ledger = `{"stalls":{"a":` + json.encode(stalls) + `},"strikes":{}}`
-    write_file("show/state.json", `{"ledger":` + ledger + `}`)
+    leave_state(stalls: [("a", stalled)])
     if is_there { leave_begun("a", "ann:crash bob:crash cy:crash") }
     needed = if needs_all { 3 } else { 2 }
     watchdog = start_command("{two_workers} --worker cy --set-aside-after {needed}")
@@ -471,8 +469,7 @@ test "after any restart, a worker may take a retry just if its last turn went we
 
 test "a state.json from before has every worker doing well" with scenarios {
   with_fake_workers(() => {
-    ledger = `{"stalls":{"a":{"bob":1},"b":{"ann":2}},"strikes":{}}`
-    write_file("show/state.json", `{"ledger":` + ledger + `,"chores":[],"last_incident":2}`)
+    leave_state(stalls: [("a", [("bob", 1)]), ("b", [("ann", 2)])], chores: [], last_incident: 2)
     for episode in ["a", "b"] { leave_begun(episode) }
     Exec.register("encoder", exec.Script { steps: [:sleep(1h)] }, ["cy"])
     watchdog = start_command("{two_workers} --worker cy")
@@ -537,10 +534,7 @@ test "a worker that's retired by hand gives up its episode without blame" with s
 
 test "two workers that finish each other's episodes at once aren't both retired" with scenarios {
   with_fake_workers(() => {
-    write_file(
-      "show/state.json",
-      `{"ledger":{"stalls":{"a":{"ann":1},"b":{"bob":2}},"strikes":{}}}`,
-    )
+    leave_state(stalls: [("a", [("ann", 1)]), ("b", [("bob", 2)])])
     for episode in ["a", "b"] { leave_begun(episode) }
     watchdog = start_command("{two_workers} --retire-after 1")
     wait(5s)
@@ -556,7 +550,7 @@ test "two workers that finish each other's episodes at once aren't both retired"
 
 test "an episode that replaces one removed by hand doesn't inherit its stalls" with scenarios {
   with_fake_workers(() => {
-    write_file("show/state.json", `{"ledger":{"stalls":{"a":{"ann":1}},"strikes":{}}}`)
+    leave_state(stalls: [("a", [("ann", 1)])])
     deliver("a", "bob:crash")
     watchdog = start_command(two_workers)
     wait(15s)
@@ -585,7 +579,7 @@ test "an episode may be removed by hand at any moment as it's being moved out" w
 
 test "stalls that were dropped don't come back when the watchdog is killed" with scenarios {
   with_fake_workers(() => {
-    write_file("show/state.json", `{"ledger":{"stalls":{"a":{"ann":1}},"strikes":{}}}`)
+    leave_state(stalls: [("a", [("ann", 1)])])
 
     // They're dropped either because ann is retired, or because the episode is a new one.
     is_retired = each(true, false)
@@ -806,9 +800,8 @@ test "blame lasts for --forgive-after from its date, even one in the future" wit
   )
 
   with_fake_workers(() => {
-    strike = `{"episode":"z","incident":1,"finished_by":"bob","at":"` + blamed_at + `"}`
-    ledger = `{"stalls":{"a":{"ann":2}},"strikes":{"ann":[` + strike + `]}}`
-    write_file("show/state.json", `{"ledger":` + ledger + `}`)
+    strike = SavedStrike { episode: "z", incident: 1, finished_by: "bob", at: blamed_at }
+    leave_state(stalls: [("a", [("ann", 2)])], strikes: [("ann", [strike])])
     leave_begun("a")
     watchdog = start_command("{two_workers} --retire-after 2 --forgive-after 2h")
     wait(15s)

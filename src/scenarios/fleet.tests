@@ -1,8 +1,9 @@
 // Whole fleets on the simulated machine, judged only by where the files end up.
 import json
-import server/scenarios { power_loss, start_command, wait, write_file }
+import server/scenarios { power_loss, start_command, wait }
 import ./helpers/machine { deliver, folder_and_program, leave_begun, with_fake_workers }
 import ./helpers/results { incident_record, is_in }
+import ./helpers/state_file { leave_state }
 
 const options = "{folder_and_program} --first-wait 5s --min-wait 2s --diagnostics-wait 1s"
 
@@ -90,7 +91,7 @@ fn lasting_place_of(episode: Str) -> Text {
 test "a verdict that a killed run began outlasts a later power failure" with scenarios {
   set_time_limit(120s)
   with_fake_workers(() => {
-    write_file("show/state.json", `{"chores":[{"settle":["bad","set_aside"]}]}`)
+    leave_state(chores: [:settle("bad", "set_aside")])
     leave_begun("bad")
     expect lasting_place_of("bad") == "set-aside"
   })
@@ -112,7 +113,7 @@ test "a retirement is carried out in full, whatever fails" with scenarios {
   set_time_limit(120s)
   with_fake_workers(() => {
     command = "{options} --worker ann --worker bob --retire-after 1"
-    write_file("show/state.json", `{"ledger":{"stalls":{"a":{"ann":1}},"strikes":{}}}`)
+    leave_state(stalls: [("a", [("ann", 1)])])
     leave_begun("a")
 
     simulate(() => {

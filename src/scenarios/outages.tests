@@ -14,6 +14,7 @@ import ./helpers/machine {
 import ./helpers/results {
   given_to, incident_fields, incident_records, incidents, is_in, logged, saved_state,
 }
+import ./helpers/state_file { leave_state }
 
 // Returns the kind of each record in incidents/ that isn't a stall's, in order.
 fn changes() -> List<Text> {
@@ -212,7 +213,7 @@ test "each restart is delayed by the failures that no finish has taken back" (
 test "a worker still owes the canary after a restart, unless that has none" with scenarios {
   with_service(() => {
     // Its second crash changes nothing else, as it holds no episode and is doing badly already.
-    write_file("show/state.json", `{"ledger":{"stalls":{},"strikes":{},"doing_badly":["ann"]}}`)
+    leave_state(stalls: [], doing_badly: ["ann"])
     Exec.register_once("encoder", exec.Script { code: 1 }, ["ann"])
     first = start_ann_alone("{two_with_canary} {quick}")
     wait(2s)
@@ -457,16 +458,17 @@ test "a run without a canary goes to work in an outage that an earlier one left"
   })
 }
 
-// Leaves these stalls, and their episodes, as a version without the canary would have.
-fn leave_old_stalls(stalls: Str) {
-  ledger = `{"stalls":` + stalls + `,"strikes":{},"doing_badly":[]}`
-  write_file("show/state.json", `{"ledger":` + ledger + `,"chores":[],"last_incident":3}`)
-  for episode in ["a", "b"] { leave_begun(episode, "shared") }
-}
-
 test "stalls from a run without a canary wait for it, and are confirmed or dropped" with scenarios {
   with_service(() => {
-    leave_old_stalls(`{"a":{"ann":1,"bob":2},"b":{"ann":3}}`)
+    // This is what a version without the canary would have left.
+    leave_state(
+      stalls: [("a", [("ann", 1), ("bob", 2)]), ("b", [("ann", 3)])],
+      doing_badly: [],
+      chores: [],
+      last_incident: 3,
+    )
+
+    for episode in ["a", "b"] { leave_begun(episode, "shared") }
     is_down = each(true, false)
     if is_down { set_service("ann:crash") }
     run = start_command(two_with_canary)

@@ -1,12 +1,13 @@
 // Workers that pause or give a wrong length, under the real main on a simulated machine.
 import json
-import server/scenarios { HostProcess, set_disk_fault, start_command, wait, write_file }
+import server/scenarios { HostProcess, set_disk_fault, start_command, wait }
 import /src/protocol { Length }
 import ./helpers/machine {
   deliver, deliver_numbered, leave_begun, short_waits, two_workers, with_scripted_workers,
 }
 import ./helpers/results { count_done, first_stall, incident_record, is_in, logged, saved_state }
 import ./helpers/scripted_worker { pause, say, steady }
+import ./helpers/state_file { SavedSample, SavedStrike, leave_state }
 
 // Runs four episodes that go the usual way, and then a fifth.
 fn run_five(usual: Text, fifth: Text, options: Str = "--first-wait 60s") {
@@ -246,13 +247,16 @@ fn Taught.wait_for_six_hours(self) -> Duration {
   max(30s, max(for_speed, min(for_pause, 10m)))
 }
 
-Taught is json.Json
-
 // Starts a worker that gives this length and then hangs.
 fn hang_after(taught: Taught, length: Str) -> HostProcess {
-  sample = json.encode(taught).replace("}", `,"length":3600}`)
-  samples = List.filled(3, sample).join(",")
-  write_file("show/state.json", `{"speeds":{"samples":{"encode":[` + samples + "]}}}")
+  sample = SavedSample {
+    took: taught.took,
+    length: 3600,
+    longest_step: taught.longest_step,
+    longest_pause: Int(taught.longest_pause),
+  }
+
+  leave_state(samples: [("encode", List.filled(3, sample))])
   deliver_numbered(["progress encode 0 {length}\n" + pause(24h)])
   start_command(two_workers)
 }
@@ -340,21 +344,24 @@ test "a worker isn't stopped for the time that the watchdog was frozen" with sce
   })
 }
 
-// The state of a watchdog that kept no pauses. Ann has stalled on episode 1, and was blamed before.
-fn state_without_pauses(episodes: Size) -> Text {
-  samples = List.filled(episodes, `{"took":1,"length":3600,"longest_step":30}`).join(",")
-  strike = `{"episode":"0","incident":7,"finished_by":"bob","at":"2027-03-01T08:00:00Z"}`
-  """
-    \{"speeds":\{"samples":\{"encode":[{samples}]}},
-    "ledger":\{"stalls":\{"1":\{"ann":9}},"strikes":\{"ann":[{strike}]}},
-    "chores":[],"last_incident":9}
-    """
+// Leaves the state of a watchdog that kept no pauses. Ann has stalled on episode 1, and was blamed
+// before.
+fn leave_state_without_pauses(episodes: Size) {
+  sample = SavedSample { took: 1, length: 3600, longest_step: 30, longest_pause: none }
+  strike = SavedStrike { episode: "0", incident: 7, finished_by: "bob", at: "2027-03-01T08:00:00Z" }
+  leave_state(
+    samples: [("encode", List.filled(episodes, sample))],
+    stalls: [("1", [("ann", 9)])],
+    strikes: [("ann", [strike])],
+    chores: [],
+    last_incident: 9,
+  )
 }
 
 test "a folder that has no pauses keeps its stalls and blame, and learns them" with scenarios {
   with_scripted_workers(() => {
     script = steady("encode", 3600) + pause(1s)
-    write_file("show/state.json", state_without_pauses(each(3, 20)))
+    leave_state_without_pauses(each(3, 20))
     leave_begun("1", script)
     for episode in ["2", "3"] { deliver(episode, script) }
     watchdog = start_command("{two_workers} --worker cy {short_waits} --retire-after 2")

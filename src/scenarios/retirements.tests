@@ -5,6 +5,7 @@ import ./helpers/machine {
   deliver, folder_and_program, leave_begun, quick, reinstate, retire, with_fake_workers,
 }
 import ./helpers/results { incidents, is_in, logged, wait_for_log }
+import ./helpers/state_file { leave_state }
 
 const common = "{folder_and_program} {quick}"
 
@@ -49,8 +50,13 @@ table Deed      | script: Str | takes: Duration | last_line: Str {
 
 // Leaves episode a in working/, with a confirmed stall of ann's.
 fn leave_stall(script: Str) {
-  ledger = `{"stalls":{"a":{"ann":1}},"confirmed":{"a":["ann"]},"strikes":{},"doing_badly":["ann"]}`
-  write_file("show/state.json", `{"ledger":` + ledger + `,"last_incident":1}`)
+  leave_state(
+    stalls: [("a", [("ann", 1)])],
+    confirmed: [("a", ["ann"])],
+    doing_badly: ["ann"],
+    last_incident: 1,
+  )
+
   leave_begun("a", script)
 }
 
