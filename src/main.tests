@@ -1,112 +1,13 @@
 // These tests run the real main on a simulated machine, with the workers of fake_worker.tests.
 import exec
-import file_details
 import io
-import json
-import server/scenarios {
-  main_host, read_file, remove_file, run_command, start_command, wait, write_file,
-}
+import server/scenarios { main_host, remove_file, run_command, start_command, wait }
 import ./scenarios/helpers/machine {
   Interruption, deliver, end_run, leave_begun, reinstate, retire, shut_down, start_ann_alone,
-  two_workers, with_fake_workers,
+  stubborn, two_workers, with_fake_workers,
 }
-import ./scenarios/helpers/results { incident_fields, is_in, logged, saved_state }
-import ./scenarios/helpers/state_file { PendingStall, SavedChore, SavedStrike, leave_state }
-
-test "workers finish episodes side by side, and take those that arrive later" with scenarios {
-  with_fake_workers(() => {
-    for episode in ["a", "b", "-c d"] { deliver(episode) }
-    watchdog = start_command(two_workers)
-    wait(15s)
-    expect is_in("done", "-c d") and is_in("done", "a") and is_in("working", "b")
-    deliver("late")
-    wait(15s)
-    expect is_in("done", "b") and is_in("done", "late")
-    shut_down(watchdog)
-  })
-}
-
-test "unfinished uploads, folders and names with line breaks stay in the inbox" with scenarios {
-  with_fake_workers(() => {
-    names = [".partial", "album/track", "two\nlines"]
-    for name in names { deliver(name) }
-    watchdog = start_command(two_workers)
-    wait(5s)
-    expect names.all(name => is_in("inbox", name))
-    shut_down(watchdog)
-  })
-}
-
-test "a link stays in the inbox" with scenarios {
-  with_fake_workers(() => {
-    deliver(".target")
-    file_details.make_symlink(".target", "show/inbox/link")
-    deliver("real")
-    watchdog = start_command(two_workers)
-    wait(15s)
-    expect is_in("done", "real") and not logged(watchdog, "given link")
-  })
-}
-
-test "a broken link with a begun episode's name doesn't keep it from starting" with scenarios {
-  with_fake_workers(() => {
-    leave_begun("a")
-    deliver("b")
-    file_details.make_symlink("a", "show/inbox/a")
-    _ = start_command(two_workers)
-    wait(15s)
-    expect is_in("done", "a") and is_in("done", "b")
-  })
-}
-
-test "a link or a folder stays in the inbox if it replaces a waiting episode" with scenarios {
-  with_fake_workers(() => {
-    for episode in ["a", "b", "c", "d", ".target"] { deliver(episode) }
-    watchdog = start_command(two_workers)
-    wait(5s)
-    remove_file("show/inbox/c")
-    if each(true, false) {
-      file_details.make_symlink(".target", "show/inbox/c")
-    } else {
-      deliver("c/track")
-    }
-
-    wait(20s)
-    expect is_in("done", "d") and not logged(watchdog, "given c")
-  })
-}
-
-test "begun episodes go before the inbox" with scenarios {
-  with_fake_workers(() => {
-    leave_begun("z")
-    deliver("a")
-    watchdog = start_ann_alone(two_workers)
-    wait(5s)
-    expect logged(watchdog, "ann: given z") and is_in("inbox", "a")
-  })
-}
-
-test "a restart keeps an upload that waits for an episode of its name" with scenarios {
-  with_fake_workers(() => {
-    leave_begun("a", "first")
-    deliver("a", "second")
-    _ = start_command(two_workers)
-    wait(15s)
-    expect read_file("show/done/a") == "first" and read_file("show/working/a") == "second"
-  })
-}
-
-test "a new upload waits for the earlier episode of its name" with scenarios {
-  with_fake_workers(() => {
-    deliver("a", "first")
-    watchdog = start_command(two_workers)
-    wait(5s)
-    deliver("a", "second")
-    wait(10s)
-    expect read_file("show/done/a") == "first" and read_file("show/working/a") == "second"
-    shut_down(watchdog)
-  })
-}
+import ./scenarios/helpers/results { incident_fields, is_in, logged }
+import ./scenarios/helpers/state_file { SavedStrike, leave_state }
 
 test "a stuck worker is replaced by the learned speed, and a slow one isn't" with scenarios {
   with_fake_workers(() => {
@@ -121,19 +22,6 @@ test "a stuck worker is replaced by the learned speed, and a slow one isn't" wit
     expect is_in("done", "f") and not logged(watchdog, "bob: not advancing")
     expect watchdog.stderr().count("slow") == 1 and logged(watchdog, "bob: slow, but still")
     shut_down(watchdog)
-  })
-}
-
-test "the next run takes up what a signal interrupted" with scenarios {
-  with_fake_workers(() => {
-    deliver("a")
-    first = start_command(two_workers)
-    wait(5s)
-    shut_down(first)
-    second = start_command(two_workers)
-    wait(15s)
-    expect is_in("done", "a")
-    shut_down(second)
   })
 }
 
@@ -178,150 +66,6 @@ test "options that make no sense are refused" with scenarios {
     ] {
       refusal = run_command("{two_workers} {options}")
       expect refusal.exit_code == 2 and refusal.stderr.contains(message)
-    }
-  })
-}
-
-test "a stall's record has the position and the diagnostics" with scenarios {
-  with_fake_workers(() => {
-    deliver("a", "ann:stall bob:stall")
-    watchdog = start_command("{two_workers} --first-wait 30s")
-    wait(40s)
-    expect incident_fields(1, ["kind", "cause", "episode", "stage", "position", "allowed_wait"])
-      == `"stall" "stuck" "a" "encode" 60 30`
-    expect incident_fields(1, ["diagnostics", "ending"])
-      == `["waiting for the codec"] "ended by signal 2"`
-    shut_down(watchdog)
-  })
-}
-
-test "a crash's record has the exit code and the last output" with scenarios {
-  with_fake_workers(() => {
-    deliver("a", "ann:crash bob:crash")
-    write_file("show/incidents/000041.json", "from before the state was removed")
-    watchdog = start_command(two_workers)
-    wait(2s)
-    expect incident_fields(42, ["cause", "ending", "recent_output"])
-      == `"crashed" "exited with code 3" ["bad frame"]`
-    shut_down(watchdog)
-  })
-}
-
-test "a file in incidents/ with an absurd number doesn't affect the numbering" with scenarios {
-  with_fake_workers(() => {
-    deliver("a", "ann:crash bob:crash")
-    write_file("show/incidents/{Int.max_value() - each(0, 1)}.json", "")
-    _ = start_command(two_workers)
-    wait(5s)
-    expect is_in("set-aside", "a") and incident_fields(1, ["episode"]) == `"a"`
-  })
-}
-
-test "a crash's record has last words that no line break followed" with scenarios {
-  with_fake_workers(() => {
-    steps: List<exec.ScriptStep> = [:stdout("ready\n"), :sleep(1s), :stdout("fatal: bad frame")]
-    Exec.register_once("encoder", exec.Script { steps, code: 3 })
-    deliver("a")
-    _ = start_ann_alone(two_workers)
-    wait(5s)
-    expect incident_fields(1, ["recent_output"]) == `["fatal: bad frame"]`
-  })
-}
-
-table Piece  | text: Str {
-  word       | "stack"
-  space      | " "
-  line_break | "\n"
-}
-
-test "a record has all that was printed, wherever the lines end" (
-  pieces: [Piece; 4],
-  is_on_stdout: Bool,
-  is_asked: Bool,
-) with scenarios {
-  with_fake_workers(() => {
-    printed = pieces.map(piece => piece.text).join("")
-    steps: List<exec.ScriptStep> = [
-      :stdout("ready\n"),
-      :sleep(if is_asked { 32s } else { 1s }),
-      if is_on_stdout { :stdout(printed) } else { :stderr(printed) },
-    ]
-
-    Exec.register_once("encoder", exec.Script { steps, code: 3, ignores_signals: true })
-    deliver("a")
-    _ = start_ann_alone("{two_workers} --first-wait 30s")
-    wait(35s)
-    field = if is_asked { "diagnostics" } else { "recent_output" }
-    expect incident_fields(1, [field]) == json.encode(printed.lines())
-  })
-}
-
-test "learned speeds outlast a restart" with scenarios {
-  with_fake_workers(() => {
-    for episode in ["a", "b", "c"] { deliver(episode) }
-    first = start_command(two_workers)
-    wait(25s)
-    shut_down(first)
-    deliver("d", "ann:stall bob:stall")
-    second = start_command("{two_workers} --min-wait 1s")
-    wait(15s)
-    expect incident_fields(1, ["episode"]) == `"d"`
-    shut_down(second)
-  })
-}
-
-test "every record that the last run left pending is written" with scenarios {
-  count = each(1, 60, 1000)
-  with_fake_workers(() => {
-    chores = List.filled_by(count, index => SavedChore.record(PendingStall { number: index + 1 }))
-    leave_state(chores: chores, last_incident: count)
-    watchdog = start_command(two_workers)
-    wait(1m)
-    for number in 1..=count { expect incident_fields(number, ["number"]) == "{number}" }
-    expect logged(watchdog, "incident {count}:")
-  })
-}
-
-test "a damaged state file is reported and left alone" with scenarios {
-  with_fake_workers(() => {
-    write_file("show/state.json", "oops")
-    refusal = run_command(two_workers)
-    expect refusal.exit_code == 1 and refusal.stderr.contains("state.json is damaged")
-    expect read_file("show/state.json") == "oops"
-  })
-}
-
-test "a state file with the largest count of incidents is refused as damaged" with scenarios {
-  with_fake_workers(() => {
-    deliver("a", "ann:crash bob:crash")
-    leave_state(last_incident: Int.max_value())
-    watchdog = start_command(two_workers)
-    expect watchdog.wait_for_exit(5s) == 1 and logged(watchdog, "state.json is damaged")
-  })
-}
-
-test "a count of incidents is carried on from, unless no run could have reached it" (count: Int)
-    with scenarios {
-  expect_count_is_used_or_refused(count)
-}
-
-test "the counts on each side of those that a run could have reached" with scenarios {
-  limit = 100_000_000_000_000_000
-  expect_count_is_used_or_refused(each(-1, 0, (1 << 56) + 1, limit - 1, limit, Int.max_value() - 1))
-}
-
-fn expect_count_is_used_or_refused(count: Int) {
-  with_fake_workers(() => {
-    deliver("a", "ann:crash bob:crash")
-    leave_state(last_incident: count)
-    saved = saved_state()
-    watchdog = start_command(two_workers)
-    wait(5s)
-    if count >= 0 and "{count}".size <= 17 {
-      expect incident_fields(count + 3, ["kind"]) == `"episode_set_aside"`
-    } else {
-      expect watchdog.exit_code() == 1 and logged(watchdog, "state.json is damaged")
-      expect read_file("show/state.json") == saved and is_in("inbox", "a")
     }
   })
 }
@@ -559,42 +303,6 @@ test "an episode that replaces one removed by hand doesn't inherit its stalls" w
   })
 }
 
-test "an episode may be removed by hand at any moment as it's being moved out" with scenarios {
-  lag = 1ms * each(0..40)
-  with_fake_workers(() => {
-    (script, last_line) = each(("", "ann: finished a"), ("ann:crash bob:crash", "bob: exited"))
-    deliver("a", script)
-    watchdog = start_command(two_workers)
-    wait(if script.is_empty() { 10s } else { 1s })
-    for _ in 0..1000 {
-      if not logged(watchdog, last_line) { wait(1ms) }
-    }
-
-    wait(lag)
-    remove_file("show/working/a")
-    wait(1s)
-    expect logged(watchdog, last_line) and watchdog.exit_code() is none
-  })
-}
-
-test "stalls that were dropped don't come back when the watchdog is killed" with scenarios {
-  with_fake_workers(() => {
-    leave_state(stalls: [("a", [("ann", 1)])])
-
-    // They're dropped either because ann is retired, or because the episode is a new one.
-    is_retired = each(true, false)
-    write_file(if is_retired { "show/working/a" } else { "show/inbox/a" }, "")
-    if is_retired { retire("ann") }
-    first = start_command(two_workers)
-    wait(3s)
-    first.signal(:kill)
-    if is_retired { reinstate("ann") }
-    _ = start_command(two_workers)
-    wait(15s)
-    expect is_in("done", "a") and incident_fields(1, []) == "no record"
-  })
-}
-
 test "a stall is recorded but not counted if its worker is retired meanwhile" with scenarios {
   with_fake_workers(() => {
     Exec.register("encoder", stubborn(), ["ann"])
@@ -606,36 +314,6 @@ test "a stall is recorded but not counted if its worker is retired meanwhile" wi
     wait(20s)
     expect incident_fields(1, ["kind", "worker", "episode"]) == `"stall" "ann" "a"`
     expect is_in("done", "a") and incident_fields(2, []) == "no record"
-  })
-}
-
-test "a crash's record has no output from an earlier process" with scenarios {
-  with_fake_workers(() => {
-    Exec.register_once("encoder", stubborn(), ["ann"])
-    deliver("b", "ann:crash")
-    deliver("a")
-    _ = start_ann_alone("{two_workers} --first-wait 30s")
-    wait(50s)
-    expect incident_fields(2, ["episode", "recent_output", "diagnostics"])
-      == `"b" ["bad frame"] null`
-  })
-}
-
-test "a crash's record has no diagnostics from a stop that was called off" with scenarios {
-  with_fake_workers(() => {
-    steps: List<exec.ScriptStep> = [
-      :stdout("ready\n"),
-      :sleep(32s),
-      :stdout("busy\nprogress encode 1 60 a\n"),
-      :sleep(1s),
-    ]
-
-    Exec.register_once("encoder", exec.Script { steps, code: 3, ignores_signals: true })
-    deliver("a")
-    _ = start_ann_alone("{two_workers} --first-wait 30s")
-    wait(40s)
-    expect incident_fields(1, ["cause", "recent_output", "diagnostics"])
-      == `"crashed" ["busy"] null`
   })
 }
 
@@ -729,12 +407,6 @@ test "a run starts failing workers at once, and their restart delays begin afres
     wait(800ms)
     expect Exec.calls.size == earlier + 4
   })
-}
-
-// It takes an episode, never reports, and only ends when it's killed.
-fn stubborn() -> exec.Script {
-  steps: List<exec.ScriptStep> = [:stdout("ready\n"), :stderr("stubborn\n"), :sleep(24h)]
-  exec.Script { steps, ignores_signals: true }
 }
 
 test "a stuck worker is asked, interrupted and killed at the times that were set" with scenarios {

@@ -1,5 +1,6 @@
 // Runs the real main on a simulated machine, and does what an operator would. The watchdog's folder
 // is show/.
+import exec
 import server/scenarios { HostProcess, power_loss, remove_file, start_command, write_file }
 import /src/main as watchdog
 import ./fake_worker
@@ -74,4 +75,10 @@ pub fn end_run(run: HostProcess, how: Interruption) {
     :kill => run.signal(:kill)
     :power_failure => power_loss()
   }
+}
+
+// A worker process that takes an episode, never reports, and only ends when it's killed.
+pub fn stubborn() -> exec.Script {
+  steps: List<exec.ScriptStep> = [:stdout("ready\n"), :stderr("stubborn\n"), :sleep(24h)]
+  exec.Script { steps, ignores_signals: true }
 }
