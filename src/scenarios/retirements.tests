@@ -1,10 +1,11 @@
-// Workers that are retired by hand, on a simulated machine with the workers of fake_worker.tests.
+// Workers that are retired by hand.
 import exec
 import server/scenarios { HostProcess, start_command, wait, write_file }
 import ./helpers/machine {
-  deliver, folder_and_program, leave_begun, quick, reinstate, retire, with_fake_workers,
+  deliver, folder_and_program, leave_begun, quick, reinstate, retire, shut_down, start_ann_alone,
+  stubborn, two_workers, with_fake_workers,
 }
-import ./helpers/results { incidents, is_in, logged, wait_for_log }
+import ./helpers/results { incident_fields, incidents, is_in, logged, wait_for_log }
 import ./helpers/state_file { leave_state }
 
 const common = "{folder_and_program} {quick}"
@@ -112,5 +113,32 @@ test "a retired worker's stall doesn't count in a run that doesn't have it" with
     wait(15s)
     expect logged(run, "cy: finished a") and verdicts(run) == ["worker bob is blamed for a"]
     expect logged(run, "incident 3: worker bob is blamed")
+  })
+}
+
+test "a worker that's retired by hand gives up its episode without blame" with scenarios {
+  with_fake_workers(() => {
+    for episode in ["a", "b"] { deliver(episode) }
+    watchdog = start_command(two_workers)
+    wait(3s)
+    retire("ann")
+    wait(20s)
+    expect logged(watchdog, "bob: finished a") and logged(watchdog, "bob: finished b")
+    expect incident_fields(1, []) == "no record"
+    shut_down(watchdog)
+  })
+}
+
+test "a stall is recorded but not counted if its worker is retired meanwhile" with scenarios {
+  with_fake_workers(() => {
+    Exec.register("encoder", stubborn(), ["ann"])
+    deliver("a")
+    _ = start_ann_alone("{two_workers} --first-wait 30s")
+    wait(40s)
+    retire("ann")
+    reinstate("bob")
+    wait(20s)
+    expect incident_fields(1, ["kind", "worker", "episode"]) == `"stall" "ann" "a"`
+    expect is_in("done", "a") and incident_fields(2, []) == "no record"
   })
 }
