@@ -1,4 +1,4 @@
-// Workers that announce their pauses, under the real main on a simulated machine.
+// Workers that announce their pauses.
 import io
 import json
 import server/scenarios { HostProcess, start_command, wait, write_file }
