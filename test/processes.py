@@ -172,3 +172,8 @@ with case("linked", {"again": ""}):
 with case("missing", {"waiting": ""}):
     command = "--folder show --run ./typo --worker ann --worker bob".split()
     assert subprocess.run([os.environ["PROGRAM"], *command], timeout=30).returncode == 2
+
+with case("inside the folder", {"waiting": ""}):
+    Path("worker").rename("show/worker")
+    command = "--folder show --run show/worker --worker ann --worker bob".split()
+    assert subprocess.run([os.environ["PROGRAM"], *command], timeout=30).returncode == 2

@@ -4,7 +4,7 @@ import server/scenarios { read_file, remove_file, start_command, wait }
 import ./helpers/machine {
   deliver, leave_begun, shut_down, start_ann_alone, two_workers, with_fake_workers,
 }
-import ./helpers/results { is_in, logged }
+import ./helpers/results { given_to, is_in, logged }
 
 test "workers finish episodes side by side, and take those that arrive later" with scenarios {
   with_fake_workers(() => {
@@ -76,6 +76,17 @@ test "begun episodes go before the inbox" with scenarios {
     watchdog = start_ann_alone(two_workers)
     wait(5s)
     expect logged(watchdog, "ann: given z") and is_in("inbox", "a")
+  })
+}
+
+test "a worker is given what was begun, and then the inbox's episodes by name" with scenarios {
+  with_fake_workers(() => {
+    leave_begun("9")
+    for name in ["2", "1", ".3", "album/4"] { deliver(name) }
+    watchdog = start_ann_alone(two_workers)
+    wait(1m)
+    expect given_to("ann", watchdog) == ["9", "1", "2"] and is_in("done", "2")
+    expect is_in("inbox", ".3") and is_in("inbox", "album/4")
   })
 }
 

@@ -4,7 +4,9 @@ import ./helpers/five_episodes { expect_five_finish, run_five }
 import ./helpers/machine {
   deliver, deliver_numbered, leave_begun, short_waits, two_workers, with_scripted_workers,
 }
-import ./helpers/results { count_done, first_stall, incident_record, is_in, logged }
+import ./helpers/results {
+  count_done, first_stall, incident_fields, incident_record, incidents, is_in, logged,
+}
 import ./helpers/scripted_worker { pause, say, steady }
 import ./helpers/state_file { SavedSample, SavedStrike, leave_state }
 
@@ -59,6 +61,22 @@ test "a worker that repeats its position through a pause is still stopped" with 
     chatter = (say("encode", 3600, 3600) + pause(50ms)).repeat(1000)
     run_five(steady("encode", 3600) + pause(500ms), steady("encode", 3600) + chatter, options)
     expect count_done(5) == 4 and first_stall() == "5 in encode, allowed 2.0"
+  })
+}
+
+test "a second pass repeats positions, unless it has a stage name of its own" with scenarios {
+  with_scripted_workers(() => {
+    deliver_numbered(
+      ["encode", "encode-again"].map(
+        second_pass => say("encode", 600, 600) + steady(second_pass, 600, gap: 100ms)
+      )
+    )
+
+    watchdog = start_command("{two_workers} {short_waits} --first-wait 1s")
+    wait(10s)
+    expect is_in("set-aside", "1") and is_in("done", "2")
+    expect incidents(watchdog)[2..] == ["episode 1 is set aside"]
+    for number in 1..=2 { expect incident_fields(number, ["position"]) == "600" }
   })
 }
 

@@ -4,7 +4,8 @@ import server/scenarios { main_host, start_command, wait }
 import ./helpers/machine {
   deliver, shut_down, start_ann_alone, stubborn, two_workers, with_fake_workers,
 }
-import ./helpers/results { incident_fields, is_in, logged }
+import ./helpers/results { incident_fields, incident_record, is_in, logged }
+import ./helpers/state_file { SavedSample, leave_state }
 
 test "a stuck worker is replaced by the learned speed, and a slow one isn't" with scenarios {
   with_fake_workers(() => {
@@ -19,6 +20,18 @@ test "a stuck worker is replaced by the learned speed, and a slow one isn't" wit
     expect is_in("done", "f") and not logged(watchdog, "bob: not advancing")
     expect watchdog.stderr().count("slow") == 1 and logged(watchdog, "bob: slow, but still")
     shut_down(watchdog)
+  })
+}
+
+test "a worker that's slow by a saved speed is logged, and gets no record" with scenarios {
+  with_fake_workers(() => {
+    sample = SavedSample { took: 1, length: 600, longest_step: 60, longest_pause: 0 }
+    leave_state(samples: [("encode", List.filled(3, sample))])
+    deliver("a")
+    watchdog = start_command("{two_workers} --min-wait 1s")
+    wait(15s)
+    expect logged(watchdog, "ann: slow, but still advancing")
+    expect is_in("done", "a") and incident_record(1) is none
   })
 }
 

@@ -1,9 +1,10 @@
 // When an episode is set aside, and when a worker is blamed and retired, in a run with no canary.
 import server/scenarios { remove_file, start_command, wait }
 import ./helpers/machine {
-  deliver, leave_begun, reinstate, retire, shut_down, two_workers, with_fake_workers,
+  deliver, leave_begun, reinstate, retire, shut_down, start_ann_alone, two_workers,
+  with_fake_workers,
 }
-import ./helpers/results { incident_fields, is_in, logged }
+import ./helpers/results { given_to, incident_fields, incidents, is_in, logged }
 import ./helpers/state_file { SavedStrike, leave_state }
 
 test "an episode is set aside at the required number of workers, across a restart" with scenarios {
@@ -39,6 +40,21 @@ test "a waiting episode is set aside once --set-aside-after is lowered" with sce
     expect is_in("set-aside", "a")
     expect incident_fields(3, ["kind", "stalls"])
       == `"episode_set_aside" [{"worker":"ann","incident":1},{"worker":"bob","incident":2}]`
+  })
+}
+
+test "a waiting episode is set aside once a third worker is reinstated and stalls" with scenarios {
+  with_fake_workers(() => {
+    deliver("a", "ann:crash bob:crash cy:crash")
+    retire("cy")
+    watchdog = start_command("{two_workers} --worker cy --set-aside-after 3")
+    wait(10s)
+    expect is_in("working", "a")
+    expect logged(watchdog, "episode a is waiting for a worker that hasn't stalled on it")
+    reinstate("cy")
+    wait(5s)
+    expect is_in("set-aside", "a") and incidents(watchdog).size == 4
+    expect ["ann", "bob", "cy"].all(name => given_to(name, watchdog) == ["a"])
   })
 }
 
@@ -118,6 +134,22 @@ test "a worker is retired for stalls that others finish, until it's reinstated" 
     wait(3s)
     expect logged(second, "ann: given d")
     shut_down(second)
+  })
+}
+
+test "a worker that blame has retired is started again once it's reinstated" with scenarios {
+  with_fake_workers(() => {
+    for episode in ["a", "b"] { deliver(episode, "ann:crash") }
+    watchdog = start_ann_alone("{two_workers} --retire-after 2")
+    wait(5s)
+    reinstate("bob")
+    wait(25s)
+    expect logged(watchdog, "incident 5: worker ann is retired")
+    starts = Exec.calls.size
+    reinstate("ann")
+    wait(3s)
+    expect logged(watchdog, "ann: back in service") and Exec.calls.size == starts + 1
+    expect is_in("done", "a") and is_in("done", "b") and incidents(watchdog).size == 5
   })
 }
 
