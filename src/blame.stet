@@ -314,13 +314,12 @@ pub fn Ledger.add_strike(edit self, worker: Str, strike: Strike, limits: Limits)
   if strikes.size < limits.retire_after { none } else { copy strikes }
 }
 
-// A stall or a strike is held against the worker.
-pub fn Ledger.has_record(self, worker: Str) -> Bool {
+pub fn Ledger.has_stall_or_strike(self, worker: Str) -> Bool {
   @strikes.has(worker) or @stalls.any((_, workers) => workers.has(worker))
 }
 
-// Wipes a retired worker's record. Its stalls say nothing about the episodes, and if it's repaired
-// it starts afresh.
+// Drops a retired worker's stalls and strikes. Its stalls say nothing about the episodes, and if
+// it's repaired it starts afresh.
 pub fn Ledger.forget_worker(edit self, worker: Str) {
   claim every other: Text {
     @strikes_against(other) == if other == worker { [] } else { (old self).strikes_against(other) }
@@ -330,7 +329,7 @@ pub fn Ledger.forget_worker(edit self, worker: Str) {
     @has_stalled(other, episode) == (other != worker and (old self).has_stalled(other, episode))
   }
 
-  claim not @has_record(worker)
+  claim not @has_stall_or_strike(worker)
 
   @strikes.swap_remove(worker)
   for _, edit workers in @stalls { workers.swap_remove(worker) }

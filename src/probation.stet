@@ -26,7 +26,7 @@ pub fn Probation.suspend(edit self, worker: Str) {
   @suspended.add(worker)
 }
 
-pub fn Probation.release(edit self, worker: Str) {
+pub fn Probation.let_off(edit self, worker: Str) {
   @suspended.swap_remove(worker)
   @owing.swap_remove(worker)
 }

@@ -29,7 +29,7 @@ pub data Patience {
   min_wait: Duration,    // however fast a stage is
   first_wait: Duration,  // where there's no speed to go by
   slack: Slack,          // how many times the usual time is still normal
-  max_length: Length,    // a longer episode is waited for like one of this length
+  max_length: Length,    // a longer episode counts as this long, for its waits and its stages' ends
 } where 0s < min_wait <= first_wait
 
 pub type Speeds { samples: Map<Text, List<Sample>> }
@@ -129,7 +129,8 @@ pub fn Speeds.allowed_wait(self, stage: Str, length: Length, patience: Patience)
     }
   }
 
-  // No pause, however long, earns more than the first wait.
+  // Only the stage's speed earns more than the first wait. But the time spent in a pause counts
+  // toward that speed, so long pauses in most episodes can earn far more.
   claim result
     <= max(@wait_for_speed(stage, min(length, patience.max_length), patience), patience.first_wait)
 

@@ -53,7 +53,7 @@ pub type State {
   }
 
   // Nothing else lets a worker off the canary, or ends its suspension.
-  claim every method except [finish_canary, begin_without_canary, release] {
+  claim every method except [finish_canary, begin_without_canary, let_off] {
     every worker: Text {
       (@probation.owes(worker) or not (old @probation).owes(worker))
         and (@probation.is_suspended(worker) or not (old @probation).is_suspended(worker))
@@ -243,7 +243,7 @@ pub fn State.finish_canary(
     }
   }
 
-  @release(worker, now)
+  @let_off(worker, now)
   @end_outage(worker, now)
   @chores.push(:remove_copy(finished))
   @ledger.confirm(worker)
@@ -283,12 +283,13 @@ pub fn State.begin_without_canary(edit self, now: Moment) {
     not @probation.owes(name) and not @probation.is_suspended(name)
   }
 
-  for worker in @probation.owing.keys() { @release(worker, now) }
+  for worker in @probation.owing.keys() { @let_off(worker, now) }
 }
 
-fn State.release(edit self, worker: Str, now: Moment) {
+// The worker no longer owes the canary, and is resumed if it was suspended.
+fn State.let_off(edit self, worker: Str, now: Moment) {
   if @probation.is_suspended(worker) { _ = @record(:worker_resumed(Resumed { worker }), now) }
-  @probation.release(worker)
+  @probation.let_off(worker)
 }
 
 pub fn State.check_for_outage(edit self, in_service: [Text], now: Moment) {

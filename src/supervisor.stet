@@ -69,8 +69,8 @@ pub fn run(layout: Folders, config: Config) {
   claim never uses Supervisor.act except [Supervisor.respond]
   claim never uses children.Children.stop except [Supervisor.act, Supervisor.stop_all]
   claim never uses Exec.signal_adopted except [Sweeper.sweep]
-  claim never uses Worker.rule_out except [Supervisor.clear_ended_workers]
-  claim never uses Worker.clear except [Supervisor.clear_ended_workers]
+  claim never uses Worker.rule_out except [Supervisor.release_ended_workers]
+  claim never uses Worker.release except [Supervisor.release_ended_workers]
   claim never uses Worker.assign except [Supervisor.assign]
   claim never uses Worker.start_waiting except [Supervisor.hand_out]
   claim never uses Worker.await_answer except [Supervisor.act]
@@ -214,7 +214,7 @@ fn Supervisor.respond(edit self, now: MonotonicTime) {
   were_doing_badly = copy @state.ledger.doing_badly
   earlier_probation = copy @state.probation
   while @processes.next() is some(event) { @handle(event, now) }
-  if @workers.any(each => each.phase is :clearing) { @clear_ended_workers(now) }
+  if @workers.any(each => each.phase is :ended) { @release_ended_workers(now) }
   for index in 0..@workers.size { @act(index, now) }
 
   // A worker that crashes with no episode leaves no chore.
@@ -295,9 +295,9 @@ fn Supervisor.hear(edit self, index: Int, message: Message, now: MonotonicTime) 
 
 fn Supervisor.finish(edit self, index: Int, take finished: Attempt, now: MonotonicTime) {
   // Blame comes from this episode, finished by a worker in service, by the operator's limits.
-  claim before State.blame_workers(_, cleared, finished_by, _, limits) {
+  claim before State.blame_workers(_, acquitted, finished_by, _, limits) {
     finisher = (old @workers)[index]
-    cleared == finished.episode
+    acquitted == finished.episode
       and finished_by == finisher.name
       and not finisher.is_retired
       and limits == (old @config).limits
@@ -422,7 +422,7 @@ fn Supervisor.check_for_outage(edit self) {
   @state.check_for_outage(in_service, Clock.now())
 }
 
-fn Supervisor.clear_ended_workers(edit self, now: MonotonicTime) {
+fn Supervisor.release_ended_workers(edit self, now: MonotonicTime) {
   // A worker only disowns strays that can't be its own: either it had no process, or its tree was
   // seen to be still running after they were found.
   claim before Worker.rule_out(disowner, disowned) {
@@ -437,14 +437,14 @@ fn Supervisor.clear_ended_workers(edit self, now: MonotonicTime) {
   claim Sweeper.sweep.calls.size <= 1
 
   // A worker that has ended is checked against all the strays that there are now.
-  claim before Worker.clear(_, checked, _) {
+  claim before Worker.release(_, checked, _) {
     last Sweeper.sweep returned found and identical(checked, found)
   }
 
   found = @sweeper.sweep()
   for index in 0..@workers.size {
-    if @workers[index].phase is :clearing {
-      @workers[index].clear(found, now)
+    if @workers[index].phase is :ended {
+      @workers[index].release(found, now)
     } else if @workers[index].phase is :down(_) or @is_tracked(index) {
       @workers[index].rule_out(found)
     }
@@ -661,7 +661,8 @@ fn Supervisor.read_retirements(edit self) -> List<Text> {
 
 // The name may be that of a worker from an earlier run, which only the ledger knows.
 fn Supervisor.still_counts(self, name: Str) -> Bool {
-  @state.ledger.has_record(name) or @workers.any(each => each.name == name and not each.is_retired)
+  @state.ledger.has_stall_or_strike(name)
+    or @workers.any(each => each.name == name and not each.is_retired)
 }
 
 // This has to wait until a round is over, as a worker that it retires has no file until then.

@@ -34,7 +34,7 @@ fn Supervisor.hear_next_exit(edit self) {
 // Sweeps while these strays won't die, and returns the workers that may then be replaced.
 fn Supervisor.released_despite(edit self, pids: List<Int>) -> List<Text> {
   Exec.adopted.answer_next(:ok(pids))
-  @clear_ended_workers(Clock.monotonic())
+  @release_ended_workers(Clock.monotonic())
   @workers.filter(each => each.phase is :down(_)).map(each => copy each.name)
 }
 
@@ -86,8 +86,8 @@ test "a sweep that fails releases nobody" {
     Exec.unreaped.answer_next(:failed(:busy))
   }
 
-  expect supervisor.clear_ended_workers(Clock.monotonic()) fails strays.Untracked { .. }
-  expect supervisor.workers[0].phase is :clearing
+  expect supervisor.release_ended_workers(Clock.monotonic()) fails strays.Untracked { .. }
+  expect supervisor.workers[0].phase is :ended
 }
 
 test "a round that's held up takes no time from a worker that it starts or asks" (lag_ms: u16) {

@@ -16,7 +16,7 @@ pub type Phase =
   | diagnosing(until: MonotonicTime)  // it seems stuck, and has been asked for diagnostics
   | interrupted                       // it's being stopped for being stuck
   | dismissed                         // it's being stopped for being retired
-  | clearing                          // it has ended, and its child processes may not have
+  | ended                             // it has yet to be released, as children may be left
 
 pub type Action = start | ask_for_diagnostics | interrupt | dismiss
 
@@ -45,13 +45,13 @@ pub type Worker {
   claim if @phase is :working { @attempt is not none }
   claim if @phase is :down(_) | :preparing(_) | :idle { @attempt is none }
 
-  // Only `clear` lets it be replaced, and only `rule_out` lets it disown a stray.
-  claim every method except [clear] {
+  // Only `release` lets it be replaced, and only `rule_out` lets it disown a stray.
+  claim every method except [release] {
     if @phase is :down(_) { old @phase is :down(_) }
   }
 
-  claim every method except [clear] {
-    if old @phase is :clearing { @phase is :clearing }
+  claim every method except [release] {
+    if old @phase is :ended { @phase is :ended }
   }
 
   claim every method except [rule_out] {
@@ -67,7 +67,7 @@ pub type Worker {
     if old @phase is :interrupted | :dismissed { @phase == old @phase }
   }
 
-  claim every method except [act, await_answer, assign, hear, end, clear] { @phase == old @phase }
+  claim every method except [act, await_answer, assign, hear, end, release] { @phase == old @phase }
 
   claim every method except [hear, end] {
     @failures == old @failures and @canary_failures == old @canary_failures
@@ -75,8 +75,8 @@ pub type Worker {
 
   claim every method except [set_retired] { @is_retired == old @is_retired }
 
-  // Until it's cleared, it lets go of an episode only by finishing it.
-  claim every method except [clear, hear, assign, start_waiting] {
+  // Until it's released, it lets go of an episode only by finishing it.
+  claim every method except [release, hear, assign, start_waiting] {
     identical(@attempt, old @attempt)
   }
 
@@ -95,7 +95,7 @@ pub fn Worker.deadline(self, learned: Speeds, timing: Timing) -> MonotonicTime? 
     :preparing(since) => since + timing.patience.first_wait
     :working => @attempt.map(held => held.advanced_at + held.allowed_wait(learned, timing.patience))
     :diagnosing(until) => until
-    :idle | :interrupted | :dismissed | :clearing => none
+    :idle | :interrupted | :dismissed | :ended => none
   }
 }
 
@@ -203,7 +203,7 @@ pub fn Worker.act(edit self, now: MonotonicTime, learned: Speeds, timing: Timing
       @phase = :interrupted
       :interrupt
     }
-    :idle | :interrupted | :dismissed | :clearing => panic("this phase has no deadline")
+    :idle | :interrupted | :dismissed | :ended => panic("this phase has no deadline")
   }
 }
 
@@ -375,7 +375,7 @@ pub fn Worker.hear(edit self, message: Message, now: MonotonicTime, timing: Timi
 
 // The process has ended, or couldn't be started.
 pub fn Worker.end(edit self, owes_canary: Bool) -> Ending {
-  claim @phase is :clearing
+  claim @phase is :ended
 
   // It's only called stuck if it was asked for diagnostics, and being dismissed is no failure.
   claim (result is :stuck) == (old @phase is :diagnosing(_) | :interrupted)
@@ -384,11 +384,11 @@ pub fn Worker.end(edit self, owes_canary: Bool) -> Ending {
   claim @failures == old @failures + if owes_canary { 0 } else { added }
   claim @canary_failures == old @canary_failures + if owes_canary { added } else { 0 }
 
-  ending: Ending = match replace(edit @phase, :clearing) {
+  ending: Ending = match replace(edit @phase, :ended) {
     :diagnosing(_) | :interrupted => :stuck
     :dismissed => :dismissed
     :preparing(_) | :idle | :working => :crashed
-    :down(_) | :clearing => panic("there was no process to end")
+    :down(_) | :ended => panic("there was no process to end")
   }
 
   if ending is :dismissed { return ending }
@@ -404,8 +404,8 @@ pub fn Worker.rule_out(edit self, strays: Set<Int>) {
 }
 
 // Frees its episode and lets it be replaced, unless one of these stray processes may be its own.
-pub fn Worker.clear(edit self, strays: Set<Int>, now: MonotonicTime) {
-  require @phase is :clearing
+pub fn Worker.release(edit self, strays: Set<Int>, now: MonotonicTime) {
+  require @phase is :ended
   claim (@phase is :down(_)) == every pid in strays { (old @others_strays).has(pid) }
   claim if @phase is :down(_) {
     @attempt is none

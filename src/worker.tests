@@ -24,14 +24,14 @@ fn busy_worker() -> Worker {
   ann
 }
 
-test "a worker that talks without advancing is asked, interrupted, cleared and replaced" {
+test "a worker that talks without advancing is asked, interrupted, released and replaced" {
   var ann = busy_worker()
   expect ann.say(59s, "progress encode 1 600 a") is :nothing and ann.act_at(59s) is none
   expect ann.act_at(60s) == :ask_for_diagnostics
   expect ann.say(62s, "progress encode 1 600 a") is :nothing and ann.act_at(62s) is none
   expect ann.act_at(63s) == :interrupt and ann.act_at(1h) is none
   expect ann.end(owes_canary: false) == :stuck and ann.act_at(2h) is none and ann.holds("a")
-  ann.clear(Set(), at(2h))
+  ann.release(Set(), at(2h))
   expect not ann.holds("a") and ann.act_at(2h) == :start
 }
 
@@ -106,7 +106,7 @@ test "no extra time is carried over to the next episode or to a replacement" {
     expect ann.say(0s, "done a") is :finished(_)
   } else {
     expect ann.end(owes_canary: false) == :crashed
-    ann.clear(Set(), at(0s))
+    ann.release(Set(), at(0s))
     expect ann.act_at(0s) == :start
   }
 
@@ -126,7 +126,7 @@ test "a worker that keeps crashing is restarted ever later" {
   var ann = Worker.new("ann"), now = 0s
   for delay in [0s, 1s, 5s, 15s, 1m, 1m] {
     expect ann.act_at(now) == :start and ann.end(owes_canary: false) == :crashed
-    ann.clear(Set(), at(now))
+    ann.release(Set(), at(now))
     now += delay
     expect ann.deadline(Speeds.new(), timing) == at(now)
   }
@@ -138,7 +138,7 @@ test "a retired worker is stopped without blame, and stays down until it's reins
   expect ann.act_at(1s) == :dismiss
     and ann.end(owes_canary: false) == :dismissed
     and ann.failures == 0
-  ann.clear(Set(), at(2s))
+  ann.release(Set(), at(2s))
   expect ann.act_at(1h) is none
   ann.is_retired = false
   expect ann.act_at(1h) == :start
@@ -148,9 +148,9 @@ test "its own stray process holds up its replacement and its episode, and anothe
   var ann = busy_worker()
   ann.rule_out(Set.of([70]))
   expect ann.end(owes_canary: false) == :crashed
-  ann.clear(Set.of([70, 71]), at(1s))
+  ann.release(Set.of([70, 71]), at(1s))
   expect ann.act_at(1h) is none and ann.holds("a")
-  ann.clear(Set.of([70]), at(1h))
+  ann.release(Set.of([70]), at(1h))
   expect ann.act_at(1h) == :start and not ann.holds("a")
 }
 

@@ -4,7 +4,7 @@ import json
 import server/scenarios { HostProcess, start_command, wait, write_file }
 import ./helpers/machine { deliver, retire, two_workers, with_scripted_workers }
 import ./helpers/results { incident_records, is_in, logged, saved_state }
-import ./helpers/scripted_worker { announce, crash, pause, print, say }
+import ./helpers/scripted_worker { announce_pause, crash, print, say, sleep }
 
 const one_second_waits = "--min-wait 1s --first-wait 1s --diagnostics-wait 500ms --kill-wait 1s"
 
@@ -16,7 +16,7 @@ fn start_on(script: Str, episode: Str = "1.wav", options: Str = "") -> HostProce
 fn publish(position: Int) -> Text { say("publish", position, 10) }
 
 // Repeats a position for ten seconds, and is then silent.
-fn hang(position: Int) -> Text { (publish(position) + pause(50ms)).repeat(200) + pause(24h) }
+fn hang(position: Int) -> Text { (publish(position) + sleep(50ms)).repeat(200) + sleep(24h) }
 
 fn count_incidents() -> Int { io.list_names("show/incidents").size }
 
@@ -39,7 +39,7 @@ fn expect_set_aside(script: Str, allowed_wait: Str) -> HostProcess {
 
 test "an announced pause is logged and waited out, even before the first report" with scenarios {
   with_scripted_workers(() => {
-    run = start_on(each(publish(0), "") + announce(4s) + pause(2.5s) + publish(10))
+    run = start_on(each(publish(0), "") + announce_pause(4s) + sleep(2.5s) + publish(10))
     wait(5s)
     expect is_in("done", "1.wav") and count_incidents() == 0
     expect run.stderr().count("ann: pausing on 1.wav\n") == 1
@@ -48,7 +48,7 @@ test "an announced pause is logged and waited out, even before the first report"
 
 test "a worker may pause again after an advance, and then finish" with scenarios {
   with_scripted_workers(() => {
-    rest = announce(2.5s) + pause(2s)
+    rest = announce_pause(2.5s) + sleep(2s)
     run = start_on(publish(0) + rest + publish(5) + rest, episode: "part two.wav")
     wait(5s)
     expect is_in("done", "part two.wav") and count_incidents() == 0
@@ -59,20 +59,20 @@ test "a worker may pause again after an advance, and then finish" with scenarios
 
 test "a worker that overstays is stopped, and its record includes the extra time" with scenarios {
   with_scripted_workers(() => {
-    _ = expect_set_aside(publish(0) + announce(0.5s) + hang(0), "1.5")
+    _ = expect_set_aside(publish(0) + announce_pause(0.5s) + hang(0), "1.5")
     expect stalls("cause") == [`"stuck"`, `"stuck"`]
   })
 }
 
 test "a worker that hangs after an advance has no extra time left" with scenarios {
   with_scripted_workers(() => {
-    _ = expect_set_aside(publish(0) + announce(10m) + hang(5), "1")
+    _ = expect_set_aside(publish(0) + announce_pause(10m) + hang(5), "1")
   })
 }
 
 test "a worker that keeps announcing is stopped, and doesn't fill the log" with scenarios {
   with_scripted_workers(() => {
-    run = expect_set_aside((publish(0) + announce(2s) + pause(50ms)).repeat(400), "3")
+    run = expect_set_aside((publish(0) + announce_pause(2s) + sleep(50ms)).repeat(400), "3")
     expect run.stderr().count("pausing on") == 2
   })
 }
@@ -99,21 +99,21 @@ test "a pause that's announced while no episode is held gives the next one nothi
 
 test "a pause that's announced during the diagnostics doesn't call off the stop" with scenarios {
   with_scripted_workers(() => {
-    answer = announce(10m) + print("still here")
-    run = expect_set_aside(publish(0) + pause(1.2s) + answer + hang(0), "1")
+    answer = announce_pause(10m) + print("still here")
+    run = expect_set_aside(publish(0) + sleep(1.2s) + answer + hang(0), "1")
     expect stalls("diagnostics")[0] == `["still here"]` and not logged(run, "pausing")
   })
 }
 
 test "the record of a crash in a pause of a day includes an hour" with scenarios {
   with_scripted_workers(() => {
-    _ = expect_set_aside(publish(0) + announce(24h) + pause(200ms) + crash(), "3601")
+    _ = expect_set_aside(publish(0) + announce_pause(24h) + sleep(200ms) + crash(), "3601")
   })
 }
 
 test "a worker may pause on the canary" with scenarios {
   with_scripted_workers(() => {
-    write_file("tone.wav", announce(4s) + pause(2.5s) + publish(10))
+    write_file("tone.wav", announce_pause(4s) + sleep(2.5s) + publish(10))
     run = start_on(crash(), options: "--canary tone.wav")
     wait(10s)
     expect is_in("set-aside", "1.wav") and count_incidents() == 3
@@ -124,7 +124,7 @@ test "a worker may pause on the canary" with scenarios {
 test "one worker's pause doesn't hide another that's stuck meanwhile" with scenarios {
   with_scripted_workers(() => {
     deliver("2.wav", print("pause 600 1.wav") + print("pause 600 3.wav") + hang(0))
-    _ = start_on(announce(1m) + pause(1m))
+    _ = start_on(announce_pause(1m) + sleep(1m))
     wait(3s)
     expect stalls("worker") == [`"bob"`] and stalls("allowed_wait") == ["1"]
     wait(58s)
@@ -134,7 +134,7 @@ test "one worker's pause doesn't hide another that's stuck meanwhile" with scena
 
 test "a pause doesn't hold up a retirement or a shutdown" with scenarios {
   with_scripted_workers(() => {
-    run = start_on(announce(1h) + pause(1h))
+    run = start_on(announce_pause(1h) + sleep(1h))
     wait(3s)
     retire("ann")
     wait(3s)
@@ -146,7 +146,9 @@ test "a pause doesn't hold up a retirement or a shutdown" with scenarios {
 
 test "a pause that was announced is learned like any other" with scenarios {
   with_scripted_workers(() => {
-    for episode in ["1", "2", "3"] { deliver(episode, publish(0) + announce(1h) + pause(20s)) }
+    for episode in ["1", "2", "3"] {
+      deliver(episode, publish(0) + announce_pause(1h) + sleep(20s))
+    }
 
     _ = start_command("{two_workers} --min-wait 1s --first-wait 10s")
     wait(45s)

@@ -2,13 +2,13 @@
 import server/scenarios { set_disk_fault, start_command, wait }
 import ./helpers/machine { deliver_numbered, short_waits, two_workers, with_scripted_workers }
 import ./helpers/results { count_done, incident_record, logged }
-import ./helpers/scripted_worker { pause, steady }
+import ./helpers/scripted_worker { sleep, steady }
 
 test "the time that the watchdog's disk takes isn't held against a worker" with scenarios {
   with_scripted_workers(() => {
     watchdog = start_command("{two_workers} {short_waits} --first-wait 2s")
     wait(1.5s)
-    deliver_numbered(List.filled(3, pause(1s) + steady("encode", 300, gap: 1s)))
+    deliver_numbered(List.filled(3, sleep(1s) + steady("encode", 300, gap: 1s)))
     set_disk_fault(:slow(1s))
     wait(3m)
     expect count_done(3) == 3 and not logged(watchdog, "not advancing")

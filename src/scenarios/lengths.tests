@@ -7,14 +7,14 @@ import ./helpers/machine {
   deliver, deliver_numbered, short_waits, two_workers, with_scripted_workers,
 }
 import ./helpers/results { count_done, first_stall, incident_record, is_in, logged, saved_state }
-import ./helpers/scripted_worker { pause, say, steady }
+import ./helpers/scripted_worker { say, sleep, steady }
 import ./helpers/state_file { SavedSample, leave_state }
 
 test "a worker that repeats a position past the end is stopped as its length grows" with scenarios {
   position = each(900, 1200, 1500)
   with_scripted_workers(() => {
     var script = ""
-    for length in 600..700 { script.add(say("encode", position, length) + pause(500ms)) }
+    for length in 600..700 { script.add(say("encode", position, length) + sleep(500ms)) }
     deliver_numbered([script])
     _ = start_command("{two_workers} {short_waits} --first-wait 2s")
     wait(4s)
@@ -25,7 +25,7 @@ test "a worker that repeats a position past the end is stopped as its length gro
 // Reports every 30 seconds of sound, 70 ms apart, of an episode whose length it gives as 600.
 fn overrun(last_position: Int) -> Text {
   var script = ""
-  for position in 0..=last_position by 30 { script.add(say("encode", position, 600) + pause(70ms)) }
+  for position in 0..=last_position by 30 { script.add(say("encode", position, 600) + sleep(70ms)) }
   script
 }
 
@@ -47,7 +47,7 @@ test "an encoder that loops is stopped at twice the length, and its record says 
 fn looping(length_at: fn(Int) -> Text) -> Text {
   var script = ""
   for position in 10..=10_000 by 10 {
-    script.add("progress encode {position} {length_at(position)}\n" + pause(20ms))
+    script.add("progress encode {position} {length_at(position)}\n" + sleep(20ms))
   }
 
   script
@@ -104,7 +104,7 @@ test "whatever lengths it gives, a worker doesn't advance beyond twice --max-len
 test "a new stage is progress with a length of 0" with scenarios {
   with_scripted_workers(() => {
     stages = ["decode", "level", "encode", "publish"]
-    deliver_numbered([stages.map(stage => say(stage, 0, 0) + pause(1s)).join("")])
+    deliver_numbered([stages.map(stage => say(stage, 0, 0) + sleep(1s)).join("")])
     watchdog = start_command("{two_workers} --min-wait 2s --first-wait 2s")
     wait(5s)
     expect count_done(1) == 1 and not logged(watchdog, "not advancing")
@@ -114,9 +114,9 @@ test "a new stage is progress with a length of 0" with scenarios {
 test "episodes teach by a length that's known, and nothing if none is" with scenarios {
   with_scripted_workers(() => {
     var unknown = ""
-    for position in 0..=300 by 60 { unknown.add(say("transcode", position, 0) + pause(300ms)) }
+    for position in 0..=300 by 60 { unknown.add(say("transcode", position, 0) + sleep(300ms)) }
     stages = [say("probe", 0, 0), say("loudness", 0, 600), say("publish", 0, 0)]
-    deliver_numbered([unknown, stages.map(report => report + pause(600ms)).join("")])
+    deliver_numbered([unknown, stages.map(report => report + sleep(600ms)).join("")])
     _ = start_command("{two_workers} {short_waits} --first-wait 1s")
     wait(3s)
     saved = saved_state()
@@ -135,8 +135,8 @@ test "with an unknown length a stage ends at twice --max-length, and a record gi
 
 test "a worker that hangs on an episode of 1,000 hours gets the wait for six" with scenarios {
   with_scripted_workers(() => {
-    chatter = (say("encode", 30, 3_600_000) + pause(50ms)).repeat(1000)
-    run_five(steady("encode", 3600) + pause(200ms), chatter)
+    chatter = (say("encode", 30, 3_600_000) + sleep(50ms)).repeat(1000)
+    run_five(steady("encode", 3600) + sleep(200ms), chatter)
     expect count_done(5) == 4 and first_stall() == "5 in encode, allowed 4.8"
     expect json.parse(incident_record(1) else "").at("length").json() == "3600000"
   })
@@ -145,8 +145,8 @@ test "a worker that hangs on an episode of 1,000 hours gets the wait for six" wi
 test "a long episode finishes if --max-length allows for it" with scenarios {
   (max_length, done) = each(("100h", 5), ("6h", 4), ("1s", 4))
   with_scripted_workers(() => {
-    long = say("encode", 0, 360_000) + say("encode", 360_000, 360_000) + pause(4s)
-    run_five(steady("encode", 3600) + pause(50ms), long, "--max-length {max_length}")
+    long = say("encode", 0, 360_000) + say("encode", 360_000, 360_000) + sleep(4s)
+    run_five(steady("encode", 3600) + sleep(50ms), long, "--max-length {max_length}")
     expect count_done(5) == done
   })
 }
@@ -190,7 +190,7 @@ fn hang_after(taught: Taught, length: Str) -> HostProcess {
   }
 
   leave_state(samples: [("encode", List.filled(3, sample))])
-  deliver_numbered(["progress encode 0 {length}\n" + pause(24h)])
+  deliver_numbered(["progress encode 0 {length}\n" + sleep(24h)])
   start_command(two_workers)
 }
 

@@ -7,12 +7,12 @@ import ./helpers/machine {
 import ./helpers/results {
   count_done, first_stall, incident_fields, incident_record, incidents, is_in, logged,
 }
-import ./helpers/scripted_worker { pause, say, steady }
+import ./helpers/scripted_worker { say, sleep, steady }
 import ./helpers/state_file { SavedSample, SavedStrike, leave_state }
 
 test "episodes that all take 45 seconds to write finish with the default options" with scenarios {
   with_scripted_workers(() => {
-    deliver_numbered(List.filled(8, steady("encode", 3600, gap: 100ms) + pause(45s)))
+    deliver_numbered(List.filled(8, steady("encode", 3600, gap: 100ms) + sleep(45s)))
     _ = start_command(two_workers)
     wait(5m)
     expect count_done(8) == 8 and incident_record(1) is none
@@ -20,22 +20,22 @@ test "episodes that all take 45 seconds to write finish with the default options
 }
 
 test "a pause before done is learned" with scenarios {
-  script = steady("encode", 3600) + pause(1s)
+  script = steady("encode", 3600) + sleep(1s)
   expect_five_finish(script, script)
 }
 
 test "the pause before a stage that only reports at its end is learned" with scenarios {
-  script = steady("decode", 3600) + pause(1s) + say("loudness", 3600, 3600) + steady("encode", 3600)
+  script = steady("decode", 3600) + sleep(1s) + say("loudness", 3600, 3600) + steady("encode", 3600)
   expect_five_finish(script, script)
 }
 
 test "a warm-up after a stage's first report is learned" with scenarios {
-  script = say("encode", 0, 3600) + pause(1s) + steady("encode", 3600)
+  script = say("encode", 0, 3600) + sleep(1s) + steady("encode", 3600)
   expect_five_finish(script, script)
 }
 
 fn silent_upload(length: Int, time: Duration) -> Text {
-  say("upload", 0, length) + pause(time) + say("upload", length, length)
+  say("upload", 0, length) + sleep(time) + say("upload", length, length)
 }
 
 test "a trailer may pause as long as the full episodes did" with scenarios {
@@ -43,14 +43,14 @@ test "a trailer may pause as long as the full episodes did" with scenarios {
 }
 
 test "a longer episode may pause longer in proportion" with scenarios {
-  expect_five_finish(steady("encode", 1800) + pause(400ms), steady("encode", 10800) + pause(2.4s))
+  expect_five_finish(steady("encode", 1800) + sleep(400ms), steady("encode", 10800) + sleep(2.4s))
 }
 
 test "a pause in one stage doesn't lengthen the wait in another" with scenarios {
   with_scripted_workers(() => {
     stages = steady("decode", 3600) + steady("encode", 3600)
-    hang = say("decode", 0, 3600) + say("decode", 30, 3600) + pause(2s)
-    run_five(stages + pause(1s), hang + stages)
+    hang = say("decode", 0, 3600) + say("decode", 30, 3600) + sleep(2s)
+    run_five(stages + sleep(1s), hang + stages)
     expect count_done(5) == 4 and first_stall() == "5 in decode, allowed 0.3"
   })
 }
@@ -58,8 +58,8 @@ test "a pause in one stage doesn't lengthen the wait in another" with scenarios 
 test "a worker that repeats its position through a pause is still stopped" with scenarios {
   options = each("--first-wait 60s", "--first-wait 2s --slack 100")
   with_scripted_workers(() => {
-    chatter = (say("encode", 3600, 3600) + pause(50ms)).repeat(1000)
-    run_five(steady("encode", 3600) + pause(500ms), steady("encode", 3600) + chatter, options)
+    chatter = (say("encode", 3600, 3600) + sleep(50ms)).repeat(1000)
+    run_five(steady("encode", 3600) + sleep(500ms), steady("encode", 3600) + chatter, options)
     expect count_done(5) == 4 and first_stall() == "5 in encode, allowed 2.0"
   })
 }
@@ -82,15 +82,15 @@ test "a second pass repeats positions, unless it has a stage name of its own" wi
 
 test "the wait is --slack times the usual pause" with scenarios {
   with_scripted_workers(() => {
-    usual = steady("encode", 3600) + pause(500ms)
-    run_five(usual, usual + pause(1h), "--first-wait 60s --slack 7")
+    usual = steady("encode", 3600) + sleep(500ms)
+    run_five(usual, usual + sleep(1h), "--first-wait 60s --slack 7")
     expect first_stall() == "5 in encode, allowed 3.5"
   })
 }
 
 test "pauses outlast a restart" with scenarios {
   with_scripted_workers(() => {
-    script = steady("encode", 3600) + pause(1s)
+    script = steady("encode", 3600) + sleep(1s)
     deliver_numbered(List.filled(3, script))
     first = start_command("{two_workers} {short_waits}")
     wait(5s)
@@ -98,7 +98,7 @@ test "pauses outlast a restart" with scenarios {
     expect first.wait_for_exit(1m) == 143 and count_done(3) == 3
 
     deliver("4", script)
-    deliver("5", script + pause(1h))
+    deliver("5", script + sleep(1h))
     _ = start_command("{two_workers} {short_waits}")
     wait(6s)
     expect count_done(5) == 4 and first_stall() == "5 in encode, allowed 4.0"
@@ -121,7 +121,7 @@ fn leave_state_without_pauses(episodes: Size) {
 
 test "a folder that has no pauses keeps its stalls and blame, and learns them" with scenarios {
   with_scripted_workers(() => {
-    script = steady("encode", 3600) + pause(1s)
+    script = steady("encode", 3600) + sleep(1s)
     leave_state_without_pauses(each(3, 20))
     leave_begun("1", script)
     for episode in ["2", "3"] { deliver(episode, script) }
@@ -130,7 +130,7 @@ test "a folder that has no pauses keeps its stalls and blame, and learns them" w
     expect count_done(3) == 3 and not logged(watchdog, "not advancing")
     expect is_in("retired", "ann")
 
-    deliver("4", script + pause(1h))
+    deliver("4", script + sleep(1h))
     wait(12s)
     expect is_in("set-aside", "4")
   })

@@ -8,9 +8,9 @@ pub fn say(stage: Str, position: Int, length: Int) -> Text {
   "progress {stage} {position} {length}\n"
 }
 
-pub fn pause(time: Duration) -> Text { "sleep {time.ms()}\n" }
+pub fn sleep(time: Duration) -> Text { "sleep {time.ms()}\n" }
 
-pub fn announce(time: Duration) -> Text { "pause {time.float_seconds()}\n" }
+pub fn announce_pause(time: Duration) -> Text { "pause {time.float_seconds()}\n" }
 
 // Prints the line without the episode's name after it.
 pub fn print(line: Str) -> Text { "print {line}\n" }
@@ -20,7 +20,7 @@ pub fn crash() -> Text { "crash\n" }
 // Reports every 30 seconds of sound, from the start to the end.
 pub fn steady(stage: Str, length: Int, gap: Duration = 0s) -> Text {
   var script = say(stage, 0, length)
-  for position in 30..=length by 30 { script.add(pause(gap) + say(stage, position, length)) }
+  for position in 30..=length by 30 { script.add(sleep(gap) + say(stage, position, length)) }
   script
 }
 
