@@ -19,6 +19,8 @@ import ./storage
 import ./strays { Sweeper }
 import ./worker { Timing, Worker }
 
+part supervisor/hand_out, supervisor/processes
+
 // How often to look for changes in the folders.
 const scan_interval = 1s
 
@@ -118,22 +120,6 @@ fn Supervisor.new(layout: Folders, config: Config) -> Supervisor {
     processes: children.Children<Int>.new(0),
     sweeper: Sweeper.new(),
   }
-}
-
-// Every worker's tree gets a copy of this lock. So if the watchdog is killed, the next one waits
-// here until those processes are gone.
-fn lock_out_earlier_workers(layout: Folders) -> net.Conn {
-  file = io.open_to_write(layout.workers_lock_file())
-  file.lock()
-  match Exec.from_file(file.handle, 0) {
-    :ok(shared_lock) => shared_lock
-    :failed(reason) => fail file.error(reason)
-  }
-}
-
-fn Supervisor.stop_all(edit self) {
-  @processes.stop_all()
-  @sweeper.stop_all()
 }
 
 fn Supervisor.watch(edit self) {
@@ -422,57 +408,6 @@ fn Supervisor.check_for_outage(edit self) {
   @state.check_for_outage(in_service, Clock.now())
 }
 
-fn Supervisor.release_ended_workers(edit self, now: MonotonicTime) {
-  // A worker only disowns strays that can't be its own: either it had no process, or its tree was
-  // seen to be still running after they were found.
-  claim before Worker.rule_out(disowner, disowned) {
-    last Sweeper.sweep returned found
-      and identical(disowned, found)
-      and (disowner.phase is :down(_)
-        or (last Supervisor.is_tracked(_, index) returned true
-          and identical(disowner, (old @workers)[index])))
-  }
-
-  claim before Supervisor.is_tracked(_, _) { Sweeper.sweep returned _ }
-  claim Sweeper.sweep.calls.size <= 1
-
-  // A worker that has ended is checked against all the strays that there are now.
-  claim before Worker.release(_, checked, _) {
-    last Sweeper.sweep returned found and identical(checked, found)
-  }
-
-  found = @sweeper.sweep()
-  for index in 0..@workers.size {
-    if @workers[index].phase is :ended {
-      @workers[index].release(found, now)
-    } else if @workers[index].phase is :down(_) or @is_tracked(index) {
-      @workers[index].rule_out(found)
-    }
-  }
-
-  for pid in found.difference(@strays) { Log.line("waiting for stray process {pid} to end") }
-  @strays = found
-}
-
-// While a worker's tree is still running, none of its processes is a stray.
-fn Supervisor.is_tracked(self, index: Int) -> Bool {
-  claim if result {
-    any Exec.has_ended(child) returned false { @processes.child(index) == child.id() }
-  }
-
-  @processes.child(index) is some(child) and not Exec.has_ended(child)
-}
-
-fn describe(result: exec.RunResult) -> Text {
-  match (result.stop_result, result.status) {
-    (some(:exited(code)), _) | (_, :exited(code)) => "exited with code {code}"
-    (some(:killed(signal)), _) | (_, :killed(signal)) => "ended by signal {signal}"
-    (_, :not_runnable) => "couldn't be started, as it isn't a program"
-    (_, :failed(reason)) => "couldn't be started: {reason}"
-    (_, :timed_out | :canceled | :needs_terminal | :too_large) => "wasn't seen to end"
-  }
-}
-
 fn Supervisor.add_stall(edit self, index: Int, cause: Cause, ending: Str, now: MonotonicTime) {
   // It counts against the episode that this worker holds, by the operator's limits.
   claim before State.add_stall(_, counted, _, limits) {
@@ -526,93 +461,6 @@ fn Supervisor.add_stall(edit self, index: Int, cause: Cause, ending: Str, now: M
   } else {
     @state.add_stall(stall, Clock.now(), @config.limits)
   }
-}
-
-fn Supervisor.act(edit self, index: Int, now: MonotonicTime) {
-  // It does just what the worker's rules decide, to that worker.
-  claim before Worker.act(acting, at, learned, timing) {
-    identical(acting, (old @workers)[index])
-      and at == now
-      and identical(learned, (old @state).speeds)
-      and timing == (old @config).timing
-  }
-
-  claim before Supervisor.start(_, started) {
-    started == index and last Worker.act returned some(:start)
-  }
-
-  claim before children.Children<Int>.stop(_, stopped) {
-    stopped == index and last Worker.act returned some(:interrupt | :dismiss)
-  }
-
-  claim after Worker.act returned some(:start) { Supervisor.start called }
-  claim after Worker.act returned some(:ask_for_diagnostics) {
-    Supervisor.ask_for_diagnostics(_, index) called
-  }
-
-  claim after Worker.act returned some(:interrupt | :dismiss) { children.Children<Int>.stop called }
-
-  // A worker's time to answer runs from when it was started or asked, however late that was.
-  claim after Supervisor.start returned _ { Clock.monotonic called }
-  claim after Supervisor.ask_for_diagnostics returned _ { Clock.monotonic called }
-  claim after Worker.act returned some(:start) {
-    last Clock.monotonic returned at and @workers[index].phase == :preparing(at)
-  }
-
-  claim after Worker.act returned some(:ask_for_diagnostics) {
-    last Clock.monotonic returned at
-      and @workers[index].phase == :diagnosing(at + @config.timing.diagnostics_wait)
-  }
-
-  action = @workers[index].act(now, @state.speeds, @config.timing) else return
-  match action {
-    :start => @start(index)
-    :ask_for_diagnostics => @ask_for_diagnostics(index)
-    :interrupt => {
-      @log(index, "stuck, so interrupting it")
-      @processes.stop(index)
-    }
-    :dismiss => @processes.stop(index)
-  }
-
-  if action is :start | :ask_for_diagnostics {
-    @workers[index].await_answer(Clock.monotonic(), @config.timing)
-  }
-}
-
-fn Supervisor.ask_for_diagnostics(edit self, index: Int) {
-  @log(index, "not advancing, so asking for diagnostics")
-  @outputs[index].begin_diagnostics()
-
-  // This can only fail if the process has ended, which is about to be handled.
-  if @processes.child(index) is some(child) { _ = Exec.signal(child, :usr1, false) }
-}
-
-fn Supervisor.start(edit self, index: Int) {
-  // It has no time limit of its own, and when it's stopped it's interrupted before it's killed.
-  claim before children.Children<Int>.add(_, key, _, time_limit, stopping) {
-    key == index
-      and time_limit == forever
-      and stopping.signal is :int
-      and stopping.grace == (old @config).kill_wait
-  }
-
-  options = exec.Start {
-    input: :pipe,
-    output: :pipe,
-    error: :pipe,
-    // A tree ends with all of its descendants, even those that have left the process group.
-    group: :tree(0s),
-    extra_fds: [@workers_lock.id()],
-    input_permit: exec.any_input(),
-  }
-
-  name = exec.any_argument(@workers[index].name)
-  working = exec.any_argument(@folders.of(:working))
-  started = exec.start("{@config.program} {name} {working}", options)
-  @outputs[index] = Output.new()
-  stop = exec.StopOptions { signal: :int, grace: @config.kill_wait }
-  if not @processes.add(index, started, forever, stop) { panic("a worker was started twice") }
 }
 
 fn Supervisor.scan(edit self) {
@@ -673,111 +521,6 @@ fn Supervisor.reinstate_except(edit self, retired: [Text]) {
       @workers[index].set_retired(false)
     }
   }
-}
-
-// Gives each idle worker the canary if it owes that, or else an episode that it may take. Those
-// that have been begun go first.
-fn Supervisor.hand_out(edit self) {
-  // No worker is left idle beside a begun episode that it may take.
-  claim if succeeds {
-    last Folders.episodes(_, :working) returned begun and every each in @workers {
-      each.phase is not :idle or every episode in begun {
-        not dispatch.may_take(each, episode, @workers, @state.ledger, @config.limits)
-      }
-    }
-  }
-
-  // One that owes the canary is given nothing else, and isn't left idle.
-  claim before Supervisor.assign(current, taker, episode) {
-    episode.starts_with(".canary-") or not current.state.probation.owes(current.workers[taker].name)
-  }
-
-  claim if succeeds {
-    every each in @workers {
-      each.phase is not :idle or each.is_retired or not @state.probation.owes(each.name)
-    }
-  }
-
-  if @arrivals.is_empty() {
-    for episode in @folders.episodes(:inbox) { @arrivals.push_back(episode) }
-  }
-
-  begun = @folders.episodes(:working)
-  if @state.forget_episodes_except(begun) { @commit() }
-  var given = List<Int>()
-  for index in 0..@workers.size {
-    invariant every earlier in 0..index {
-      @workers[earlier].phase is not :idle or every episode in begun {
-        not dispatch.may_take(@workers[earlier], episode, @workers, @state.ledger, @config.limits)
-      }
-    }
-
-    if @workers[index].phase is not :idle or @workers[index].is_retired { continue }
-    @assign(index, @next_for(index, begun) else continue)
-    given.push(index)
-  }
-
-  // Nothing is sent until the loop next waits, and the admissions may have taken long.
-  for index in given { @workers[index].start_waiting(Clock.monotonic()) }
-
-  stranded =
-    begun.filter(each => dispatch.is_stranded(each, @workers, @state.ledger, @config.limits))
-  for episode in stranded {
-    if not @stranded.has(episode) {
-      Log.line("episode {episode} is waiting for a worker that hasn't stalled on it")
-    }
-  }
-
-  @stranded = Set.of(stranded)
-}
-
-// Returns what to give an idle worker, once that's in working/.
-fn Supervisor.next_for(edit self, index: Int, begun: [Text]) -> Text? {
-  claim identical(@workers, old @workers) and identical(@state, old @state)
-  claim @config.limits == (old @config).limits
-  claim if succeeds {
-    match result {
-      some(episode) => dispatch.is_free(episode, @workers)
-      none => every episode in begun {
-        not dispatch.may_take(@workers[index], episode, @workers, @state.ledger, @config.limits)
-      }
-    }
-  }
-
-  if @state.probation.owes(@workers[index].name) { return @copy_canary(index) }
-  retry = begun.first_where(
-    each => dispatch.may_take(@workers[index], each, @workers, @state.ledger, @config.limits)
-  )
-
-  copy retry else @admit_next()
-}
-
-// Puts a fresh copy in working/ for this worker, and returns its name.
-fn Supervisor.copy_canary(self, index: Int) -> CopyName {
-  original = @config.canary else panic("a run without a canary begins with nobody owing it")
-  name = original.copy_name(@workers[index].name)
-  if dispatch.is_held(name, @workers) { panic("each worker's copy has a name of its own") }
-  @folders.put_copy(name, original.contents)
-  name
-}
-
-fn Supervisor.admit_next(edit self) -> Text? {
-  while @arrivals.pop_front() is some(episode) {
-    if not dispatch.is_held(episode, @workers) and @folders.admit(episode) { return episode }
-  }
-
-  none
-}
-
-fn Supervisor.assign(edit self, index: Int, episode: Str) {
-  proved require dispatch.is_free(episode, @workers)
-
-  @log(index, "given {episode}")
-  @workers[index].assign(episode, Clock.monotonic())
-
-  // A worker that has closed its input won't advance, and is dealt with like any other that's
-  // stuck.
-  _ = @processes.send(index, "{episode}\n")
 }
 
 fn Supervisor.log(self, index: Int, message: LogLine) {
