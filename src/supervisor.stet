@@ -65,37 +65,61 @@ pub fn run(layout: Folders, config: Config) {
   // So no worker's process is among the children that are spared.
   claim before Sweeper.new { exec.start never called }
 
-  // Another caller of any of these would get around the claims on the one that's listed.
+  // Each group below guards one rule, which is claimed by the callers that it lists. Another
+  // caller would get around those claims.
+
+  // Every event is handled, and every deadline looked at, in a round that saves what it decides.
+  claim never uses Supervisor.handle except [Supervisor.respond]
+  claim never uses Supervisor.act except [Supervisor.respond]
+
+  // A process is started or stopped only when its worker's rules say so, and so a stuck one is
+  // asked for diagnostics before it's interrupted.
   claim never uses exec.start except [Supervisor.start]
   claim never uses Supervisor.start except [Supervisor.act]
-  claim never uses Supervisor.act except [Supervisor.respond]
   claim never uses children.Children.stop except [Supervisor.act, Supervisor.stop_all]
-  claim never uses Exec.signal_adopted except [Sweeper.sweep]
-  claim never uses Worker.rule_out except [Supervisor.release_ended_workers]
-  claim never uses Worker.release except [Supervisor.release_ended_workers]
-  claim never uses Worker.assign except [Supervisor.assign]
+
+  // A worker that doesn't advance is stopped, since nothing else begins its wait again.
   claim never uses Worker.start_waiting except [Supervisor.hand_out]
   claim never uses Worker.await_answer except [Supervisor.act]
-  claim never uses State.add_stall except [Supervisor.add_stall]
-  claim never uses Supervisor.add_stall except [Supervisor.handle_exit]
-  claim never uses State.set_aside_overdue except [Supervisor.review_stalls, State.finish_canary]
-  claim never uses State.blame_workers except [Supervisor.finish]
-  claim never uses Supervisor.retire except [Supervisor.finish, Supervisor.read_retirements]
-  claim never uses Worker.set_retired except [Supervisor.retire, Supervisor.reinstate_except]
-  claim never uses Supervisor.reinstate_except except [Supervisor.scan]
-  claim never uses Ledger.add_stall except [State.add_stall]
-  claim never uses Ledger.add_strike except [State.blame_workers]
-  claim never uses Ledger.set_doing_well except [Supervisor.finish, Supervisor.handle_exit]
-  claim never uses Supervisor.handle except [Supervisor.respond]
+
+  // A worker's child processes are all gone before it's replaced, and only strays are killed.
+  claim never uses Worker.release except [Supervisor.release_ended_workers]
+  claim never uses Worker.rule_out except [Supervisor.release_ended_workers]
+  claim never uses Exec.signal_adopted except [Sweeper.sweep]
+
+  // No two workers hold an episode at once, and one that owes the canary is given nothing else.
+  claim never uses Supervisor.assign except [Supervisor.hand_out]
+  claim never uses Worker.assign except [Supervisor.assign]
+
+  // An episode is set aside only after stalling on the required number of different workers.
   claim never uses Supervisor.handle_exit except [Supervisor.handle]
+  claim never uses Supervisor.add_stall except [Supervisor.handle_exit]
+  claim never uses State.add_stall except [Supervisor.add_stall]
+  claim never uses Ledger.add_stall except [State.add_stall]
+  claim never uses State.set_aside_overdue except [Supervisor.review_stalls, State.finish_canary]
+
+  // Only a finished episode goes to done/, teaches speeds, or blames those who stalled on it.
   claim never uses Supervisor.finish except [Supervisor.hear]
+  claim never uses State.add_finish except [Supervisor.finish]
+  claim never uses State.blame_workers except [Supervisor.finish]
+  claim never uses Ledger.add_strike except [State.blame_workers]
+
+  // Only blame or a file in retired/ retires a worker, and only removing its file reinstates it.
+  claim never uses Supervisor.retire except [Supervisor.finish, Supervisor.read_retirements]
+  claim never uses Supervisor.reinstate_except except [Supervisor.scan]
+  claim never uses Worker.set_retired except [Supervisor.retire, Supervisor.reinstate_except]
+
+  // Only a finish or a failure changes who is doing well, and so who may take a retry.
+  claim never uses Ledger.set_doing_well except [Supervisor.finish, Supervisor.handle_exit]
+
+  // A stall is confirmed only when its worker finishes the canary.
   claim never uses Supervisor.finish_canary except [Supervisor.hear]
   claim never uses State.finish_canary except [Supervisor.finish_canary]
-  claim never uses State.add_finish except [Supervisor.finish]
   claim never uses Ledger.confirm except [State.finish_canary]
+
+  // A worker is suspended only when it fails, and all are let off only as a run begins.
   claim never uses State.add_failure except [Supervisor.handle_exit]
   claim never uses State.begin_without_canary except [Supervisor.review_stalls]
-  claim never uses Supervisor.assign except [Supervisor.hand_out]
 
   var supervisor = Supervisor.new(layout, config)
   supervisor.watch() catch e {
