@@ -53,7 +53,7 @@ claim never uses files except [
   storage.commit,
 ]
 
-claim never uses State.clear_chores except [storage.commit]
+claim never uses State.mark_committed except [storage.commit]
 
 // Hands episodes to audio workers, replaces the workers that get stuck, and finds what's to blame.
 data Options {

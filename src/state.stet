@@ -24,12 +24,18 @@ pub type State {
   pub readonly probation: Probation = Probation.new(),
   pub readonly chores: List<Chore> = [],
   last_incident: Int = 0,
+  // It has changed since `storage.commit` last saved it and did its chores. This isn't in the file.
+  pub readonly needs_commit: Bool = true,
 }
+  // Whatever changes, it's committed. So a method that changes anything has to set `needs_commit`.
+  claim every method except [mark_committed] { @needs_commit or identical(self, old self) }
+  claim @needs_commit or @chores.is_empty()
+
   // No incident's number is used again, which would replace its record.
   claim every method { @last_incident >= old @last_incident }
 
   // No chore is dropped before it's done.
-  claim every method except [clear_chores] { @chores.starts_with(old @chores) }
+  claim every method except [mark_committed] { @chores.starts_with(old @chores) }
 
   // Only stalls set an episode aside, and only blame retires a worker.
   claim every method except [add_stall, set_aside_overdue, finish_canary] {
@@ -60,7 +66,10 @@ pub type State {
     }
   }
 
-pub State is Json { is_saved = true }
+pub State is Json {
+  is_saved = true
+  skip needs_commit
+}
 
 pub fn State.new() -> State { State {} }
 
@@ -69,9 +78,13 @@ pub fn State.incident_count(self) -> Int { @last_incident }
 // Keeps new records from replacing those of a state file that has been removed.
 pub fn State.number_after(edit self, incident_number: Int) {
   @last_incident = max(@last_incident, incident_number)
+  @needs_commit = true
 }
 
-pub fn State.clear_chores(edit self) { @chores.clear() }
+pub fn State.mark_committed(edit self) {
+  @chores.clear()
+  @needs_commit = false
+}
 
 pub fn State.add_finish(edit self, episode: Str, samples: [(Text, Sample)]) {
   claim every (stage, sample) in samples { Speeds.learn(_, stage, sample) called }
@@ -87,6 +100,7 @@ pub fn State.add_finish(edit self, episode: Str, samples: [(Text, Sample)]) {
 
   for (stage, sample) in samples { @speeds.learn(stage, sample) }
   @chores.push(:settle(episode, :done))
+  @needs_commit = true
 }
 
 // Blames the workers that stalled on an episode that another has finished, and returns those that
@@ -126,6 +140,7 @@ pub fn State.blame_workers(
     if @chores[index] is :retire(worker) { result.has(worker) }
   }
 
+  @needs_commit = true
   var retired = List<Text>()
   for stall in @ledger.acquit(episode, finished_by) {
     worker = stall.worker
@@ -141,12 +156,20 @@ pub fn State.blame_workers(
 }
 
 pub fn State.set_doing_well(edit self, worker: Str, is_well: Bool) {
+  if @ledger.is_doing_well(worker) == is_well { return }
   @ledger.set_doing_well(worker, is_well)
+  @needs_commit = true
 }
 
-pub fn State.forget_worker(edit self, worker: Str) { @ledger.forget_worker(worker) }
+pub fn State.forget_worker(edit self, worker: Str) {
+  @ledger.forget_worker(worker)
+  @needs_commit = true
+}
 
-pub fn State.forget_episode(edit self, episode: Str) { _ = @ledger.close(episode) }
+pub fn State.forget_episode(edit self, episode: Str) {
+  _ = @ledger.close(episode)
+  @needs_commit = true
+}
 
 // Records a stall that isn't held against anything.
 pub fn State.note_stall(edit self, stall: StallRecord, now: Moment) {
@@ -210,8 +233,9 @@ pub fn State.add_failure(edit self, worker: Str, now: Moment) {
       == ((old @ledger).has_stalled(name, episode) and not is_dropped)
   }
 
-  if not @probation.owes(worker) { return @probation.require_canary(worker) }
   if @probation.is_suspended(worker) { return }
+  @needs_commit = true
+  if not @probation.owes(worker) { return @probation.require_canary(worker) }
   @probation.suspend(worker)
   dropped_stalls = @ledger.drop_unconfirmed(worker)
   _ = @record(:worker_suspended(Suspended { worker, dropped_stalls }), now)
@@ -247,6 +271,7 @@ pub fn State.finish_canary(
   @end_outage(worker, now)
   @chores.push(:remove_copy(finished))
   @ledger.confirm(worker)
+  @needs_commit = true
   @set_aside_overdue(now, limits)
 }
 
@@ -270,6 +295,7 @@ pub fn State.begin_with_canary(edit self, workers: [Text]) {
       }
     }
 
+    @needs_commit = true
     if workers.has(worker) {
       @probation.require_canary(worker)
     } else {
@@ -290,6 +316,7 @@ pub fn State.begin_without_canary(edit self, now: Moment) {
 fn State.let_off(edit self, worker: Str, now: Moment) {
   if @probation.is_suspended(worker) { _ = @record(:worker_resumed(Resumed { worker }), now) }
   @probation.let_off(worker)
+  @needs_commit = true
 }
 
 pub fn State.check_for_outage(edit self, in_service: [Text], now: Moment) {
@@ -333,12 +360,11 @@ pub fn State.set_aside_overdue(edit self, now: Moment, limits: Limits) {
 }
 
 // Drops the stalls of episodes that were removed by hand, which a new episode of the same name
-// would otherwise inherit. Returns whether there were any.
-pub fn State.forget_episodes_except(edit self, present: [Text]) -> Bool {
+// would otherwise inherit.
+pub fn State.forget_episodes_except(edit self, present: [Text]) {
   names = Set.of(present)
   gone = @ledger.suspects().filter(episode => not names.has(episode))
   for episode in gone { @forget_episode(episode) }
-  not gone.is_empty()
 }
 
 // Returns the new incident's number.
@@ -346,6 +372,7 @@ fn State.record(edit self, take event: Event, now: Moment) -> Int {
   claim result == old @last_incident + 1 and result == @last_incident
   claim @chores.last() is some(:record(incident)) and incident.number == result
 
+  @needs_commit = true
   @last_incident += 1
   @chores.push(:record(Incident { number: @last_incident, at: now, event: format.Flat(event) }))
   @last_incident

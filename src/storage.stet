@@ -78,7 +78,10 @@ pub fn commit(layout: Folders, edit current: State) {
   }
 
   claim if succeeds {
-    current.chores.is_empty() and last save(_, saved) returned _ and identical(saved, current)
+    current.chores.is_empty()
+      and not current.needs_commit
+      and last save(_, saved) returned _
+      and identical(saved, current)
   }
 
   // It does every chore, and changes nothing else.
@@ -91,12 +94,11 @@ pub fn commit(layout: Folders, edit current: State) {
     and identical(current.probation, (old current).probation)
     and current.incident_count() == (old current).incident_count()
 
-  save(layout, current)
-  if current.chores.is_empty() { return }
+  if not current.chores.is_empty() { save(layout, current) }
   for chore in current.chores { carry_out(layout, chore) }
 
   // A chore that stayed in the file could later move a new episode of the same name.
-  current.clear_chores()
+  current.mark_committed()
   save(layout, current)
 }
 

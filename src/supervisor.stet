@@ -49,8 +49,6 @@ type Supervisor {
   stranded: Set<Text> = Set(),
   // The stray processes that have been logged.
   strays: Set<Int> = Set(),
-  // A retirement by hand drops stalls and blame, and leaves no chore.
-  is_retirement_unsaved: Bool = false,
   next_scan: MonotonicTime = MonotonicTime.distant_past(),
 }
 
@@ -158,9 +156,8 @@ fn Supervisor.watch(edit self) {
   }
 }
 
-fn Supervisor.commit(edit self) {
-  storage.commit(@folders, edit @state)
-  @is_retirement_unsaved = false
+fn Supervisor.commit_changes(edit self) {
+  if @state.needs_commit { storage.commit(@folders, edit @state) }
 }
 
 // Handles what has just been read, and does what's due.
@@ -176,28 +173,20 @@ fn Supervisor.respond(edit self, now: MonotonicTime) {
     every index in 0..@workers.size { Supervisor.act(index: index) called }
   }
 
-  claim if succeeds { @state.chores.is_empty() and not @is_retirement_unsaved }
-  claim if succeeds and @state.ledger.doing_badly != (old @state).ledger.doing_badly {
+  claim if succeeds { @state.chores.is_empty() and not @state.needs_commit }
+  claim if succeeds and not identical(@state, old @state) {
     last storage.commit(_, saved) returned _ and identical(saved, @state)
   }
 
-  claim if succeeds and @state.probation != (old @state).probation {
-    last storage.commit(_, saved) returned _ and identical(saved, @state)
+  while @processes.next() is some(event) {
+    invariant @state.needs_commit or identical(@state, old @state)
+
+    @handle(event, now)
   }
 
-  were_doing_badly = copy @state.ledger.doing_badly
-  earlier_probation = copy @state.probation
-  while @processes.next() is some(event) { @handle(event, now) }
   if @workers.any(each => each.phase is :ended) { @release_ended_workers(now) }
   for index in 0..@workers.size { @act(index, now) }
-
-  // A worker that crashes with no episode leaves no chore.
-  if not @state.chores.is_empty()
-      or @state.ledger.doing_badly != were_doing_badly
-      or @state.probation != earlier_probation
-      or @is_retirement_unsaved {
-    @commit()
-  }
+  @commit_changes()
 }
 
 fn Supervisor.next_deadline(self) -> MonotonicTime {
@@ -211,8 +200,13 @@ fn Supervisor.handle(edit self, take event: children.Event<Int>, now: MonotonicT
     has_dropped_the_retired(old @folders, current.state.ledger, current.workers)
   }
 
+  // Whatever it changes is left for the end of the round to commit.
+  claim @state.needs_commit or identical(@state, old @state)
+
   match take event {
     :output(index, chunk) => for message in @outputs[index].read_messages(chunk) {
+      invariant @state.needs_commit or identical(@state, old @state)
+
       @hear(index, message, now)
     }
     :error(index, chunk) => @outputs[index].keep(chunk)
@@ -246,6 +240,8 @@ fn Supervisor.hear(edit self, index: Int, message: Message, now: MonotonicTime) 
     has_dropped_the_retired(old @folders, current.state.ledger, current.workers)
   }
 
+  claim @state.needs_commit or identical(@state, old @state)
+
   match @workers[index].hear(message, now, @config.timing) {
     :nothing => return
     :advanced => if @workers[index].has_become_slow(@state.speeds, @config.timing) {
@@ -276,7 +272,7 @@ fn Supervisor.scan(edit self) {
 
   // Who is in service may have changed, so that only suspended workers are left.
   @check_for_outage()
-  if not @state.chores.is_empty() or @is_retirement_unsaved { @commit() }
+  @commit_changes()
   if @workers.any(each => each.phase is :idle) { @hand_out() }
   @next_scan = Clock.monotonic() + scan_interval
 }

@@ -29,7 +29,8 @@ fn Supervisor.hand_out(edit self) {
   }
 
   begun = @folders.episodes(:working)
-  if @state.forget_episodes_except(begun) { @commit() }
+  @state.forget_episodes_except(begun)
+  @commit_changes()
   var given = List<Int>()
   for index in 0..@workers.size {
     invariant every earlier in 0..index {

@@ -18,6 +18,8 @@ fn Supervisor.read_retirements(edit self) -> List<Text> {
     last io.list_names returned files and files.has(named)
   }
 
+  claim @state.needs_commit or identical(@state, old @state)
+
   loop {
     retired = io.list_names(@folders.of(:retired))
     fresh = retired.filter(name => @still_counts(name))
@@ -26,8 +28,6 @@ fn Supervisor.read_retirements(edit self) -> List<Text> {
       Log.line("{system.unquoted_line(name)}: out of service")
       @retire(name)
     }
-
-    @is_retirement_unsaved = true
   }
 }
 

@@ -25,7 +25,7 @@ fn Supervisor.review_stalls(edit self) {
 
   claim before State.begin_without_canary { (old @config).canary is none }
 
-  _ = @state.forget_episodes_except(@folders.episodes(:working))
+  @state.forget_episodes_except(@folders.episodes(:working))
   _ = @read_retirements()
   if @config.canary is none {
     @state.begin_without_canary(Clock.now())
@@ -34,7 +34,7 @@ fn Supervisor.review_stalls(edit self) {
   }
 
   @state.set_aside_overdue(Clock.now(), @config.limits)
-  @commit()
+  @commit_changes()
 }
 
 fn Supervisor.finish(edit self, index: Int, take finished: Attempt, now: MonotonicTime) {
