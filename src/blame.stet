@@ -91,6 +91,11 @@ pub fn Ledger.has_enough_stalls(self, episode: Str, limits: Limits) -> Bool {
   @stalls.get(episode) is some(workers) and workers.size >= limits.set_aside_after
 }
 
+// Whether the worker's stall on the episode counts toward setting that aside.
+pub fn Ledger.counts(self, worker: Str, episode: Str, limits: Limits) -> Bool {
+  not limits.has_canary or @is_confirmed(worker, episode)
+}
+
 // Returns the stalls that count against an episode.
 pub fn Ledger.evidence(self, episode: Str, limits: Limits) -> List<Stall> {
   // They're from different workers, and with a canary they're just the confirmed ones.
@@ -110,15 +115,18 @@ pub fn Ledger.evidence(self, episode: Str, limits: Limits) -> List<Stall> {
   }
 
   workers = @stalls.get(episode) else return []
-  as_stalls(workers).filter(stall => not limits.has_canary or @is_confirmed(stall.worker, episode))
+  as_stalls(workers).filter(stall => @counts(stall.worker, episode, limits))
 }
 
 fn as_stalls(workers: Map<Text, Int>) -> List<Stall> {
   workers.entry_list().map(entry => Stall { worker: entry.key, incident: entry.value })
 }
 
-// Returns the episodes that enough stalls count against, as they can be once a stall is confirmed
-// or the limit is lowered.
+// Enough stalls count against the episode to set it aside.
+pub fn Ledger.is_overdue(self, episode: Str, limits: Limits) -> Bool {
+  @evidence(episode, limits).size >= limits.set_aside_after
+}
+
 pub fn Ledger.overdue(self, limits: Limits) -> List<Text> {
   claim every episode: Text {
     result.has(episode) == (@evidence(episode, limits).size >= limits.set_aside_after)
@@ -131,7 +139,7 @@ pub fn Ledger.overdue(self, limits: Limits) -> List<Text> {
     }
   }
 
-  @stalls.keys().filter(episode => @evidence(episode, limits).size >= limits.set_aside_after)
+  @stalls.keys().filter(episode => @is_overdue(episode, limits))
 }
 
 // How many different workers have stalled on the episode, counting this one.
@@ -144,32 +152,14 @@ pub spec fn Ledger.strikes_against(self, worker: Str) -> [Strike] {
   if @strikes.get(worker) is some(strikes) { strikes } else { [] }
 }
 
-// Returns the evidence against the episode, if it's now to be set aside.
-pub fn Ledger.add_stall(edit self, episode: Str, stall: Stall, limits: Limits) -> List<Stall>? {
-  // A worker that stalls on it again is counted once. With a canary, the stall isn't confirmed yet.
-  claim (result is not none)
-    == (not limits.has_canary
-      and (old self).workers_stalled_on(episode, stall.worker) >= limits.set_aside_after)
-
-  // The evidence is from enough different workers, and each of them did stall on this episode.
-  claim if result is some(evidence) {
-    evidence.size >= limits.set_aside_after
-      and every i in 0..evidence.size {
-        every j in 0..i { evidence[i].worker != evidence[j].worker }
-      }
-      and every each in evidence {
-        each.worker == stall.worker or (old self).has_stalled(each.worker, episode)
-      }
-  }
+pub fn Ledger.add_stall(edit self, episode: Str, stall: Stall) {
+  // A worker that stalls on it again is counted once.
+  claim @stalls.get(episode)?.size == (old self).workers_stalled_on(episode, stall.worker)
 
   // The stall is kept, and is held against no other worker or episode.
   claim every worker: Text, other: Text {
     @has_stalled(worker, other)
-      == if other == episode {
-        result is none and (worker == stall.worker or (old self).has_stalled(worker, other))
-      } else {
-        (old self).has_stalled(worker, other)
-      }
+      == ((worker == stall.worker and other == episode) or (old self).has_stalled(worker, other))
   }
 
   claim not @is_confirmed(stall.worker, episode)
@@ -177,8 +167,6 @@ pub fn Ledger.add_stall(edit self, episode: Str, stall: Stall, limits: Limits) -
   edit workers = @stalls.get_or_insert(episode, Map())
   workers[stall.worker] = stall.incident
   if edit @confirmed.get(episode) is some(earlier) { earlier.swap_remove(stall.worker) }
-  if limits.has_canary or workers.size < limits.set_aside_after { return none }
-  @close(episode)
 }
 
 // The worker has finished the canary, which shows that it was able to work.

@@ -6,20 +6,9 @@ fn strike_at(time: Duration) -> Strike {
   Strike { episode: "a", incident: 1, finished_by: "bob", at: Moment.epoch() + time }
 }
 
-test "an episode is set aside at the third different worker, and not at the third stall" {
-  var ledger = Ledger.new()
-  for worker in ["ann", "ann", "ann", "bob", "bob"] {
-    expect ledger.add_stall("a", by(worker), limits) is none
-  }
-
-  expect ledger.add_stall("b", by("cy"), limits) is none
-  expect ledger.add_stall("a", by("cy"), limits) == [by("ann"), by("bob"), by("cy")]
-  expect not ledger.is_suspect("a") and ledger.is_suspect("b")
-}
-
 test "finishing an episode blames the others that stalled on it, once" {
   var ledger = Ledger.new()
-  for worker in ["ann", "bob"] { _ = ledger.add_stall("a", by(worker), limits) }
+  for worker in ["ann", "bob"] { ledger.add_stall("a", by(worker)) }
   expect ledger.acquit("a", "bob") == [by("ann")]
   expect ledger.acquit("a", "bob").is_empty()
 }
@@ -42,10 +31,11 @@ test "a strike is forgiven after a day" {
 
 test "a retired worker's stalls and strikes no longer count" {
   var ledger = Ledger.new()
-  for worker in ["ann", "bob"] { _ = ledger.add_stall("a", by(worker), limits) }
+  for worker in ["ann", "bob"] { ledger.add_stall("a", by(worker)) }
   _ = ledger.add_strike("ann", strike_at(0h), limits)
   ledger.forget_worker("ann")
-  expect ledger.add_stall("a", by("cy"), limits) is none
+  ledger.add_stall("a", by("cy"))
+  expect not ledger.is_overdue("a", limits)
   expect ledger.has_stalled("bob", "a") and not ledger.has_stalled("ann", "a")
   expect ledger.add_strike("ann", strike_at(1h), limits) is none
 }
@@ -55,7 +45,8 @@ const with_canary = Limits { ..limits, has_canary: true }
 test "with a canary, only the confirmed stalls count against an episode" {
   var ledger = Ledger.new()
   for worker in ["ann", "bob", "cy", "di"] {
-    expect ledger.add_stall("a", by(worker), with_canary) is none
+    ledger.add_stall("a", by(worker))
+    expect not ledger.is_overdue("a", with_canary)
   }
 
   for worker in ["ann", "ann", "di", "eve"] { ledger.confirm(worker) }
@@ -67,10 +58,10 @@ test "with a canary, only the confirmed stalls count against an episode" {
 
 test "a confirmation isn't kept for a later stall" {
   var ledger = Ledger.new()
-  _ = ledger.add_stall("a", by("ann"), with_canary)
+  ledger.add_stall("a", by("ann"))
   ledger.confirm("ann")
   if each(true, false) { _ = ledger.close("a") } else { ledger.forget_worker("ann") }
   expect ledger == Ledger.new()
-  _ = ledger.add_stall("a", by("ann"), with_canary)
+  ledger.add_stall("a", by("ann"))
   expect not ledger.is_confirmed("ann", "a")
 }

@@ -38,7 +38,7 @@ pub type State {
   claim every method except [mark_committed] { @chores.starts_with(old @chores) }
 
   // Only stalls set an episode aside, and only blame retires a worker.
-  claim every method except [add_stall, set_aside_overdue, finish_canary] {
+  claim every method except [add_stall, set_aside_overdue, finish_canary, set_aside] {
     every index in (old @chores).size..@chores.size { @chores[index] is not :settle(_, :set_aside) }
   }
 
@@ -198,17 +198,59 @@ pub fn State.add_stall(edit self, stall: StallRecord, now: Moment, limits: Limit
     @chores.last() is some(:settle(settled, :set_aside)) and settled == stalled
   }
 
-  // No other stall is counted.
+  // The stall is kept unless that happens, which closes the episode's case. No other is counted.
   claim every worker: Text, other: Text {
-    if @ledger.has_stalled(worker, other) and not (old @ledger).has_stalled(worker, other) {
-      worker == stall.worker and stall.episode == other
-    }
+    had_stalled = (old @ledger).has_stalled(worker, other)
+    @ledger.has_stalled(worker, other)
+      == if stall.episode == other {
+        State.set_aside never called and (worker == stall.worker or had_stalled)
+      } else {
+        had_stalled
+      }
+  }
+
+  // The verdict's record has enough evidence.
+  claim before State.set_aside(judged, settled, _, given) {
+    given == limits and judged.ledger.evidence(settled, limits).size >= limits.set_aside_after
   }
 
   number = @record(:stall(stall), now)
   episode = stall.episode else return
-  counted = Stall { worker: stall.worker, incident: number }
-  stalls = @ledger.add_stall(episode, counted, limits) else return
+  @ledger.add_stall(episode, Stall { worker: stall.worker, incident: number })
+  if @ledger.counts(stall.worker, episode, limits) and @ledger.is_overdue(episode, limits) {
+    @set_aside(episode, now, limits)
+  }
+}
+
+// A stall may just have been confirmed, or an earlier run may have needed more than this one does.
+pub fn State.set_aside_overdue(edit self, now: Moment, limits: Limits) {
+  claim every index in (old @chores).size..@chores.size {
+    if @chores[index] is :settle(settled, _) { (old @ledger).overdue(limits).has(settled) }
+  }
+
+  // Each of those is set aside.
+  claim every episode in (old @ledger).overdue(limits) { @chores.has(:settle(episode, :set_aside)) }
+
+  overdue = @ledger.overdue(limits)
+  for episode in overdue {
+    invariant every index in (old @chores).size..@chores.size {
+      if @chores[index] is :settle(settled, _) { overdue.has(settled) }
+    }
+
+    @set_aside(episode, now, limits)
+  }
+}
+
+fn State.set_aside(edit self, episode: Str, now: Moment, limits: Limits) {
+  // Its record gives just the stalls that count against it.
+  claim before State.record(_, event, _) {
+    event is :episode_set_aside(verdict)
+      and verdict.episode == episode
+      and verdict.stalls == (old @ledger).evidence(episode, limits)
+  }
+
+  stalls = @ledger.evidence(episode, limits)
+  @forget_episode(episode)
   _ = @record(:episode_set_aside(SetAside { episode, stalls }), now)
   @chores.push(:settle(episode, :set_aside))
 }
@@ -335,28 +377,6 @@ pub fn State.end_outage(edit self, worker: Str, now: Moment) {
   if not @probation.is_outage { return }
   @probation.set_outage(false)
   _ = @record(:outage_ended(OutageEnded { worker }), now)
-}
-
-// A stall may just have been confirmed, or an earlier run may have needed more than this one does.
-pub fn State.set_aside_overdue(edit self, now: Moment, limits: Limits) {
-  claim every index in (old @chores).size..@chores.size {
-    if @chores[index] is :settle(settled, _) { (old @ledger).overdue(limits).has(settled) }
-  }
-
-  // Each of those is set aside.
-  claim every episode in (old @ledger).overdue(limits) { @chores.has(:settle(episode, :set_aside)) }
-
-  overdue = @ledger.overdue(limits)
-  for episode in overdue {
-    invariant every index in (old @chores).size..@chores.size {
-      if @chores[index] is :settle(settled, _) { overdue.has(settled) }
-    }
-
-    stalls = @ledger.evidence(episode, limits)
-    @forget_episode(episode)
-    _ = @record(:episode_set_aside(SetAside { episode, stalls }), now)
-    @chores.push(:settle(episode, :set_aside))
-  }
 }
 
 // Drops the stalls of episodes that were removed by hand, which a new episode of the same name
