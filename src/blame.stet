@@ -6,13 +6,10 @@ import json { Json }
 pub type WorkerCount = Int where it >= 2
 pub type StrikeCount = Int where it >= 1
 
-pub data Limits {
-  set_aside_after: WorkerCount,
-  retire_after: StrikeCount,
-  forgive_after: Duration,
-  // If so, only a confirmed stall counts against an episode.
-  has_canary: Bool = false,
-}
+pub data Limits { set_aside_after: WorkerCount, retire_after: StrikeCount, forgive_after: Duration }
+
+// Which stalls count against an episode.
+pub type Counting = every_stall | confirmed_only
 
 // `incident` is the number of the stall's record.
 pub data Stall { worker: Text, incident: Int }
@@ -85,19 +82,18 @@ pub fn Ledger.is_suspect(self, episode: Str) -> Bool {
 
 // Enough workers have stalled on the episode to set it aside, if their stalls are confirmed.
 pub fn Ledger.has_enough_stalls(self, episode: Str, limits: Limits) -> Bool {
-  claim result
-    == (@evidence(episode, Limits { ..limits, has_canary: false }).size >= limits.set_aside_after)
+  claim result == (@evidence(episode, :every_stall).size >= limits.set_aside_after)
 
   @stalls.get(episode) is some(workers) and workers.size >= limits.set_aside_after
 }
 
 // Whether the worker's stall on the episode counts toward setting that aside.
-pub fn Ledger.counts(self, worker: Str, episode: Str, limits: Limits) -> Bool {
-  not limits.has_canary or @is_confirmed(worker, episode)
+pub fn Ledger.counts(self, worker: Str, episode: Str, counting: Counting) -> Bool {
+  counting is :every_stall or @is_confirmed(worker, episode)
 }
 
 // Returns the stalls that count against an episode.
-pub fn Ledger.evidence(self, episode: Str, limits: Limits) -> List<Stall> {
+pub fn Ledger.evidence(self, episode: Str, counting: Counting) -> List<Stall> {
   // They're from different workers, and with a canary they're just the confirmed ones.
   claim every i in 0..result.size {
     every j in 0..i { result[i].worker != result[j].worker }
@@ -105,17 +101,18 @@ pub fn Ledger.evidence(self, episode: Str, limits: Limits) -> List<Stall> {
 
   claim every stall in result {
     @has_stalled(stall.worker, episode)
-      and (not limits.has_canary or @is_confirmed(stall.worker, episode))
+      and (counting is :every_stall or @is_confirmed(stall.worker, episode))
   }
 
   claim every worker: Text {
-    if @has_stalled(worker, episode) and (not limits.has_canary or @is_confirmed(worker, episode)) {
+    if @has_stalled(worker, episode)
+        and (counting is :every_stall or @is_confirmed(worker, episode)) {
       any stall in result { stall.worker == worker }
     }
   }
 
   workers = @stalls.get(episode) else return []
-  as_stalls(workers).filter(stall => @counts(stall.worker, episode, limits))
+  as_stalls(workers).filter(stall => @counts(stall.worker, episode, counting))
 }
 
 fn as_stalls(workers: Map<Text, Int>) -> List<Stall> {
@@ -123,23 +120,23 @@ fn as_stalls(workers: Map<Text, Int>) -> List<Stall> {
 }
 
 // Enough stalls count against the episode to set it aside.
-pub fn Ledger.is_overdue(self, episode: Str, limits: Limits) -> Bool {
-  @evidence(episode, limits).size >= limits.set_aside_after
+pub fn Ledger.is_overdue(self, episode: Str, limits: Limits, counting: Counting) -> Bool {
+  @evidence(episode, counting).size >= limits.set_aside_after
 }
 
-pub fn Ledger.overdue(self, limits: Limits) -> List<Text> {
+pub fn Ledger.overdue(self, limits: Limits, counting: Counting) -> List<Text> {
   claim every episode: Text {
-    result.has(episode) == (@evidence(episode, limits).size >= limits.set_aside_after)
+    result.has(episode) == (@evidence(episode, counting).size >= limits.set_aside_after)
   }
 
-  claim if not limits.has_canary {
+  claim if counting is :every_stall {
     every episode: Text {
       result.has(episode)
         == (@stalls.get(episode) is some(workers) and workers.size >= limits.set_aside_after)
     }
   }
 
-  @stalls.keys().filter(episode => @is_overdue(episode, limits))
+  @stalls.keys().filter(episode => @is_overdue(episode, limits, counting))
 }
 
 // How many different workers have stalled on the episode, counting this one.

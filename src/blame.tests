@@ -35,25 +35,24 @@ test "a retired worker's stalls and strikes no longer count" {
   _ = ledger.add_strike("ann", strike_at(0h), limits)
   ledger.forget_worker("ann")
   ledger.add_stall("a", by("cy"))
-  expect not ledger.is_overdue("a", limits)
+  expect not ledger.is_overdue("a", limits, :every_stall)
   expect ledger.has_stalled("bob", "a") and not ledger.has_stalled("ann", "a")
   expect ledger.add_strike("ann", strike_at(1h), limits) is none
 }
-
-const with_canary = Limits { ..limits, has_canary: true }
 
 test "with a canary, only the confirmed stalls count against an episode" {
   var ledger = Ledger.new()
   for worker in ["ann", "bob", "cy", "di"] {
     ledger.add_stall("a", by(worker))
-    expect not ledger.is_overdue("a", with_canary)
+    expect not ledger.is_overdue("a", limits, :confirmed_only)
   }
 
   for worker in ["ann", "ann", "di", "eve"] { ledger.confirm(worker) }
-  expect ledger.overdue(with_canary).is_empty() and ledger.overdue(limits) == ["a"]
+  expect ledger.overdue(limits, :confirmed_only).is_empty()
+    and ledger.overdue(limits, :every_stall) == ["a"]
   ledger.confirm("bob")
-  expect ledger.overdue(with_canary) == ["a"]
-  expect ledger.evidence("a", with_canary) == [by("ann"), by("bob"), by("di")]
+  expect ledger.overdue(limits, :confirmed_only) == ["a"]
+  expect ledger.evidence("a", :confirmed_only) == [by("ann"), by("bob"), by("di")]
 }
 
 test "a confirmation isn't kept for a later stall" {

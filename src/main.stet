@@ -115,7 +115,6 @@ fn Options.config(self, take chosen_canary: Canary?) -> Config {
       set_aside_after: @set_aside_after,
       retire_after: @retire_after,
       forgive_after: @forgive_after,
-      has_canary: @canary is not none,
     },
   }
 }

@@ -2,7 +2,7 @@
 // carry it out, so that the next run can finish them after a crash.
 import format
 import json { Json }
-import ./blame { Ledger, Limits, Stall, Strike }
+import ./blame { Counting, Ledger, Limits, Stall, Strike }
 import ./folders { CopyName, Place }
 import ./incident {
   Blamed, Event, Incident, OutageBegan, OutageEnded, Resumed, Retired, SetAside, StallRecord,
@@ -178,7 +178,13 @@ pub fn State.note_stall(edit self, stall: StallRecord, now: Moment) {
   _ = @record(:stall(stall), now)
 }
 
-pub fn State.add_stall(edit self, stall: StallRecord, now: Moment, limits: Limits) {
+pub fn State.add_stall(
+  edit self,
+  stall: StallRecord,
+  now: Moment,
+  limits: Limits,
+  counting: Counting,
+) {
   // No episode is set aside but this one, and only if enough different workers have stalled on it.
   claim every index in (old @chores).size..@chores.size {
     if @chores[index] is :settle(settled, _) {
@@ -187,12 +193,12 @@ pub fn State.add_stall(edit self, stall: StallRecord, now: Moment, limits: Limit
     }
   }
 
-  claim if limits.has_canary {
+  claim if counting is :confirmed_only {
     every index in (old @chores).size..@chores.size { @chores[index] is :record(_) }
   }
 
   // Then it always is, unless the stall has to be confirmed.
-  claim if not limits.has_canary
+  claim if counting is :every_stall
       and stall.episode is some(stalled)
       and (old @ledger).workers_stalled_on(stalled, stall.worker) >= limits.set_aside_after {
     @chores.last() is some(:settle(settled, :set_aside)) and settled == stalled
@@ -211,45 +217,50 @@ pub fn State.add_stall(edit self, stall: StallRecord, now: Moment, limits: Limit
 
   // The verdict's record has enough evidence.
   claim before State.set_aside(judged, settled, _, given) {
-    given == limits and judged.ledger.evidence(settled, limits).size >= limits.set_aside_after
+    given == counting and judged.ledger.evidence(settled, counting).size >= limits.set_aside_after
   }
 
   number = @record(:stall(stall), now)
   episode = stall.episode else return
   @ledger.add_stall(episode, Stall { worker: stall.worker, incident: number })
-  if @ledger.counts(stall.worker, episode, limits) and @ledger.is_overdue(episode, limits) {
-    @set_aside(episode, now, limits)
+  if @ledger.counts(stall.worker, episode, counting)
+      and @ledger.is_overdue(episode, limits, counting) {
+    @set_aside(episode, now, counting)
   }
 }
 
 // A stall may just have been confirmed, or an earlier run may have needed more than this one does.
-pub fn State.set_aside_overdue(edit self, now: Moment, limits: Limits) {
+pub fn State.set_aside_overdue(edit self, now: Moment, limits: Limits, counting: Counting) {
   claim every index in (old @chores).size..@chores.size {
-    if @chores[index] is :settle(settled, _) { (old @ledger).overdue(limits).has(settled) }
+    if @chores[index] is :settle(settled, _) {
+      (old @ledger).overdue(limits, counting).has(settled)
+    }
   }
 
   // Each of those is set aside.
-  claim every episode in (old @ledger).overdue(limits) { @chores.has(:settle(episode, :set_aside)) }
+  claim every episode in (old @ledger).overdue(limits, counting) {
+    @chores.has(:settle(episode, :set_aside))
+  }
 
-  overdue = @ledger.overdue(limits)
+  overdue = @ledger.overdue(limits, counting)
   for episode in overdue {
     invariant every index in (old @chores).size..@chores.size {
       if @chores[index] is :settle(settled, _) { overdue.has(settled) }
     }
 
-    @set_aside(episode, now, limits)
+    @set_aside(episode, now, counting)
   }
 }
 
-fn State.set_aside(edit self, episode: Str, now: Moment, limits: Limits) {
+fn State.set_aside(edit self, episode: Str, now: Moment, counting: Counting) {
   // Its record gives just the stalls that count against it.
   claim before State.record(_, event, _) {
     event is :episode_set_aside(verdict)
       and verdict.episode == episode
-      and verdict.stalls == (old @ledger).evidence(episode, limits)
+      and verdict.stalls == (old @ledger).evidence(episode, counting)
   }
 
-  stalls = @ledger.evidence(episode, limits)
+  stalls = @ledger.evidence(episode, counting)
   @forget_episode(episode)
   _ = @record(:episode_set_aside(SetAside { episode, stalls }), now)
   @chores.push(:settle(episode, :set_aside))
@@ -290,6 +301,7 @@ pub fn State.finish_canary(
   finished: CopyName,
   now: Moment,
   limits: Limits,
+  counting: Counting,
 ) {
   // It's free to work, and any outage is over. No other worker is let off.
   claim not @probation.is_outage and every name: Text {
@@ -299,11 +311,13 @@ pub fn State.finish_canary(
 
   // Its stalls are confirmed, and no others, and then the episodes are judged by these limits.
   claim before Ledger.confirm(_, confirmer) { confirmer == worker }
-  claim before State.set_aside_overdue(_, _, given) { given == limits and Ledger.confirm called }
+  claim before State.set_aside_overdue(_, _, given, counted) {
+    given == limits and counted == counting and Ledger.confirm called
+  }
 
   // That judging is its last step, and the only one that moves an episode.
-  claim last State.set_aside_overdue(judged, _, _) returned _ and identical(judged, self)
-  claim before State.set_aside_overdue(unjudged, _, _) {
+  claim last State.set_aside_overdue(judged, _, _, _) returned _ and identical(judged, self)
+  claim before State.set_aside_overdue(unjudged, _, _, _) {
     every index in (old @chores).size..unjudged.chores.size {
       unjudged.chores[index] is not :settle(_, _)
     }
@@ -314,7 +328,7 @@ pub fn State.finish_canary(
   @chores.push(:remove_copy(finished))
   @ledger.confirm(worker)
   @needs_commit = true
-  @set_aside_overdue(now, limits)
+  @set_aside_overdue(now, limits, counting)
 }
 
 // An earlier run may have had no canary, or had workers that aren't here to confirm their stalls.

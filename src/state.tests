@@ -22,7 +22,7 @@ fn State.crash(edit self, worker: Str, episode: Str) -> List<(Text, Int)>? {
   }
 
   @mark_committed()
-  @add_stall(stall, Moment.epoch(), limits)
+  @add_stall(stall, Moment.epoch(), limits, :every_stall)
   if @chores.size == 1 { return none }
   [_, :record(incident), :settle(_, :set_aside)] = @chores else panic("expected a verdict")
   :episode_set_aside(verdict) = incident.event.value else panic("expected its record")

@@ -7,7 +7,7 @@ import net
 import system
 import tasks
 import ./attempt { Attempt }
-import ./blame { Ledger, Limits }
+import ./blame { Counting, Ledger, Limits }
 import ./canary { Canary }
 import ./dispatch
 import ./folders { CopyName, Folders }
@@ -31,7 +31,14 @@ pub data Config {
   kill_wait: Duration,
   canary: Canary? = none,
   limits: Limits,
-} where limits.has_canary == (canary is not none)
+}
+
+fn Config.counting(self) -> Counting {
+  // A stall has to be confirmed just if there's a canary to confirm it.
+  claim (result is :confirmed_only) == (@canary is not none)
+
+  if @canary is none { :every_stall } else { :confirmed_only }
+}
 
 type Supervisor {
   folders: Folders,

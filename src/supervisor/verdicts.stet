@@ -4,16 +4,18 @@ part of supervisor
 // Judges the stalls from earlier runs by this one's limits.
 fn Supervisor.review_stalls(edit self) {
   // Those of a retired worker or a removed episode don't count.
-  claim before State.set_aside_overdue(_, _, limits) {
-    limits == (old @config).limits and State.forget_episodes_except called
+  claim before State.set_aside_overdue(_, _, limits, counting) {
+    limits == (old @config).limits
+      and counting == (old @config).counting()
+      and State.forget_episodes_except called
   }
 
-  claim before State.set_aside_overdue(judged, _, _) {
+  claim before State.set_aside_overdue(judged, _, _, _) {
     has_dropped_the_retired(old @folders, judged.ledger, [])
   }
 
   // With a canary, every stall that's unconfirmed waits for it. Without one, nobody owes it.
-  claim before State.set_aside_overdue(judged, _, _) {
+  claim before State.set_aside_overdue(judged, _, _, _) {
     every name: Text, episode: Text {
       if (old @config).canary is none {
         not judged.probation.owes(name)
@@ -33,7 +35,7 @@ fn Supervisor.review_stalls(edit self) {
     @state.begin_with_canary(@config.workers)
   }
 
-  @state.set_aside_overdue(Clock.now(), @config.limits)
+  @state.set_aside_overdue(Clock.now(), @config.limits, @config.counting())
   @commit_changes()
 }
 
@@ -73,13 +75,21 @@ fn Supervisor.finish(edit self, index: Int, take finished: Attempt, now: Monoton
 }
 
 fn Supervisor.finish_canary(edit self, index: Int, finished: CopyName) {
-  claim before State.finish_canary(_, finisher, _, _, limits) {
-    finisher == (old @workers)[index].name and limits == (old @config).limits
+  claim before State.finish_canary(_, finisher, _, _, limits, counting) {
+    finisher == (old @workers)[index].name
+      and limits == (old @config).limits
+      and counting == (old @config).counting()
   }
 
   claim State.finish_canary called
 
-  @state.finish_canary(@workers[index].name, finished, Clock.now(), @config.limits)
+  @state.finish_canary(
+    @workers[index].name,
+    finished,
+    Clock.now(),
+    @config.limits,
+    @config.counting(),
+  )
 }
 
 fn Supervisor.handle_exit(edit self, index: Int, ending: Str, now: MonotonicTime) {
@@ -155,17 +165,18 @@ fn Supervisor.handle_exit(edit self, index: Int, ending: Str, now: MonotonicTime
 
 fn Supervisor.add_stall(edit self, index: Int, cause: Cause, ending: Str, now: MonotonicTime) {
   // It counts against the episode that this worker holds, by the operator's limits.
-  claim before State.add_stall(_, counted, _, limits) {
+  claim before State.add_stall(_, counted, _, limits, counting) {
     stalled = (old @workers)[index]
     counted.worker == stalled.name
       and counted.episode == stalled.attempt?.episode
       and not stalled.is_retired
       and not (old @state).probation.owes(stalled.name)
       and limits == (old @config).limits
+      and counting == (old @config).counting()
   }
 
   // The record gives the last advance as it was reported.
-  claim before State.add_stall(_, counted, _, _) {
+  claim before State.add_stall(_, counted, _, _, _) {
     reported = (old @workers)[index].attempt?.last_advance
     counted.position == reported?.position and counted.length == reported?.length
   }
@@ -176,7 +187,7 @@ fn Supervisor.add_stall(edit self, index: Int, cause: Cause, ending: Str, now: M
       + (tried.announced else 0s)
   )
 
-  claim before State.add_stall(_, counted, _, _) { counted.allowed_wait == waited }
+  claim before State.add_stall(_, counted, _, _, _) { counted.allowed_wait == waited }
   claim before State.note_stall(_, noted, _) { noted.allowed_wait == waited }
 
   claim State.add_stall called
@@ -204,7 +215,7 @@ fn Supervisor.add_stall(edit self, index: Int, cause: Cause, ending: Str, now: M
   if @workers[index].is_retired or @state.probation.owes(stall.worker) {
     @state.note_stall(stall, Clock.now())
   } else {
-    @state.add_stall(stall, Clock.now(), @config.limits)
+    @state.add_stall(stall, Clock.now(), @config.limits, @config.counting())
   }
 }
 
