@@ -1,5 +1,6 @@
 // One worker's try at one episode: how far it has come, and when it last advanced.
-import ./protocol { Length, Pause, Report }
+import ./lengths { Length }
+import ./protocol { Pause, Report }
 import ./speeds { Patience, Sample, Speeds }
 
 // Without a limit, a worker that made up a new stage for each retry would advance forever.
@@ -19,7 +20,7 @@ pub type Attempt {
   pub readonly advanced_at: MonotonicTime,
   pub readonly last_advance: Report? = none,
   // The last known length that an advance gave.
-  pub readonly length: Length? = none,
+  pub readonly last_known_length: Length? = none,
   // The longest pause that has been announced since the last advance.
   pub readonly announced: Pause? = none,
   stages: Map<Text, Stage> = Map(),
@@ -37,7 +38,7 @@ pub spec fn Attempt.has_reached(self, stage: Str, position: Duration) -> Bool {
 // The report's stage has already been at twice the longest length, or at twice a known one.
 pub spec fn Attempt.has_reached_end(self, report: Report, max_length: Length) -> Bool {
   @has_reached(report.stage, max_length * 2)
-    or (report.length >= 1ms and @has_reached(report.stage, report.length * 2))
+    or (report.stated_length >= 1ms and @has_reached(report.stage, report.stated_length * 2))
 }
 
 pub spec fn Attempt.has_room_for(self, stage: Str) -> Bool {
@@ -88,10 +89,10 @@ pub fn Attempt.observe(edit self, report: Report, now: MonotonicTime, max_length
   }
 
   claim @episode == old @episode
-  claim if result and report.length >= 1ms {
-    @length == report.length
+  claim if result and report.stated_length >= 1ms {
+    @last_known_length == report.stated_length
   } else {
-    @length == old @length
+    @last_known_length == old @last_known_length
   }
 
   // No position is forgotten or made up, so it's a repeat whatever was reported in between.
@@ -113,7 +114,7 @@ pub fn Attempt.observe(edit self, report: Report, now: MonotonicTime, max_length
 
   if edit @stages.get(report.stage) is some(known) {
     if report.position <= known.reached { return false }
-    if known.reached >= report.end(max_length) {
+    if known.reached >= lengths.stage_end(report.stated_length, max_length) {
       // It's still a repeat if it comes again with a longer length.
       known.reached = report.position
       return false
@@ -124,9 +125,9 @@ pub fn Attempt.observe(edit self, report: Report, now: MonotonicTime, max_length
 
   @charge_wait(now)
   edit stage = @stages.get_or_insert(report.stage, Stage {})
-  step = report.covered() - stage.reached
-  if report.known_length() is some(length) {
-    @length = length
+  step = lengths.covered(report.position, report.stated_length) - stage.reached
+  if lengths.known(report.stated_length) is some(length) {
+    @last_known_length = length
     stage.longest_step = max(stage.longest_step, step)
   } else {
     stage.longest_uncut_step = max(stage.longest_uncut_step, step)
@@ -165,15 +166,15 @@ pub fn Attempt.allowed_wait(self, learned: Speeds, patience: Patience) -> Durati
 
   extra = @announced else 0s
   last = @last_advance else return patience.first_wait + extra
-  learned.allowed_wait(last.stage, last.counted_length(patience.max_length), patience) + extra
+  learned.allowed_wait(last.stage, last.stated_length, patience) + extra
 }
 
 // What that is for a worker that has announced no pause.
 pub spec fn Attempt.unannounced_wait(self, learned: Speeds, patience: Patience) -> Duration {
   match @last_advance {
-    some(last) if last.length < 1ms =>
+    some(last) if last.stated_length < 1ms =>
       learned.allowed_wait(last.stage, patience.max_length, patience)
-    some(last) => learned.allowed_wait(last.stage, last.length, patience)
+    some(last) => learned.allowed_wait(last.stage, last.stated_length, patience)
     none => patience.first_wait
   }
 }
@@ -181,7 +182,7 @@ pub spec fn Attempt.unannounced_wait(self, learned: Speeds, patience: Patience) 
 // A stage is slow if it has needed more than the slack allows to come as far as it has.
 pub fn Attempt.is_slow(self, learned: Speeds, patience: Patience) -> Bool {
   last = @last_advance else return false
-  sound = min(last.position, last.end(patience.max_length))
+  sound = min(last.position, lengths.stage_end(last.stated_length, patience.max_length))
   usual = learned.usual_time(last.stage, sound) else return false
   @stages[last.stage].took > max(usual * patience.slack, patience.min_wait)
 }
@@ -192,16 +193,16 @@ pub fn Attempt.finish(take self, now: MonotonicTime) -> List<(Text, Sample)> {
   claim every (stage, sample) in result {
     sample.longest_pause is not none
       and sample.longest_pause == (old self).longest_pause_by(stage, now)
-      and sample.length == old @length
+      and sample.length == old @last_known_length
   }
 
   // With no known length it teaches nothing.
   claim result.map(((stage, _)) => stage)
-    == if old @length is none { [] } else { (old @stages).keys() }
+    == if old @last_known_length is none { [] } else { (old @stages).keys() }
 
   var attempt = self
   attempt.charge_wait(now)
-  length = attempt.length else return []
+  length = attempt.last_known_length else return []
   attempt.stages.map((name, stage) => {
     reported_step = max(stage.longest_step, min(stage.longest_uncut_step, length))
     longest_step = max(reported_step, length - stage.reached)

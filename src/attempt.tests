@@ -3,7 +3,7 @@ const patience = Patience { min_wait: 5s, first_wait: 10m, slack: 4, max_length:
 fn at(time: Duration) -> MonotonicTime { MonotonicTime.distant_past() + time }
 
 fn Attempt.hear(edit self, time: Duration, stage: Str, position: Duration) -> Bool {
-  @observe(Report { stage, position, length: 10m }, at(time), patience.max_length)
+  @observe(Report { stage, position, stated_length: 10m }, at(time), patience.max_length)
 }
 
 // Encoding takes 3 s for a minute of sound.
@@ -82,8 +82,8 @@ test "an episode that ran past its length teaches no step beyond that length" {
 test "an episode teaches by the last known length that an advance gave, and no step beyond it" {
   var attempt = Attempt.new("a", at(0s))
   reports = [(0s, 20m), (1m, 10m), (1m, 30m), (15m, 0s)]
-  for index, (position, length) in reports {
-    _ = attempt.observe(Report { stage: "encode", position, length }, at(1s * index), 6h)
+  for index, (position, stated_length) in reports {
+    _ = attempt.observe(Report { stage: "encode", position, stated_length }, at(1s * index), 6h)
   }
 
   expect attempt.finish(at(3s))

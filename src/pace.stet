@@ -1,6 +1,6 @@
 // The terms in which claims bound a wait. None of this is built. It's worked out from README.md in
 // exact arithmetic, and shares nothing with the code in speeds.stet.
-import ./protocol { Length }
+import ./lengths { Length }
 import ./speeds { Patience, Sample }
 
 // A yardstick for how a stage goes, in microseconds.

@@ -1,26 +1,9 @@
 // The lines that a worker prints on its standard output.
-import time
 
-// The length of an episode's sound.
-pub type Length = time.Seconds where it >= 1ms
-
-// How far a stage says that it has come, which may be past the length. A length that's too short to
-// be a Length, such as 0, means that the worker doesn't know it.
-pub data Report { stage: Text, position: Duration, length: Duration }
-  where position >= 0s, length >= 0s
-
-pub fn Report.known_length(self) -> Length? { Length.of(@length) }
-
-// A position past a known length counts as that length.
-pub fn Report.covered(self) -> Duration { min(@position, @known_length() else @position) }
-
-// The length that the allowed wait and the stage's end go by.
-pub fn Report.counted_length(self, max_length: Length) -> Length {
-  min(@known_length() else max_length, max_length)
-}
-
-// Where the stage has to end. A header may understate the length, as with a variable bit rate.
-pub fn Report.end(self, max_length: Length) -> Duration { @counted_length(max_length) * 2 }
+// How far a stage says that it has come, which may be past the length. lengths.stet says what the
+// stated length counts for.
+pub data Report { stage: Text, position: Duration, stated_length: Duration }
+  where position >= 0s, stated_length >= 0s
 
 const max_pause = 1h
 
@@ -51,8 +34,8 @@ fn parse_progress(fields: Str) -> Message? {
   (length_text, some(episode)) = after_position.cut(' ') else return none
   if stage.is_empty() { return none }
   position = try parse_seconds(position_text)
-  length = try parse_length(length_text)
-  :progress(episode, Report { stage, position, length })
+  stated_length = try parse_length(length_text)
+  :progress(episode, Report { stage, position, stated_length })
 }
 
 fn parse_pause(fields: Str) -> Message? {

@@ -1,5 +1,7 @@
+import ./lengths
+
 fn encoding(episode: Str, position: Duration) -> Message {
-  :progress(episode, Report { stage: "encode", position, length: 10m })
+  :progress(episode, Report { stage: "encode", position, stated_length: 10m })
 }
 
 test "the four messages" {
@@ -17,7 +19,7 @@ test "an episode's name keeps its spaces" {
 
 test "a position past the length is kept, and covers the length" {
   expect parse("progress encode 601 600 a") == encoding("a", 601s)
-  expect Report { stage: "encode", position: 601s, length: 10m }.covered() == 10m
+  expect lengths.covered(601s, 10m) == 10m
 }
 
 test "other lines aren't messages" {
@@ -36,19 +38,20 @@ test "a time has to be a number of seconds" {
 
 test "any two numbers are refused or make a position inside the sound" (at: F64, length: F64) {
   if parse("progress encode {at} {length} a") is some(:progress(_, report)) {
-    expect 0s <= report.covered() <= (report.known_length() else report.position)
+    covered = lengths.covered(report.position, report.stated_length)
+    expect 0s <= covered <= (lengths.known(report.stated_length) else report.position)
   }
 }
 
 test "no length is too long for a report" (digits: u8, exponent: u16) {
   seconds = F64(Int(digits) + 1) * 10.0.powi(Int(exponent) % 300)
   expect parse("progress encode 30 {seconds} a") is some(:progress(_, report))
-    and report.length.float_seconds() >= min(seconds, 1e12) * 0.999
+    and report.stated_length.float_seconds() >= min(seconds, 1e12) * 0.999
 }
 
 test "a length just under a millisecond is unknown" {
   expect parse("progress encode 0 0.0009999 a") is some(:progress(_, report))
-    and report.known_length() is none
+    and lengths.known(report.stated_length) is none
 }
 
 test "no length is too short for a report, and none under a millisecond is read as more" (
@@ -56,8 +59,8 @@ test "no length is too short for a report, and none under a millisecond is read 
 ) {
   seconds = F64(Int(nanoseconds) % 2_000_000) / 1e9
   expect parse("progress encode 30 {seconds} a") is some(:progress(_, report))
-    and (report.length.float_seconds() - seconds).abs() <= 1e-6
-    and (report.length < 1ms) == (seconds < 0.001)
+    and (report.stated_length.float_seconds() - seconds).abs() <= 1e-6
+    and (report.stated_length < 1ms) == (seconds < 0.001)
 }
 
 test "a pause of more than an hour counts as an hour" {

@@ -2,8 +2,8 @@
 // advancing.
 import json { Json }
 import time
+import ./lengths { Length }
 import ./pace { Pace }
-import ./protocol { Length }
 
 part proofs/speeds
 
@@ -103,7 +103,12 @@ pub spec fn Speeds.usually_needs(self, stage: Str, length: Length, usual: Pace) 
 }
 
 // Returns how long a worker may go without advancing in this stage of an episode of this length.
-pub fn Speeds.allowed_wait(self, stage: Str, length: Length, patience: Patience) -> Duration {
+pub fn Speeds.allowed_wait(
+  self,
+  stage: Str,
+  stated_length: Duration,
+  patience: Patience,
+) -> Duration {
   claim result >= patience.min_wait
 
   // A pause that the earlier episodes all had is waited out, however long or short this one is.
@@ -115,27 +120,27 @@ pub fn Speeds.allowed_wait(self, stage: Str, length: Length, patience: Patience)
 
   claim if @recent(stage).size < 3 { result == patience.first_wait }
 
+  spec longest = patience.max_length
+  spec counted = if stated_length < 1ms { longest } else { min(stated_length, longest) }
+
   // It's no longer than most of the earlier episodes would earn, so a few odd ones can't hide a
   // stuck worker. And it's no shorter than half of them would, so a few can't stop a healthy one.
   claim every usual: Pace {
-    if @is_usually_within(stage, min(length, patience.max_length), usual) {
-      result.micros() <= usual.wait(patience)
-    }
+    if @is_usually_within(stage, counted, usual) { result.micros() <= usual.wait(patience) }
   }
 
   claim every usual: Pace {
-    if @usually_needs(stage, min(length, patience.max_length), usual) {
+    if @usually_needs(stage, counted, usual) {
       result.micros() >= min(usual.wait(patience), forever.micros())
     }
   }
 
   // Only the stage's speed earns more than the first wait. But the time spent in a pause counts
   // toward that speed, so long pauses in most episodes can earn far more.
-  claim result
-    <= max(@wait_for_speed(stage, min(length, patience.max_length), patience), patience.first_wait)
+  claim result <= max(@wait_for_speed(stage, counted, patience), patience.first_wait)
 
-  counted = min(length, patience.max_length)
-  max(@wait_for_speed(stage, counted, patience), @wait_for_pause(stage, counted, patience))
+  length = lengths.counted(stated_length, patience.max_length)
+  max(@wait_for_speed(stage, length, patience), @wait_for_pause(stage, length, patience))
 }
 
 // An absurd length can't hide a stuck worker.

@@ -148,7 +148,7 @@ pub fn Worker.act(edit self, now: MonotonicTime, learned: Speeds, timing: Timing
       if held.last_advance is some(last)
           and learned.is_usually_within(
             last.stage,
-            if last.length < 1ms { longest } else { min(last.length, longest) },
+            if last.stated_length < 1ms { longest } else { min(last.stated_length, longest) },
             usual,
           )
           and (now - held.advanced_at).micros()
@@ -223,7 +223,7 @@ pub fn Worker.assign(edit self, episode: Str, now: MonotonicTime) {
     and held.episode == episode
     and held.advanced_at == now
     and held.last_advance is none
-    and held.length is none
+    and held.last_known_length is none
     and held.announced is none
 
   @phase = :working
@@ -235,7 +235,7 @@ pub fn Worker.assign(edit self, episode: Str, now: MonotonicTime) {
 pub fn Worker.start_waiting(edit self, now: MonotonicTime) {
   require @attempt is some(held) and held.last_advance is none
   claim @attempt?.episode == (old @attempt)?.episode and @attempt?.advanced_at == now
-  claim @attempt?.length is none and @attempt?.announced is none
+  claim @attempt?.last_known_length is none and @attempt?.announced is none
 
   @attempt = @attempt.map(unbegun => Attempt.new(unbegun.episode, now))
 }

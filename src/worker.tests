@@ -1,4 +1,5 @@
-import ./protocol { Length, Report }
+import ./lengths { Length }
+import ./protocol { Report }
 import ./speeds { Sample }
 
 const timing = Timing {
@@ -317,7 +318,7 @@ fn Speeds.watch(edit self, routine: Routine, scale: Scale, stretch: Int, patienc
   ann.assign("a", at(now))
   for step in routine {
     position = 1s * Int(step.position) * scale
-    report = Report { stage: step.stage.name, position, length: 255s * scale }
+    report = Report { stage: step.stage.name, position, stated_length: 255s * scale }
     _ = ann.hear(:progress("a", report), at(now), Timing { ..timing, patience })
     now += 1ms * Int(step.silent_ms) * stretch
     expect ann.act(at(now), self, Timing { ..timing, patience }) is none

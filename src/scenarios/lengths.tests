@@ -1,7 +1,7 @@
 // Workers that give a wrong, unknown or very great length, and encoders that loop.
 import json
 import server/scenarios { HostProcess, start_command, wait }
-import /src/protocol { Length }
+import /src/lengths { Length }
 import ./helpers/five_episodes { expect_five_finish, run_five }
 import ./helpers/machine {
   deliver, deliver_numbered, short_waits, two_workers, with_scripted_workers,

@@ -178,7 +178,7 @@ fn Supervisor.add_stall(edit self, index: Int, cause: Cause, ending: Str, now: M
   // The record gives the last advance as it was reported.
   claim before State.add_stall(_, counted, _, _, _) {
     reported = (old @workers)[index].attempt?.last_advance
-    counted.position == reported?.position and counted.length == reported?.length
+    counted.position == reported?.position and counted.length == reported?.stated_length
   }
 
   // Its allowed wait includes any pause that was announced.
@@ -203,7 +203,7 @@ fn Supervisor.add_stall(edit self, index: Int, cause: Cause, ending: Str, now: M
     episode: held?.episode,
     stage: held?.last_advance?.stage,
     position: held?.last_advance?.position,
-    length: held?.last_advance?.length,
+    length: held?.last_advance?.stated_length,
     since_advance: held.map(tried => now - tried.advanced_at),
     allowed_wait: held.map(tried => tried.allowed_wait(@state.speeds, @config.timing.patience)),
     ending,
