@@ -1,5 +1,5 @@
 // One worker's try at one episode: how far it has come, and when it last advanced.
-import ./lengths { Length }
+import ./lengths { Length, Steps }
 import ./protocol { Pause, Report }
 import ./speeds { Patience, Sample, Speeds }
 
@@ -9,9 +9,7 @@ const max_stages = 100
 type Stage {
   reached: Duration = 0s,  // its furthest position, even past the end
   took: Duration = 0s,
-  longest_step: Duration = 0s,
-  // The same for reports with an unknown length, which can only be cut to the length at the finish.
-  longest_uncut_step: Duration = 0s,
+  steps: Steps = Steps.new(),
   longest_pause: Duration = 0s,
 }
 
@@ -125,15 +123,9 @@ pub fn Attempt.observe(edit self, report: Report, now: MonotonicTime, max_length
 
   @charge_wait(now)
   edit stage = @stages.get_or_insert(report.stage, Stage {})
-  step = lengths.covered(report.position, report.stated_length) - stage.reached
-  if lengths.known(report.stated_length) is some(length) {
-    @last_known_length = length
-    stage.longest_step = max(stage.longest_step, step)
-  } else {
-    stage.longest_uncut_step = max(stage.longest_uncut_step, step)
-  }
-
+  stage.steps.add(stage.reached, report.position, report.stated_length)
   stage.reached = report.position
+  if lengths.known(report.stated_length) is some(length) { @last_known_length = length }
   @last_advance = report
   @announced = none
   true
@@ -204,8 +196,7 @@ pub fn Attempt.finish(take self, now: MonotonicTime) -> List<(Text, Sample)> {
   attempt.charge_wait(now)
   length = attempt.last_known_length else return []
   attempt.stages.map((name, stage) => {
-    reported_step = max(stage.longest_step, min(stage.longest_uncut_step, length))
-    longest_step = max(reported_step, length - stage.reached)
+    longest_step = stage.steps.longest(stage.reached, length)
     sample = Sample { took: stage.took, length, longest_step, longest_pause: stage.longest_pause }
     (copy name, sample)
   })

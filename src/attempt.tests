@@ -90,6 +90,14 @@ test "an episode teaches by the last known length that an advance gave, and no s
     == [("encode", Sample { took: 3s, length: 10m, longest_step: 10m, longest_pause: 2s })]
 }
 
+test "a step that had a known length isn't cut to a shorter one that came later" {
+  var attempt = Attempt.new("a", at(0s))
+  expect attempt.hear(0s, "encode", 5m)
+  expect attempt.observe(Report { stage: "clip", position: 30s, stated_length: 30s }, at(1s), 6h)
+  expect attempt.finish(at(1s))[0]
+    == ("encode", Sample { took: 1s, length: 30s, longest_step: 5m, longest_pause: 1s })
+}
+
 test "a finished episode gives each stage's time, longest step and longest pause" {
   var attempt = Attempt.new("a", at(0s))
   expect attempt.hear(1s, "encode", 0s) and attempt.hear(10s, "encode", 4m)

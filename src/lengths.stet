@@ -21,3 +21,20 @@ pub fn stage_end(stated: Duration, max_length: Length) -> Duration {
 pub fn covered(position: Duration, stated: Duration) -> Duration {
   min(position, known(stated) else position)
 }
+
+// The most sound that went by between two of a stage's reports. A step is cut to its own report's
+// length if that's known, and otherwise to the episode's, which isn't settled until the finish.
+pub type Steps { longest_cut: Duration = 0s, longest_uncut: Duration = 0s }
+
+pub fn Steps.new() -> Steps { Steps {} }
+
+pub fn Steps.add(edit self, from: Duration, to: Duration, stated: Duration) {
+  edit longest = if known(stated) is none { @longest_uncut } else { @longest_cut }
+  longest = max(longest, covered(to, stated) - from)
+}
+
+// The sound that was left after the stage's furthest position is a step too.
+pub fn Steps.longest(self, reached: Duration, length: Length) -> Duration {
+  reported = max(@longest_cut, min(@longest_uncut, length))
+  max(reported, length - reached)
+}
