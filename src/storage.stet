@@ -40,7 +40,15 @@ pub fn load(layout: Folders) -> State {
     State.new()
   }
 
+  spec as_read = loaded
   for name in io.list_names(layout.of(:incidents)) {
+    // The numbering only raises the count.
+    invariant identical(loaded.speeds, as_read.speeds)
+      and identical(loaded.ledger, as_read.ledger)
+      and identical(loaded.probation, as_read.probation)
+      and identical(loaded.chores, as_read.chores)
+      and loaded.incident_count() >= as_read.incident_count()
+
     // No run ever counted beyond a Size, and there might be no room to count on from there.
     number = name.trim_suffix(".json").to_int() else continue
     loaded.number_after(Size.of(number) else continue)

@@ -101,6 +101,7 @@ pub fn run(layout: Folders, config: Config) {
   claim never uses Supervisor.add_stall except [Supervisor.handle_exit]
   claim never uses State.add_stall except [Supervisor.add_stall]
   claim never uses Ledger.add_stall except [State.add_stall]
+  claim never uses State.set_aside except [State.add_stall, State.set_aside_overdue]
   claim never uses State.set_aside_overdue except [Supervisor.review_stalls, State.finish_canary]
 
   // Only a finished episode goes to done/, teaches speeds, or blames those who stalled on it.
