@@ -87,7 +87,7 @@ table Outcome | script: Str {
 // What a worker has been through in this run.
 data Try { is_canary: Bool, outcome: Outcome }
 
-// By README.md, the restart delay after the last of these tries, which crashed.
+// By NOTES.md, the restart delay after the last of these tries, which crashed.
 fn delay_after(tries: [Try]) -> Duration {
   var counted = 0
   for at, each in tries {
